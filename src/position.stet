@@ -1,0 +1,98 @@
+// Places in the anchorage. They're kept in whole millimeters, so that the rule about a chain's
+// reach is exact. Forces and shapes are worked out as Vectors, in meters.
+import vectors { Vec2 }
+
+// x is east, and y is north.
+pub type Vector = Vec2<F64>
+
+// Millimeters from the chart's southwest corner.
+pub data Position { east: Int, north: Int }
+
+pub fn millimeters(length: F64) -> Int {
+  (length * 1000.0).round().to_int() else panic("a length isn't finite")
+}
+
+pub fn meters(length: Int) -> F64 { F64(length) / 1000.0 }
+
+pub fn mix(from: F64, to: F64, share: F64) -> F64 { from + (to - from) * share }
+
+// The unit vector toward a compass bearing, in degrees.
+pub fn toward(bearing: F64) -> Vector {
+  Vector { x: bearing.to_radians().sin(), y: bearing.to_radians().cos() }
+}
+
+// The shorter turn from one direction to another, in degrees clockwise.
+pub fn turn(from: Vector, to: Vector) -> F64 { to.cross(from).atan2(from.dot(to)).to_degrees() }
+
+pub fn Position.nearest(point: Vector) -> Position {
+  Position { east: millimeters(point.x), north: millimeters(point.y) }
+}
+
+pub fn Position.point(self) -> Vector { Vector { x: meters(@east), y: meters(@north) } }
+
+// The straight line from the anchor up to the bow is no longer than the chain. A chain that's too
+// short for the depth hangs straight down.
+pub spec fn is_within_reach(bow: Position, anchor: Position, chain: Int, depth: Int) -> Bool {
+  east = bow.east - anchor.east
+  north = bow.north - anchor.north
+  bow == anchor or east * east + north * north + depth * depth <= chain * chain
+}
+
+// Where the chain stops a bow that's headed for `wanted`.
+pub fn tether(wanted: Position, anchor: Position, chain: Int, depth: Int) -> Position {
+  claim is_within_reach(result, anchor, chain, depth)
+  claim if is_within_reach(wanted, anchor, chain, depth) { result == wanted }
+
+  east = wanted.east - anchor.east
+  north = wanted.north - anchor.north
+  distance_squared = east * east + north * north
+  reach_squared = chain * chain - depth * depth
+  if distance_squared <= reach_squared { return wanted }
+  if reach_squared <= 0 { return anchor }
+
+  // Every rounding here is toward the anchor.
+  reach = reach_squared.isqrt()
+  distance = distance_squared.isqrt() + 1
+  kept_east = east * reach / distance
+  kept_north = north * reach / distance
+  proof division_shrinks(east * reach, distance)
+  proof division_shrinks(north * reach, distance)
+  proof scaled_fits(east, north, kept_east, kept_north, reach, distance)
+  Position { east: anchor.east + kept_east, north: anchor.north + kept_north }
+}
+
+spec fn square(n: Int) -> Int { n * n }
+
+proof fn division_shrinks(n: Int, divisor: Int) {
+  require divisor > 0
+  claim square(n / divisor * divisor) <= square(n)
+}
+
+// An offset no longer than `distance`, scaled by at most reach / distance, is within reach.
+proof fn scaled_fits(
+  east: Int,
+  north: Int,
+  kept_east: Int,
+  kept_north: Int,
+  reach: Int,
+  distance: Int,
+) {
+  require distance > 0, square(east) + square(north) <= square(distance)
+  require square(kept_east * distance) <= square(east * reach)
+  require square(kept_north * distance) <= square(north * reach)
+  claim square(kept_east) + square(kept_north) <= square(reach)
+
+  prove (square(east) + square(north)) * square(reach) <= square(distance) * square(reach)
+  prove (square(kept_east) + square(kept_north)) * square(distance)
+    <= square(reach) * square(distance)
+}
+
+test "a chain of 5 m in 3 m of water stops the bow 4 m away" {
+  anchor = Position { east: 100, north: 100 }
+  expect tether(Position { east: 100, north: -3900 }, anchor, 5000, 3000).north == -3900
+  expect tether(Position { east: 100, north: -9000 }, anchor, 5000, 3000).north == -3899
+  expect tether(Position { east: 100, north: -9000 }, anchor, 5000, 6000) == anchor
+}
+
+expect turn(toward(350.0), toward(20.0)).is_near(30.0, 1e-9)
+expect toward(90.0).x == 1.0

@@ -1,0 +1,56 @@
+// The chart: a grid of soundings, with even slopes between them.
+import json { Json }
+import ./position { Vector, mix }
+
+// Meters below chart datum, so land and drying banks are negative.
+type Sounding = F64 where -1000.0 <= it <= 1000.0, "must be -1000 to 1000"
+type Spacing = F64 where 1.0 <= it <= 10_000.0, "must be 1 to 10000"
+
+// The rows read like a map, with north at the top and west on the left.
+pub data Seabed { spacing_m: Spacing, depths_m: List<List<Sounding>> }
+  where is_grid(depths_m), "needs at least 2 rows of at least 2 depths, all of the same length"
+
+pub Seabed is Json
+
+fn is_grid(rows: [List<Sounding>]) -> Bool {
+  rows.size >= 2 and rows[0].size >= 2 and rows.all(row => row.size == rows[0].size)
+}
+
+// The northeast corner.
+pub fn Seabed.extent(self) -> Vector {
+  Vector { x: F64(@depths_m[0].size - 1), y: F64(@depths_m.size - 1) } * @spacing_m
+}
+
+pub fn Seabed.covers(self, point: Vector) -> Bool {
+  0.0 <= point.x <= @extent().x and 0.0 <= point.y <= @extent().y
+}
+
+// The depth below chart datum. Beyond the chart, it's that of the nearest edge.
+pub fn Seabed.depth(self, point: Vector) -> F64 {
+  (column, across) = find_cell(point.x / @spacing_m, @depths_m[0].size - 1)
+  (row, down) = find_cell((@extent().y - point.y) / @spacing_m, @depths_m.size - 1)
+  north = mix(@depths_m[row][column], @depths_m[row][column + 1], across)
+  south = mix(@depths_m[row + 1][column], @depths_m[row + 1][column + 1], across)
+  mix(north, south, down)
+}
+
+// Returns the nearest of `cells` cells, and how far through it the coordinate is, from 0 to 1.
+fn find_cell(coordinate: F64, cells: Int) -> (Int, F64) {
+  cell = coordinate.floor().to_int_clamped(0, cells - 1)
+  (cell, (coordinate - F64(cell)).clamp(0.0, 1.0))
+}
+
+test "depths slope between soundings, and stay level beyond the edge" {
+  seabed = Seabed { spacing_m: 10.0, depths_m: [[-2.0, 0.0, 2.0], [4.0, 6.0, 12.0]] }
+  expect seabed.depth(Vector { x: 0.0, y: 0.0 }) == 4.0
+  expect seabed.depth(Vector { x: 20.0, y: 10.0 }) == 2.0
+  expect seabed.depth(Vector { x: 15.0, y: 5.0 }) == 5.0
+  expect seabed.depth(Vector { x: -50.0, y: 5.0 }) == 1.0
+  expect seabed.covers(Vector { x: 20.0, y: 10.0 })
+  expect not seabed.covers(Vector { x: 10.0, y: 20.0 })
+}
+
+test "a chart has to be a grid" {
+  rows = each("[]", "[[1, 2]]", "[[1], [2]]", "[[1, 2], [3]]")
+  expect json.decode<Seabed>(`{"spacing_m": 10, "depths_m": ` + rows + "}") fails json.Error { .. }
+}
