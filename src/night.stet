@@ -1,0 +1,87 @@
+// The wind, current and tide in each frame, filled in between the times that the instructor gives.
+import json { Json }
+import time { TimeOfDay }
+import ./position { Position, Vector, millimeters, mix, toward }
+import ./seabed { Seabed }
+
+// Every step of the simulation is a frame, so nothing is simulated that isn't also checked.
+pub const frame_length = 2s
+pub const knot = 1852.0 / 3600.0
+
+type Bearing = F64 where 0.0 <= it <= 360.0, "must be 0 to 360"
+type WindSpeed = F64 where 0.0 <= it <= 200.0, "must be 0 to 200"
+type CurrentSpeed = F64 where 0.0 <= it <= 20.0, "must be 0 to 20"
+type Tide = F64 where -20.0 <= it <= 20.0, "must be -20 to 20"
+
+pub data Reading {
+  time: TimeOfDay,
+  wind_knots: WindSpeed,
+  wind_from: Bearing,
+  current_knots: CurrentSpeed,
+  current_to: Bearing,
+  tide_m: Tide,
+}
+
+pub Reading is Json
+
+// Times have no dates, so one that's out of order shows up as a night of more than a day.
+pub type Weather = List<Reading>
+  where is_one_night(it), "needs at least 2 times, in order and within 24 hours"
+
+fn is_one_night(readings: [Reading]) -> Bool {
+  var total = 0s
+  for i in 1..readings.size { total += time_between(readings[i - 1], readings[i]) }
+  readings.size >= 2 and total <= 24h
+}
+
+// How long it is until the clock next shows the later reading's time.
+fn time_between(earlier: Reading, later: Reading) -> Duration {
+  difference = Duration.from_ms(later.time.ms_since_midnight() - earlier.time.ms_since_midnight())
+  if difference > 0s { difference } else { difference + 24h }
+}
+
+// The wind and the current are velocities, in meters per second.
+pub data Conditions { wind: Vector, current: Vector, tide: F64 }
+
+fn Reading.current(self) -> Vector { toward(@current_to) * (@current_knots * knot) }
+
+// The wind keeps blowing as it turns the shorter way, but a current that reverses goes slack.
+fn blend(earlier: Reading, later: Reading, share: F64) -> Conditions {
+  veer = 180.0 - (180.0 + earlier.wind_from - later.wind_from).floor_mod(360.0)
+  wind_speed = mix(earlier.wind_knots, later.wind_knots, share) * knot
+  Conditions {
+    wind: -toward(earlier.wind_from + veer * share) * wind_speed,
+    current: earlier.current().mix(later.current(), share),
+    tide: mix(earlier.tide_m, later.tide_m, share),
+  }
+}
+
+pub data Night { seabed: Seabed, start: TimeOfDay, frames: List<Conditions> } where frames.size > 0
+
+pub fn Night.new(seabed: Seabed, weather: Weather) -> Night {
+  var frames = List<Conditions>(), since_reading = 0s
+  for i in 1..weather.size {
+    interval = time_between(weather[i - 1], weather[i])
+    while since_reading <= interval {
+      share = since_reading.float_seconds() / interval.float_seconds()
+      frames.push(blend(weather[i - 1], weather[i], share))
+      since_reading += frame_length
+    }
+
+    since_reading -= interval
+  }
+
+  Night { seabed, start: weather[0].time, frames }
+}
+
+// The depth of water in meters, which is negative on dry land.
+pub fn Night.water(self, point: Vector, frame: Int) -> F64 {
+  @seabed.depth(point) + @frames[frame].tide
+}
+
+// The height that a chain has to climb from its anchor, in millimeters.
+pub fn Night.depth_over(self, anchor: Position, frame: Int) -> Int {
+  max(millimeters(@water(anchor.point(), frame)), 0)
+}
+
+pub fn Night.clock(self, frame: Int) -> TimeOfDay { @start.plus(frame_length * frame) }
