@@ -1,5 +1,6 @@
 // Small anchorages for the other modules' tests.
 import time { TimeOfDay }
+import ./boat { Boat }
 import ./night { Reading }
 import ./seabed { Seabed }
 
@@ -21,5 +22,19 @@ pub fn at(
     current_knots: current.0,
     current_to: current.1,
     tide_m: tide,
+  }
+}
+
+pub fn yacht(name: Str = "Tern") -> Boat {
+  Boat {
+    name,
+    length_m: 10.0,
+    beam_m: 3.0,
+    draft_m: 1.5,
+    weight_kg: 5000.0,
+    follows_wind: 0.5,
+    chain_m: 30.0,
+    chain_kg_per_m: 1.4,
+    hold_kg: 500.0,
   }
 }

@@ -3,7 +3,7 @@ import json { Json }
 import ./position { Vector, mix }
 
 // Meters below chart datum, so land and drying banks are negative.
-type Sounding = F64 where -1000.0 <= it <= 1000.0, "must be -1000 to 1000"
+pub type Sounding = F64 where -1000.0 <= it <= 1000.0, "must be -1000 to 1000"
 type Spacing = F64 where 1.0 <= it <= 10_000.0, "must be 1 to 10000"
 
 // The rows read like a map, with north at the top and west on the left.

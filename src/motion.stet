@@ -1,0 +1,136 @@
+// Moves one boat through the night. Her mass is at her bow, where the chain pulls, and her hull
+// swings behind it like a weathervane. Boats don't push each other, so each is simulated alone.
+import ./boat { Boat, Resistance }
+import ./night { Conditions, Night, frame_length }
+import ./position { Position, Vector, is_within_reach, millimeters, tether, toward, turn }
+
+// The keel sinks this many meters into the bottom before she's stuck fast.
+const mud_depth = 0.1
+
+// An anchor is lifted when the water is deeper than its chain is long.
+pub type Grip = holding | dragging | lifted
+
+// `heading` is a unit vector from stern to bow, and `pull` is in newtons.
+pub data Pose { anchor: Position, bow: Position, heading: Vector, pull: F64, grip: Grip }
+
+// A boat, and her pose in each frame.
+pub data Track { boat: Boat, poses: List<Pose> }
+
+// The point on her centerline that's this far behind the bow.
+pub fn Pose.aft(self, distance: F64) -> Vector { @bow.point() - @heading * distance }
+
+pub fn Pose.span(self) -> F64 { (@bow.point() - @anchor.point()).length() }
+
+// The least water under her keel, sounded from bow to stern at least four times per chart cell.
+pub fn clearance(night: Night, boat: Boat, pose: Pose, frame: Int) -> F64 {
+  steps = 2 * (2 * millimeters(boat.length_m)).ceil_div(millimeters(night.seabed.spacing_m))
+  var least = F64.infinity()
+  for step in 0..=steps {
+    least = min(least, night.water(pose.aft(boat.length_m * F64(step) / F64(steps)), frame))
+  }
+
+  least - boat.draft_m
+}
+
+pub fn Track.is_aground(self, night: Night, frame: Int) -> Bool {
+  clearance(night, @boat, @poses[frame], frame) < 0.0
+}
+
+pub spec fn is_tethered(night: Night, boat: Boat, pose: Pose, frame: Int) -> Bool {
+  depth = night.depth_over(pose.anchor, frame)
+  is_within_reach(pose.bow, pose.anchor, millimeters(boat.chain_m), depth)
+}
+
+pub fn simulate(night: Night, boat: Boat, anchor: Position) -> Track {
+  claim identical(result.boat, boat) and result.poses.size == night.frames.size
+
+  // No boat gets farther from her anchor than her chain allows at that depth.
+  claim every frame, pose in result.poses { is_tethered(night, boat, pose, frame) }
+
+  resistance = boat.resistance()
+  var pose = settle(night, boat, anchor), velocity = Vector.zero(), poses = List<Pose>()
+  for frame in 0..night.frames.size {
+    if frame > 0 {
+      advance(edit pose, edit velocity, night, frame, boat, resistance)
+    }
+
+    // The solver already keeps her in reach, apart from its rounding and from an anchor that has
+    // just slid into deeper water.
+    depth = night.depth_over(pose.anchor, frame)
+    pose.bow = tether(pose.bow, pose.anchor, millimeters(boat.chain_m), depth)
+    poses.push(pose)
+  }
+
+  Track { boat, poses }
+}
+
+// She begins the night having fallen back on her chain, or as far as the first shoal on the way.
+fn settle(night: Night, boat: Boat, anchor: Position) -> Pose {
+  force = boat.resistance().load(night.frames[0], Vector.zero()).force
+  heading = (-force).normalize() else toward(0.0)
+  var pose = Pose { anchor, bow: anchor, heading, pull: 0.0, grip: :holding }
+  chain = boat.chain(night.depth_over(anchor, 0)) else return Pose { ..pose, grip: :lifted }
+
+  pull = min(force.length(), boat.hold())
+  span = chain.span(pull)
+  for step in 1..=1000 {
+    if clearance(night, boat, pose, 0) < 0.0 { return pose }
+    pose.bow = Position.nearest(anchor.point() - heading * (span * F64(step) / 1000.0))
+  }
+
+  Pose { ..pose, pull, grip: if force.length() > boat.hold() { :dragging } else { :holding } }
+}
+
+fn advance(
+  edit pose: Pose,
+  edit velocity: Vector,
+  night: Night,
+  frame: Int,
+  boat: Boat,
+  resistance: Resistance,
+) {
+  seconds = frame_length.float_seconds()
+  conditions = night.frames[frame]
+  freedom = (1.0 + clearance(night, boat, pose, frame) / mud_depth).clamp(0.0, 1.0)
+  pose.heading = swing(pose.heading, boat.length_m, resistance, conditions, seconds * freedom)
+
+  // `response` is the speed that one newton adds in this frame. Counting the damping as more mass
+  // keeps a light boat from overshooting.
+  load = resistance.load(conditions, velocity)
+  response = freedom * seconds / (boat.weight_kg + load.damping * seconds)
+  velocity = velocity * freedom + load.force * response
+  unchecked = pose.bow.point() + velocity * seconds
+
+  chain = boat.chain(night.depth_over(pose.anchor, frame)) else {
+    bow = Position.nearest(unchecked)
+    pose = Pose { ..pose, anchor: bow, bow, pull: 0.0, grip: :lifted }
+    return
+  }
+
+  offset = unchecked - pose.anchor.point()
+  outward = offset.normalize_or_zero()
+  pose = match chain.strain(offset.length(), response * seconds, boat.hold(), pose.pull) {
+    :holds(pull) => Pose { ..pose, pull, grip: :holding }
+    :drags => Pose { ..pose, pull: boat.hold(), grip: :dragging }
+  }
+
+  velocity -= outward * (pose.pull * response)
+  pose.bow = Position.nearest(pose.bow.point() + velocity * seconds)
+  if pose.grip is :dragging {
+    pose.anchor = Position.nearest(pose.bow.point() - outward * chain.span(pose.pull))
+  }
+}
+
+// Turns her bow toward the load. It takes about as long as drifting her own length would.
+fn swing(
+  heading: Vector,
+  length: F64,
+  resistance: Resistance,
+  conditions: Conditions,
+  seconds: F64,
+) -> Vector {
+  force = resistance.load(conditions, Vector.zero()).force
+  drift = (force.length() / resistance.water).sqrt() * seconds
+  degrees = turn(heading, -force) * drift / (drift + length)
+  heading.rotate(toward(90.0 + degrees))
+}

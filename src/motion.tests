@@ -1,0 +1,105 @@
+import ./boat { kilograms }
+import ./samples { at, level, yacht }
+import ./seabed { Seabed, Sounding }
+
+const middle = Position { east: 200_000, north: 200_000 }
+
+fn steady(seabed: Seabed, wind: (F64, F64), current: (F64, F64) = (0.0, 0.0)) -> Night {
+  Night(seabed, [at("20:00", wind, current), at("20:10", wind, current)])
+}
+
+fn Track.end(self) -> Pose { @poses[@poses.size - 1] }
+
+test "in a steady wind she lies still, downwind and facing her anchor" {
+  track = simulate(steady(level(6.0), wind: (30.0, 270.0)), yacht(), middle)
+  expect track.poses.all(pose => (pose.bow.east - track.end().bow.east).abs() <= 5)
+  expect track.end().bow.north == middle.north and 229_000 < track.end().bow.east < 229_394
+  expect track.end().heading.x.is_near(-1.0, 1e-9)
+
+  // Half of 1.225 kg/m³, times 10 m², times (15.43 m/s)².
+  expect track.end().pull.is_near(1459.0, 2.0)
+}
+
+test "with the wind against the tide, two boats lie opposite ways" {
+  night = steady(level(6.0), wind: (12.0, 270.0), current: (1.0, 270.0))
+  expect simulate(night, Boat { ..yacht(), follows_wind: 0.9 }, middle).end().bow.east > 224_000
+  expect simulate(night, Boat { ..yacht(), follows_wind: 0.1 }, middle).end().bow.east < 176_000
+}
+
+test "in a flat calm nothing moves" {
+  track = simulate(steady(level(6.0), wind: (0.0, 0.0)), yacht(), middle)
+  expect track.poses.all(pose => pose.bow == track.end().bow and pose.pull < 0.1)
+}
+
+test "a load of 149 kg drags an anchor that holds 147, and not one that holds 151" {
+  night = steady(level(6.0), wind: (30.0, 270.0))
+  held = simulate(night, Boat { ..yacht(), hold_kg: 151.0 }, middle)
+  expect held.poses.all(pose => pose.anchor == middle and pose.grip is :holding)
+
+  dragged = simulate(night, Boat { ..yacht(), hold_kg: 147.0 }, middle)
+  expect dragged.poses.all(pose => pose.grip is :dragging)
+  expect kilograms(dragged.end().pull).is_near(147.0, 1e-9)
+  expect dragged.end().anchor.east > 210_000 and dragged.end().anchor.north == middle.north
+}
+
+test "a rising tide lifts the anchor of a short chain" {
+  wind = (5.0, 0.0)
+  night = Night(level(6.0), [at("20:00", wind), at("21:00", wind, tide: 2.0)])
+  track = simulate(night, Boat { ..yacht(), chain_m: 7.0 }, middle)
+  expect track.poses.find_where(pose => pose.grip is :lifted) == 900
+  expect track.end().anchor == track.end().bow and track.end().bow.north < 0
+}
+
+test "she stops on a lee shore, and comes off when the wind turns" {
+  beach = Seabed { spacing_m: 400.0, depths_m: [[-17.0, -17.0], [23.0, 23.0]] }
+  night = Night(beach, [
+    at("20:00", wind: (15.0, 90.0)),
+    at("20:10", wind: (15.0, 170.0)),
+    at("20:30", wind: (15.0, 0.0)),
+    at("21:00", wind: (15.0, 0.0)),
+  ])
+  track = simulate(night, yacht(), middle)
+  expect not track.is_aground(night, 0) and track.is_aground(night, 300)
+  expect clearance(night, yacht(), track.poses[300], 300) > -0.11
+  expect not track.is_aground(night, 1800)
+}
+
+test "a rock between her bow and her middle is found" {
+  var depths: List<List<Sounding>> = List.filled(2, List.filled(12, 5.0))
+  for edit row in depths { row[3] = 1.0 }
+  night = steady(Seabed { spacing_m: 1.0, depths_m: depths }, wind: (0.0, 0.0))
+  corner = Position { east: 0, north: 0 }
+  pose = Pose { anchor: corner, bow: corner, heading: toward(270.0), pull: 0.0, grip: :holding }
+  expect clearance(night, yacht(), pose, 0).is_near(-0.5, 1e-9)
+}
+
+type Knots = Int where 0 <= it <= 60
+type Bearing = Int where 0 <= it <= 360
+type Weight = Int where 1 <= it <= 100_000
+type Hold = Int where 1 <= it <= 2000
+type ChainLength = Int where 1 <= it <= 100
+type Tide = Int where -8 <= it <= 8
+
+test "on a level bottom the solver needs no tether, and an anchor only moves at its hold" (
+  winds: [(Knots, Bearing); 2],
+  current: (Knots, Bearing),
+  tide: Tide,
+  weight: Weight,
+  hold: Hold,
+  chain: ChainLength,
+) {
+  night = Night(level(6.0), [
+    at("20:00", (F64(winds[0].0), F64(winds[0].1)), (F64(current.0) / 20.0, F64(current.1))),
+    at("20:05", (F64(winds[1].0), F64(winds[1].1)), tide: F64(tide)),
+  ])
+  boat = Boat { ..yacht(), weight_kg: F64(weight), hold_kg: F64(hold), chain_m: F64(chain) }
+  var pose = settle(night, boat, middle), velocity = Vector.zero()
+  for frame in 1..=150 {
+    anchor = pose.anchor
+    advance(edit pose, edit velocity, night, frame, boat, boat.resistance())
+    depth = (6.0 + F64(tide * frame) / 150.0).clamp(0.0, boat.chain_m)
+    expect pose.span().hypot(depth) <= boat.chain_m + 0.002
+    expect pose.pull <= boat.hold() and pose.heading.length().is_near(1.0, 1e-9)
+    expect pose.anchor == anchor or pose.pull == boat.hold() or depth > boat.chain_m - 0.001
+  }
+}
