@@ -9,7 +9,7 @@ const gravity = 9.81
 const air_density = 1.225
 const steel_weight_in_water = 0.87
 
-type Name = Text where is_name(it), "must be one line that isn't blank"
+pub type Name = Text where is_name(it), "must be one line that isn't blank"
 type Length = F64 where 1.0 <= it <= 500.0, "must be 1 to 500"
 type Beam = F64 where 0.1 <= it <= 100.0, "must be 0.1 to 100"
 type Draft = F64 where 0.01 <= it <= 50.0, "must be 0.01 to 50"

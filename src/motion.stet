@@ -36,6 +36,11 @@ pub fn Track.is_aground(self, night: Night, frame: Int) -> Bool {
   clearance(night, @boat, @poses[frame], frame) < 0.0
 }
 
+pub fn Track.is_off_chart(self, night: Night, frame: Int) -> Bool {
+  pose = @poses[frame]
+  not (night.seabed.covers(pose.bow.point()) and night.seabed.covers(pose.aft(@boat.length_m)))
+}
+
 pub spec fn is_tethered(night: Night, boat: Boat, pose: Pose, frame: Int) -> Bool {
   depth = night.depth_over(pose.anchor, frame)
   is_within_reach(pose.bow, pose.anchor, millimeters(boat.chain_m), depth)

@@ -3,6 +3,7 @@ import json { Json }
 import time { TimeOfDay }
 import ./position { Position, Vector, millimeters, mix, toward }
 import ./seabed { Seabed }
+import ./spells { Spell }
 
 // Every step of the simulation is a frame, so nothing is simulated that isn't also checked.
 pub const frame_length = 2s
@@ -85,3 +86,7 @@ pub fn Night.depth_over(self, anchor: Position, frame: Int) -> Int {
 }
 
 pub fn Night.clock(self, frame: Int) -> TimeOfDay { @start.plus(frame_length * frame) }
+
+pub fn Night.when(self, is_so: fn(Int) -> Bool) -> List<Spell> {
+  spells.find(List.filled_by(@frames.size, frame => is_so(frame)))
+}

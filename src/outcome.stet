@@ -1,0 +1,24 @@
+// All that happened in a night. The report and the picture are both made from this.
+import parallel
+import ./approaches { Approach }
+import ./motion { Track }
+import ./night { Night }
+import ./scenario { Scenario }
+
+pub data Outcome {
+  title: Text,
+  close_m: F64,
+  night: Night,
+  fleet: List<Track>,
+  approaches: List<Approach>,
+}
+
+pub fn Outcome.new(scenario: Scenario) -> Outcome {
+  night = Night(scenario.seabed, scenario.weather)
+  fleet = parallel.map(scenario.boats, anchored => {
+    motion.simulate(night, anchored.boat.value, anchored.anchor.position())
+  })
+
+  log = approaches.log(fleet, scenario.close_m)
+  Outcome { title: scenario.title, close_m: scenario.close_m, night, fleet, approaches: log }
+}

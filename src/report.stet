@@ -1,0 +1,133 @@
+// The night in words.
+import unicode { Align }
+import ./approaches
+import ./boat { kilograms }
+import ./motion { Track }
+import ./night { Night, frame_length }
+import ./outcome { Outcome }
+import ./spells { Spell }
+
+type Row = List<Text>
+
+pub fn write(outcome: Outcome) -> Text {
+  sections: List<Text> = [
+    heading(outcome),
+    boats(outcome),
+    close_approaches(outcome),
+    troubles(outcome),
+  ]
+  sections.join("\n")
+}
+
+fn heading(outcome: Outcome) -> Text {
+  night = outcome.night
+  last = night.frames.size - 1
+  """
+    {outcome.title}
+    {night.clock(0)} to {night.clock(last)}, in frames 0 to {last}, {frame_length} apart
+
+    """
+}
+
+// A table whose first `words` columns are words, and the rest numbers.
+fn section(title: Str, header: Row, words: Int, rows: [Row]) -> Text {
+  if rows.is_empty() { return "{title}: none\n" }
+
+  alignments = List.filled_by(header.size, i => if i < words { Align.left } else { Align.right })
+  var all_rows: List<Row> = [header]
+  all_rows.extend(rows)
+  lines = unicode.format_table(all_rows, alignments).lines().map(line => "  {line}\n")
+  "{title}:\n{lines.join("")}"
+}
+
+// Rounds down, so that a gap just under the limit isn't shown as the limit itself.
+pub fn gap_text(gap: F64) -> Text {
+  if gap == 0.0 { "touching" } else { "{((gap * 10.0).floor() / 10.0).to_fixed(1)} m" }
+}
+
+fn spell_cells(night: Night, spell: Spell) -> Row {
+  ["{spell.first}-{spell.last}", "{night.clock(spell.first)}-{night.clock(spell.last)}"]
+}
+
+fn boats(outcome: Outcome) -> Text {
+  header: Row = ["boat", "chain", "farthest out", "most pull", "hold", "least under keel"]
+  section("Boats", header, 1, outcome.fleet.map(track => boat_row(outcome.night, track)))
+}
+
+fn boat_row(night: Night, track: Track) -> Row {
+  var span = 0.0, pull = 0.0, clearance = F64.infinity()
+  for frame, pose in track.poses {
+    span = max(span, pose.span())
+    pull = max(pull, pose.pull)
+    clearance = min(clearance, motion.clearance(night, track.boat, pose, frame))
+  }
+
+  [
+    track.boat.name,
+    "{track.boat.chain_m.to_fixed(1)} m",
+    "{span.to_fixed(1)} m",
+    "{kilograms(pull).to_fixed(0)} kg",
+    "{track.boat.hold_kg.to_fixed(0)} kg",
+    "{clearance.to_fixed(2)} m",
+  ]
+}
+
+fn close_approaches(outcome: Outcome) -> Text {
+  rows = outcome.approaches.map(entry => {
+    one = outcome.fleet[entry.one]
+    other = outcome.fleet[entry.other]
+    var row: Row = [one.boat.name, other.boat.name]
+    row += spell_cells(outcome.night, entry.frames)
+    row.push(gap_text(approaches.least_gap(one, other, entry.frames)))
+    row
+  })
+
+  title = "Close approaches (hulls under {outcome.close_m} m apart)"
+  section(title, ["boat", "neighbor", "frames", "time", "closest"], 2, rows)
+}
+
+fn troubles(outcome: Outcome) -> Text {
+  var rows = List<Row>()
+  for track in outcome.fleet {
+    for (what, spell) in troubles_of(outcome.night, track) {
+      start: Row = [track.boat.name, what]
+      rows.push(start + spell_cells(outcome.night, spell))
+    }
+  }
+
+  section("Dragging and grounding", ["boat", "what", "frames", "time"], 2, rows)
+}
+
+fn troubles_of(night: Night, track: Track) -> List<(Text, Spell)> {
+  poses = track.poses
+  var found = List<(Text, Spell)>()
+
+  // An anchor often slips and catches many times over, which makes one line and not hundreds.
+  if overall(night.when(frame => poses[frame].grip is not :holding)) is some(spell) {
+    var moved = 0.0
+    for frame in 1..poses.size {
+      moved += (poses[frame].anchor.point() - poses[frame - 1].anchor.point()).length()
+    }
+
+    found.push(("drags {moved.to_fixed(1)} m", spell))
+  }
+
+  if overall(night.when(frame => poses[frame].grip is :lifted)) is some(spell) {
+    found.push(("anchor off the bottom", spell))
+  }
+
+  if overall(night.when(frame => track.is_off_chart(night, frame))) is some(spell) {
+    found.push(("off the chart", spell))
+  }
+
+  for spell in night.when(frame => track.is_aground(night, frame)) {
+    found.push(("aground", spell))
+  }
+
+  found.sort_by(((_, spell)) => spell.first)
+  found
+}
+
+fn overall(spells: [Spell]) -> Spell? {
+  Spell { first: (try spells.first()).first, last: (try spells.last()).last }
+}
