@@ -58,5 +58,10 @@
       "length_m": 10.5, "beam_m": 3.5, "draft_m": 1.8, "weight_kg": 6000, "follows_wind": 0.7,
       "chain_m": 28, "chain_kg_per_m": 1.4, "hold_kg": 500
     }
-  ]
+  ],
+  "newcomer": {
+    "name": "Latecomer",
+    "length_m": 10, "beam_m": 3.3, "draft_m": 1.7, "weight_kg": 5500, "follows_wind": 0.5,
+    "chain_m": 28, "chain_kg_per_m": 1.4, "hold_kg": 500
+  }
 }

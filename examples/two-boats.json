@@ -16,5 +16,11 @@
       "length_m": 11, "beam_m": 3.4, "draft_m": 1.9, "weight_kg": 11000, "follows_wind": 0.1,
       "chain_m": 30, "chain_kg_per_m": 2.2, "hold_kg": 600
     }
-  ]
+  ],
+  "newcomer": {
+    "name": "Latecomer",
+    "length_m": 10, "beam_m": 3.3, "draft_m": 1.7, "weight_kg": 5500, "follows_wind": 0.5,
+    "chain_m": 28, "chain_kg_per_m": 1.4, "hold_kg": 500,
+    "spots": [{"east": 80, "north": 55}, {"east": 150, "north": 45}, {"east": 190, "north": 50}]
+  }
 }

@@ -22,6 +22,13 @@ const two_boats_report = """
 
   Dragging and grounding: none
 
+  Spots for Latecomer (1 clear of 3 tried):
+    spot                    verdict
+    80 m east, 55 m north   close to Meringue in frame 6844, at 01:48:08
+    150 m east, 45 m north  clear, with 28.0 m to the nearest boat
+    190 m east, 50 m north  swings off the chart in frame 0, at 22:00:00
+  Suggested spot: 150 m east, 45 m north
+
   """
 
 test "the report names both boats of a close approach, and its frames" with scenarios {
@@ -44,6 +51,14 @@ test "the report tells of dragging, drifting and grounding" with scenarios {
   })
 }
 
+test "no spot is suggested when none is clear" with scenarios {
+  with_tool(() => {
+    write_file("night.json", two_boats.replace(`"draft_m": 1.7`, `"draft_m": 9`))
+    expect run_command("night.json").stdout
+      .ends_with("aground in frame 0, at 22:00:00\nNo spot can be suggested.\n")
+  })
+}
+
 test "a mistake in the scenario is named" with scenarios {
   (right, wrong, message) = each(
     (`"chain_m": 30`, `"chain_m": -3`, `"boats[0].chain_m": must be 1 to 2000`),
@@ -53,6 +68,12 @@ test "a mistake in the scenario is named" with scenarios {
     ("02:00", "25:00", `"weather[1].time": must be a time of day, such as 09:30`),
     ("Petrel", " ", `"boats[1].name": must be one line that isn't blank`),
     ("Petrel", `Pet\nrel`, `"boats[1].name": must be one line that isn't blank`),
+    ("Latecomer", "Petrel", "two boats are named Petrel"),
+    (
+      "190",
+      "-1",
+      "the spot at -1 m east, 50 m north is off the chart, which covers 0 to 200 m east and 0 to 100 m north",
+    ),
     ("Petrel", "meringue", "two boats are named meringue"),
     (
       `"east": 110`,

@@ -48,6 +48,7 @@ pub spec fn is_tethered(night: Night, boat: Boat, pose: Pose, frame: Int) -> Boo
 
 pub fn simulate(night: Night, boat: Boat, anchor: Position) -> Track {
   claim identical(result.boat, boat) and result.poses.size == night.frames.size
+  claim result.poses[0].anchor == anchor
 
   // No boat gets farther from her anchor than her chain allows at that depth.
   claim every frame, pose in result.poses { is_tethered(night, boat, pose, frame) }
@@ -55,6 +56,9 @@ pub fn simulate(night: Night, boat: Boat, anchor: Position) -> Track {
   resistance = boat.resistance()
   var pose = settle(night, boat, anchor), velocity = Vector.zero(), poses = List<Pose>()
   for frame in 0..night.frames.size {
+    invariant poses.size == frame
+      and anchor == if frame == 0 { pose.anchor } else { poses[0].anchor }
+
     if frame > 0 {
       advance(edit pose, edit velocity, night, frame, boat, resistance)
     }
@@ -71,6 +75,8 @@ pub fn simulate(night: Night, boat: Boat, anchor: Position) -> Track {
 
 // She begins the night having fallen back on her chain, or as far as the first shoal on the way.
 fn settle(night: Night, boat: Boat, anchor: Position) -> Pose {
+  claim result.anchor == anchor
+
   force = boat.resistance().load(night.frames[0], Vector.zero()).force
   heading = (-force).normalize() else toward(0.0)
   var pose = Pose { anchor, bow: anchor, heading, pull: 0.0, grip: :holding }

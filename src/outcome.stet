@@ -4,6 +4,7 @@ import ./approaches { Approach }
 import ./motion { Track }
 import ./night { Night }
 import ./scenario { Scenario }
+import ./spots { Search }
 
 pub data Outcome {
   title: Text,
@@ -11,6 +12,7 @@ pub data Outcome {
   night: Night,
   fleet: List<Track>,
   approaches: List<Approach>,
+  search: Search?,
 }
 
 pub fn Outcome.new(scenario: Scenario) -> Outcome {
@@ -20,5 +22,18 @@ pub fn Outcome.new(scenario: Scenario) -> Outcome {
   })
 
   log = approaches.log(fleet, scenario.close_m)
-  Outcome { title: scenario.title, close_m: scenario.close_m, night, fleet, approaches: log }
+  search = scenario.newcomer.map(newcomer => {
+    listed = newcomer.spots.map(spot => spot.position())
+    candidates = if listed.is_empty() { spots.grid(night.seabed) } else { listed }
+    spots.search(night, fleet, scenario.close_m, newcomer.boat.value, candidates)
+  })
+
+  Outcome {
+    title: scenario.title,
+    close_m: scenario.close_m,
+    night,
+    fleet,
+    approaches: log,
+    search,
+  }
 }

@@ -5,17 +5,24 @@ import ./boat { kilograms }
 import ./motion { Track }
 import ./night { Night, frame_length }
 import ./outcome { Outcome }
+import ./position { Position, meters }
 import ./spells { Spell }
+import ./spots { Search, Trial }
+
+// A longer list of spots is cut down to its roomiest few.
+const most_spots_listed = 20
+const roomiest_listed = 5
 
 type Row = List<Text>
 
 pub fn write(outcome: Outcome) -> Text {
-  sections: List<Text> = [
+  var sections: List<Text> = [
     heading(outcome),
     boats(outcome),
     close_approaches(outcome),
     troubles(outcome),
   ]
+  if outcome.search is some(search) { sections.push(newcomer(outcome, search)) }
   sections.join("\n")
 }
 
@@ -130,4 +137,47 @@ fn troubles_of(night: Night, track: Track) -> List<(Text, Spell)> {
 
 fn overall(spells: [Spell]) -> Spell? {
   Spell { first: (try spells.first()).first, last: (try spells.last()).last }
+}
+
+pub fn place_text(place: Position) -> Text {
+  "{meters(place.east)} m east, {meters(place.north)} m north"
+}
+
+fn newcomer(outcome: Outcome, search: Search) -> Text {
+  clear = spots.ranked(search.trials)
+  listed = if search.trials.size <= most_spots_listed {
+    search.trials[..]
+  } else {
+    clear.first_items(roomiest_listed)
+  }
+
+  rows = listed.map(trial => spot_row(outcome, trial))
+  title = "Spots for {search.boat.name} ({clear.size} clear of {search.trials.size} tried)"
+  advice = match search.suggestion {
+    some(track) => "Suggested spot: {place_text(track.poses[0].anchor)}\n"
+    none => "No spot can be suggested.\n"
+  }
+
+  section(title, ["spot", "verdict"], 2, rows) + advice
+}
+
+fn spot_row(outcome: Outcome, trial: Trial) -> Row {
+  [place_text(trial.anchor), verdict_text(outcome, trial)]
+}
+
+pub fn verdict_text(outcome: Outcome, trial: Trial) -> Text {
+  match trial.verdict {
+    :clear(room) if room.is_finite() => "clear, with {gap_text(room)} to the nearest boat"
+    :clear(_) => "clear"
+    :refused(frame, trouble) => {
+      what: Text = match trouble {
+        :aground => "aground"
+        :close_to(neighbor) => "close to {outcome.fleet[neighbor].boat.name}"
+        :drags => "drags"
+        :off_chart => "swings off the chart"
+      }
+
+      "{what} in frame {frame}, at {outcome.night.clock(frame)}"
+    }
+  }
 }

@@ -14,12 +14,16 @@ pub data Place is Json { east: F64, north: F64 }
 
 pub data AnchoredBoat is Json { boat: format.Flat<Boat>, anchor: Place }
 
+// With no `spots`, a grid over the chart is tried.
+pub data Newcomer is Json { boat: format.Flat<Boat>, spots: List<Place> = [] }
+
 pub data Scenario is Json {
   title: Name = "A Night at Anchor",
   close_m: Gap = 5.0,
   seabed: Seabed,
   weather: Weather,
   boats: List<AnchoredBoat>,
+  newcomer: Newcomer?,
 }
 
 pub data Invalid { message: Text }
@@ -36,6 +40,13 @@ pub fn parse(source: [u8]) -> Scenario {
     name = anchored.boat.value.name
     add_name(edit names, name)
     check_charted(scenario.seabed, anchored.anchor, "the anchor of {name}")
+  }
+
+  if scenario.newcomer is some(newcomer) {
+    add_name(edit names, newcomer.boat.value.name)
+    for spot in newcomer.spots {
+      check_charted(scenario.seabed, spot, "the spot at {spot.east} m east, {spot.north} m north")
+    }
   }
 
   scenario
