@@ -1,5 +1,6 @@
 // These tests run the real main on a simulated machine.
-import server/scenarios { CommandResult, run_command, write_file }
+import server/scenarios { CommandResult, check_all_or_nothing, read_file, run_command, write_file }
+import ./drawing
 
 const two_boats: Str = embed "../examples/two-boats.json"
 
@@ -85,6 +86,49 @@ test "a mistake in the scenario is named" with scenarios {
     write_file("night.json", two_boats.replace(right, wrong))
     expect run_command("night.json")
       == CommandResult { exit_code: 1, stderr: "anchorage: {message}\n" }
+  })
+}
+
+fn drawn(options: Str) -> Text {
+  expect run_command("night.json -o night.svg {options}").exit_code == 0
+  read_file("night.svg") else panic("no picture was saved")
+}
+
+test "both boats have a halo from the first logged frame, and not before" with scenarios {
+  with_tool(() => {
+    halo = "fill='{drawing.close_color}' fill-opacity"
+    expect drawn("--from 6107 --to 6107").count(halo) == 0
+    expect drawn("--from 6108 --to 6108").count(halo) == 2
+  })
+}
+
+test "several frames are animated, and one is a still" with scenarios {
+  with_tool(() => {
+    expect drawn("--from 6000 --to 6200 --seconds 7").contains("dur='7s'")
+    expect not drawn("--to 0").contains("<animate")
+  })
+}
+
+test "a name can't add markup to the picture" with scenarios {
+  with_tool(() => {
+    write_file("night.json", two_boats.replace("Petrel", "<script>&"))
+    svg = drawn("--to 0")
+    expect svg.contains("&lt;script&gt;&amp;") and not svg.contains("<script")
+  })
+}
+
+test "bad options leave the files alone" with scenarios {
+  options = each("-o night.json", "-o night.svg --to 7201", "-o night.svg --from 5 --to 4")
+  with_tool(() => {
+    expect run_command("night.json {options}").exit_code == 2
+    expect read_file("night.json") == two_boats and read_file("night.svg") is none
+  })
+}
+
+test "whatever fails, the picture is saved whole or not at all" with scenarios {
+  with_tool(() => {
+    write_file("night.json", two_boats.replace("02:00", "22:01"))
+    check_all_or_nothing("night.json -o night.svg")
   })
 }
 

@@ -1,0 +1,83 @@
+// What the parts of the picture share: their colors, boxes and cast of boats.
+import markup
+import ./motion { Track }
+import ./outcome { Outcome }
+import ./position { Vector }
+import ./spells { Spell }
+import ./reel
+
+pub const paper = "#0b1220"
+pub const panel = "#131e33"
+pub const ink = "#e8eef7"
+pub const faint = "#93a4bd"
+pub const sand = "#a8976a"
+pub const wind_color = "#f1f5f9"
+pub const current_color = "#38d6e8"
+pub const clear_color = "#6ef3a0"
+pub const close_color = "#ff4d5e"
+pub const aground_color = "#ffb020"
+pub const dragging_color = "#e26bff"
+
+const boat_colors: List<Text> = [
+  "#ffd97a", "#ffa8c5", "#a9c8ff", "#ffab7a", "#d4ee8a", "#cdb4ff", "#96ece4", "#e6d5bd",
+]
+
+// A part of the picture, in pixels.
+pub data Area { x: F64, y: F64, width: F64, height: F64 }
+
+// Puts content in the area, with the origin at its top left, and cuts off what doesn't fit.
+pub fn Area.frame(self, content: Html) -> Html {
+  """
+    <svg x='{@x}' y='{@y}' width='{@width}' height='{@height}'>
+    <rect width='{@width}' height='{@height}' fill='{panel}'/>
+    {content}</svg>
+
+    """
+}
+
+// A boat in the picture, and the frames in which she's marked as being in each kind of trouble.
+pub data Actor {
+  track: read Track,
+  color: Text,
+  is_newcomer: Bool = false,
+  close: List<Spell> = [],
+  aground: List<Spell> = [],
+  dragging: List<Spell> = [],
+}
+
+// The fleet in its order, and then the newcomer at her suggested spot.
+pub fn cast(outcome: Outcome) -> List<Actor> {
+  night = outcome.night
+  var actors = List<Actor>()
+  for i, track in outcome.fleet {
+    logged = outcome.approaches.filter(entry => entry.one == i or entry.other == i)
+    actors.push(Actor {
+      track,
+      color: boat_colors[i % boat_colors.size],
+      close: night.when(frame => logged.any(entry => entry.frames.has(frame))),
+      aground: night.when(frame => track.is_aground(night, frame)),
+      dragging: night.when(frame => track.poses[frame].grip is not :holding),
+    })
+  }
+
+  if outcome.search is some(search) and search.suggestion is some(track) {
+    actors.push(Actor { track, color: clear_color, is_newcomer: true })
+  }
+
+  actors
+}
+
+pub fn xy(x: F64, y: F64) -> Vector { Vector { x, y } }
+
+pub fn placed(pixel: Vector, content: Html) -> Html {
+  "<g transform='translate({reel.points([pixel])})'>{content}</g>\n"
+}
+
+// The smallest of 1, 2, 5, 10, 20 and so on that's at least `least`.
+pub fn round_step(least: F64) -> F64 {
+  var power = 1.0
+  while 5.0 * power < least { power *= 10.0 }
+  if power >= least { power } else if 2.0 * power >= least { 2.0 * power } else { 5.0 * power }
+}
+
+expect [0.1, 1.5, 5.0, 6.0, 130.0].map(least => round_step(least)) == [1.0, 2.0, 5.0, 10.0, 200.0]
