@@ -10,6 +10,7 @@ import ./position { Position, Vector }
 import ./reel { Reel, points }
 import ./report
 import ./spots { Trial }
+import ./chart
 
 const anchor_shape = "M0 -4V5M-2.5 -2H2.5M-5 1Q-4 5 0 5Q4 5 5 1M0 -4a1.3 1.3 0 1 1 .01 0"
 
@@ -20,7 +21,7 @@ type View { outcome: read Outcome, reel: Reel, camera: Camera }
 
 pub fn draw(outcome: Outcome, actors: [Actor], reel: Reel, area: Area) -> Html {
   view = View { outcome, reel, camera: Camera(outcome, xy(area.width, area.height)) }
-  var layers = List<Html>()
+  var layers: List<Html> = [chart.draw(outcome.night, view.camera, reel)]
   if outcome.search is some(search) {
     for trial in search.trials { layers.push(view.spot(trial)) }
   }
@@ -37,7 +38,8 @@ fn View.spot(self, trial: Trial) -> Html {
   tip: Html =
     "<title>{report.place_text(trial.anchor)}: {report.verdict_text(@outcome, trial)}</title>"
   mark: Html = match trial.verdict {
-    :clear(_) => "<circle r='3.5' fill='{clear_color}'/>"
+    :clear(_) => "<circle r='8' fill='{clear_color}' fill-opacity='.15' stroke='{clear_color}' stroke-opacity='.6'/>"
+    :refused(_, _) if @outcome.night.depth_over(trial.anchor, 0) == 0 => return ""  // It's ashore.
     :refused(_, _) => "<path d='M-2 -2l4 4m0 -4l-4 4' stroke='{ink}' opacity='.25'/>"
   }
 
@@ -50,7 +52,7 @@ fn View.trails(self, actor: Actor) -> Html {
   anchor = @trail(frame => actor.track.poses[frame].anchor)
   """
     <polyline points='{bow}' fill='none' stroke='{actor.color}' opacity='.3'/>
-    <polyline points='{anchor}' fill='none' stroke='{dragging_color}' stroke-width='2' stroke-dasharray='1 5'/>
+    <polyline points='{anchor}' fill='none' stroke='{dragging_color}' stroke-width='2' stroke-dasharray='1 5' opacity='.6'/>
 
     """
 }

@@ -25,12 +25,14 @@ const boat_colors: List<Text> = [
 // A part of the picture, in pixels.
 pub data Area { x: F64, y: F64, width: F64, height: F64 }
 
-// Puts content in the area, with the origin at its top left, and cuts off what doesn't fit.
+// Puts content in the area, with the origin at its top left, and cuts off what doesn't fit. A
+// nested <svg> would do that too, but Chromium runs each of those on a clock of its own.
 pub fn Area.frame(self, content: Html) -> Html {
   """
-    <svg x='{@x}' y='{@y}' width='{@width}' height='{@height}'>
+    <clipPath id='area-{@x}-{@y}'><rect width='{@width}' height='{@height}' rx='8'/></clipPath>
+    <g transform='translate({@x} {@y})' clip-path='url(#area-{@x}-{@y})'>
     <rect width='{@width}' height='{@height}' fill='{panel}'/>
-    {content}</svg>
+    {content}</g>
 
     """
 }

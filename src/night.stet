@@ -90,3 +90,15 @@ pub fn Night.clock(self, frame: Int) -> TimeOfDay { @start.plus(frame_length * f
 pub fn Night.when(self, is_so: fn(Int) -> Bool) -> List<Spell> {
   spells.find(List.filled_by(@frames.size, frame => is_so(frame)))
 }
+
+// The least and the most that something comes to in the night.
+pub fn Night.range(self, value_at: fn(Int) -> F64) -> (F64, F64) {
+  var least = F64.infinity(), most = -F64.infinity()
+  for frame in 0..@frames.size {
+    value = value_at(frame)
+    least = min(least, value)
+    most = max(most, value)
+  }
+
+  (least, most)
+}

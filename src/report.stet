@@ -62,13 +62,10 @@ fn boats(outcome: Outcome) -> Text {
 }
 
 fn boat_row(night: Night, track: Track) -> Row {
-  var span = 0.0, pull = 0.0, clearance = F64.infinity()
-  for frame, pose in track.poses {
-    span = max(span, pose.span())
-    pull = max(pull, pose.pull)
-    clearance = min(clearance, motion.clearance(night, track.boat, pose, frame))
-  }
-
+  (_, span) = night.range(frame => track.poses[frame].span())
+  (_, pull) = night.range(frame => track.poses[frame].pull)
+  (clearance, _) =
+    night.range(frame => motion.clearance(night, track.boat, track.poses[frame], frame))
   [
     track.boat.name,
     "{track.boat.chain_m.to_fixed(1)} m",
