@@ -25,6 +25,8 @@ const boat_colors: List<Text> = [
 // A part of the picture, in pixels.
 pub data Area { x: F64, y: F64, width: F64, height: F64 }
 
+pub fn Area.bottom(self) -> F64 { @y + @height }
+
 // Puts content in the area, with the origin at its top left, and cuts off what doesn't fit. A
 // nested <svg> would do that too, but Chromium runs each of those on a clock of its own.
 pub fn Area.frame(self, content: Html) -> Html {

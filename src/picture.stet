@@ -1,18 +1,23 @@
 // Lays out the whole SVG.
 import markup
+import parallel
 import ./above
 import ./drawing { Area, faint, ink, paper }
 import ./outcome { Outcome }
 import ./reel { Reel }
 import ./report
+import ./side
 
 const width = 1440.0
 const margin = 16.0
+const gap = 8.0
 const above_area = Area { x: margin, y: 72.0, width: 832.0, height: 576.0 }
 
 pub fn draw(outcome: Outcome, reel: Reel) -> Text {
   actors = drawing.cast(outcome)
-  height = above_area.y + above_area.height + margin
+  areas = side_areas(actors.size)
+  sides = parallel.filled_by(actors.size, i => side.draw(outcome.night, actors[i], reel, areas[i]))
+  height = max(above_area.bottom(), areas.last()?.bottom() else 0.0) + margin
   svg: Html = """
     <svg xmlns='http://www.w3.org/2000/svg' viewBox='0 0 {width} {height}' style='background: #0b1220'
      font-family='Helvetica, Arial, sans-serif' font-size='12' stroke-linecap='round' stroke-linejoin='round'>
@@ -20,10 +25,25 @@ pub fn draw(outcome: Outcome, reel: Reel) -> Text {
     <rect width='{width}' height='{height}' fill='{paper}'/>
     {heading(outcome)}
     {above.draw(outcome, actors, reel, above_area)}
+    {sides}
     </svg>
 
     """
   svg.xml()
+}
+
+// The views from the side fill the right of the picture: a few large ones, or many small ones.
+fn side_areas(count: Int) -> List<Area> {
+  (columns, rows) = if count <= 2 { (1, 2) } else if count == 3 { (1, 3) } else { (2, 3) }
+  left = above_area.x + above_area.width + gap
+  across = ((width - margin - left + gap) / F64(columns)).floor()
+  down = ((above_area.height + gap) / F64(rows)).round()
+  List.filled_by(count, i => Area {
+    x: left + across * F64(i % columns),
+    y: above_area.y + down * F64(i / columns),
+    width: across - gap,
+    height: down - gap,
+  })
 }
 
 fn heading(outcome: Outcome) -> Html {

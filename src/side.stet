@@ -1,0 +1,162 @@
+// One boat from the side, to the same scale across and down. The view is unfolded at her bow: it
+// follows the chain from the anchor, and then her hull, whichever way that points.
+import markup
+import ./boat { Boat, kilograms }
+import ./drawing { Actor, Area, aground_color, dragging_color, faint, ink, paper, placed, xy }
+import ./motion { Pose }
+import ./night { Night }
+import ./position { Vector, mix }
+import ./reel { Reel, points }
+
+const floor_steps = 8
+const sag_steps = 12
+const caption_pixels = 46.0
+
+// In this module a point is meters along from the anchor, and meters above chart datum.
+fn floor_at(night: Night, pose: Pose, along: F64) -> Vector {
+  span = pose.span()
+  point = if along < span {
+    pose.anchor.point().mix(pose.bow.point(), along / span)
+  } else {
+    pose.aft(along - span)
+  }
+
+  xy(along, -night.seabed.depth(point))
+}
+
+fn floor_between(night: Night, pose: Pose, from: F64, to: F64) -> List<Vector> {
+  List.filled_by(
+    floor_steps + 1,
+    i => floor_at(night, pose, mix(from, to, F64(i) / F64(floor_steps))),
+  )
+}
+
+fn anchor_at(night: Night, boat: Boat, pose: Pose, frame: Int) -> Vector {
+  xy(0.0, max(-night.seabed.depth(pose.anchor.point()), night.frames[frame].tide - boat.chain_m))
+}
+
+// Her bow at the waterline. She's left standing on her keel as the tide falls away.
+fn bow_at(night: Night, boat: Boat, pose: Pose, frame: Int) -> Vector {
+  xy(pose.span(), night.frames[frame].tide - min(motion.clearance(night, boat, pose, frame), 0.0))
+}
+
+// The chain from the anchor to the bow. Its sag is solved for a level bottom, and then laid over
+// the real one.
+fn chain_at(night: Night, boat: Boat, pose: Pose, frame: Int) -> List<Vector> {
+  bow = bow_at(night, boat, pose, frame)
+  chain = boat.chain(night.depth_over(pose.anchor, frame))
+    else return List.filled(floor_steps + sag_steps, anchor_at(night, boat, pose, frame)) + [bow]
+
+  resting = min(chain.length - chain.lifted(pose.pull), bow.x)
+  var links = floor_between(night, pose, 0.0, resting)
+  touchdown = links[floor_steps]
+  for i in 1..sag_steps {
+    along = mix(resting, bow.x, F64(i) / F64(sag_steps))
+    rise = if chain.depth > 0.0 {
+      chain.height_at(pose.pull, min(along, chain.span(pose.pull))) / chain.depth
+    } else {
+      0.0
+    }
+
+    links.push(xy(along, max(mix(touchdown.y, bow.y, rise), floor_at(night, pose, along).y)))
+  }
+
+  links + [bow]
+}
+
+// `origin` is the pixel of chart datum above the anchor, and `scale` is in pixels per meter.
+type View { night: read Night, actor: Actor, reel: Reel, area: Area, origin: Vector, scale: F64 }
+
+pub fn draw(night: Night, actor: Actor, reel: Reel, area: Area) -> Html {
+  boat = actor.track.boat
+  poses = actor.track.poses
+  (_, high_tide) = night.range(frame => night.frames[frame].tide)
+  (_, highest) = night.range(frame => bow_at(night, boat, poses[frame], frame).y)
+  (lowest, _) = night.range(frame => anchor_at(night, boat, poses[frame], frame).y)
+  top = highest + boat.length_m
+  bottom = min(lowest, high_tide - boat.draft_m)
+
+  room = xy(area.width - 32.0, area.height - caption_pixels - 24.0)
+  scale = min(room.x / (boat.chain_m + boat.length_m), room.y / (top - bottom))
+  origin = xy(22.0, area.height - 24.0 + bottom * scale)
+  view = View { night, actor, reel, area, origin, scale }
+  area.frame("{view.boat()}{view.water()}{view.floor()}{view.ground_tackle()}{view.captions()}")
+}
+
+fn View.pixel(self, point: Vector) -> Vector { @origin + point * xy(@scale, -@scale) }
+
+// A shape that fills the panel below these pixels, and runs level from them to each side.
+fn View.below(self, pixels: [Vector]) -> List<Vector> {
+  var shape: List<Vector> = [xy(0.0, @area.height), xy(0.0, pixels[0].y)]
+  shape.extend(pixels)
+  shape + [xy(@area.width, pixels[pixels.size - 1].y), xy(@area.width, @area.height)]
+}
+
+fn View.water(self) -> Html {
+  shape = @reel.line(frame => @below([@pixel(xy(0.0, @night.frames[frame].tide))]))
+  "<g fill='#2a6f97' opacity='.6'>{shape}</g>\n"
+}
+
+fn View.floor(self) -> Html {
+  edge = (@area.width - @origin.x) / @scale
+  shape = @reel.line(frame => {
+    pose = @actor.track.poses[frame]
+    floor =
+      floor_between(@night, pose, 0.0, pose.span()) + floor_between(@night, pose, pose.span(), edge)
+    @below(floor.map(point => @pixel(point)))
+  })
+
+  "<g fill='#4d4636'>{shape}</g>\n"
+}
+
+fn View.ground_tackle(self) -> Html {
+  track = @actor.track
+  chain = @reel.line(
+    frame => chain_at(@night, track.boat, track.poses[frame], frame).map(link => @pixel(link))
+  )
+  anchor = @reel.moved(
+    "<path d='M0 0L-11 -2M-8 -8Q-15 -2 -7 5l-.5 -3' stroke-width='2'/>",
+    frame => @pixel(anchor_at(@night, track.boat, track.poses[frame], frame)),
+  )
+  "<g fill='none' stroke='{@actor.color}' stroke-width='1.6'>{chain}{anchor}</g>\n"
+}
+
+// A sloop with her sails down and her anchor light on.
+fn View.boat(self) -> Html {
+  track = @actor.track
+  length = track.boat.length_m * @scale
+  draft = track.boat.draft_m * @scale
+  sloop: Html = """
+    <g fill='{@actor.color}'>
+    <path transform='scale({length} {draft})' d='M0 0Q.15 .35 .4 .4L.45 1H.6L.61 .4L.85 .22L.87 .75H.92L.96 0Z'/>
+    <g transform='scale({length / 100.0})'>
+    <path d='M0 1L-4 -12Q50 -8 100 -9L96 1ZM28 -9L35 -15H66L68 -8Z'/>
+    <path d='M40 -15V-95M40 -22H82' stroke='{@actor.color}' stroke-width='2'/>
+    <path d='M-3 -12L40 -93L99 -9' fill='none' stroke='{faint}' stroke-width='.7'/>
+    <circle cx='40' cy='-96' r='7' fill='#fff6cc' opacity='.2'/><circle cx='40' cy='-96' r='2.5' fill='#fff6cc'/>
+    </g></g>
+    """
+  @reel.moved(sloop, frame => @pixel(bow_at(@night, track.boat, track.poses[frame], frame)))
+}
+
+// Her name, a gauge of the pull against the anchor's hold, and any trouble that she's in.
+fn View.captions(self) -> Html {
+  boat = @actor.track.boat
+  right = @area.width - 10.0
+  gauge = @reel.line(frame => [
+    xy(10.0, 33.0),
+    xy(10.0 + 80.0 * @actor.track.poses[frame].pull / boat.hold(), 33.0),
+  ])
+  dragging =
+    @reel.shown_in("<text x='10' y='56' fill='{dragging_color}'>DRAGGING</text>", @actor.dragging)
+  aground =
+    @reel.shown_in("<text x='10' y='71' fill='{aground_color}'>AGROUND</text>", @actor.aground)
+  """
+    <text x='10' y='20' font-size='14' font-weight='bold' fill='{@actor.color}'>{boat.name}</text>
+    <text x='{right}' y='20' text-anchor='end' fill='{faint}'>{boat.chain_m} m of chain</text>
+    <g stroke-width='6' stroke-linecap='butt' stroke='{@actor.color}'><path d='M10 33h80' opacity='.2'/>{gauge}</g>
+    <text x='96' y='37' font-size='11' fill='{faint}'>pull, of a {boat.hold_kg} kg hold</text>
+    <g font-weight='bold'>{dragging}{aground}</g>
+
+    """
+}
