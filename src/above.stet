@@ -2,8 +2,7 @@
 import markup
 import ./camera { Camera }
 import ./drawing {
-  Actor, Area, aground_color, clear_color, close_color, dragging_color, ink, paper, placed,
-  round_step, xy,
+  Actor, Area, aground_color, close_color, dragging_color, ink, paper, placed, round_step, xy,
 }
 import ./outcome { Outcome }
 import ./position { Position, Vector }
@@ -31,6 +30,9 @@ pub fn draw(outcome: Outcome, actors: [Actor], reel: Reel, area: Area) -> Html {
   for actor in actors { layers.push(view.boat(actor)) }
   for actor in actors { layers.push(view.label(actor)) }
   layers.push(view.scale_bar())
+  layers.push(
+    "<g fill='{ink}'><path d='M22 12l6 18l-6 -4l-6 4Z'/><text x='22' y='44' text-anchor='middle'>N</text></g>"
+  )
   area.frame(Html.join(layers))
 }
 
@@ -38,9 +40,9 @@ fn View.spot(self, trial: Trial) -> Html {
   tip: Html =
     "<title>{report.place_text(trial.anchor)}: {report.verdict_text(@outcome, trial)}</title>"
   mark: Html = match trial.verdict {
-    :clear(_) => "<circle r='8' fill='{clear_color}' fill-opacity='.15' stroke='{clear_color}' stroke-opacity='.6'/>"
+    :clear(_) => drawing.clear_mark()
     :refused(_, _) if @outcome.night.depth_over(trial.anchor, 0) == 0 => return ""  // It's ashore.
-    :refused(_, _) => "<path d='M-2 -2l4 4m0 -4l-4 4' stroke='{ink}' opacity='.25'/>"
+    :refused(_, _) => drawing.refused_mark()
   }
 
   placed(@camera.pixel(trial.anchor.point()), "{tip}{mark}")
@@ -102,7 +104,7 @@ fn View.boat(self, actor: Actor) -> Html {
   @reel.moved(turned, frame => @camera.pixel(track.poses[frame].bow.point()))
 }
 
-// Her name rides above her, and any trouble that she's in below.
+// Her name, and any trouble that she's in.
 fn View.label(self, actor: Actor) -> Html {
   track = actor.track
   half = track.boat.length_m / 2.0
@@ -110,7 +112,7 @@ fn View.label(self, actor: Actor) -> Html {
   aground =
     @reel.shown_in("<text y='{offset + 14.0}' fill='{aground_color}'>AGROUND</text>", actor.aground)
   dragging = @reel.shown_in(
-    "<text y='{offset + 28.0}' fill='{dragging_color}'>DRAGGING</text>",
+    "<text y='{-offset - 18.0}' fill='{dragging_color}'>DRAGGING</text>",
     actor.dragging,
   )
   words: Html = """

@@ -13,6 +13,7 @@ pub const faint = "#93a4bd"
 pub const sand = "#a8976a"
 pub const wind_color = "#f1f5f9"
 pub const current_color = "#38d6e8"
+pub const tide_color = "#6aa5ff"
 pub const clear_color = "#6ef3a0"
 pub const close_color = "#ff4d5e"
 pub const aground_color = "#ffb020"
@@ -75,6 +76,14 @@ pub fn xy(x: F64, y: F64) -> Vector { Vector { x, y } }
 
 pub fn placed(pixel: Vector, content: Html) -> Html {
   "<g transform='translate({reel.points([pixel])})'>{content}</g>\n"
+}
+
+pub fn clear_mark() -> Html {
+  "<circle r='8' fill='{clear_color}' fill-opacity='.15' stroke='{clear_color}' stroke-opacity='.6'/>"
+}
+
+pub fn refused_mark() -> Html {
+  "<path d='M-2 -2l4 4m0 -4l-4 4' stroke='{ink}' opacity='.3'/>"
 }
 
 // The smallest of 1, 2, 5, 10, 20 and so on that's at least `least`.

@@ -102,6 +102,17 @@ test "both boats have a halo from the first logged frame, and not before" with s
   })
 }
 
+test "the timeline has the log's frames, and the instruments have the frame's weather"
+    with scenarios {
+  with_tool(() => {
+    svg = drawn("--from 7200")
+    expect svg.count("Meringue and Petrel: frames 6108-7200") == 2
+    for words in ["wind from W", "10 kn", "current to W", "1.0 kn", "0.5 m", "02", ":00"] {
+      expect svg.contains("<text>{words}</text>")
+    }
+  })
+}
+
 test "several frames are animated, and one is a still" with scenarios {
   with_tool(() => {
     expect drawn("--from 6000 --to 6200 --seconds 7").contains("dur='7s'")

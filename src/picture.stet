@@ -2,30 +2,41 @@
 import markup
 import parallel
 import ./above
-import ./drawing { Area, faint, ink, paper }
+import ./drawing { Area, faint, ink, paper, placed, xy }
 import ./outcome { Outcome }
 import ./reel { Reel }
 import ./report
 import ./side
+import ./timeline
+import ./instruments
 
 const width = 1440.0
 const margin = 16.0
 const gap = 8.0
 const above_area = Area { x: margin, y: 72.0, width: 832.0, height: 576.0 }
+const side_left = above_area.x + above_area.width + gap
 
 pub fn draw(outcome: Outcome, reel: Reel) -> Text {
   actors = drawing.cast(outcome)
-  areas = side_areas(actors.size)
+  timeline_area = Area {
+    ..above_area,
+    y: above_area.bottom() + gap,
+    height: timeline.height(outcome.fleet.size),
+  }
+
+  areas = side_areas(actors.size, timeline_area.bottom())
   sides = parallel.filled_by(actors.size, i => side.draw(outcome.night, actors[i], reel, areas[i]))
-  height = max(above_area.bottom(), areas.last()?.bottom() else 0.0) + margin
+  height = max(timeline_area.bottom(), areas.last()?.bottom() else 0.0) + margin
   svg: Html = """
     <svg xmlns='http://www.w3.org/2000/svg' viewBox='0 0 {width} {height}' style='background: #0b1220'
      font-family='Helvetica, Arial, sans-serif' font-size='12' stroke-linecap='round' stroke-linejoin='round'>
     <title>{outcome.title}</title>
     <rect width='{width}' height='{height}' fill='{paper}'/>
     {heading(outcome)}
+    {placed(xy(side_left, 38.0), instruments.draw(outcome.night, reel))}
     {above.draw(outcome, actors, reel, above_area)}
     {sides}
+    {timeline.draw(outcome, actors, reel, timeline_area)}
     </svg>
 
     """
@@ -33,13 +44,13 @@ pub fn draw(outcome: Outcome, reel: Reel) -> Text {
 }
 
 // The views from the side fill the right of the picture: a few large ones, or many small ones.
-fn side_areas(count: Int) -> List<Area> {
-  (columns, rows) = if count <= 2 { (1, 2) } else if count == 3 { (1, 3) } else { (2, 3) }
-  left = above_area.x + above_area.width + gap
-  across = ((width - margin - left + gap) / F64(columns)).floor()
-  down = ((above_area.height + gap) / F64(rows)).round()
+fn side_areas(count: Int, bottom: F64) -> List<Area> {
+  columns = if count <= 4 { 1 } else { 2 }
+  rows = count.ceil_div(columns).clamp(2, 5)  // Any more rows run on below.
+  across = ((width - margin - side_left + gap) / F64(columns)).floor()
+  down = ((bottom - above_area.y + gap) / F64(rows)).floor()
   List.filled_by(count, i => Area {
-    x: left + across * F64(i % columns),
+    x: side_left + across * F64(i % columns),
     y: above_area.y + down * F64(i / columns),
     width: across - gap,
     height: down - gap,
