@@ -50,6 +50,18 @@ test "a rising tide lifts the anchor of a short chain" {
   expect track.end().anchor == track.end().bow and track.end().bow.north < 0
 }
 
+test "adrift, she gathers way until the water holds her back as hard as the wind pushes" {
+  night = steady(level(40.0), wind: (13.0, 270.0))
+  light = simulate(night, Boat { ..yacht(), weight_kg: 1.0 }, middle)
+  heavy = simulate(night, yacht(), middle)
+  expect heavy.poses[5].bow.east < light.poses[5].bow.east
+
+  // A knot through the water matches the other 12 of wind, and is 1,029 mm in a frame.
+  for track in [light, heavy] {
+    expect track.poses[300].bow.east - track.poses[299].bow.east == 1029
+  }
+}
+
 test "she stops on a lee shore, and comes off when the wind turns" {
   beach = Seabed { spacing_m: 400.0, depths_m: [[-17.0, -17.0], [23.0, 23.0]] }
   night = Night(beach, [

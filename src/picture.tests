@@ -1,0 +1,51 @@
+import ./scenario
+import ./spells { Spell }
+
+// Each number in a scenario is at one end of its range, or ordinary.
+type Extreme = least | usual | most
+
+fn Extreme.of(self, least: F64, usual: F64, most: F64) -> F64 {
+  match self {
+    :least => least
+    :usual => usual
+    :most => most
+  }
+}
+
+fn boat_fields(name: Str, picks: [Extreme; 8]) -> Text {
+  length = picks[0].of(1.0, 10.0, 500.0)
+  """
+    "name": "{name}", "length_m": {length}, "beam_m": {min(picks[1].of(0.1, 3.0, 100.0), length)},
+    "draft_m": {picks[2].of(0.01, 1.5, 50.0)}, "weight_kg": {picks[3].of(1.0, 5000.0, 1e9)},
+    "follows_wind": {picks[4].of(0.0, 0.5, 1.0)}, "chain_m": {picks[5].of(1.0, 30.0, 2000.0)},
+    "chain_kg_per_m": {picks[6].of(0.01, 1.4, 1000.0)}, "hold_kg": {picks[7].of(1.0, 300.0, 1e9)}
+    """
+}
+
+fn reading(clock: Str, picks: [Extreme; 5]) -> Text {
+  """
+    \{"time": "{clock}", "tide_m": {picks[0].of(-20.0, 1.0, 20.0)},
+    "wind_knots": {picks[1].of(0.0, 15.0, 200.0)}, "wind_from": {picks[2].of(0.0, 180.0, 360.0)},
+    "current_knots": {picks[3].of(0.0, 1.0, 20.0)}, "current_to": {picks[4].of(0.0, 100.0, 360.0)}}
+    """
+}
+
+test "any scenario that's accepted can be reported and drawn" (
+  boats: [[Extreme; 8]; 2],
+  weather: [[Extreme; 5]; 2],
+  corners: [Extreme; 4],
+  spacing: Extreme,
+) {
+  depths = corners.map(corner => corner.of(-1000.0, 6.0, 1000.0))
+  size = spacing.of(1.0, 200.0, 10_000.0)
+  source = """
+    \{"seabed": \{"spacing_m": {size}, "depths_m": [{depths[..2]}, {depths[2..]}]},
+    "weather": [{reading("23:59", weather[0])}, {reading(each("23:59:01", "00:01"), weather[1])}],
+    "boats": [\{{boat_fields("A", boats[0])}, "anchor": \{"east": 0, "north": 0}}],
+    "newcomer": \{{boat_fields("B", boats[1])}, "spots": [\{"east": {size / 2.0}, "north": {size / 2.0}}]}}
+    """
+  outcome = Outcome(scenario.parse(source))
+  reel = Reel { frames: Spell { first: 0, last: outcome.night.frames.size - 1 }, length: 1s }
+  output = (report.write(outcome) + draw(outcome, reel)).lower_ascii()
+  expect not output.contains("nan") and not output.contains("inf")
+}
