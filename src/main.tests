@@ -52,6 +52,15 @@ test "the report tells of dragging, drifting and grounding" with scenarios {
   })
 }
 
+test "with no spots listed, a grid is tried and its roomiest five are printed" with scenarios {
+  with_tool(() => {
+    (start, _) = two_boats.replace("02:00", "22:01").cut_text(`"spots"`)
+    write_file("night.json", start + `"spots": []}}`)
+    printed = run_command("night.json").stdout
+    expect printed.contains("of 300 tried") and printed.count("clear, with") == 5
+  })
+}
+
 test "no spot is suggested when none is clear" with scenarios {
   with_tool(() => {
     write_file("night.json", two_boats.replace(`"draft_m": 1.7`, `"draft_m": 9`))

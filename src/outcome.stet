@@ -13,6 +13,7 @@ pub data Outcome {
   fleet: List<Track>,
   approaches: List<Approach>,
   search: Search?,
+  has_listed_spots: Bool,  // The instructor chose the spots, and they aren't a grid.
 }
 
 pub fn Outcome.new(scenario: Scenario) -> Outcome {
@@ -35,5 +36,6 @@ pub fn Outcome.new(scenario: Scenario) -> Outcome {
     fleet,
     approaches: log,
     search,
+    has_listed_spots: scenario.newcomer is some(newcomer) and not newcomer.spots.is_empty(),
   }
 }

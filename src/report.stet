@@ -9,8 +9,7 @@ import ./position { Position, meters }
 import ./spells { Spell }
 import ./spots { Search, Trial }
 
-// A longer list of spots is cut down to its roomiest few.
-const most_spots_listed = 20
+// Of a grid's spots, only the roomiest few are printed.
 const roomiest_listed = 5
 
 type Row = List<Text>
@@ -142,7 +141,7 @@ pub fn place_text(place: Position) -> Text {
 
 fn newcomer(outcome: Outcome, search: Search) -> Text {
   clear = spots.ranked(search.trials)
-  listed = if search.trials.size <= most_spots_listed {
+  listed = if outcome.has_listed_spots {
     search.trials[..]
   } else {
     clear.first_items(roomiest_listed)
