@@ -51,12 +51,16 @@ spec fn logs_once(entries: [Approach], fleet: [Track], limit: F64, one: Int, oth
   }
 }
 
+// Each close approach is logged once, with both boats and its first and last frame.
+pub spec fn is_exact_log(entries: [Approach], fleet: [Track], limit: F64) -> Bool {
+  every entry in entries { is_true_entry(fleet, limit, entry) } and every b in 0..fleet.size {
+    every a in 0..b { logs_once(entries, fleet, limit, a, b) }
+  }
+}
+
 // Every close approach, in the order that they began.
 pub fn log(fleet: [Track], limit: F64) -> List<Approach> {
-  claim every entry in result { is_true_entry(fleet, limit, entry) }
-  claim every b in 0..fleet.size {
-    every a in 0..b { logs_once(result, fleet, limit, a, b) }
-  }
+  claim is_exact_log(result, fleet, limit)
 
   var entries = List<Approach>()
   for other in 0..fleet.size {

@@ -17,6 +17,22 @@ pub data Outcome {
 }
 
 pub fn Outcome.new(scenario: Scenario) -> Outcome {
+  // Every boat is simulated all night, and stays within her chain's reach.
+  claim result.fleet.size == scenario.boats.size
+  claim every i, track in result.fleet {
+    identical(track.boat, scenario.boats[i].boat.value)
+      and track.poses.size == result.night.frames.size
+      and every frame, pose in track.poses {
+        motion.is_tethered(result.night, track.boat, pose, frame)
+      }
+  }
+
+  // The log and the suggestion are about that same fleet, and use the instructor's limit.
+  claim approaches.is_exact_log(result.approaches, result.fleet, scenario.close_m)
+  claim if result.search is some(found) and found.suggestion is some(track) {
+    spots.is_quiet_night(result.night, result.fleet, scenario.close_m, track)
+  }
+
   night = Night(scenario.seabed, scenario.weather)
   fleet = parallel.map(scenario.boats, anchored => {
     motion.simulate(night, anchored.boat.value, anchored.anchor.position())
