@@ -15,3 +15,29 @@
 3. Each close approach is logged once, with both boats and its first and last frame.
 4. An anchor on the bottom drags when its stated hold is exceeded, and only then.
 5. The picture shows the same night as the log.
+
+## Other rules
+- Between readings, the wind turns the shorter way (clockwise in a tie), a reversing current goes
+  slack, and the tide changes evenly.
+- Each boat starts the night lying back on her chain in the first reading's weather, or at the first
+  shoal on the way. In a flat calm she faces north.
+- Chain is measured from the waterline at the bow. Its sag is solved for a level bottom, and it
+  slides over that without friction.
+- The hold is compared with the chain's horizontal pull, and doesn't fall with a short scope. A
+  dragging anchor holds again as soon as the pull eases.
+- Where the water is deeper than the chain is long, the anchor hangs under the bow and the boat
+  drifts. That counts as dragging.
+- Boats and chains pass through each other. Hulls that meet are logged as "touching", and crossed
+  chains aren't logged.
+- For gaps, a hull is an oblong with round ends. A gap of exactly `close_m` isn't close, and printed
+  gaps are rounded down.
+- A boat is aground when the water along her centerline is less than her draft. She slows as her
+  keel sinks in, and is stuck at 10 cm until the tide lifts her.
+- Anchors and spots have to be on the chart. Beyond it, the depth is that of the nearest edge.
+- The report has a line for each grounding. Dragging, a lifted anchor and leaving the chart each get
+  one line per boat, from the first such frame to the last.
+- A spot is also refused if the newcomer would drag or swing off the chart. Of the clear spots, the
+  one that keeps her farthest from every neighbor is suggested, or the first tried in a tie.
+- Every listed spot gets a line in the report. Of a grid's, only the five roomiest do.
+- Numbers far beyond any real boat or weather are refused, with the range that's allowed. So are
+  unknown fields, and two names that differ only in case.
