@@ -64,12 +64,8 @@ pub fn log(fleet: [Track], limit: F64) -> List<Approach> {
 
   var entries = List<Approach>()
   for other in 0..fleet.size {
-    invariant every entry in entries { is_true_entry(fleet, limit, entry) and entry.other < other }
-    invariant every b in 0..other {
-      every a in 0..b { logs_once(entries, fleet, limit, a, b) }
-    }
-
     for one in 0..other {
+      // The pairs so far are logged exactly, and no entry is about a later pair.
       invariant every entry in entries { is_true_entry(fleet, limit, entry) }
       invariant every entry in entries { (entry.other, entry.one) < (other, one) }
       invariant every b in 0..other {

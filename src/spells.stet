@@ -21,10 +21,9 @@ pub fn find(flags: [Bool]) -> List<Spell> {
 
   var found = List<Spell>(), first = 0
   for at, is_flagged in flags {
+    // A run is open from `first`, and the frames before that are accounted for.
     invariant 0 <= first <= at and (first == at or (at < flags.size and flags[at]))
-    invariant first == 0 or not flags[first - 1] or first == flags.size or not flags[first]
     invariant every frame in first..at { flags[frame] }
-    invariant every spell in found { is_whole_run(flags, spell) and spell.last < first }
     invariant every frame in 0..flags.size {
       found.count(spell => spell.has(frame)) == if frame < first and flags[frame] { 1 } else { 0 }
     }

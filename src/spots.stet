@@ -111,6 +111,14 @@ pub fn search(night: Night, fleet: [Track], limit: F64, boat: Boat, spots: [Posi
     Trial { anchor, verdict: judge(night, fleet, limit, simulate(night, boat, anchor)) }
   })
 
-  suggestion = ranked(trials).first().map(best => simulate(night, boat, best.anchor))
-  Search { boat, trials, suggestion }
+  clear = ranked(trials)
+  best = clear.first() else return Search { boat, trials, suggestion: none }
+
+  // Keeping every spot's track would take a lot of memory, so the best one is simulated again.
+  prove any i in 0..trials.size {
+    trials[i].anchor == best.anchor and trials[i].verdict is :clear(_)
+  }
+
+  prove is_quiet_night(night, fleet, limit, simulate(night, boat, best.anchor))
+  Search { boat, trials, suggestion: simulate(night, boat, best.anchor) }
 }
