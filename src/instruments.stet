@@ -13,7 +13,7 @@ pub fn draw(night: Night, reel: Reel) -> Html {
   wind_speed = reel.caption(frame => "{(frames[frame].wind.length() / knot).to_fixed(0)} kn")
   current_to = reel.caption(frame => direction("current to", frames[frame].current) else "slack")
   current_speed = reel.caption(frame => "{(frames[frame].current.length() / knot).to_fixed(1)} kn")
-  tide = reel.caption(frame => "{frames[frame].tide.to_fixed(1)} m")
+  tide = reel.caption(frame => tide_text(frames[frame].tide))
   Html.join([
     placed(xy(22.0, 0.0), dial(reel, wind_color, frame => frames[frame].wind)),
     placed(xy(52.0, 0.0), readout(wind_from, wind_speed, wind_color)),
@@ -23,6 +23,9 @@ pub fn draw(night: Night, reel: Reel) -> Html {
     placed(xy(500.0, 14.0), clock(night, reel)),
   ])
 }
+
+// Adding zero keeps a tide just under the datum from reading "-0.0".
+fn tide_text(tide: F64) -> Text { "{(tide.round_to(1) + 0.0).to_fixed(1)} m" }
 
 fn direction(words: Str, flow: Vector) -> Text? {
   eighths = (turn(toward(0.0), try flow.normalize()) / 45.0).round().to_int_clamped(-4, 4)
@@ -49,6 +52,7 @@ fn clock(night: Night, reel: Reel) -> Html {
   "<g fill='{ink}' font-size='38' font-weight='bold'><g text-anchor='end'>{hours}</g>{minutes}</g>"
 }
 
+expect tide_text(-0.04) == "0.0 m" and tide_text(-0.26) == "-0.3 m"
 expect direction("to", toward(230.0)) == "to SW"
 expect direction("to", toward(350.0)) == "to N"
 expect direction("to", Vector.zero()) is none
