@@ -1,5 +1,4 @@
 // Outlines the shallows on a grid of depths, by marching squares.
-import arrays
 import ./position { Vector }
 
 // A column and a row.
@@ -41,8 +40,11 @@ fn link_cell(
   row: Int,
 ) {
   corners = [(column, row), (column + 1, row), (column + 1, row + 1), (column, row + 1)]
-  is_shallow =
-    arrays.map(corners, corner => depth_at(depths, corner) is some(depth) and depth < level)
+  var is_shallow = [false; 4]
+  for i, corner in corners {
+    is_shallow[i] = depth_at(depths, corner) is some(depth) and depth < level
+  }
+
   for i in 0..4 {
     if is_shallow[i] or not is_shallow[(i + 1) % 4] { continue }
     var last = i + 1
