@@ -1,22 +1,21 @@
 # Notes
 
 ## Open questions
-- **Whose "weight"?** "Each boat's chain length, weight" could be the chain's or the boat's. A boat
-  gives both: the chain's sets the sag, and the boat's sets how hard she snatches at it.
-- **What is a close approach?** Here it is two hulls with less than `close_m` of water between
-  them, 5 m unless the instructor says otherwise.
-- **Which depth is "that depth"?** Here it is the depth over the anchor, with that frame's tide.
-- **Who picks the candidate spots?** The instructor may list them. If not, a grid over the chart
-  is tried.
+None.
 
 ## Rules that must always hold
-1. No boat gets farther from her anchor than her chain allows at that depth.
+1. No boat gets farther from her anchor than her chain allows at that depth, which is the depth over
+   the anchor, with that frame's tide.
 2. A suggested spot has no close approach or grounding in the simulated night.
 3. Each close approach is logged once, with both boats and its first and last frame.
 4. An anchor on the bottom drags when its stated hold is exceeded, and only then.
 5. The picture shows the same night as the log.
 
 ## Other rules
+- A boat gives two weights. The chain's sets the sag, and the boat's sets how hard she snatches at it.
+- A close approach is two hulls with less than `close_m` of water between them, 5 m unless the
+  instructor says otherwise.
+- The instructor may list the candidate spots. If not, a grid over the chart is tried.
 - Between readings, the wind turns the shorter way (clockwise in a tie), a reversing current goes
   slack, and the tide changes evenly.
 - Each boat starts the night lying back on her chain in the first reading's weather, or at the first
