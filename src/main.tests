@@ -69,6 +69,125 @@ test "no spot is suggested when none is clear" with scenarios {
   })
 }
 
+// Soundings 20 m apart and 8 m deep, but for the rows at 40 and 20 m north. The wind is steady, and
+// the tide falls from 0.7 m to nothing in an hour.
+fn ebb(rows: Str, wind_from: Int, boats: Str) -> Text {
+  steady = `"wind_knots": 15, "current_knots": 0, "current_to": 0`
+  """
+    \{"seabed": \{"spacing_m": 20,
+      "depths_m": [[8, 8, 8, 8, 8], [8, 8, 8, 8, 8], {rows}, [8, 8, 8, 8, 8]]},
+    "weather": [\{"time": "22:00", {steady}, "wind_from": {wind_from}, "tide_m": 0.7},
+      \{"time": "23:00", {steady}, "wind_from": {wind_from}, "tide_m": 0}],
+    {boats}}
+    """
+}
+
+// The rock is at 40 m east, 20 m north, and the wind is northerly.
+fn ebb_over_rock(depth: F64, boats: Str) -> Text {
+  ebb("[8, 8, 8, 8, 8], [8, 8, {depth}, 8, 8]", 0, boats)
+}
+
+const sloop = """
+  "length_m": 10, "beam_m": 3, "draft_m": 1.5, "weight_kg": 5000, "follows_wind": 0.5,
+  "chain_m": 30, "chain_kg_per_m": 1.4, "hold_kg": 400
+  """
+
+fn place(east: F64, north: F64) -> Text { "\{\"east\": {east}, \"north\": {north}}" }
+
+fn wren_at(east: F64, north: F64) -> Text {
+  """
+    "boats": [\{"name": "Wren", {sloop}, "anchor": {place(east, north)}}]
+    """
+}
+
+fn latecomer_at(spots: [(F64, F64)]) -> Text {
+  places = spots.map(((east, north)) => place(east, north)).join(", ")
+  """
+    "boats": [], "newcomer": \{"name": "Latecomer", {sloop}, "spots": [{places}]}
+    """
+}
+
+fn expect_ebb_report(source: Str, body: Str) {
+  heading = "A Night at Anchor\n22:00:00 to 23:00:00, in frames 0 to 1800, 2s apart"
+  with_tool(() => {
+    write_file("night.json", source)
+    expect run_command("night.json") == CommandResult { stdout: "{heading}\n\n{body}\n" }
+  })
+}
+
+const empty_anchorage = """
+  Boats: none
+
+  Close approaches (hulls under 5 m apart): none
+
+  Dragging and grounding: none
+  """
+
+test "a spot isn't suggested where she'd sit on a rock" with scenarios {
+  expect_ebb_report(ebb_over_rock(1.0, latecomer_at([(40.0, 51.0)])), """
+    {empty_anchorage}
+
+    Spots for Latecomer (0 clear of 1 tried):
+      spot                   verdict
+      40 m east, 51 m north  aground in frame 515, at 22:17:10
+    No spot can be suggested.
+    """)
+}
+
+test "a boat over a rock is logged aground once the tide leaves her short" with scenarios {
+  expect_ebb_report(ebb_over_rock(1.0, wren_at(40.0, 51.0)), """
+    Boats:
+      boat   chain  farthest out  most pull    hold  least under keel
+      Wren  30.0 m        28.0 m      37 kg  400 kg           -0.50 m
+
+    Close approaches (hulls under 5 m apart): none
+
+    Dragging and grounding:
+      boat  what       frames               time
+      Wren  aground  515-1800  22:17:10-23:00:00
+    """)
+}
+
+test "a rock refuses a spot whichever part of her centerline is over it" with scenarios {
+  newcomer = latecomer_at([(40.0, 50.0), (40.0, 52.0), (40.0, 56.0), (43.0, 51.0)])
+  expect_ebb_report(ebb_over_rock(1.0, newcomer), """
+    {empty_anchorage}
+
+    Spots for Latecomer (1 clear of 4 tried):
+      spot                   verdict
+      40 m east, 50 m north  aground in frame 515, at 22:17:10
+      40 m east, 52 m north  aground in frame 515, at 22:17:10
+      40 m east, 56 m north  aground in frame 515, at 22:17:10
+      43 m east, 51 m north  clear
+    Suggested spot: 43 m east, 51 m north
+    """)
+}
+
+test "a rock that's deep enough, or beside her centerline, doesn't ground her" with scenarios {
+  (rock, east, least) = each((1.6, 40.0, "0.10"), (1.0, 43.0, "0.55"))
+  expect_ebb_report(ebb_over_rock(rock, wren_at(east, 51.0)), """
+    Boats:
+      boat   chain  farthest out  most pull    hold  least under keel
+      Wren  30.0 m        28.1 m      37 kg  400 kg            {least} m
+
+    Close approaches (hulls under 5 m apart): none
+
+    Dragging and grounding: none
+    """)
+}
+
+test "a bar between two islets grounds her, though no sounding is on it" with scenarios {
+  islets = "[8, -5.3, 8, 8, 8], [8, 8, -5.3, 8, 8]"
+  expect_ebb_report(ebb(islets, 45, latecomer_at([(51.5, 51.5)])), """
+    {empty_anchorage}
+
+    Spots for Latecomer (0 clear of 1 tried):
+      spot                       verdict
+      51.5 m east, 51.5 m north  aground in frame 1415, at 22:47:10
+    No spot can be suggested.
+    """)
+}
+
 test "a mistake in the scenario is named" with scenarios {
   (right, wrong, message) = each(
     (`"chain_m": 30`, `"chain_m": -3`, `"boats[0].chain_m": must be 1 to 2000`),
