@@ -1,5 +1,5 @@
 import ./boat { kilograms }
-import ./samples { at, level, yacht }
+import ./samples { Berth, among_rocks, at, level, sounded, sounding_error, yacht }
 import ./seabed { Seabed, Sounding }
 
 const middle = Position { east: 200_000, north: 200_000 }
@@ -83,6 +83,15 @@ test "a rock between her bow and her middle is found" {
   corner = Position { east: 0, north: 0 }
   pose = Pose { anchor: corner, bow: corner, heading: toward(270.0), pull: 0.0, grip: :holding }
   expect clearance(night, yacht(), pose, 0).is_near(-0.5, 1e-9)
+}
+
+test "her clearance is the least along her centerline, for any length, heading and spacing" (
+  seed: u64,
+) {
+  Berth { night, boat, pose } = among_rocks(seed)
+  least = sounded(night, boat, pose, 0, steps: 10_000)
+  error = sounding_error(night, boat, steps: 10_000)
+  expect least - error <= clearance(night, boat, pose, 0) <= least + 1e-9
 }
 
 type Knots = Int where 0 <= it <= 60

@@ -1,8 +1,11 @@
-// Small anchorages for the other modules' tests.
+// Small anchorages, and a slow way to sound them, for the other modules' tests.
+import random
 import time { TimeOfDay }
 import ./boat { Boat }
-import ./night { Reading }
-import ./seabed { Seabed }
+import ./motion { Pose }
+import ./night { Night, Reading }
+import ./position { Position, Vector, mix, toward }
+import ./seabed { Seabed, Sounding }
 
 pub fn level(depth: F64) -> Seabed {
   Seabed { spacing_m: 400.0, depths_m: [[depth, depth], [depth, depth]] }
@@ -37,4 +40,50 @@ pub fn yacht(name: Str = "Tern") -> Boat {
     chain_kg_per_m: 1.4,
     hold_kg: 500.0,
   }
+}
+
+// Nine soundings each way, from 1 m above datum to 9 m below it. About a quarter are rocks.
+pub fn rocky(spacing: F64, edit rng: random.Rng) -> Seabed {
+  var depths: List<List<Sounding>> = List.filled(9, List.filled(9, 0.0))
+  for edit row in depths {
+    for edit depth in row {
+      depth = 3.0 * rng.float() + if rng.below(4) == 0 { -1.0 } else { 6.0 }
+    }
+  }
+
+  Seabed { spacing_m: spacing, depths_m: depths }
+}
+
+pub data Berth { night: Night, boat: Boat, pose: Pose }
+
+// A boat from a tenth of a cell to ten cells long, on or near a rocky chart of any spacing. Her
+// bow is often right over a sounding, and she often lies along a row, a column or a diagonal.
+pub fn among_rocks(seed: u64) -> Berth {
+  var rng = random.new(seed)
+  spacing = [1.0, 2.7, 20.0, 333.3, 10_000.0][rng.below(5)]
+  length = (spacing * F64(10).pow(mix(-1.0, 1.0, rng.float()))).clamp(1.0, 500.0)
+  cells = Vector { x: mix(-1.0, 9.0, rng.float()), y: mix(-1.0, 9.0, rng.float()) }
+  bow = Position.nearest((if rng.below(4) == 0 { cells.map(n => n.round()) } else { cells }) * spacing)
+  bearing = if rng.below(4) == 0 { 45.0 * F64(rng.below(8)) } else { 360.0 * rng.float() }
+  Berth {
+    night: Night(rocky(spacing, edit rng), [at("20:00", tide: rng.float()), at("20:01")]),
+    boat: Boat { ..yacht(), length_m: length, beam_m: 1.0 },
+    pose: Pose { anchor: bow, bow, heading: toward(bearing), pull: 0.0, grip: :holding },
+  }
+}
+
+// The least water that a lead line finds under her keel, in even steps from bow to stern.
+pub fn sounded(night: Night, boat: Boat, pose: Pose, frame: Int, steps: Int) -> F64 {
+  var least = F64.infinity()
+  for step in 0..=steps {
+    point = pose.bow.point() - pose.heading * (boat.length_m * F64(step) / F64(steps))
+    least = min(least, night.water(point, frame) - boat.draft_m)
+  }
+
+  least
+}
+
+// The most that it can miss on a rocky chart, whose slopes are under 15 m in a cell's width.
+pub fn sounding_error(night: Night, boat: Boat, steps: Int) -> F64 {
+  15.0 / night.seabed.spacing_m * boat.length_m / F64(steps) / 2.0
 }

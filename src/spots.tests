@@ -1,4 +1,5 @@
-import ./samples { at, yacht }
+import random
+import ./samples { at, rocky, sounded, sounding_error, yacht }
 
 fn spot(east: Int, north: Int) -> Position { Position { east: east * 1000, north: north * 1000 } }
 
@@ -40,6 +41,28 @@ test "a spot in deep water is clear just when a boat who joins there stays out o
   found = search(night, [neighbor], 15.0, newcomer, [spot(east, north)])
   joined = [neighbor, simulate(night, newcomer, spot(east, north))]
   expect (found.suggestion is not none) == approaches.log(joined, 15.0).is_empty()
+}
+
+test "swinging among rocks, she floats until a spot is refused, and is aground if it says so" (
+  seed: u64,
+) {
+  var rng = random.new(seed)
+  night = Night(rocky(20.0, edit rng), [
+    at("20:00", wind: (25.0, 360.0 * rng.float()), tide: 1.0),
+    at("20:03", wind: (25.0, 360.0 * rng.float()), tide: -1.0),
+  ])
+  boat = yacht()
+  tried = List.filled_by(4, _ => spot(40 + rng.below(80), 40 + rng.below(80)))
+  for trial in search(night, [], 5.0, boat, tried).trials {
+    poses = simulate(night, boat, trial.anchor).poses
+    afloat = if trial.verdict is :refused(frame, _) { poses[..frame] } else { poses[..] }
+    for frame, pose in afloat { expect sounded(night, boat, pose, frame, steps: 100) >= 0.0 }
+
+    if trial.verdict is :refused(frame, :aground) {
+      expect sounded(night, boat, poses[frame], frame, steps: 10_000)
+        < sounding_error(night, boat, steps: 10_000)
+    }
+  }
 }
 
 test "the grid stays on the chart, whatever its shape" {
