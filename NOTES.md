@@ -10,6 +10,10 @@ None.
 3. Each close approach is logged once, with both boats and its first and last frame.
 4. An anchor on the bottom drags when its stated hold is exceeded, and only then.
 5. The picture shows the same night as the log.
+6. At a spot called clear, no point of the newcomer's centerline has less water than her draft, in
+   any frame.
+7. "Least under keel" is the least anywhere along a boat's centerline all night, and she is logged
+   aground in just the frames where the water under her keel is below zero.
 
 ## Other rules
 - A boat gives two weights. The chain's sets the sag, and the boat's sets how hard she snatches at it.
@@ -30,8 +34,9 @@ None.
   chains aren't logged.
 - For gaps, a hull is an oblong with round ends. A gap of exactly `close_m` isn't close, and printed
   gaps are rounded down.
-- A boat is aground when the water along her centerline is less than her draft. She slows as her
-  keel sinks in, and is stuck at 10 cm until the tide lifts her.
+- A boat is aground when the water anywhere along her centerline, from bow to stern, is less than
+  her draft. A rock beside that line doesn't ground her. She slows as her keel sinks in, and is
+  stuck at 10 cm until the tide lifts her.
 - Anchors and spots have to be on the chart. Beyond it, the depth is that of the nearest edge.
 - The report has a line for each grounding. Dragging, a lifted anchor and leaving the chart each get
   one line per boat, from the first such frame to the last.

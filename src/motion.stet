@@ -3,6 +3,7 @@
 import ./boat { Boat, Resistance }
 import ./night { Conditions, Night, frame_length }
 import ./position { Position, Vector, is_within_reach, millimeters, tether, toward, turn }
+import ./seabed { Shoal }
 
 // The keel sinks this many meters into the bottom before she's stuck fast.
 const mud_depth = 0.1
@@ -21,15 +22,14 @@ pub fn Pose.aft(self, distance: F64) -> Vector { @bow.point() - @heading * dista
 
 pub fn Pose.span(self) -> F64 { (@bow.point() - @anchor.point()).length() }
 
-// The least water under her keel, sounded from bow to stern at least four times per chart cell.
-pub fn clearance(night: Night, boat: Boat, pose: Pose, frame: Int) -> F64 {
-  steps = 2 * (2 * millimeters(boat.length_m)).ceil_div(millimeters(night.seabed.spacing_m))
-  var least = F64.infinity()
-  for step in 0..=steps {
-    least = min(least, night.water(pose.aft(boat.length_m * F64(step) / F64(steps)), frame))
-  }
+// The shallowest point under her centerline, and how far that is behind the bow.
+pub fn shoal_under(night: Night, boat: Boat, pose: Pose) -> Shoal {
+  night.seabed.shallowest(pose.bow.point(), -pose.heading, boat.length_m)
+}
 
-  least - boat.draft_m
+// The least water under her keel, anywhere from bow to stern.
+pub fn clearance(night: Night, boat: Boat, pose: Pose, frame: Int) -> F64 {
+  shoal_under(night, boat, pose).depth + night.frames[frame].tide - boat.draft_m
 }
 
 pub fn Track.is_aground(self, night: Night, frame: Int) -> Bool {

@@ -85,6 +85,17 @@ test "a rock between her bow and her middle is found" {
   expect clearance(night, yacht(), pose, 0).is_near(-0.5, 1e-9)
 }
 
+test "with exactly her draft over a rock, she floats" {
+  draft = F64(each(1..=30)) / 10.0
+  var depths: List<List<Sounding>> = List.filled(3, List.filled(3, 8.0))
+  depths[1][1] = draft
+  night = steady(Seabed { spacing_m: 20.0, depths_m: depths }, wind: (0.0, 0.0))
+  heading = toward(each(0.0, 90.0, 180.0, 270.0))
+  bow = Position.nearest(Vector { x: 20.0, y: 20.0 } + heading * 2.9)
+  pose = Pose { anchor: bow, bow, heading, pull: 0.0, grip: :holding }
+  expect 0.0 <= clearance(night, Boat { ..yacht(), draft_m: draft }, pose, 0) < 1e-9
+}
+
 test "her clearance is the least along her centerline, for any length, heading and spacing" (
   seed: u64,
 ) {

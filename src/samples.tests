@@ -63,7 +63,9 @@ pub fn among_rocks(seed: u64) -> Berth {
   spacing = [1.0, 2.7, 20.0, 333.3, 10_000.0][rng.below(5)]
   length = (spacing * F64(10).pow(mix(-1.0, 1.0, rng.float()))).clamp(1.0, 500.0)
   cells = Vector { x: mix(-1.0, 9.0, rng.float()), y: mix(-1.0, 9.0, rng.float()) }
-  bow = Position.nearest((if rng.below(4) == 0 { cells.map(n => n.round()) } else { cells }) * spacing)
+  bow = Position.nearest(
+    (if rng.below(4) == 0 { cells.map(n => n.round()) } else { cells }) * spacing
+  )
   bearing = if rng.below(4) == 0 { 45.0 * F64(rng.below(8)) } else { 360.0 * rng.float() }
   Berth {
     night: Night(rocky(spacing, edit rng), [at("20:00", tide: rng.float()), at("20:01")]),

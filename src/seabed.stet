@@ -40,6 +40,63 @@ fn find_cell(coordinate: F64, cells: Int) -> (Int, F64) {
   (cell, (coordinate - F64(cell)).clamp(0.0, 1.0))
 }
 
+// The depth below chart datum at a point that's `along` meters down a line.
+pub data Shoal { along: F64, depth: F64 }
+
+// The shallowest point of the line that runs for `length` from `start`, along a unit vector.
+pub fn Seabed.shallowest(self, start: Vector, direction: Vector, length: F64) -> Shoal {
+  var columns = Crossings(start.x, direction.x, @spacing_m)
+  var rows = Crossings(start.y, direction.y, @spacing_m)
+  var near = @sound(start, direction, 0.0), least = near
+  while near.along < length {
+    // Within one cell the depths along a line make a parabola, so the least is at an end of that
+    // stretch, or at the parabola's lowest point.
+    far = @sound(start, direction, min(min(columns.next, rows.next), length))
+    middle = @sound(start, direction, mix(near.along, far.along, 0.5))
+    if find_dip(near.depth, middle.depth, far.depth) is some(share) {
+      bar = @sound(start, direction, mix(near.along, far.along, share))
+      if bar.depth < least.depth { least = bar }
+    }
+
+    if far.depth < least.depth { least = far }
+    columns.pass(far.along)
+    rows.pass(far.along)
+    near = far
+  }
+
+  least
+}
+
+fn Seabed.sound(self, start: Vector, direction: Vector, along: F64) -> Shoal {
+  Shoal { along, depth: @depth(start + direction * along) }
+}
+
+// Where the parabola through three evenly spaced values is least, from 0 at the first to 1 at the
+// last. It's none unless that's between them.
+fn find_dip(first: F64, middle: F64, last: F64) -> F64? {
+  bend = first - 2.0 * middle + last
+  if (first - last).abs() >= 2.0 * bend { return none }
+
+  0.5 + (first - last) / (4.0 * bend)
+}
+
+// How far down a line it crosses each of the chart's columns, or each of its rows.
+type Crossings { next: F64, interval: F64 }
+
+// The line starts at `coordinate`, which changes by `rate` in each meter.
+fn Crossings.new(coordinate: F64, rate: F64, spacing: F64) -> Crossings {
+  if rate == 0.0 {
+    return Crossings { next: F64.infinity(), interval: F64.infinity() }
+  }
+
+  ahead = (if rate > 0.0 { -coordinate } else { coordinate }).floor_mod(spacing)
+  Crossings { next: ahead / rate.abs(), interval: spacing / rate.abs() }
+}
+
+fn Crossings.pass(edit self, along: F64) {
+  if @next <= along { @next += @interval }
+}
+
 test "depths slope between soundings, and stay level beyond the edge" {
   seabed = Seabed { spacing_m: 10.0, depths_m: [[-2.0, 0.0, 2.0], [4.0, 6.0, 12.0]] }
   expect seabed.depth(Vector { x: 0.0, y: 0.0 }) == 4.0
@@ -48,6 +105,15 @@ test "depths slope between soundings, and stay level beyond the edge" {
   expect seabed.depth(Vector { x: -50.0, y: 5.0 }) == 1.0
   expect seabed.covers(Vector { x: 20.0, y: 10.0 })
   expect not seabed.covers(Vector { x: 10.0, y: 20.0 })
+}
+
+test "the shallowest point of a line may be at either end, or on a bar within a cell" {
+  seabed = Seabed { spacing_m: 10.0, depths_m: [[0.0, 8.0], [8.0, 0.0]] }
+  (from, length, along, depth) =
+    each((0.0, 12.0, 175.0 / 24.0, 47.0 / 12.0), (0.0, 5.0, 5.0, 4.32), (10.0, 2.0, 0.0, 4.48))
+  direction = Vector { x: 0.6, y: 0.8 }
+  shoal = seabed.shallowest(direction * from, direction, length)
+  expect shoal.along.is_near(along, 1e-9) and shoal.depth.is_near(depth, 1e-9)
 }
 
 test "a chart has to be a grid" {
