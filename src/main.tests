@@ -241,6 +241,17 @@ test "the timeline has the log's frames, and the instruments have the frame's we
   })
 }
 
+test "a boat on a rock is marked aground in both views, from the first logged frame"
+    with scenarios {
+  with_tool(() => {
+    write_file("night.json", ebb_over_rock(1.0, wren_at(40.0, 51.0)))
+    expect drawn("--from 514 --to 514").count("AGROUND") == 0
+
+    svg = drawn("--from 515 --to 515")
+    expect svg.count("AGROUND") == 2 and svg.contains("aground: frames 515-1800")
+  })
+}
+
 test "several frames are animated, and one is a still" with scenarios {
   with_tool(() => {
     expect drawn("--from 6000 --to 6200 --seconds 7").contains("dur='7s'")

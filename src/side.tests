@@ -1,5 +1,8 @@
-import ./position { Position }
+import ./motion { Track }
+import ./position { Position, toward }
 import ./samples { at, level, yacht }
+import ./seabed { Seabed, Sounding }
+import ./spells { Spell }
 
 type Knots = Int where 1 <= it <= 50
 type Depth = Int where 2 <= it <= 40
@@ -19,4 +22,49 @@ test "the drawn chain is as long as the real one, and joins the anchor to the bo
   var length = 0.0
   for i in 1..links.size { length += (links[i] - links[i - 1]).length() }
   expect length.is_near(30.0, 0.02)
+}
+
+// Draws the bottom in a still, and reads back its least depth between her bow and her stern.
+fn least_drawn_depth(night: Night, boat: Boat, pose: Pose) -> F64 {
+  scale = 1e6
+  bow = pose.span() * scale
+  stern = bow + boat.length_m * scale
+  track = Track { boat, poses: [pose] }
+  view = View {
+    night,
+    actor: Actor { track, color: ink },
+    reel: Reel { frames: Spell { first: 0, last: 0 }, length: 1s },
+    area: Area { x: 0.0, y: 0.0, width: 1.5 * stern, height: 10.0 * scale },
+    origin: Vector.zero(),
+    scale,
+  }
+
+  svg = view.floor().xml()
+  numbers = svg.split_in(ascii_set(`'" `)).filter_map(word => word.to_float())
+  pixels = numbers.chunks(2).map(pair => xy(pair[0], pair[1]))
+  var least = F64.infinity()
+  for i in 1..pixels.size {
+    (from, to) = (pixels[i - 1], pixels[i])
+    if bow - 0.1 <= to.x <= stern { least = min(least, to.y) }
+    if from.x <= stern < to.x {
+      least = min(least, mix(from.y, to.y, (stern - from.x) / (to.x - from.x)))
+    }
+  }
+
+  least / scale
+}
+
+test "a narrow rock that she's aground on is drawn under her" {
+  var depths: List<List<Sounding>> = List.filled(2, List.filled(20, 8.0))
+  for edit row in depths { row[8] = 1.0 }
+  night = Night(Seabed { spacing_m: 1.0, depths_m: depths }, [at("20:00"), at("20:01")])
+  pose = Pose {
+    anchor: Position { east: 0, north: 0 },
+    bow: Position { east: 5000, north: 0 },
+    heading: toward(270.0),
+    pull: 0.0,
+    grip: :holding,
+  }
+
+  expect least_drawn_depth(night, yacht(), pose).is_near(1.0, 1e-5)
 }
