@@ -1,6 +1,6 @@
 import ./motion { Track }
 import ./position { Position, toward }
-import ./samples { at, level, yacht }
+import ./samples { Berth, among_rocks, at, level, yacht }
 import ./seabed { Seabed, Sounding }
 import ./spells { Spell }
 
@@ -67,4 +67,11 @@ test "a narrow rock that she's aground on is drawn under her" {
   }
 
   expect least_drawn_depth(night, yacht(), pose).is_near(1.0, 1e-5)
+}
+
+test "the water drawn under her keel is the water that's reported" (seed: u64, span_mm: u16) {
+  Berth { night, boat, pose } = among_rocks(seed)
+  anchored = Pose { ..pose, anchor: Position { ..pose.bow, east: pose.bow.east + Int(span_mm) } }
+  drawn = least_drawn_depth(night, boat, anchored) + night.frames[0].tide - boat.draft_m
+  expect drawn.is_near(motion.clearance(night, boat, anchored, 0), 1e-5)
 }
