@@ -16,7 +16,8 @@ None.
    aground in just the frames where the water under her keel is below zero.
 
 ## Other rules
-- A boat gives two weights. The chain's sets the sag, and the boat's sets how hard she snatches at it.
+- A boat gives two weights. The chain's sets the sag, and the boat's sets how hard she snatches at
+  it.
 - A close approach is two hulls with less than `close_m` of water between them, 5 m unless the
   instructor says otherwise.
 - The instructor may list the candidate spots. If not, a grid over the chart is tried.
@@ -37,6 +38,8 @@ None.
 - A boat is aground when the water anywhere along her centerline, from bow to stern, is less than
   her draft. A rock beside that line doesn't ground her. She slows as her keel sinks in, and is
   stuck at 10 cm until the tide lifts her.
+- The view from the side shows the shallowest point under her centerline at its true depth. The rest
+  of the bottom is drawn through a few points, so it may leave out other small rocks.
 - Anchors and spots have to be on the chart. Beyond it, the depth is that of the nearest edge.
 - The report has a line for each grounding. Dragging, a lifted anchor and leaving the chart each get
   one line per boat, from the first such frame to the last.

@@ -31,6 +31,18 @@ fn floor_between(night: Night, pose: Pose, from: F64, to: F64) -> List<Vector> {
   )
 }
 
+// The bottom from the anchor to `edge`. It also passes through her shoal, so that no rock she's on
+// is missed, and under her stern, so that no bank astern is drawn rising through her keel.
+fn floor_line(night: Night, boat: Boat, pose: Pose, edge: F64) -> List<Vector> {
+  bow = pose.span()
+  shoal = motion.shoal_under(night, boat, pose)
+  var floor = floor_between(night, pose, 0.0, bow) + floor_between(night, pose, bow, edge)
+  floor.push(xy(bow + shoal.along, -shoal.depth))
+  floor.push(floor_at(night, pose, bow + boat.length_m))
+  floor.sort_by(point => point.x)
+  floor
+}
+
 fn anchor_at(night: Night, boat: Boat, pose: Pose, frame: Int) -> Vector {
   xy(0.0, max(-night.seabed.depth(pose.anchor.point()), night.frames[frame].tide - boat.chain_m))
 }
@@ -100,9 +112,7 @@ fn View.water(self) -> Html {
 fn View.floor(self) -> Html {
   edge = (@area.width - @origin.x) / @scale
   shape = @reel.line(frame => {
-    pose = @actor.track.poses[frame]
-    floor =
-      floor_between(@night, pose, 0.0, pose.span()) + floor_between(@night, pose, pose.span(), edge)
+    floor = floor_line(@night, @actor.track.boat, @actor.track.poses[frame], edge)
     @below(floor.map(point => @pixel(point)))
   })
 
