@@ -55,7 +55,8 @@ These hold in every frame of any night that the program finishes simulating.
 ## What's only tested
 
 - The measurements that those proofs rest on: the depth at a place, the water under a keel, and the
-  gap between two hulls.
+  gap between two hulls. The least water under a keel is compared with 10,000 soundings from bow to
+  stern, on drawn rocky charts, for boats of any length and heading.
 - The physics. The sag is compared with a chain of 1,000 separate links, and an anchor is tested to
   drag only at its hold. The forces of air and water are rules of thumb.
 - That the suggestion is the roomiest clear spot.
