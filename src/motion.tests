@@ -1,5 +1,6 @@
 import ./boat { kilograms }
-import ./samples { Berth, among_rocks, at, level, sounded, sounding_error, yacht }
+import ./model { sounded }
+import ./samples { Berth, among_rocks, at, level, sounding_error, yacht }
 import ./seabed { Seabed, Sounding }
 
 const middle = Position { east: 200_000, north: 200_000 }

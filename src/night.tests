@@ -1,4 +1,7 @@
+import random
+import ./model
 import ./samples { at, level }
+import ./seabed { Sounding }
 
 test "a night runs past midnight, with a frame at each end" {
   night = Night(level(5.0), [at("23:30"), at("00:00", tide: 2.0), at("00:30", tide: -6.0)])
@@ -28,4 +31,44 @@ test "times that repeat or go backward are refused" {
   expect not is_one_night([at("20:00")])
   expect not is_one_night([at("20:00"), at("20:00"), at("21:00")])
   expect not is_one_night([at("20:00"), at("22:00"), at("21:00")])
+}
+
+test "the depth over an anchor is right anywhere on or off a chart of any shape" (seed: u64) {
+  var rng = random.new(seed)
+  var depths: List<List<Sounding>> =
+    List.filled(2 + rng.below(5), List.filled(2 + rng.below(5), 0.0))
+  for edit row in depths {
+    for edit depth in row { depth = mix(-10.0, 30.0, rng.float()) }
+  }
+
+  seabed = Seabed { spacing_m: F64(10_000).pow(rng.float()), depths_m: depths }
+  night = Night(seabed, [at("20:00", tide: -3.0), at("20:01", tide: 3.0)])
+  for frame in 0..=30 {
+    cells = Vector { x: mix(-1.0, 6.0, rng.float()), y: mix(-1.0, 6.0, rng.float()) }
+    anchor = Position.nearest(cells * seabed.spacing_m)
+    water = model.depth(seabed, model.point(anchor)) + F64(frame - 15) / 5.0
+    expect F64(night.depth_over(anchor, frame)).is_near(1000.0 * max(water, 0.0), 0.5001)
+  }
+}
+
+type Interval = Int where 1 <= it <= 99
+type Decimeters = Int where -200 <= it <= 200
+
+test "each frame has the tide of its own time, even if readings fall between frames" (
+  intervals: [Interval; 3],
+  tides: [Decimeters; 4],
+) {
+  start = at("23:59")
+  seconds = List.filled_by(4, i => intervals[..i].sum(interval => Int(interval)))
+  readings = List.filled_by(4, i => {
+    Reading { ..start, time: start.time.plus(1s * seconds[i]), tide_m: F64(tides[i]) / 10.0 }
+  })
+
+  night = Night(level(5.0), readings)
+  expect night.frames.size == seconds[3] / 2 + 1
+  for frame, conditions in night.frames {
+    i = seconds[1..].count(second => second < 2 * frame)
+    rise = F64((tides[i + 1] - tides[i]) * (2 * frame - seconds[i])) / F64(intervals[i])
+    expect conditions.tide.is_near((F64(tides[i]) + rise) / 10.0, 1e-9)
+  }
 }

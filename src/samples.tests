@@ -1,4 +1,4 @@
-// Small anchorages, and a slow way to sound them, for the other modules' tests.
+// Small anchorages for the other modules' tests.
 import random
 import time { TimeOfDay }
 import ./boat { Boat }
@@ -74,18 +74,8 @@ pub fn among_rocks(seed: u64) -> Berth {
   }
 }
 
-// The least water that a lead line finds under her keel, in even steps from bow to stern.
-pub fn sounded(night: Night, boat: Boat, pose: Pose, frame: Int, steps: Int) -> F64 {
-  var least = F64.infinity()
-  for step in 0..=steps {
-    point = pose.bow.point() - pose.heading * (boat.length_m * F64(step) / F64(steps))
-    least = min(least, night.water(point, frame) - boat.draft_m)
-  }
-
-  least
-}
-
-// The most that it can miss on a rocky chart, whose slopes are under 15 m in a cell's width.
+// The most that `model.sounded` can miss on a rocky chart, whose slopes are under 15 m in a cell's
+// width.
 pub fn sounding_error(night: Night, boat: Boat, steps: Int) -> F64 {
   15.0 / night.seabed.spacing_m * boat.length_m / F64(steps) / 2.0
 }

@@ -1,5 +1,6 @@
 import random
-import ./samples { at, rocky, sounded, sounding_error, yacht }
+import ./model { sounded }
+import ./samples { at, rocky, sounding_error, yacht }
 
 fn spot(east: Int, north: Int) -> Position { Position { east: east * 1000, north: north * 1000 } }
 

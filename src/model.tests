@@ -1,0 +1,71 @@
+// Slow, plain versions of the measurements, written from NOTES.md. They call none of the code that
+// they check, so that one slip can't change both.
+import ./boat { Boat }
+import ./motion { Pose, Track }
+import ./night { Night }
+import ./position { Position, Vector }
+import ./seabed { Seabed }
+
+pub fn point(place: Position) -> Vector {
+  Vector { x: F64(place.east) * 0.001, y: F64(place.north) * 0.001 }
+}
+
+// Each sounding counts in full at its own place, and fades evenly to nothing at the next one.
+pub fn depth(seabed: Seabed, place: Vector) -> F64 {
+  rows = seabed.depths_m
+  east = (place.x / seabed.spacing_m).clamp(0.0, F64(rows[0].size - 1))
+  north = (place.y / seabed.spacing_m).clamp(0.0, F64(rows.size - 1))
+  var total = 0.0
+  for x in east.floor().to_int_clamped(0)..=east.ceil().to_int_clamped(0) {
+    for y in north.floor().to_int_clamped(0)..=north.ceil().to_int_clamped(0) {
+      weight = (1.0 - (east - F64(x)).abs()) * (1.0 - (north - F64(y)).abs())
+      total += weight * rows[rows.size - 1 - y][x]
+    }
+  }
+
+  total
+}
+
+pub fn water(night: Night, place: Vector, frame: Int) -> F64 {
+  depth(night.seabed, place) + night.frames[frame].tide
+}
+
+// The least water that a lead line finds under her keel, in even steps from bow to stern.
+pub fn sounded(night: Night, boat: Boat, pose: Pose, frame: Int, steps: Int) -> F64 {
+  var least = F64.infinity()
+  for step in 0..=steps {
+    place = point(pose.bow) - pose.heading * (boat.length_m * F64(step) / F64(steps))
+    least = min(least, water(night, place, frame) - boat.draft_m)
+  }
+
+  least
+}
+
+// The least value from `from` to `to`, of a function that has no hump between them.
+fn least_between(from: F64, to: F64, value_at: fn(F64) -> F64) -> F64 {
+  var low = from, high = to
+  while high - low > 1e-8 {
+    third = (high - low) / 3.0
+    if value_at(low + third) < value_at(high - third) { high -= third } else { low += third }
+  }
+
+  value_at(low)
+}
+
+// How far a place is outside her hull, measured along her and across her.
+fn outside(boat: Boat, pose: Pose, place: Vector) -> F64 {
+  from_middle = place - (point(pose.bow) - pose.heading * (boat.length_m / 2.0))
+  along = from_middle.dot(pose.heading).abs() - (boat.length_m - boat.beam_m) / 2.0
+  max(along, 0.0).hypot(from_middle.cross(pose.heading)) - boat.beam_m / 2.0
+}
+
+// Slides a circle as wide as one boat from her bow to her stern, to where it's nearest the other.
+pub fn gap(one: Track, other: Track, frame: Int) -> F64 {
+  pose = one.poses[frame]
+  radius = one.boat.beam_m / 2.0
+  nearest = least_between(radius, one.boat.length_m - radius, back => {
+    outside(other.boat, other.poses[frame], point(pose.bow) - pose.heading * back)
+  })
+
+  max(nearest - radius, 0.0)
+}
