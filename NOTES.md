@@ -28,7 +28,8 @@ None.
 - Chain is measured from the waterline at the bow. Its sag is solved for a level bottom, and it
   slides over that without friction.
 - The hold is compared with the chain's horizontal pull, and doesn't fall with a short scope. A
-  dragging anchor holds again as soon as the pull eases.
+  dragging anchor holds again as soon as the pull eases. If it drags into deeper water, it slides on
+  toward her until the chain reaches it, and doesn't haul her back.
 - Where the water is deeper than the chain is long, the anchor hangs under the bow and the boat
   drifts. That counts as dragging.
 - Boats and chains pass through each other. Hulls that meet are logged as "touching", and crossed

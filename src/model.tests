@@ -69,3 +69,22 @@ pub fn gap(one: Track, other: Track, frame: Int) -> F64 {
 
   max(nearest - radius, 0.0)
 }
+
+// The horizontal distance from her anchor at which the chain pulls with this many kilograms. It
+// lifts the chain's upper end harder and harder, until that reaches the surface.
+pub fn span(boat: Boat, water: F64, pull_kg: F64) -> F64 {
+  length = boat.chain_m
+  height = water.clamp(0.0, length)
+  if pull_kg < 1e-7 { return length - height }
+
+  // Forces are counted in meters of chain, which is 13% lighter under water.
+  pull = pull_kg / (0.87 * boat.chain_kg_per_m)
+  var low = 0.0, high = 1e4 * (length + pull)
+  for _ in 0..60 {
+    lift = (low + high) / 2.0
+    rise = pull.hypot(lift) - pull.hypot(max(lift - length, 0.0))
+    if rise > height { high = lift } else { low = lift }
+  }
+
+  max(length - low, 0.0) + pull * ((low / pull).asinh() - (max(low - length, 0.0) / pull).asinh())
+}

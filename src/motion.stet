@@ -63,8 +63,7 @@ pub fn simulate(night: Night, boat: Boat, anchor: Position) -> Track {
       advance(edit pose, edit velocity, night, frame, boat, resistance)
     }
 
-    // The solver already keeps her in reach, apart from its rounding and from an anchor that has
-    // just slid into deeper water.
+    // The solver already keeps her in reach, apart from its rounding.
     depth = night.depth_over(pose.anchor, frame)
     pose.bow = tether(pose.bow, pose.anchor, millimeters(boat.chain_m), depth)
     poses.push(pose)
@@ -128,7 +127,27 @@ fn advance(
   velocity -= outward * (pose.pull * response)
   pose.bow = Position.nearest(pose.bow.point() + velocity * seconds)
   if pose.grip is :dragging {
-    pose.anchor = Position.nearest(pose.bow.point() - outward * chain.span(pose.pull))
+    eased = Position.nearest(pose.bow.point() - outward * chain.span(pose.pull))
+    pose.anchor = slide_into_reach(night, boat, eased, pose.bow, frame)
+  }
+}
+
+// An anchor that has dragged into deeper water may be beyond her chain's reach there. It can't hold
+// any more than it already has, so it slides on toward her.
+fn slide_into_reach(
+  night: Night,
+  boat: Boat,
+  from: Position,
+  bow: Position,
+  frame: Int,
+) -> Position {
+  var depth = night.depth_over(from, frame)
+  loop {
+    // Each try starts again at `from`, so that its roundings don't add up and turn it aside.
+    anchor = tether(from, bow, millimeters(boat.chain_m), depth)
+    found = night.depth_over(anchor, frame)
+    if found <= depth { return anchor }
+    depth = found
   }
 }
 

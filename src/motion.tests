@@ -1,6 +1,9 @@
+import random
 import ./boat { kilograms }
 import ./model { sounded }
-import ./samples { Berth, among_rocks, at, level, sounding_error, yacht }
+import ./samples {
+  Berth, among_rocks, any_boat, at, level, rocky, rough_weather, sounding_error, yacht,
+}
 import ./seabed { Seabed, Sounding }
 
 const middle = Position { east: 200_000, north: 200_000 }
@@ -135,4 +138,90 @@ test "on a level bottom the solver needs no tether, and an anchor only moves at 
     expect pose.pull <= boat.hold() and pose.heading.length().is_near(1.0, 1e-9)
     expect pose.anchor == anchor or pose.pull == boat.hold() or depth > boat.chain_m - 0.001
   }
+}
+
+test "an anchor that drags off a ledge goes to the boat, and doesn't haul her back" {
+  var depths: List<List<Sounding>> = List.filled(2, List.filled(100, 50.0))
+  for edit row in depths {
+    for column in 0..=10 { row[column] = 5.0 }
+  }
+
+  night = steady(Seabed { spacing_m: 1.0, depths_m: depths }, wind: (30.0, 270.0))
+  poses = simulate(night, Boat { ..yacht(), hold_kg: 50.0 }, Position { east: 0, north: 0 }).poses
+  expect poses[0].grip is :dragging and poses[300].grip is :lifted
+  for frame in 1..=300 { expect poses[frame].bow.east >= poses[frame - 1].bow.east }
+}
+
+// Judges one frame by where the bow and the anchor are, and not by what the solver says of them.
+// Places and depths are kept to a millimeter, so each limit allows for that.
+fn expect_anchor_rules(night: Night, boat: Boat, before: Pose, pose: Pose, frame: Int) {
+  bow = model.point(pose.bow)
+  span = (bow - model.point(pose.anchor)).length()
+  water = max(model.water(night, model.point(pose.anchor), frame), 0.0)
+  expect span == 0.0 or span.hypot(water) <= boat.chain_m + 0.001
+
+  // These are measured from where the anchor lay as the frame began.
+  stretch = (bow - model.point(before.anchor)).length()
+  depth = model.water(night, model.point(before.anchor), frame)
+  kg = pose.pull / 9.81
+  match pose.grip {
+    :lifted => {
+      expect depth >= boat.chain_m - 0.001 and span == 0.0 and kg == 0.0
+    }
+    :holding => {
+      expect depth < boat.chain_m and pose.anchor == before.anchor
+      expect 0.0 <= kg <= boat.hold_kg + 1e-9
+      expect stretch <= model.span(boat, depth - 0.001, kg) + 0.003
+      expect kg == 0.0 or stretch >= model.span(boat, depth + 0.001, kg) - 0.003
+    }
+    :dragging => {
+      expect depth < boat.chain_m and kg.is_near(boat.hold_kg, 1e-9)
+      expect stretch >= model.span(boat, depth + 0.001, boat.hold_kg) - 0.003
+
+      // It slides straight toward her. Unless it meets deeper water, it stops when the pull eases.
+      slid = (model.point(pose.anchor) - model.point(before.anchor)).length()
+      eased = model.span(boat, depth - 0.001, boat.hold_kg)
+      expect (slid + span).is_near(stretch, 0.005) and span <= eased + 0.003
+      expect span >= model.span(boat, depth + 0.001, boat.hold_kg) - 0.003
+        or is_deeper_between(night, before.anchor, pose.anchor, frame)
+    }
+  }
+
+  if sounded(night, boat, before, frame, steps: 10) < -0.1001 { expect pose.bow == before.bow }
+}
+
+fn is_deeper_between(night: Night, from: Position, to: Position, frame: Int) -> Bool {
+  depths = List.filled_by(101, step => {
+    model.water(night, model.point(from).mix(model.point(to), F64(step) / 100.0), frame)
+  })
+
+  depths.any(depth => depth > depths[0])
+}
+
+fn expect_anchor_rules_in_rough_night(seed: u64) {
+  var rng = random.new(seed)
+  var seabed = rocky(20.0, edit rng)
+  for _ in 0..rng.below(30) {
+    seabed.depths_m[rng.below(9)][rng.below(9)] = 50.0 * rng.float()
+  }
+
+  night = Night(seabed, rough_weather(edit rng))
+  for _ in 0..4 {
+    boat = any_boat("Tern", edit rng)
+    anchor = Position { east: rng.below(160_000), north: rng.below(160_000) }
+    poses = simulate(night, boat, anchor).poses
+    for frame in 1..poses.size {
+      expect_anchor_rules(night, boat, poses[frame - 1], poses[frame], frame)
+    }
+  }
+}
+
+test "among rocks and holes, an anchor drags just at its hold, and a stuck boat stays put" (
+  seed: u64,
+) {
+  expect_anchor_rules_in_rough_night(seed)
+}
+
+test "an anchor slides straight down a slope, in one step or in very many" {
+  expect_anchor_rules_in_rough_night(each(60, 1_416_569_029_071_206_111))
 }

@@ -79,3 +79,32 @@ pub fn among_rocks(seed: u64) -> Berth {
 pub fn sounding_error(night: Night, boat: Boat, steps: Int) -> F64 {
   15.0 / night.seabed.spacing_m * boat.length_m / F64(steps) / 2.0
 }
+
+// A hard five minutes. The wind and the current change twice, and the tide
+// may be enough to strand a boat or to float her off.
+pub fn rough_weather(edit rng: random.Rng) -> List<Reading> {
+  var readings = List<Reading>()
+  for clock in ["23:58", "00:00:31", "00:03"] {
+    wind = (50.0 * rng.float(), 360.0 * rng.float())
+    current = (2.0 * rng.float(), 360.0 * rng.float())
+    readings.push(at(clock, wind, current, tide: mix(-1.5, 1.5, rng.float())))
+  }
+
+  readings
+}
+
+// A boat whose anchor may hold in any weather, or in hardly any.
+pub fn any_boat(name: Str, edit rng: random.Rng) -> Boat {
+  length = mix(4.0, 20.0, rng.float())
+  Boat {
+    name,
+    length_m: length,
+    beam_m: length * mix(0.2, 0.6, rng.float()),
+    draft_m: mix(0.3, 2.5, rng.float()),
+    weight_kg: 100.0 * F64(300).pow(rng.float()),
+    follows_wind: rng.float(),
+    chain_m: F64(6 + rng.below(35)),
+    chain_kg_per_m: mix(0.5, 3.0, rng.float()),
+    hold_kg: 20.0 * F64(500).pow(rng.float()),
+  }
+}
