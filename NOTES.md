@@ -30,6 +30,8 @@ None.
 - The hold is compared with the chain's horizontal pull, and doesn't fall with a short scope. A
   dragging anchor holds again as soon as the pull eases. If it drags into deeper water, it slides on
   toward her until the chain reaches it, and doesn't haul her back.
+- Places and depths are kept to a millimeter, and that rounding never drags an anchor. A rising tide
+  may drag a stuck boat's, by leaving her chain too short.
 - Where the water is deeper than the chain is long, the anchor hangs under the bow and the boat
   drifts. That counts as dragging.
 - Boats and chains pass through each other. Hulls that meet are logged as "touching", and crossed

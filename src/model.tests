@@ -75,7 +75,7 @@ pub fn gap(one: Track, other: Track, frame: Int) -> F64 {
 pub fn span(boat: Boat, water: F64, pull_kg: F64) -> F64 {
   length = boat.chain_m
   height = water.clamp(0.0, length)
-  if pull_kg < 1e-7 { return length - height }
+  if pull_kg < 1e-7 or height == length { return length - height }
 
   // Forces are counted in meters of chain, which is 13% lighter under water.
   pull = pull_kg / (0.87 * boat.chain_kg_per_m)

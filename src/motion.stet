@@ -119,7 +119,9 @@ fn advance(
 
   offset = unchecked - pose.anchor.point()
   outward = offset.normalize_or_zero()
-  pose = match chain.strain(offset.length(), response * seconds, boat.hold(), pose.pull) {
+  give = response * seconds
+  distance = offset.length() - rounding_allowance(night, boat, pose, frame, give)
+  pose = match chain.strain(distance, give, boat.hold(), pose.pull) {
     :holds(pull) => Pose { ..pose, pull, grip: :holding }
     :drags => Pose { ..pose, pull: boat.hold(), grip: :dragging }
   }
@@ -129,6 +131,21 @@ fn advance(
   if pose.grip is :dragging {
     eased = Position.nearest(pose.bow.point() - outward * chain.span(pose.pull))
     pose.anchor = slide_into_reach(night, boat, eased, pose.bow, frame)
+  }
+}
+
+// Her bow is kept to the nearest millimeter. When she's too firmly stuck to give that much, the
+// rounding alone could pass for a pull above the hold. So it's allowed for, unless the tide has
+// really left the chain too short.
+fn rounding_allowance(night: Night, boat: Boat, pose: Pose, frame: Int, give: F64) -> F64 {
+  allowance = 0.001 - give * boat.hold()
+  if allowance <= 0.0 { return 0.0 }
+
+  depth = night.depth_over(pose.anchor, frame)
+  if tether(pose.bow, pose.anchor, millimeters(boat.chain_m), depth) == pose.bow {
+    allowance
+  } else {
+    0.0
   }
 }
 

@@ -178,24 +178,27 @@ fn expect_anchor_rules(night: Night, boat: Boat, before: Pose, pose: Pose, frame
       expect depth < boat.chain_m and kg.is_near(boat.hold_kg, 1e-9)
       expect stretch >= model.span(boat, depth + 0.001, boat.hold_kg) - 0.003
 
-      // It slides straight toward her. Unless it meets deeper water, it stops when the pull eases.
+      // It slides straight toward her, and no farther than the deepest water on its way calls for.
       slid = (model.point(pose.anchor) - model.point(before.anchor)).length()
       eased = model.span(boat, depth - 0.001, boat.hold_kg)
       expect (slid + span).is_near(stretch, 0.005) and span <= eased + 0.003
-      expect span >= model.span(boat, depth + 0.001, boat.hold_kg) - 0.003
-        or is_deeper_between(night, before.anchor, pose.anchor, frame)
+      deepest = deepest_between(night, before.anchor, pose.anchor, frame)
+      expect span >= model.span(boat, deepest + 0.001, boat.hold_kg) - 0.003
     }
   }
 
   if sounded(night, boat, before, frame, steps: 10) < -0.1001 { expect pose.bow == before.bow }
 }
 
-fn is_deeper_between(night: Night, from: Position, to: Position, frame: Int) -> Bool {
-  depths = List.filled_by(101, step => {
-    model.water(night, model.point(from).mix(model.point(to), F64(step) / 100.0), frame)
-  })
+// It adds what a slope of 4 in 1 could hide between two soundings, or 2 mm to one side of them.
+fn deepest_between(night: Night, from: Position, to: Position, frame: Int) -> F64 {
+  (start, end) = (model.point(from), model.point(to))
+  var deepest = -F64.infinity()
+  for step in 0..=100 {
+    deepest = max(deepest, model.water(night, start.mix(end, F64(step) / 100.0), frame))
+  }
 
-  depths.any(depth => depth > depths[0])
+  deepest + 4.0 * ((end - start).length() / 200.0 + 0.002)
 }
 
 fn expect_anchor_rules_in_rough_night(seed: u64) {
@@ -222,6 +225,49 @@ test "among rocks and holes, an anchor drags just at its hold, and a stuck boat 
   expect_anchor_rules_in_rough_night(seed)
 }
 
-test "an anchor slides straight down a slope, in one step or in very many" {
-  expect_anchor_rules_in_rough_night(each(60, 1_416_569_029_071_206_111))
+test "an anchor slides straight down a slope or across it, in one step or in very many" {
+  expect_anchor_rules_in_rough_night(each(60, 1_416_569_029_071_206_111, 5_853_063_372_849_820_936))
+}
+
+// The anchor is on a bank at chart datum, and she lies off it in `depth`. In a breeze that pulls
+// 37 kg, the tide falls to `low` and stands there.
+fn stranded(anchor_north: Int, depth: F64, low: F64, wind_from: F64) -> (Night, Track) {
+  bank: List<List<Sounding>> = List.filled(4, List.filled(9, 0.0))
+  channel: List<List<Sounding>> = List.filled(5, List.filled(9, depth))
+  wind = (15.0, wind_from)
+  night = Night(Seabed { spacing_m: 10.0, depths_m: bank + channel }, [
+    at("22:00", wind, tide: 2.0),
+    at("22:10", wind, tide: low),
+    at("22:11", wind, tide: low),
+  ])
+  (night, simulate(night, yacht(), Position { east: 40_000, north: anchor_north }))
+}
+
+test "a boat that the ebb has stranded doesn't drag, however little water is over her anchor" {
+  (depth, low) = each((2.0, -1.0), (1.39, 0.005), (1.37, 0.025))
+  for tenths in 500..520 {
+    (night, track) = stranded(100 * tenths, depth, low, wind_from: F64(tenths % 4))
+    expect clearance(night, yacht(), track.end(), 330) < -0.1
+    expect track.poses.all(pose => pose.grip is :holding and kilograms(pose.pull) < 100.0)
+  }
+}
+
+test "the flood drags the anchor of a stuck boat, and only until it stops rising" {
+  // Her stern is on a cliff, so the tide never frees her.
+  var depths: List<List<Sounding>> = List.filled(2, List.filled(40, 6.0))
+  for edit row in depths {
+    for column in 18..40 { row[column] = -10.0 }
+  }
+
+  high = 2.5 + F64(each(0..10)) / 100.0
+  wind = (15.0, 270.0)
+  night = Night(Seabed { spacing_m: 1.0, depths_m: depths }, [
+    at("20:00", wind),
+    at("20:10", wind, tide: high),
+    at("20:11", wind, tide: high),
+  ])
+  track = simulate(night, Boat { ..yacht(), chain_m: 10.0 }, Position { east: 0, north: 0 })
+  expect track.poses[10..].all(pose => pose.bow == track.end().bow)
+  expect track.end().anchor.east > 1000
+  expect track.poses[301..].all(pose => pose.grip is :holding)
 }
