@@ -39,17 +39,29 @@ fn Chain.span_and_slope(self, pull: F64) -> (F64, F64) {
   (2.0 * radius * angle, 2.0 * (angle - ratio / (1.0 + ratio * ratio).sqrt()) / @weight)
 }
 
+// The chain is taut, and even this pull would leave the boat beyond the span that it gives.
+pub spec fn Chain.needs_more_than(self, pull: F64, distance: F64, give: F64) -> Bool {
+  distance > @span(0.0) and distance > @span(pull) + give * pull
+}
+
 // Finds the pull that stops a boat which would otherwise end up `distance` from her anchor, and
 // which each newton brings `give` meters nearer. Solving for the end of a time step in this way
 // stays stable however stiff the chain gets. The search starts from `guess`.
 pub fn Chain.strain(self, distance: F64, give: F64, hold: F64, guess: F64) -> Strain {
+  require hold > 0.0
+
+  claim (result is :drags) == @needs_more_than(hold, distance, give)
+  claim if result is :holds(pull) { 0.0 <= pull <= hold }
+
   if distance <= @span(0.0) { return :holds(0.0) }
   if distance > @span(hold) + give * hold { return :drags }
 
   // Newton's method, which bisects whenever a step would leave the bracket.
   var low = 0.0, high = hold, pull = guess
   while high - low > slack_pull {
-    if not (low < pull < high) { pull = (low + high) / 2.0 }
+    invariant 0.0 <= low <= hold and 0.0 <= high <= hold
+
+    if not (low < pull < high) { pull = ((low + high) / 2.0).clamp(low, high) }
     (span, slope) = @span_and_slope(pull)
     excess = span + give * pull - distance
     if excess.abs() <= span_tolerance { return :holds(pull) }

@@ -8,6 +8,8 @@ import ./seabed { Shoal }
 // The keel sinks this many meters into the bottom before she's stuck fast.
 const mud_depth = 0.1
 
+const frame_seconds = frame_length.float_seconds()
+
 // An anchor is lifted when the water is deeper than its chain is long.
 pub type Grip = holding | dragging | lifted
 
@@ -46,6 +48,29 @@ pub spec fn is_tethered(night: Night, boat: Boat, pose: Pose, frame: Int) -> Boo
   is_within_reach(pose.bow, pose.anchor, millimeters(boat.chain_m), depth)
 }
 
+// What her anchor does in a frame that it began at `lay`. On the bottom, it moves only if it's
+// logged as dragging, with the chain pulling at its full hold. No pull is ever more than that.
+pub spec fn obeys_hold(night: Night, boat: Boat, lay: Position, pose: Pose, frame: Int) -> Bool {
+  is_on_bottom = night.depth_over(lay, frame) < millimeters(boat.chain_m)
+  hold = boat.hold_kg * 9.81
+  match pose.grip {
+    :holding => is_on_bottom and pose.anchor == lay and not (pose.pull > hold)
+    :dragging => is_on_bottom and pose.pull == hold
+    :lifted => not is_on_bottom and pose.anchor == pose.bow and pose.pull == 0.0
+  }
+}
+
+// She anchored at `anchor`, and her chain and her anchor keep their rules in every frame.
+pub spec fn is_anchored(night: Night, track: Track, anchor: Position) -> Bool {
+  poses = track.poses
+  poses.size == night.frames.size
+    and poses[0].anchor == anchor
+    and every frame, pose in poses { is_tethered(night, track.boat, pose, frame) }
+    and every frame, pose in poses {
+      obeys_hold(night, track.boat, poses[max(frame - 1, 0)].anchor, pose, frame)
+    }
+}
+
 pub fn simulate(night: Night, boat: Boat, anchor: Position) -> Track {
   claim identical(result.boat, boat) and result.poses.size == night.frames.size
   claim result.poses[0].anchor == anchor
@@ -53,11 +78,25 @@ pub fn simulate(night: Night, boat: Boat, anchor: Position) -> Track {
   // No boat gets farther from her anchor than her chain allows at that depth.
   claim every frame, pose in result.poses { is_tethered(night, boat, pose, frame) }
 
+  // Her anchor stays where it is, unless it's pulled at its full hold or is off the bottom.
+  claim every frame, pose in result.poses {
+    obeys_hold(night, boat, result.poses[max(frame - 1, 0)].anchor, pose, frame)
+  }
+
   resistance = boat.resistance()
   var pose = settle(night, boat, anchor), velocity = Vector.zero(), poses = List<Pose>()
   for frame in 0..night.frames.size {
     invariant poses.size == frame
       and anchor == if frame == 0 { pose.anchor } else { poses[0].anchor }
+    invariant if frame == 0 {
+      obeys_hold(night, boat, anchor, pose, 0)
+    } else {
+      pose.anchor == poses[frame - 1].anchor
+    }
+
+    invariant every at, past in poses {
+      obeys_hold(night, boat, poses[max(at - 1, 0)].anchor, past, at)
+    }
 
     if frame > 0 {
       advance(edit pose, edit velocity, night, frame, boat, resistance)
@@ -74,7 +113,7 @@ pub fn simulate(night: Night, boat: Boat, anchor: Position) -> Track {
 
 // She begins the night having fallen back on her chain, or as far as the first shoal on the way.
 fn settle(night: Night, boat: Boat, anchor: Position) -> Pose {
-  claim result.anchor == anchor
+  claim result.anchor == anchor and obeys_hold(night, boat, anchor, result, 0)
 
   force = boat.resistance().load(night.frames[0], Vector.zero()).force
   heading = (-force).normalize() else toward(0.0)
@@ -91,6 +130,37 @@ fn settle(night: Night, boat: Boat, anchor: Position) -> Pose {
   Pose { ..pose, pull, grip: if force.length() > boat.hold() { :dragging } else { :holding } }
 }
 
+// How the air and the water alone would move her in a frame. `response` is the speed that one
+// newton adds in that frame.
+data Surge { heading: Vector, velocity: Vector, response: F64 }
+
+fn Surge.new(
+  night: Night,
+  frame: Int,
+  boat: Boat,
+  resistance: Resistance,
+  pose: Pose,
+  velocity: Vector,
+) -> Surge {
+  conditions = night.frames[frame]
+  freedom = (1.0 + clearance(night, boat, pose, frame) / mud_depth).clamp(0.0, 1.0)
+  heading = swing(pose.heading, boat.length_m, resistance, conditions, frame_seconds * freedom)
+
+  // Counting the damping as more mass keeps a light boat from overshooting.
+  load = resistance.load(conditions, velocity)
+  response = freedom * frame_seconds / (boat.weight_kg + load.damping * frame_seconds)
+  Surge { heading, velocity: velocity * freedom + load.force * response, response }
+}
+
+// Her anchor is on the bottom, and it would take more than its stated hold to stop this surge.
+spec fn exceeds_hold(night: Night, frame: Int, boat: Boat, pose: Pose, surge: Surge) -> Bool {
+  chain = boat.chain(night.depth_over(pose.anchor, frame)) else return false
+  offset = pose.bow.point() + surge.velocity * frame_seconds - pose.anchor.point()
+  give = surge.response * frame_seconds
+  distance = offset.length() - rounding_allowance(night, boat, pose, frame, give)
+  chain.needs_more_than(boat.hold_kg * 9.81, distance, give)
+}
+
 fn advance(
   edit pose: Pose,
   edit velocity: Vector,
@@ -99,17 +169,20 @@ fn advance(
   boat: Boat,
   resistance: Resistance,
 ) {
-  seconds = frame_length.float_seconds()
-  conditions = night.frames[frame]
-  freedom = (1.0 + clearance(night, boat, pose, frame) / mud_depth).clamp(0.0, 1.0)
-  pose.heading = swing(pose.heading, boat.length_m, resistance, conditions, seconds * freedom)
+  // An anchor on the bottom drags when its stated hold is exceeded, and only then.
+  claim (pose.grip is :dragging) == exceeds_hold(
+    night,
+    frame,
+    boat,
+    old pose,
+    Surge(night, frame, boat, resistance, old pose, old velocity),
+  )
+  claim obeys_hold(night, boat, (old pose).anchor, pose, frame)
 
-  // `response` is the speed that one newton adds in this frame. Counting the damping as more mass
-  // keeps a light boat from overshooting.
-  load = resistance.load(conditions, velocity)
-  response = freedom * seconds / (boat.weight_kg + load.damping * seconds)
-  velocity = velocity * freedom + load.force * response
-  unchecked = pose.bow.point() + velocity * seconds
+  surge = Surge(night, frame, boat, resistance, pose, velocity)
+  pose.heading = surge.heading
+  velocity = surge.velocity
+  unchecked = pose.bow.point() + velocity * frame_seconds
 
   chain = boat.chain(night.depth_over(pose.anchor, frame)) else {
     bow = Position.nearest(unchecked)
@@ -119,15 +192,15 @@ fn advance(
 
   offset = unchecked - pose.anchor.point()
   outward = offset.normalize_or_zero()
-  give = response * seconds
+  give = surge.response * frame_seconds
   distance = offset.length() - rounding_allowance(night, boat, pose, frame, give)
   pose = match chain.strain(distance, give, boat.hold(), pose.pull) {
     :holds(pull) => Pose { ..pose, pull, grip: :holding }
     :drags => Pose { ..pose, pull: boat.hold(), grip: :dragging }
   }
 
-  velocity -= outward * (pose.pull * response)
-  pose.bow = Position.nearest(pose.bow.point() + velocity * seconds)
+  velocity -= outward * (pose.pull * surge.response)
+  pose.bow = Position.nearest(pose.bow.point() + velocity * frame_seconds)
   if pose.grip is :dragging {
     eased = Position.nearest(pose.bow.point() - outward * chain.span(pose.pull))
     pose.anchor = slide_into_reach(night, boat, eased, pose.bow, frame)
@@ -138,6 +211,8 @@ fn advance(
 // rounding alone could pass for a pull above the hold. So it's allowed for, unless the tide has
 // really left the chain too short.
 fn rounding_allowance(night: Night, boat: Boat, pose: Pose, frame: Int, give: F64) -> F64 {
+  claim if give >= 0.0 { 0.0 <= result <= 0.001 }
+
   allowance = 0.001 - give * boat.hold()
   if allowance <= 0.0 { return 0.0 }
 
