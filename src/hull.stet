@@ -4,7 +4,27 @@ import ./position { Vector }
 // Everything within `radius` of the line from `fore` to `aft`.
 pub type Hull { fore: Vector, aft: Vector, radius: F64 }
 
+spec fn is_in_range(bow: Vector, heading: Vector, length: F64, beam: F64) -> Bool {
+  bow.x.abs() <= 1e8
+    and bow.y.abs() <= 1e8
+    and heading.x.abs() <= 2.0
+    and heading.y.abs() <= 2.0
+    and 0.1 <= beam <= 100.0
+    and 1.0 <= length <= 500.0
+}
+
+spec fn is_same_place(one: Vector, other: Vector) -> Bool {
+  (one.x - other.x).abs() <= 1e-6 and (one.y - other.y).abs() <= 1e-6
+}
+
 pub fn Hull.new(bow: Vector, heading: Vector, length: F64, beam: F64) -> Hull {
+  // Her round ends reach just to her bow and her stern.
+  claim if is_in_range(bow, heading, length, beam) {
+    result.radius == beam / 2.0
+      and is_same_place(result.fore + heading * result.radius, bow)
+      and is_same_place(result.aft - heading * result.radius, bow - heading * length)
+  }
+
   radius = beam / 2.0
   Hull { fore: bow - heading * radius, aft: bow - heading * (length - radius), radius }
 }

@@ -31,6 +31,9 @@ pub fn shoal_under(night: Night, boat: Boat, pose: Pose) -> Shoal {
 
 // The least water under her keel, anywhere from bow to stern.
 pub fn clearance(night: Night, boat: Boat, pose: Pose, frame: Int) -> F64 {
+  spec shoal = night.seabed.shallowest(pose.bow.point(), -pose.heading, boat.length_m)
+  claim identical(result, shoal.depth + night.frames[frame].tide - boat.draft_m)
+
   shoal_under(night, boat, pose).depth + night.frames[frame].tide - boat.draft_m
 }
 

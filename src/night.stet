@@ -82,6 +82,11 @@ pub fn Night.water(self, point: Vector, frame: Int) -> F64 {
 
 // The height that a chain has to climb from its anchor, in millimeters.
 pub fn Night.depth_over(self, anchor: Position, frame: Int) -> Int {
+  spec place = Vector { x: F64(anchor.east) / 1000.0, y: F64(anchor.north) / 1000.0 }
+  spec water = @seabed.depth(place) + @frames[frame].tide
+  claim if 0.0 <= water <= 1e6 { (F64(result) - 1000.0 * water).abs() <= 0.501 }
+  claim if -1e6 <= water < 0.0 { result == 0 }
+
   max(millimeters(@water(anchor.point(), frame)), 0)
 }
 

@@ -25,8 +25,24 @@ pub fn Seabed.covers(self, point: Vector) -> Bool {
   0.0 <= point.x <= @extent().x and 0.0 <= point.y <= @extent().y
 }
 
+// The mean of the four soundings around a cell, each weighted by how near it is to the place that's
+// `x` of the way across and `y` of the way down.
+spec fn Seabed.weighted_mean(self, row: Int, column: Int, x: F64, y: F64) -> F64 {
+  @depths_m[row][column] * (1.0 - x) * (1.0 - y)
+    + @depths_m[row][column + 1] * x * (1.0 - y)
+    + @depths_m[row + 1][column] * (1.0 - x) * y
+    + @depths_m[row + 1][column + 1] * x * y
+}
+
 // The depth below chart datum. Beyond the chart, it's that of the nearest edge.
 pub fn Seabed.depth(self, point: Vector) -> F64 {
+  spec rows = @depths_m.size - 1
+  spec east = find_cell(point.x / @spacing_m, @depths_m[0].size - 1)
+  spec south = find_cell((F64(rows) * @spacing_m - point.y) / @spacing_m, rows)
+  claim if 0.0 <= east.1 <= 1.0 and 0.0 <= south.1 <= 1.0 {
+    (result - @weighted_mean(south.0, east.0, east.1, south.1)).abs() <= 1e-9
+  }
+
   (column, across) = find_cell(point.x / @spacing_m, @depths_m[0].size - 1)
   (row, down) = find_cell((@extent().y - point.y) / @spacing_m, @depths_m.size - 1)
   north = mix(@depths_m[row][column], @depths_m[row][column + 1], across)
@@ -36,7 +52,20 @@ pub fn Seabed.depth(self, point: Vector) -> F64 {
 
 // Returns the nearest of `cells` cells, and how far through it the coordinate is, from 0 to 1.
 fn find_cell(coordinate: F64, cells: Int) -> (Int, F64) {
+  claim 0 <= result.0 < cells
+  claim if coordinate.abs() <= 1e12 and cells <= 1_000_000 {
+    0.0 <= result.1 <= 1.0
+      and (F64(result.0) + result.1 - coordinate.clamp(0.0, F64(cells))).abs() <= 1e-6
+  }
+
   cell = coordinate.floor().to_int_clamped(0, cells - 1)
+  prove if coordinate.abs() <= 1e12 and cells <= 1_000_000 {
+    (coordinate - F64(cell)).abs() <= 2e12
+  }
+
+  prove if -1e12 <= coordinate < 0.0 { cell == 0 }
+  prove if cells <= 1_000_000 and F64(cells) <= coordinate <= 1e12 { cell == cells - 1 }
+  prove if cells <= 1_000_000 and 0.0 <= coordinate < F64(cells) { F64(cell) == coordinate.floor() }
   (cell, (coordinate - F64(cell)).clamp(0.0, 1.0))
 }
 
@@ -45,6 +74,11 @@ pub data Shoal { along: F64, depth: F64 }
 
 // The shallowest point of the line that runs for `length` from `start`, along a unit vector.
 pub fn Seabed.shallowest(self, start: Vector, direction: Vector, length: F64) -> Shoal {
+  // It's a true sounding on the line, and no deeper than the start. That no other point is
+  // shallower is only tested.
+  claim identical(result.depth, @depth(start + direction * result.along))
+  claim not (@depth(start + direction * 0.0) < result.depth)
+
   var columns = Crossings(start.x, direction.x, @spacing_m)
   var rows = Crossings(start.y, direction.y, @spacing_m)
   var near = @sound(start, direction, 0.0), least = near
