@@ -20,8 +20,21 @@ pub fn is_close(one: Track, other: Track, frame: Int, limit: F64) -> Bool {
 }
 
 pub fn least_gap(one: Track, other: Track, frames: Spell) -> F64 {
+  claim every frame in frames.first..=frames.last { not (gap(one, other, frame) < result) }
+  claim if result < F64.infinity() {
+    any frame in frames.first..=frames.last { gap(one, other, frame) == result }
+  }
+
   var least = F64.infinity()
-  for frame in frames.first..=frames.last { least = min(least, gap(one, other, frame)) }
+  for frame in frames.first..=frames.last {
+    invariant every at in frames.first..frame { not (gap(one, other, at) < least) }
+    invariant if least < F64.infinity() {
+      any at in frames.first..frame { gap(one, other, at) == least }
+    }
+
+    least = min(least, gap(one, other, frame))
+  }
+
   least
 }
 

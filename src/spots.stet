@@ -1,6 +1,6 @@
 // Tries spots for one more boat, by simulating her whole night at each.
 import parallel
-import ./approaches { is_close, least_gap }
+import ./approaches { gap, is_close, least_gap }
 import ./boat { Boat }
 import ./motion { Track, simulate }
 import ./night { Night }
@@ -55,12 +55,61 @@ fn trouble_at(night: Night, fleet: [Track], limit: F64, track: Track, frame: Int
   none
 }
 
+spec fn is_quiet(night: Night, fleet: [Track], limit: F64, track: Track, frame: Int) -> Bool {
+  not track.is_aground(night, frame)
+    and every neighbor in fleet { not is_close(neighbor, track, frame, limit) }
+    and track.poses[frame].grip is :holding
+    and not track.is_off_chart(night, frame)
+}
+
 pub spec fn is_quiet_night(night: Night, fleet: [Track], limit: F64, track: Track) -> Bool {
-  every frame in 0..night.frames.size {
-    not track.is_aground(night, frame)
-      and every neighbor in fleet { not is_close(neighbor, track, frame, limit) }
-      and track.poses[frame].grip is :holding
-      and not track.is_off_chart(night, frame)
+  every frame in 0..night.frames.size { is_quiet(night, fleet, limit, track, frame) }
+}
+
+spec fn is_in(
+  trouble: Trouble,
+  night: Night,
+  fleet: [Track],
+  limit: F64,
+  track: Track,
+  frame: Int,
+) -> Bool {
+  match trouble {
+    :aground => track.is_aground(night, frame)
+    :close_to(neighbor) =>
+      0 <= neighbor < fleet.size and is_close(fleet[neighbor], track, frame, limit)
+    :drags => track.poses[frame].grip is not :holding
+    :off_chart => track.is_off_chart(night, frame)
+  }
+}
+
+// No neighbor is ever nearer than `room`, and one of them is that near in some frame.
+spec fn is_room(night: Night, fleet: [Track], track: Track, room: F64) -> Bool {
+  every neighbor in fleet {
+    every frame in 0..night.frames.size { not (gap(neighbor, track, frame) < room) }
+  }
+    and if room < F64.infinity() {
+      any neighbor in fleet {
+        any frame in 0..night.frames.size { gap(neighbor, track, frame) == room }
+      }
+    }
+}
+
+// A clear spot is quiet all night. A refused one is quiet until the frame that's named, and then
+// has the trouble that's named.
+pub spec fn is_true_verdict(
+  night: Night,
+  fleet: [Track],
+  limit: F64,
+  track: Track,
+  verdict: Verdict,
+) -> Bool {
+  match verdict {
+    :clear(room) =>
+      is_quiet_night(night, fleet, limit, track) and is_room(night, fleet, track, room)
+    :refused(frame, trouble) => 0 <= frame < night.frames.size
+      and every earlier in 0..frame { is_quiet(night, fleet, limit, track, earlier) }
+      and is_in(trouble, night, fleet, limit, track, frame)
   }
 }
 
@@ -68,8 +117,11 @@ fn judge(night: Night, fleet: [Track], limit: F64, track: Track) -> Verdict {
   require track.poses.size == night.frames.size
 
   claim (result is :clear(_)) == is_quiet_night(night, fleet, limit, track)
+  claim is_true_verdict(night, fleet, limit, track, result)
 
   for frame in 0..night.frames.size {
+    invariant every earlier in 0..frame { is_quiet(night, fleet, limit, track, earlier) }
+
     if trouble_at(night, fleet, limit, track, frame) is some(trouble) {
       return :refused(frame, trouble)
     }
@@ -77,17 +129,50 @@ fn judge(night: Night, fleet: [Track], limit: F64, track: Track) -> Verdict {
 
   all_night = Spell { first: 0, last: night.frames.size - 1 }
   var room = F64.infinity()
-  for neighbor in fleet { room = min(room, least_gap(neighbor, track, all_night)) }
+  for i, neighbor in fleet {
+    invariant is_room(night, fleet[..i], track, room)
+
+    room = min(room, least_gap(neighbor, track, all_night))
+  }
+
   :clear(room)
 }
 
 // The clear spots, with the roomiest first. Of two with the same room, the one tried first wins.
 pub fn ranked(trials: [Trial]) -> List<Trial> {
+  claim result.size == trials.count(trial => trial.verdict is :clear(_))
+  claim every trial in result { trial.verdict is :clear(_) }
+  claim every i in 1..result.size { not (result[i].room() > result[i - 1].room()) }
+
   trials.filter(trial => trial.verdict is :clear(_)).sorted_by(trial => -trial.room())
 }
 
 fn Trial.room(self) -> F64 {
   if @verdict is :clear(room) { room } else { 0.0 }
+}
+
+// This trial is clear. No other clear one has more room, and no earlier one has as much.
+pub spec fn is_roomiest(trials: [Trial], best: Int) -> Bool {
+  trials[best].verdict is :clear(most) and every i, trial in trials {
+    if trial.verdict is :clear(room) { not (room > most) and (i >= best or room != most) }
+  }
+}
+
+fn find_roomiest(trials: [Trial]) -> Int? {
+  claim (result is not none) == trials.any(trial => trial.verdict is :clear(_))
+  claim if result is some(best) { 0 <= best < trials.size and is_roomiest(trials, best) }
+
+  var found: Int? = none
+  for i, trial in trials {
+    invariant (found is not none) == trials[..i].any(tried => tried.verdict is :clear(_))
+    invariant if found is some(best) { 0 <= best < i and is_roomiest(trials[..i], best) }
+
+    if trial.verdict is not :clear(_) { continue }
+    if found is some(best) and not (trial.room() > trials[best].room()) { continue }
+    found = i
+  }
+
+  found
 }
 
 pub fn search(night: Night, fleet: [Track], limit: F64, boat: Boat, spots: [Position]) -> Search {
@@ -105,20 +190,25 @@ pub fn search(night: Night, fleet: [Track], limit: F64, boat: Boat, spots: [Posi
         == is_quiet_night(night, fleet, limit, simulate(night, boat, spots[i]))
   }
 
+  claim every i, trial in result.trials {
+    is_true_verdict(night, fleet, limit, simulate(night, boat, spots[i]), trial.verdict)
+  }
+
+  // The roomiest clear spot is suggested, if any is clear.
+  claim if result.suggestion is some(track) {
+    any best in 0..spots.size {
+      is_roomiest(result.trials, best) and track.poses[0].anchor == spots[best]
+    }
+  }
+
   claim (result.suggestion is not none) == result.trials.any(trial => trial.verdict is :clear(_))
 
   trials = parallel.map(spots, anchor => {
     Trial { anchor, verdict: judge(night, fleet, limit, simulate(night, boat, anchor)) }
   })
 
-  clear = ranked(trials)
-  best = clear.first() else return Search { boat, trials, suggestion: none }
+  best = find_roomiest(trials) else return Search { boat, trials, suggestion: none }
 
   // Keeping every spot's track would take a lot of memory, so the best one is simulated again.
-  prove any i in 0..trials.size {
-    trials[i].anchor == best.anchor and trials[i].verdict is :clear(_)
-  }
-
-  prove is_quiet_night(night, fleet, limit, simulate(night, boat, best.anchor))
-  Search { boat, trials, suggestion: simulate(night, boat, best.anchor) }
+  Search { boat, trials, suggestion: simulate(night, boat, spots[best]) }
 }
