@@ -26,6 +26,24 @@ Options is cli.Cli { scenario as "SCENARIO", out as "-o --out" }
 type Failure = invalid(Text) | bad_option(Text) | read_failed(Text) | write_failed(Text)
 
 fn run(options: Options) {
+  // The report and the picture are of one outcome, which is that of the scenario that was read.
+  claim before scenario.parse(parsed) {
+    any io.read(_, _) returned source { parsed == source }
+  }
+
+  claim before Outcome.new(used) {
+    any scenario.parse(_) returned given { identical(used, given) }
+  }
+
+  claim Outcome.new.calls.size <= 1
+  claim before report.write(told) {
+    any Outcome.new(_) returned outcome { identical(told, outcome) }
+  }
+
+  claim before picture.draw(drawn, _) {
+    any Outcome.new(_) returned outcome { identical(drawn, outcome) }
+  }
+
   source = io.read(options.scenario.path()) catch e { fail Failure.read_failed("{e}") }
   given = scenario.parse(source) catch e { fail Failure.invalid(e.message) }
   outcome = Outcome(given)

@@ -60,6 +60,8 @@ fn blend(earlier: Reading, later: Reading, share: F64) -> Conditions {
 pub data Night { seabed: Seabed, start: TimeOfDay, frames: List<Conditions> } where frames.size > 0
 
 pub fn Night.new(seabed: Seabed, weather: Weather) -> Night {
+  claim identical(result.seabed, seabed) and result.start == weather[0].time
+
   var frames = List<Conditions>(), since_reading = 0s
   for i in 1..weather.size {
     interval = time_between(weather[i - 1], weather[i])

@@ -9,6 +9,8 @@ pub type Vector = Vec2<F64>
 pub data Position { east: Int, north: Int }
 
 pub fn millimeters(length: F64) -> Int {
+  claim if length.abs() <= 1e7 { (F64(result) - 1000.0 * length).abs() <= 0.501 }
+
   (length * 1000.0).round().to_int() else panic("a length isn't finite")
 }
 

@@ -4,7 +4,7 @@ import json { Json }
 import unicode
 import ./boat { Boat, Name }
 import ./night { Weather }
-import ./position { Position, Vector }
+import ./position { Position, Vector, millimeters }
 import ./seabed { Seabed }
 
 type Gap = F64 where 0.0 < it <= 1000.0, "must be more than 0, and at most 1000"
@@ -30,7 +30,11 @@ pub data Invalid { message: Text }
 
 fn Place.point(self) -> Vector { Vector { x: @east, y: @north } }
 
-pub fn Place.position(self) -> Position { Position.nearest(@point()) }
+pub fn Place.position(self) -> Position {
+  claim result.east == millimeters(@east) and result.north == millimeters(@north)
+
+  Position.nearest(@point())
+}
 
 pub fn parse(source: [u8]) -> Scenario {
   scenario = json.decode_strict<Scenario>(source) catch e { fail Invalid { message: "{e}" } }

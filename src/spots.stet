@@ -183,7 +183,7 @@ pub fn search(night: Night, fleet: [Track], limit: F64, boat: Boat, spots: [Posi
   }
 
   // Every spot is tried, and is called clear just when her night there is quiet.
-  claim result.trials.size == spots.size
+  claim identical(result.boat, boat) and result.trials.size == spots.size
   claim every i, trial in result.trials {
     trial.anchor == spots[i]
       and (trial.verdict is :clear(_))
