@@ -60,7 +60,7 @@ pub fn cast(outcome: Outcome) -> List<Actor> {
       track,
       color: boat_colors[i % boat_colors.size],
       close: night.when(frame => logged.any(entry => entry.frames.has(frame))),
-      aground: night.when(frame => track.is_aground(night, frame)),
+      aground: track.groundings(night),
       dragging: night.when(frame => track.poses[frame].grip is not :holding),
     })
   }

@@ -4,6 +4,7 @@ import ./boat { Boat, Resistance }
 import ./night { Conditions, Night, frame_length }
 import ./position { Position, Vector, is_within_reach, millimeters, tether, toward, turn }
 import ./seabed { Shoal }
+import ./spells { Spell }
 
 // The keel sinks this many meters into the bottom before she's stuck fast.
 const mud_depth = 0.1
@@ -39,6 +40,35 @@ pub fn clearance(night: Night, boat: Boat, pose: Pose, frame: Int) -> F64 {
 
 pub fn Track.is_aground(self, night: Night, frame: Int) -> Bool {
   clearance(night, @boat, @poses[frame], frame) < 0.0
+}
+
+// The least water under her keel in any frame of the night.
+pub fn Track.least_clearance(self, night: Night) -> F64 {
+  claim every frame in 0..night.frames.size {
+    not (clearance(night, @boat, @poses[frame], frame) < result)
+  }
+
+  claim if result < F64.infinity() {
+    any frame in 0..night.frames.size { clearance(night, @boat, @poses[frame], frame) == result }
+  }
+
+  night.range(frame => clearance(night, @boat, @poses[frame], frame)).0
+}
+
+// Each time that she's aground, from the frame when she touches to the last before she floats.
+pub fn Track.groundings(self, night: Night) -> List<Spell> {
+  claim every frame in 0..night.frames.size {
+    result.count(spell => spell.has(frame))
+      == if clearance(night, @boat, @poses[frame], frame) < 0.0 { 1 } else { 0 }
+  }
+
+  claim every spell in result {
+    0 <= spell.first <= spell.last < night.frames.size
+      and (spell.first == 0 or not @is_aground(night, spell.first - 1))
+      and (spell.last == night.frames.size - 1 or not @is_aground(night, spell.last + 1))
+  }
+
+  night.when(frame => @is_aground(night, frame))
 }
 
 pub fn Track.is_off_chart(self, night: Night, frame: Int) -> Bool {

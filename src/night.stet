@@ -100,8 +100,18 @@ pub fn Night.when(self, is_so: fn(Int) -> Bool) -> List<Spell> {
 
 // The least and the most that something comes to in the night.
 pub fn Night.range(self, value_at: fn(Int) -> F64) -> (F64, F64) {
+  claim every frame in 0..@frames.size { not (value_at(frame) < result.0) }
+  claim if result.0 < F64.infinity() {
+    any frame in 0..@frames.size { value_at(frame) == result.0 }
+  }
+
   var least = F64.infinity(), most = -F64.infinity()
   for frame in 0..@frames.size {
+    invariant every at in 0..frame { not (value_at(at) < least) }
+    invariant if least < F64.infinity() {
+      any at in 0..frame { value_at(at) == least }
+    }
+
     value = value_at(frame)
     least = min(least, value)
     most = max(most, value)

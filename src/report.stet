@@ -63,15 +63,13 @@ fn boats(outcome: Outcome) -> Text {
 fn boat_row(night: Night, track: Track) -> Row {
   (_, span) = night.range(frame => track.poses[frame].span())
   (_, pull) = night.range(frame => track.poses[frame].pull)
-  (clearance, _) =
-    night.range(frame => motion.clearance(night, track.boat, track.poses[frame], frame))
   [
     track.boat.name,
     "{track.boat.chain_m.to_fixed(1)} m",
     "{span.to_fixed(1)} m",
     "{kilograms(pull).to_fixed(0)} kg",
     "{track.boat.hold_kg.to_fixed(0)} kg",
-    "{clearance.to_fixed(2)} m",
+    "{track.least_clearance(night).to_fixed(2)} m",
   ]
 }
 
@@ -123,9 +121,7 @@ fn troubles_of(night: Night, track: Track) -> List<(Text, Spell)> {
     found.push(("off the chart", spell))
   }
 
-  for spell in night.when(frame => track.is_aground(night, frame)) {
-    found.push(("aground", spell))
-  }
+  for spell in track.groundings(night) { found.push(("aground", spell)) }
 
   found.sort_by(((_, spell)) => spell.first)
   found
