@@ -1,6 +1,11 @@
 // These tests run the real main on a simulated machine.
+import format
+import json
 import server/scenarios { CommandResult, check_all_or_nothing, read_file, run_command, write_file }
 import ./drawing
+import ./model_report
+import ./samples { any_scenario }
+import ./scenario { Newcomer, Scenario }
 
 const two_boats: Str = embed "../examples/two-boats.json"
 
@@ -186,6 +191,49 @@ test "a bar between two islets grounds her, though no sounding is on it" with sc
       51.5 m east, 51.5 m north  aground in frame 1415, at 22:47:10
     No spot can be suggested.
     """)
+}
+
+fn expect_model_report(given: Scenario) {
+  with_tool(() => {
+    write_file("night.json", json.encode(given))
+    printed = run_command("night.json").stdout.lines().map(line => line.words().list().join(" "))
+    expect printed.filter(line => line != "") == model_report.lines(given)
+  })
+}
+
+test "every line of the report is what a plain reading of the night gives" (seed: u64)
+    with scenarios {
+  expect_model_report(any_scenario(seed))
+}
+
+test "the drawn scenarios reach every kind of line" {
+  reports = List.filled_by(30, seed => model_report.lines(any_scenario(u64(seed))).join("\n"))
+  for words in [
+    "touching",
+    "Auk drags",
+    "Auk aground",
+    "Auk anchor off the bottom",
+    "Auk off the chart",
+    "north aground",
+    "north close to Brant",
+    "north drags",
+    "north swings off",
+    "(2 clear",
+    "No spot",
+  ] {
+    expect reports.any(text => text.contains(words))
+  }
+
+  // One has floated off, and grounded again.
+  expect reports.any(text => ["Auk", "Brant", "Coot"].any(name => text.count("{name} aground") > 1))
+}
+
+test "the five spots that are printed of a grid are its roomiest" with scenarios {
+  given = any_scenario(1)
+  newcomer = Newcomer { boat: format.Flat { value: samples.yacht() } }
+  brief = Scenario { ..given, weather: [given.weather[0], samples.at("23:58:20")], newcomer }
+  expect model_report.lines(brief).count(line => line.contains("clear, with")) == 5
+  expect_model_report(brief)
 }
 
 test "a mistake in the scenario is named" with scenarios {

@@ -52,6 +52,21 @@ fn least_between(from: F64, to: F64, value_at: fn(F64) -> F64) -> F64 {
   value_at(low)
 }
 
+// Sounds her centerline in 100 steps, and then closes in on each place where it was shoalest.
+pub fn clearance(night: Night, boat: Boat, pose: Pose, frame: Int) -> F64 {
+  (bow, step) = (point(pose.bow), pose.heading * (boat.length_m / 100.0))
+  depths = List.filled_by(101, i => water(night, bow - step * F64(i), frame))
+  var least = F64.infinity()
+  for i, found in depths {
+    (before, after) = (max(i - 1, 0), min(i + 1, 100))
+    if depths[before] < found or depths[after] < found { continue }
+    shoal = least_between(F64(before), F64(after), at => water(night, bow - step * at, frame))
+    least = min(least, shoal)
+  }
+
+  least - boat.draft_m
+}
+
 // How far a place is outside her hull, measured along her and across her.
 fn outside(boat: Boat, pose: Pose, place: Vector) -> F64 {
   from_middle = place - (point(pose.bow) - pose.heading * (boat.length_m / 2.0))

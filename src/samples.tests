@@ -1,10 +1,12 @@
 // Small anchorages for the other modules' tests.
+import format
 import random
 import time { TimeOfDay }
 import ./boat { Boat }
 import ./motion { Pose }
 import ./night { Night, Reading }
 import ./position { Position, Vector, mix, toward }
+import ./scenario { AnchoredBoat, Newcomer, Place, Scenario }
 import ./seabed { Seabed, Sounding }
 
 pub fn level(depth: F64) -> Seabed {
@@ -106,5 +108,36 @@ pub fn any_boat(name: Str, edit rng: random.Rng) -> Boat {
     chain_m: F64(6 + rng.below(35)),
     chain_kg_per_m: mix(0.5, 3.0, rng.float()),
     hold_kg: 20.0 * F64(500).pow(rng.float()),
+  }
+}
+
+fn any_place(edit rng: random.Rng) -> Place {
+  Place { east: F64(100 + rng.below(1400)) / 10.0, north: F64(100 + rng.below(1400)) / 10.0 }
+}
+
+// Up to four boats in rough weather, on a chart 160 m square whose rocks may be well covered. Most
+// have a newcomer, with up to five spots.
+pub fn any_scenario(seed: u64) -> Scenario {
+  var rng = random.new(seed)
+  var seabed = rocky(20.0, edit rng)
+  cover = F64(rng.below(3))
+  for edit row in seabed.depths_m {
+    for edit depth in row { depth += cover }
+  }
+
+  var boats = List<AnchoredBoat>(), spots = List<Place>()
+  for name in ["Auk", "Brant", "Coot", "Dunlin"].first_items(1 + rng.below(4)) {
+    boat = format.Flat { value: any_boat(name, edit rng) }
+    boats.push(AnchoredBoat { boat, anchor: any_place(edit rng) })
+  }
+
+  for _ in 0..rng.below(6) { spots.push(any_place(edit rng)) }
+  newcomer = Newcomer { boat: format.Flat { value: any_boat("Eider", edit rng) }, spots }
+  Scenario {
+    close_m: F64(1 + rng.below(40)) / 2.0,
+    seabed,
+    weather: rough_weather(edit rng),
+    boats,
+    newcomer: if spots.is_empty() { none } else { newcomer },
   }
 }

@@ -1,0 +1,201 @@
+// The report as NOTES.md describes it, without its blank lines or the padding of its columns. Only
+// the boats' motion and the grid's spots come from the program. The rest is measured by the model.
+import ./model
+import ./motion { Track, simulate }
+import ./night { Night }
+import ./position { Position, Vector }
+import ./scenario { Scenario }
+import ./spots
+
+// The first and the last frame of each unbroken run in which something is so.
+fn runs(night: Night, is_so: fn(Int) -> Bool) -> List<(Int, Int)> {
+  var found = List<(Int, Int)>()
+  for frame in 0..night.frames.size {
+    if not is_so(frame) { continue }
+    if found.last()?.1 == frame - 1 {
+      found[found.size - 1].1 = frame
+    } else {
+      found.push((frame, frame))
+    }
+  }
+
+  found
+}
+
+fn least(first: Int, last: Int, value_at: fn(Int) -> F64) -> F64 {
+  List.filled_by(last - first + 1, i => value_at(first + i)).min() else panic("no frames")
+}
+
+fn clock(night: Night, frame: Int) -> Text {
+  second = Int(night.start.ms_since_midnight()) / 1000 + 2 * frame
+  [second / 3600 % 24, second / 60 % 60, second % 60].map(n => n.zero_pad(2)).join(":")
+}
+
+fn frames_text(night: Night, first: Int, last: Int) -> Text {
+  "{first}-{last} {clock(night, first)}-{clock(night, last)}"
+}
+
+fn gap_text(gap: F64) -> Text {
+  tenths = (gap * 10.0).to_int_clamped()
+  if gap == 0.0 { "touching" } else { "{tenths / 10}.{tenths % 10} m" }
+}
+
+fn section(title: Str, header: Str, rows: [Text]) -> List<Text> {
+  if rows.is_empty() { return ["{title}: none"] }
+
+  var found: List<Text> = ["{title}:", header]
+  found.extend(rows)
+  found
+}
+
+fn in_order(rows: [(Int, Text)]) -> List<Text> { rows.sorted_by(row => row.0).map(row => row.1) }
+
+fn under_keel(night: Night, track: Track, frame: Int) -> F64 {
+  model.clearance(night, track.boat, track.poses[frame], frame)
+}
+
+fn is_off_chart(night: Night, track: Track, frame: Int) -> Bool {
+  rows = night.seabed.depths_m
+  corner = Vector { x: F64(rows[0].size - 1), y: F64(rows.size - 1) } * night.seabed.spacing_m
+  pose = track.poses[frame]
+  [pose.bow.point(), pose.bow.point() - pose.heading * track.boat.length_m].any(
+    end => end.x < 0.0 or end.y < 0.0 or end.x > corner.x or end.y > corner.y
+  )
+}
+
+fn boat_line(night: Night, track: Track) -> Text {
+  (boat, poses, last) = (track.boat, track.poses, night.frames.size - 1)
+  out = -least(0, last, frame => -(poses[frame].bow.point() - poses[frame].anchor.point()).length())
+  pull = -least(0, last, frame => -poses[frame].pull / 9.81)
+  keel = least(0, last, frame => under_keel(night, track, frame))
+  forces = "{pull.to_fixed(0)} kg {boat.hold_kg.to_fixed(0)} kg"
+  "{boat.name} {boat.chain_m.to_fixed(1)} m {out.to_fixed(1)} m {forces} {keel.to_fixed(2)} m"
+}
+
+fn approach_lines(night: Night, fleet: [Track], limit: F64) -> List<Text> {
+  var rows = List<(Int, Text)>()
+  for i, other in fleet {
+    for one in fleet[..i] {
+      for (first, last) in runs(night, frame => model.gap(one, other, frame) < limit) {
+        closest = gap_text(least(first, last, frame => model.gap(one, other, frame)))
+        rows.push(
+          (first, "{one.boat.name} {other.boat.name} {frames_text(night, first, last)} {closest}")
+        )
+      }
+    }
+  }
+
+  in_order(rows)
+}
+
+fn trouble_lines(night: Night, track: Track) -> List<Text> {
+  poses = track.poses
+  var moved = 0.0
+  for frame in 1..poses.size {
+    moved += (poses[frame].anchor.point() - poses[frame - 1].anchor.point()).length()
+  }
+
+  once_each: List<(Text, List<(Int, Int)>)> = [
+    ("drags {moved.to_fixed(1)} m", runs(night, frame => poses[frame].grip is :dragging | :lifted)),
+    ("anchor off the bottom", runs(night, frame => poses[frame].grip is :lifted)),
+    ("off the chart", runs(night, frame => is_off_chart(night, track, frame))),
+  ]
+  var rows = List<(Int, Text)>()
+  for (what, found) in once_each {
+    if found.is_empty() { continue }
+    (first, last) = (found[0].0, found[found.size - 1].1)
+    rows.push((first, "{track.boat.name} {what} {frames_text(night, first, last)}"))
+  }
+
+  for (first, last) in runs(night, frame => under_keel(night, track, frame) < 0.0) {
+    rows.push((first, "{track.boat.name} aground {frames_text(night, first, last)}"))
+  }
+
+  in_order(rows)
+}
+
+// `room` is none if the spot is refused.
+data Tried { place: Text, verdict: Text, room: F64? = none }
+
+fn try_spot(night: Night, fleet: [Track], limit: F64, track: Track) -> Tried {
+  anchor = track.poses[0].anchor
+  place = "{F64(anchor.east) / 1000.0} m east, {F64(anchor.north) / 1000.0} m north"
+  var room = F64.infinity()
+  for frame, pose in track.poses {
+    var reasons = List<Text>()
+    if under_keel(night, track, frame) < 0.0 { reasons.push("aground") }
+    for neighbor in fleet {
+      gap = model.gap(neighbor, track, frame)
+      if gap < limit { reasons.push("close to {neighbor.boat.name}") }
+      room = min(room, gap)
+    }
+
+    if pose.grip is :dragging | :lifted { reasons.push("drags") }
+    if is_off_chart(night, track, frame) { reasons.push("swings off the chart") }
+    if reasons.first() is some(reason) {
+      return Tried { place, verdict: "{reason} in frame {frame}, at {clock(night, frame)}" }
+    }
+  }
+
+  Tried { place, verdict: "clear, with {gap_text(room)} to the nearest boat", room }
+}
+
+fn position(east: F64, north: F64) -> Position {
+  Position {
+    east: (east * 1000.0).round().to_int_clamped(),
+    north: (north * 1000.0).round().to_int_clamped(),
+  }
+}
+
+// The scenario has to have at least one boat.
+pub fn lines(given: Scenario) -> List<Text> {
+  night = Night(given.seabed, given.weather)
+  last = night.frames.size - 1
+  fleet = given.boats.map(anchored => {
+    simulate(night, anchored.boat.value, position(anchored.anchor.east, anchored.anchor.north))
+  })
+
+  var found: List<Text> = [
+    given.title,
+    "{clock(night, 0)} to {clock(night, last)}, in frames 0 to {last}, 2s apart",
+  ]
+  found += section(
+    "Boats",
+    "boat chain farthest out most pull hold least under keel",
+    fleet.map(track => boat_line(night, track)),
+  )
+  found += section(
+    "Close approaches (hulls under {given.close_m} m apart)",
+    "boat neighbor frames time closest",
+    approach_lines(night, fleet, given.close_m),
+  )
+  found += section(
+    "Dragging and grounding",
+    "boat what frames time",
+    fleet.flat_map(track => trouble_lines(night, track)),
+  )
+
+  newcomer = given.newcomer else return found
+  listed = newcomer.spots.map(spot => position(spot.east, spot.north))
+  tried = (if listed.is_empty() { spots.grid(given.seabed) } else { listed }).map(spot => {
+    try_spot(night, fleet, given.close_m, simulate(night, newcomer.boat.value, spot))
+  })
+
+  clear = tried
+    .filter(spot => spot.room is not none)
+    .sorted_by(spot => spot.room.map(room => -room) else 0.0)
+  shown = if listed.is_empty() { clear.first_items(5) } else { tried[..] }
+  found += section(
+    "Spots for {newcomer.boat.value.name} ({clear.size} clear of {tried.size} tried)",
+    "spot verdict",
+    shown.map(spot => "{spot.place} {spot.verdict}"),
+  )
+  found.push(
+    if clear.first() is some(best) {
+      "Suggested spot: {best.place}"
+    } else {
+      "No spot can be suggested."
+    }
+  )
+  found
+}
