@@ -3,9 +3,11 @@ import format
 import json
 import server/scenarios { CommandResult, check_all_or_nothing, read_file, run_command, write_file }
 import ./drawing
+import ./model_picture { expect_frame }
 import ./model_report
 import ./samples { any_scenario }
 import ./scenario { Newcomer, Scenario }
+import ./viewer { Picture }
 
 const two_boats: Str = embed "../examples/two-boats.json"
 
@@ -268,6 +270,42 @@ test "a mistake in the scenario is named" with scenarios {
 fn drawn(options: Str) -> Text {
   expect run_command("night.json -o night.svg {options}").exit_code == 0
   read_file("night.svg") else panic("no picture was saved")
+}
+
+type Frame = Int where 0 <= it <= 150
+
+test "a still shows its frame of the night" (seed: u64, frame: Frame) with scenarios {
+  given = any_scenario(seed)
+  with_tool(() => {
+    write_file("night.json", json.encode(given))
+    still = Picture(drawn("--from {frame} --to {frame}"))
+    expect_frame(still.at(none), Outcome(given), frame)
+  })
+}
+
+// Plays the frames from `first` to `last` in 20 seconds, and looks at every `stride`th.
+fn expect_animation(source: Str, first: Int, last: Int, stride: Int = 1) {
+  outcome = Outcome(scenario.parse(source))
+  with_tool(() => {
+    write_file("night.json", source)
+    animation = Picture(drawn("--from {first} --to {last} --seconds 20"))
+    expect_frame(animation.at(none), outcome, first)
+    for frame in first..=last by stride {
+      // Key times are rounded to a millionth, so it looks that much later.
+      progress = F64(frame - first) / F64(last - first) + 1e-6
+      expect_frame(animation.at(20.0 * progress), outcome, frame)
+    }
+  })
+}
+
+test "an animation shows each frame of the night in its turn" (seed: u64, ends: [Frame; 2])
+    with scenarios {
+  (first, last) = if ends[0] < ends[1] { (ends[0], ends[1]) } else { (0, 150) }
+  expect_animation(json.encode(any_scenario(seed)), first, last)
+}
+
+test "a long night's animation keeps time to its end" with scenarios {
+  expect_animation(two_boats, 0, 7200, stride: 48)
 }
 
 test "both boats have a halo from the first logged frame, and not before" with scenarios {

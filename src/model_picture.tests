@@ -1,0 +1,158 @@
+// Reads the boats back from what a picture shows, and sets them beside one frame of the night.
+// Scales are taken from the picture too, and not from the code that drew it.
+import ./drawing { aground_color, close_color, dragging_color, xy }
+import ./model
+import ./motion { Track }
+import ./outcome { Outcome }
+import ./position { Vector }
+import ./viewer { Shape }
+
+// An animation may stray a quarter of a pixel, and each of two pixels is rounded to a tenth.
+const pixel_error = 0.36
+const degree_error = 0.56
+
+fn only(shapes: [Shape], is_wanted: fn(Shape) -> Bool) -> Shape {
+  found = shapes.filter(shape => is_wanted(shape))
+  expect found.size == 1
+  found[0]
+}
+
+fn expect_near(drawn: Vector, wanted: Vector, error: F64 = pixel_error) {
+  expect drawn.x.is_near(wanted.x, error) and drawn.y.is_near(wanted.y, error)
+}
+
+fn expect_in_sight(panel: [Shape], pixel: Vector) {
+  background = panel.first_where(shape => shape.name == "rect") else panic("no background")
+  within = pixel - background.transform.origin
+  expect 0.0 <= within.x <= background.number("width")
+    and 0.0 <= within.y <= background.number("height")
+}
+
+// What the log says of one boat in one frame. `approaches` is how many she's part of.
+data Troubles { approaches: Int = 0, is_aground: Bool = false, is_dragging: Bool = false }
+
+fn troubles(outcome: Outcome, index: Int, frame: Int) -> Troubles {
+  track = outcome.fleet.get(index) else return Troubles {}
+  Troubles {
+    approaches: outcome.approaches.count(entry => {
+      (entry.one == index or entry.other == index)
+        and entry.frames.first <= frame <= entry.frames.last
+    }),
+    is_aground: model.clearance(outcome.night, track.boat, track.poses[frame], frame) < 0.0,
+    is_dragging: track.poses[frame].grip is :dragging | :lifted,
+  }
+}
+
+fn expect_warnings(shapes: [Shape], logged: Troubles) {
+  expect shapes.any(shape => shape.words == "AGROUND") == logged.is_aground
+  expect shapes.any(shape => shape.words == "DRAGGING") == logged.is_dragging
+}
+
+// Those that are drawn from the same origin as `shape`, and so move with it.
+fn alongside(shapes: [Shape], shape: Shape) -> List<Shape> {
+  shapes.filter(other => other.transform.origin == shape.transform.origin)
+}
+
+// The pixel of the chart's southwest corner, and the pixels in a meter.
+data Chart { corner: Vector, scale: F64 }
+
+fn Chart.pixel(self, place: Vector) -> Vector { @corner + xy(place.x, -place.y) * @scale }
+
+fn is_hull(shape: Shape) -> Bool { shape.attribute("d").starts_with("M0 0C") }
+
+// The first hull gives the scale, which the chart's outline and the scale bar have to share.
+fn read_chart(above: [Shape], outcome: Outcome) -> Chart {
+  hull = above.first_where(is_hull) else panic("no boat is drawn")
+  shade = only(above, shape => shape.attribute("fill-rule") == "evenodd")
+  outline = viewer.points(viewer.numbers(shade.attribute("d")))[4..]
+    .map(corner => shade.transform.place(corner))
+  chart = Chart {
+    corner: outline[0],
+    scale: hull.transform.down.length() / outcome.fleet[0].boat.length_m,
+  }
+
+  expect_near(outline[2], chart.pixel(outcome.night.seabed.extent()), 0.11)
+
+  bar = only(above, shape => shape.attribute("d").starts_with("M0 -5V0H"))
+  meters = viewer.numbers(only(alongside(above, bar), shape => shape.name == "text").words)[0]
+  expect bar.attribute("d") == "M0 -5V0H{(meters * chart.scale).round()}v-5"
+  chart
+}
+
+fn expect_from_above(
+  above: [Shape],
+  chart: Chart,
+  outcome: Outcome,
+  track: Track,
+  frame: Int,
+  logged: Troubles,
+) {
+  (boat, pose) = (track.boat, track.poses[frame])
+  (anchor, bow) = (chart.pixel(model.point(pose.anchor)), chart.pixel(model.point(pose.bow)))
+  label = only(above, shape => shape.words == boat.name)
+  middle = model.point(pose.bow) - pose.heading * (boat.length_m / 2.0)
+  expect_near(label.transform.origin, chart.pixel(middle))
+  expect_warnings(alongside(above, label), logged)
+
+  // Her color is that of her name. The hull is drawn one unit each way, with its stern down.
+  hull = only(above, shape => is_hull(shape) and shape.fill == label.fill)
+  stern = hull.transform.down
+  expect_near(hull.transform.origin, bow)
+  expect xy(-stern.x, stern.y).normalize_or_zero().dot(pose.heading)
+    >= degree_error.to_radians().cos()
+  expect stern.length().is_near(boat.length_m * chart.scale, 1e-6)
+  expect hull.transform.right.length().is_near(boat.beam_m * chart.scale, 1e-6)
+  if outcome.night.seabed.covers(pose.anchor.point()) {
+    expect_in_sight(above, hull.transform.origin)
+  }
+
+  halos = alongside(above, hull).filter(shape => shape.fill == close_color)
+  expect halos.size == min(logged.approaches, 1)
+  for halo in halos {
+    expect halo.number("width").is_near((boat.beam_m + outcome.close_m) * chart.scale, 1e-6)
+    expect halo.number("height").is_near((boat.length_m + outcome.close_m) * chart.scale, 1e-6)
+  }
+
+  tackle = above.filter(shape => shape.stroke == label.fill)
+  expect_near(only(tackle, shape => shape.name == "path").transform.origin, anchor)
+  chain = only(tackle, shape => shape.name == "polyline" and shape.attribute("opacity") == "").line
+  expect chain.size == 2
+  expect_near(chain[0], anchor)
+  expect_near(chain[1], bow)
+}
+
+// Each spot has its mark, unless it's refused and on dry land.
+fn expect_spots(above: [Shape], chart: Chart, outcome: Outcome) {
+  search = outcome.search else return
+  for trial in search.trials {
+    place = model.point(trial.anchor)
+    tip = above.first_where(
+      shape => shape.words.starts_with(
+        "{place.x.round_to(3)} m east, {place.y.round_to(3)} m north: "
+      )
+    ) else {
+      expect trial.verdict is :refused(_, _) and model.water(outcome.night, place, 0) < 0.001
+      continue
+    }
+
+    expect_near(tip.transform.origin, chart.pixel(place))
+    expect alongside(above, tip).any(shape => shape.name == "circle")
+      == (trial.verdict is :clear(_))
+  }
+}
+
+// The outcome has to have at least one boat, and no more than have colors of their own.
+pub fn expect_frame(shapes: [Shape], outcome: Outcome, frame: Int) {
+  var tracks = copy outcome.fleet
+  if outcome.search is some(search) and search.suggestion is some(track) { tracks.push(track) }
+
+  compass = only(shapes, shape => shape.words == "N")
+  above = shapes.filter(shape => shape.panel == compass.panel)
+  chart = read_chart(above, outcome)
+  expect above.count(is_hull) == tracks.size
+  expect_spots(above, chart, outcome)
+  for i, track in tracks {
+    logged = troubles(outcome, i, frame)
+    expect_from_above(above, chart, outcome, track, frame, logged)
+  }
+}
