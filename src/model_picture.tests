@@ -3,6 +3,7 @@
 import ./drawing { aground_color, close_color, dragging_color, xy }
 import ./model
 import ./motion { Track }
+import ./night { Night }
 import ./outcome { Outcome }
 import ./position { Vector }
 import ./viewer { Shape }
@@ -51,6 +52,10 @@ fn expect_warnings(shapes: [Shape], logged: Troubles) {
 // Those that are drawn from the same origin as `shape`, and so move with it.
 fn alongside(shapes: [Shape], shape: Shape) -> List<Shape> {
   shapes.filter(other => other.transform.origin == shape.transform.origin)
+}
+
+fn panel_of(shapes: [Shape], shape: Shape) -> List<Shape> {
+  shapes.filter(other => other.panel == shape.panel)
 }
 
 // The pixel of the chart's southwest corner, and the pixels in a meter.
@@ -141,18 +146,84 @@ fn expect_spots(above: [Shape], chart: Chart, outcome: Outcome) {
   }
 }
 
+fn expect_from_side(side: [Shape], night: Night, track: Track, frame: Int, logged: Troubles) {
+  (boat, pose) = (track.boat, track.poses[frame])
+  expect side.any(shape => shape.words == boat.name)
+  expect_warnings(side, logged)
+
+  // The hull is drawn one unit long and one deep, from her bow at the waterline.
+  hull = only(side, shape => shape.attribute("d").starts_with("M0 0Q"))
+  bow = hull.transform.origin
+  scale = hull.transform.right.x / boat.length_m
+  expect hull.transform.down.y.is_near(boat.draft_m * scale, 1e-6)
+  expect_in_sight(side, bow)
+
+  // These are measured between two things that each may stray.
+  error = 2.0 * pixel_error
+  surface = only(side, shape => shape.name == "polyline" and shape.fill == "#2a6f97").line[1].y
+  anchor = only(side, shape => shape.attribute("d").starts_with("M0 0L-11")).transform.origin
+  span = (model.point(pose.bow) - model.point(pose.anchor)).length()
+  sunk = min(model.water(night, model.point(pose.anchor), frame), boat.chain_m)
+  raised = max(-model.clearance(night, boat, pose, frame), 0.0)
+  expect_near(bow, xy(anchor.x + span * scale, surface - raised * scale), error)
+  expect anchor.y.is_near(surface + sunk * scale, error)
+  expect_in_sight(side, anchor)
+
+  lines = side.filter(shape => shape.name == "polyline" and shape.stroke == hull.fill)
+  chain = only(lines, shape => shape.fill == "none").line
+  expect_near(chain[0], anchor, error)
+  expect_near(chain[chain.size - 1], bow, error)
+
+  gauge = only(lines, shape => shape.fill != "none").line
+  expect (gauge[1].x - gauge[0].x).is_near(80.0 * pose.pull / 9.81 / boat.hold_kg, error)
+}
+
+// In her lane, each bar that's titled with this frame is under the cursor, and they match the log.
+fn expect_lane(timeline: [Shape], track: Track, frame: Int, logged: Troubles) {
+  cursor = only(timeline, shape => shape.attribute("stroke-width") == "2").transform.origin.x
+  lane = alongside(timeline, only(timeline, shape => shape.words == track.boat.name))
+  var colors = List<Str>()
+  for i, title in lane {
+    (_, some(frames)) = title.words.cut_text(": frames ") else continue
+    ends = viewer.numbers(frames.replace("-", " "))
+    if not (ends[0] <= F64(frame) <= ends[1]) { continue }
+
+    bar = lane[i - 1]
+    left = bar.transform.origin.x + bar.number("x")
+    expect left - pixel_error <= cursor <= left + bar.number("width") + pixel_error
+    if ends[0] == F64(frame) { expect cursor.is_near(left, pixel_error) }
+    colors.push(bar.fill)
+  }
+
+  expect colors.count(color => color == close_color) == logged.approaches
+  expect colors.has(aground_color) == logged.is_aground
+  expect colors.has(dragging_color) == logged.is_dragging
+}
+
+fn expect_clock(shapes: [Shape], night: Night, frame: Int) {
+  minutes = only(shapes, shape => shape.words.starts_with(":"))
+  face = alongside(shapes, minutes).map(shape => shape.words).join("")
+  expect face == "{night.clock(frame)}".first_bytes(5)
+}
+
 // The outcome has to have at least one boat, and no more than have colors of their own.
 pub fn expect_frame(shapes: [Shape], outcome: Outcome, frame: Int) {
   var tracks = copy outcome.fleet
   if outcome.search is some(search) and search.suggestion is some(track) { tracks.push(track) }
 
-  compass = only(shapes, shape => shape.words == "N")
-  above = shapes.filter(shape => shape.panel == compass.panel)
+  above = panel_of(shapes, only(shapes, shape => shape.words == "N"))
   chart = read_chart(above, outcome)
   expect above.count(is_hull) == tracks.size
   expect_spots(above, chart, outcome)
+  expect_clock(shapes, outcome.night, frame)
+
+  timeline = panel_of(shapes, only(shapes, shape => shape.words == "frame"))
+  captions = shapes.filter(shape => shape.words.ends_with("m of chain"))
+  expect captions.size == tracks.size
   for i, track in tracks {
     logged = troubles(outcome, i, frame)
     expect_from_above(above, chart, outcome, track, frame, logged)
+    expect_from_side(panel_of(shapes, captions[i]), outcome.night, track, frame, logged)
+    if i < outcome.fleet.size { expect_lane(timeline, track, frame, logged) }
   }
 }
