@@ -208,8 +208,16 @@ test "every line of the report is what a plain reading of the night gives" (seed
   expect_model_report(any_scenario(seed))
 }
 
-test "the drawn scenarios reach every kind of line" {
-  reports = List.filled_by(30, seed => model_report.lines(any_scenario(u64(seed))).join("\n"))
+// A quick run draws only a few seeds, so these are always tried.
+const steady_seeds = 30
+
+test "the report is right for scenarios that have every kind of line" with scenarios {
+  expect_model_report(any_scenario(u64(each(0..steady_seeds))))
+}
+
+test "those scenarios do have every kind of line" {
+  reports =
+    List.filled_by(steady_seeds, seed => model_report.lines(any_scenario(u64(seed))).join("\n"))
   for words in [
     "touching",
     "Auk drags",

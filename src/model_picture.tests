@@ -124,6 +124,12 @@ fn expect_from_above(
   expect chain.size == 2
   expect_near(chain[0], anchor)
   expect_near(chain[1], bow)
+
+  // A trail has a point every 3 pixels.
+  trail = only(tackle, shape => shape.attribute("opacity") != "").line
+  expect trail.any(pixel => (pixel - bow).length() < 3.2)
+  furrows = above.filter(shape => shape.stroke == dragging_color)
+  expect furrows.any(furrow => furrow.line.any(pixel => (pixel - anchor).length() < 3.2))
 }
 
 // Each spot has its mark, unless it's refused and on dry land.
