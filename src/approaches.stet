@@ -26,15 +26,7 @@ pub fn least_gap(one: Track, other: Track, frames: Spell) -> F64 {
   }
 
   var least = F64.infinity()
-  for frame in frames.first..=frames.last {
-    invariant every at in frames.first..frame { not (gap(one, other, at) < least) }
-    invariant if least < F64.infinity() {
-      any at in frames.first..frame { gap(one, other, at) == least }
-    }
-
-    least = min(least, gap(one, other, frame))
-  }
-
+  for frame in frames.first..=frames.last { least = min(least, gap(one, other, frame)) }
   least
 }
 

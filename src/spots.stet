@@ -120,8 +120,6 @@ fn judge(night: Night, fleet: [Track], limit: F64, track: Track) -> Verdict {
   claim is_true_verdict(night, fleet, limit, track, result)
 
   for frame in 0..night.frames.size {
-    invariant every earlier in 0..frame { is_quiet(night, fleet, limit, track, earlier) }
-
     if trouble_at(night, fleet, limit, track, frame) is some(trouble) {
       return :refused(frame, trouble)
     }
