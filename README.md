@@ -46,18 +46,43 @@ at 1. [NOTES.md](NOTES.md) has the model's other rules.
 
 These hold in every frame of any night that the program finishes simulating.
 
+- The night is made from the scenario's chart and weather. Each boat starts at her own anchor, and
+  the scenario's `close_m` is the limit throughout. The report and the picture are both given that
+  one night.
 - No bow is farther from its anchor than its chain can reach in the depth over that anchor.
-- At a suggested spot, the newcomer is never aground or close to another boat. A spot is suggested
-  whenever one of those tried is clear of that, and of dragging and the chart's edge.
+- An anchor on the bottom stays exactly where it is unless it's dragging, and the pull is then its
+  stated hold. No pull is ever more. After the first frame, it drags just when a pull of that hold
+  couldn't stop the boat. It's lifted just when the chain doesn't reach the bottom where it lay.
 - Each close approach is in the log exactly once, with both boats and its first and last frame, and
   nothing else is.
+- A newcomer is tried at every listed spot, or else at every spot of the grid. At each one that's
+  called clear, she's never aground, close to another boat, dragging or off the chart, and its room
+  is her least gap all night. A refusal gives the first frame with any such trouble, and a trouble
+  that she has in that frame.
+- A spot is suggested whenever one is clear. It's the roomiest, or the first tried in a tie.
+- A boat's least under keel is the least of all her frames. Her groundings are just the unbroken
+  runs of frames in which that water is below zero.
+- The depth at a place is the weighted mean of the four soundings around it. The water under a keel
+  is such a depth, plus that frame's tide, less her draft.
+
+The proofs stop at the measurements that they rest on, and before anything is put into words or
+drawn. They don't rule out a panic: some indexes and number ranges are checked only as it runs.
 
 ## What's only tested
 
-- The measurements that those proofs rest on: the depth at a place, the water under a keel, and the
-  gap between two hulls. The least water under a keel is compared with 10,000 soundings from bow to
-  stern, on drawn rocky charts, for boats of any length and heading.
-- The physics. The sag is compared with a chain of 1,000 separate links, and an anchor is tested to
-  drag only at its hold. The forces of air and water are rules of thumb.
-- That the suggestion is the roomiest clear spot.
-- Reading the scenario, and turning the results into the report and the picture.
+Most of these are compared, on drawn scenarios, with slow and plain versions in `src/model*.tests`.
+
+- The measurements: finding the shallowest point under a keel, the gap between two hulls, whether a
+  boat is on the chart, the weather in each frame, and laying out the grid. The water under a keel
+  is compared with 10,000 soundings from bow to stern, and gaps are tried for boats of 1 to 500 m.
+- The physics, which decides what pull a boat needs and how far an anchor slides. The sag is
+  compared with a chain of 1,000 separate links. Among rocks and holes, each frame's bow and anchor
+  are checked against the pull, and a stuck boat has to stay put. The forces of air and water are
+  rules of thumb.
+- Reading the scenario, and writing the report. Every line of the report is compared with the plain
+  version's.
+- That the picture shows the same night. Saved stills and animations are played by a small viewer,
+  and not by a browser. Each boat's place, heading, anchor and warnings are read back from above, to
+  within half a pixel each way and about half a degree. The side views, the spots, the timeline's
+  bars and the clock are read back too. The chart's shading and the weather's dials and graphs
+  aren't.
