@@ -1,9 +1,10 @@
 import random
 import ./boat { Boat }
 import ./model
-import ./motion { Pose }
+import ./motion { Pose, simulate }
+import ./night { Night }
 import ./position { Position, Vector, mix, toward }
-import ./samples { yacht }
+import ./samples { at, level, yacht }
 
 // A boat of 3 m beam that faces north, and is this many meters east in each frame.
 fn sidling(easts: [Int]) -> Track {
@@ -32,6 +33,15 @@ test "three boats in one place make three pairs" {
 }
 
 expect log([], 5.0).is_empty()
+
+test "two boats that close very slowly are logged once" {
+  night = Night(level(6.0), [at("22:00", wind: (15.0, 0.0)), at("02:00", wind: (15.0, 20.0))])
+  fleet = [
+    simulate(night, yacht(), Position { east: 200_000, north: 200_000 }),
+    simulate(night, Boat { ..yacht(), chain_m: 25.0 }, Position { east: 208_000, north: 200_000 }),
+  ]
+  expect log(fleet, 5.0) == [Approach { one: 0, other: 1, frames: Spell { first: 1, last: 7200 } }]
+}
 
 // A boat from 1 to 500 m long, who may be round or like a needle. Her bow is within `spread` of the
 // origin each way, and she's often in line with another such boat, or square to her.
