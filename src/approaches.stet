@@ -3,6 +3,10 @@ import ./hull { Hull }
 import ./motion { Track }
 import ./spells { Spell }
 
+// An approach isn't over until the gap is this many meters more than the limit. Places are kept to
+// a millimeter, so a gap that's slowly crossing the limit wavers across it, by up to a centimeter.
+const parting_margin = 0.05
+
 // `one` and `other` are the boats' places in the fleet, the earlier first.
 pub data Approach { one: Int, other: Int, frames: Spell }
 
@@ -30,12 +34,18 @@ pub fn least_gap(one: Track, other: Track, frames: Spell) -> F64 {
   least
 }
 
-// The two are close in all of these frames, and not in the one before or the one after.
+// The two are close in all of these frames, and not in the one before or the one after. They've
+// really parted before they're next close.
 spec fn is_whole_approach(one: Track, other: Track, limit: F64, frames: Spell) -> Bool {
   0 <= frames.first <= frames.last < one.poses.size
     and every frame in frames.first..=frames.last { is_close(one, other, frame, limit) }
     and (frames.first == 0 or not is_close(one, other, frames.first - 1, limit))
     and (frames.last == one.poses.size - 1 or not is_close(one, other, frames.last + 1, limit))
+    and every later in frames.last + 1..one.poses.size {
+      if is_close(one, other, later, limit) {
+        any frame in frames.last + 1..later { gap(one, other, frame) >= limit + parting_margin }
+      }
+    }
 }
 
 spec fn is_true_entry(fleet: [Track], limit: F64, entry: Approach) -> Bool {
