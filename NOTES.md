@@ -19,7 +19,8 @@ None.
 - A boat gives two weights. The chain's sets the sag, and the boat's sets how hard she snatches at
   it.
 - A close approach is two hulls with less than `close_m` of water between them, 5 m unless the
-  instructor says otherwise.
+  instructor says otherwise. It's logged from the first such frame to the last, and is still the
+  same approach until the gap has opened to 5 cm more than that.
 - The instructor may list the candidate spots. If not, a grid over the chart is tried.
 - Between readings, the wind turns the shorter way (clockwise in a tie), a reversing current goes
   slack, and the tide changes evenly.

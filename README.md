@@ -54,7 +54,7 @@ These hold in every frame of any night that the program finishes simulating.
   stated hold. No pull is ever more. After the first frame, it drags just when a pull of that hold
   couldn't stop the boat. It's lifted just when the chain doesn't reach the bottom where it lay.
 - Each close approach is in the log exactly once, with both boats and its first and last frame, and
-  nothing else is.
+  nothing else is. Two boats aren't logged again until they've been 5 cm clear of the limit.
 - A newcomer is tried at every listed spot, or else at every spot of the grid. At each one that's
   called clear, she's never aground, close to another boat, dragging or off the chart, and its room
   is her least gap all night. A refusal gives the first frame with any such trouble, and a trouble

@@ -34,16 +34,20 @@ pub fn least_gap(one: Track, other: Track, frames: Spell) -> F64 {
   least
 }
 
-// The two are close in all of these frames, and not in the one before or the one after. They've
-// really parted before they're next close.
+// The two are close in the first and the last of these frames, and don't part between them. They do
+// part before they're next close.
 spec fn is_whole_approach(one: Track, other: Track, limit: F64, frames: Spell) -> Bool {
   0 <= frames.first <= frames.last < one.poses.size
-    and every frame in frames.first..=frames.last { is_close(one, other, frame, limit) }
-    and (frames.first == 0 or not is_close(one, other, frames.first - 1, limit))
-    and (frames.last == one.poses.size - 1 or not is_close(one, other, frames.last + 1, limit))
+    and is_close(one, other, frames.first, limit)
+    and is_close(one, other, frames.last, limit)
+    and every frame in frames.first..=frames.last {
+      is_close(one, other, frame, limit) or gap(one, other, frame) < limit + parting_margin
+    }
     and every later in frames.last + 1..one.poses.size {
       if is_close(one, other, later, limit) {
-        any frame in frames.last + 1..later { gap(one, other, frame) >= limit + parting_margin }
+        any frame in frames.last + 1..later {
+          not (gap(one, other, frame) < limit + parting_margin)
+        }
       }
     }
 }
@@ -106,7 +110,7 @@ fn log_pair(fleet: [Track], limit: F64, one: Int, other: Int) -> List<Approach> 
 
   claim logs_once(result, fleet, limit, one, other)
 
-  flags =
-    List.filled_by(fleet[one].poses.size, frame => is_close(fleet[one], fleet[other], frame, limit))
-  spells.find(flags).map(frames => Approach { one, other, frames })
+  gaps = List.filled_by(fleet[one].poses.size, frame => gap(fleet[one], fleet[other], frame))
+  spells.find_below(gaps, limit, limit + parting_margin)
+    .map(frames => Approach { one, other, frames })
 }

@@ -76,7 +76,12 @@ fn approach_lines(night: Night, fleet: [Track], limit: F64) -> List<Text> {
   var rows = List<(Int, Text)>()
   for i, other in fleet {
     for one in fleet[..i] {
-      for (first, last) in runs(night, frame => model.gap(one, other, frame) < limit) {
+      for (from, to) in runs(night, frame => model.gap(one, other, frame) < limit + 0.05) {
+        close = List
+          .filled_by(to - from + 1, step => from + step)
+          .filter(frame => model.gap(one, other, frame) < limit)
+        if close.is_empty() { continue }
+        (first, last) = (close[0], close[close.size - 1])
         closest = gap_text(least(first, last, frame => model.gap(one, other, frame)))
         rows.push(
           (first, "{one.boat.name} {other.boat.name} {frames_text(night, first, last)} {closest}")
