@@ -271,3 +271,27 @@ test "the flood drags the anchor of a stuck boat, and only until it stops rising
   expect track.end().anchor.east > 1000
   expect track.poses[301..].all(pose => pose.grip is :holding)
 }
+
+// The water is 6 m deep as far as 39 m east, and a quay stands 3 m above datum a meter beyond.
+fn quay() -> Seabed {
+  var depths: List<List<Sounding>> = List.filled(90, List.filled(60, 6.0))
+  for edit row in depths {
+    for column in 40..60 { row[column] = -3.0 }
+  }
+
+  Seabed { spacing_m: 1.0, depths_m: depths }
+}
+
+test "a boat that's blown onto a quay stops at its foot, and the flood doesn't drag her anchor" {
+  wind = (15.0, 270.0)
+  night = Night(quay(), [
+    at("22:00", wind: (15.0, each(0.0, 270.0))),
+    at("22:02", wind),
+    at("22:30", wind, tide: 3.0),
+  ])
+  boat = Boat { ..yacht(), chain_m: each(12.0, 20.0, 30.0) }
+  anchor = Position { east: 38_000 - millimeters(0.6 * boat.chain_m), north: 60_000 }
+  track = simulate(night, boat, anchor)
+  expect -0.105 < track.least_clearance(night) < 0.0
+  expect track.poses.all(pose => pose.grip is :holding)
+}
