@@ -190,6 +190,13 @@ fn expect_anchor_rules(night: Night, boat: Boat, before: Pose, pose: Pose, frame
   if sounded(night, boat, before, frame, steps: 10) < -0.1001 { expect pose.bow == before.bow }
 }
 
+// Only the ebb can leave her more than 10 cm short. Being kept to a millimeter, and within her
+// chain's reach, may add a centimeter on these slopes.
+fn expect_no_leap(night: Night, boat: Boat, before: Pose, pose: Pose, frame: Int) {
+  deepest = min(model.clearance(night, boat, before, frame), -0.1)
+  expect model.clearance(night, boat, pose, frame) >= deepest - 0.01
+}
+
 // It adds what a slope of 4 in 1 could hide between two soundings, or 2 mm to one side of them.
 fn deepest_between(night: Night, from: Position, to: Position, frame: Int) -> F64 {
   (start, end) = (model.point(from), model.point(to))
@@ -213,13 +220,15 @@ fn expect_anchor_rules_in_rough_night(seed: u64) {
     boat = any_boat("Tern", edit rng)
     anchor = Position { east: rng.below(160_000), north: rng.below(160_000) }
     poses = simulate(night, boat, anchor).poses
+    expect_no_leap(night, boat, Pose { ..poses[0], bow: anchor }, poses[0], 0)
     for frame in 1..poses.size {
       expect_anchor_rules(night, boat, poses[frame - 1], poses[frame], frame)
+      expect_no_leap(night, boat, poses[frame - 1], poses[frame], frame)
     }
   }
 }
 
-test "among rocks and holes, an anchor drags just at its hold, and a stuck boat stays put" (
+test "among rocks and holes, an anchor drags just at its hold, and a boat sticks at 10 cm" (
   seed: u64,
 ) {
   expect_anchor_rules_in_rough_night(seed)
