@@ -25,7 +25,8 @@ None.
 - Between readings, the wind turns the shorter way (clockwise in a tie), a reversing current goes
   slack, and the tide changes evenly.
 - Each boat starts the night lying back on her chain in the first reading's weather, or at the first
-  shoal on the way. In a flat calm she faces north.
+  shoal on the way. That way begins with her bow over her anchor, so she starts there if she's
+  already aground. In a flat calm she faces north.
 - Chain is measured from the waterline at the bow. Its sag is solved for a level bottom, and it
   slides over that without friction.
 - The hold is compared with the chain's horizontal pull, and doesn't fall with a short scope. A
@@ -41,7 +42,7 @@ None.
   gaps are rounded down.
 - A boat is aground when the water anywhere along her centerline, from bow to stern, is less than
   her draft. A rock beside that line doesn't ground her. She slows as her keel sinks in, and is
-  stuck at 10 cm until the tide lifts her.
+  stuck at 10 cm until the tide lifts her, however fast she comes and however steep the bank.
 - The view from the side shows the shallowest point under her centerline at its true depth. The rest
   of the bottom is drawn through a few points, so it may leave out other small rocks.
 - Anchors and spots have to be on the chart. Beyond it, the depth is that of the nearest edge.

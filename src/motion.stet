@@ -9,6 +9,9 @@ import ./spells { Spell }
 // The keel sinks this many meters into the bottom before she's stuck fast.
 const mud_depth = 0.1
 
+// This finds where she sticks to within a millimeter, in a move of up to 10 m.
+const share_tolerance = 1e-4
+
 const frame_seconds = frame_length.float_seconds()
 
 // An anchor is lifted when the water is deeper than its chain is long.
@@ -146,21 +149,48 @@ fn settle(night: Night, boat: Boat, anchor: Position) -> Pose {
 
   force = boat.resistance().load(night.frames[0], Vector.zero()).force
   heading = (-force).normalize() else toward(0.0)
-  var pose = Pose { anchor, bow: anchor, heading, pull: 0.0, grip: :holding }
-  chain = boat.chain(night.depth_over(anchor, 0)) else return Pose { ..pose, grip: :lifted }
+  start = Pose { anchor, bow: anchor, heading, pull: 0.0, grip: :holding }
+  chain = boat.chain(night.depth_over(anchor, 0)) else return Pose { ..start, grip: :lifted }
+  if clearance(night, boat, start, 0) < 0.0 { return start }
 
   pull = min(force.length(), boat.hold())
   span = chain.span(pull)
-  for step in 1..=1000 {
-    if clearance(night, boat, pose, 0) < 0.0 { return pose }
-    pose.bow = Position.nearest(anchor.point() - heading * (span * F64(step) / 1000.0))
+  stride = span / 1000.0
+  for step in 0..1000 {
+    afloat = stride * F64(step)
+    if clearance(night, boat, start.fallen_back(afloat + stride), 0) >= 0.0 { continue }
+
+    share = share_before_stuck(1.0, part => {
+      clearance(night, boat, start.fallen_back(afloat + stride * part), 0)
+    })
+
+    return start.fallen_back(afloat + stride * share)
   }
 
-  Pose { ..pose, pull, grip: if force.length() > boat.hold() { :dragging } else { :holding } }
+  grip: Grip = if force.length() > boat.hold() { :dragging } else { :holding }
+  Pose { ..start.fallen_back(span), pull, grip }
+}
+
+fn Pose.fallen_back(self, span: F64) -> Pose {
+  Pose { ..self, bow: Position.nearest(@anchor.point() - @heading * span) }
+}
+
+// How much of a move she makes before she's stuck fast, up to the share that she's free to make. On
+// a steep bank, all of that could carry her meters up.
+fn share_before_stuck(most: F64, clearance_after: fn(F64) -> F64) -> F64 {
+  if clearance_after(most) >= -mud_depth { return most }
+
+  var low = 0.0, high = most
+  while high - low > share_tolerance {
+    middle = (low + high) / 2.0
+    if clearance_after(middle) >= -mud_depth { low = middle } else { high = middle }
+  }
+
+  low
 }
 
 // How the air and the water alone would move her in a frame. `response` is the speed that one
-// newton adds in that frame.
+// newton adds in that frame. `freedom` runs from 0 if she's stuck fast to 1 if she's afloat.
 data Surge { heading: Vector, velocity: Vector, response: F64 }
 
 fn Surge.new(
@@ -170,9 +200,9 @@ fn Surge.new(
   resistance: Resistance,
   pose: Pose,
   velocity: Vector,
+  freedom: F64,
 ) -> Surge {
   conditions = night.frames[frame]
-  freedom = (1.0 + clearance(night, boat, pose, frame) / mud_depth).clamp(0.0, 1.0)
   heading = swing(pose.heading, boat.length_m, resistance, conditions, frame_seconds * freedom)
 
   // Counting the damping as more mass keeps a light boat from overshooting.
@@ -190,6 +220,8 @@ spec fn exceeds_hold(night: Night, frame: Int, boat: Boat, pose: Pose, surge: Su
   chain.needs_more_than(boat.hold_kg * 9.81, distance, give)
 }
 
+// Moves her through one frame. The bottom holds her back as her keel sinks in, and by more than
+// that if she'd otherwise be carried past the place where she sticks.
 fn advance(
   edit pose: Pose,
   edit velocity: Vector,
@@ -198,17 +230,44 @@ fn advance(
   boat: Boat,
   resistance: Resistance,
 ) {
+  claim obeys_hold(night, boat, (old pose).anchor, pose, frame)
+
+  (before, way) = (pose, velocity)
+  freedom = (1.0 + clearance(night, boat, pose, frame) / mud_depth).clamp(0.0, 1.0)
+  move(edit pose, edit velocity, night, frame, boat, resistance, freedom)
+  if freedom == 0.0 or clearance(night, boat, pose, frame) >= -mud_depth { return }
+
+  share = share_before_stuck(freedom, part => {
+    var tried = copy before, tried_way = copy way
+    move(edit tried, edit tried_way, night, frame, boat, resistance, part)
+    clearance(night, boat, tried, frame)
+  })
+
+  pose = before
+  velocity = way
+  move(edit pose, edit velocity, night, frame, boat, resistance, share)
+}
+
+fn move(
+  edit pose: Pose,
+  edit velocity: Vector,
+  night: Night,
+  frame: Int,
+  boat: Boat,
+  resistance: Resistance,
+  freedom: F64,
+) {
   // An anchor on the bottom drags when its stated hold is exceeded, and only then.
   claim (pose.grip is :dragging) == exceeds_hold(
     night,
     frame,
     boat,
     old pose,
-    Surge(night, frame, boat, resistance, old pose, old velocity),
+    Surge(night, frame, boat, resistance, old pose, old velocity, freedom),
   )
   claim obeys_hold(night, boat, (old pose).anchor, pose, frame)
 
-  surge = Surge(night, frame, boat, resistance, pose, velocity)
+  surge = Surge(night, frame, boat, resistance, pose, velocity, freedom)
   pose.heading = surge.heading
   velocity = surge.velocity
   unchecked = pose.bow.point() + velocity * frame_seconds

@@ -262,7 +262,7 @@ test "a boat that the ebb has stranded doesn't drag, however little water is ove
 }
 
 test "the flood drags the anchor of a stuck boat, and only until it stops rising" {
-  // Her stern is on a cliff, so the tide never frees her.
+  // She's put with her stern on a cliff, so the tide never frees her.
   var depths: List<List<Sounding>> = List.filled(2, List.filled(40, 6.0))
   for edit row in depths {
     for column in 18..40 { row[column] = -10.0 }
@@ -275,10 +275,16 @@ test "the flood drags the anchor of a stuck boat, and only until it stops rising
     at("20:10", wind, tide: high),
     at("20:11", wind, tide: high),
   ])
-  track = simulate(night, Boat { ..yacht(), chain_m: 10.0 }, Position { east: 0, north: 0 })
-  expect track.poses[10..].all(pose => pose.bow == track.end().bow)
-  expect track.end().anchor.east > 1000
-  expect track.poses[301..].all(pose => pose.grip is :holding)
+  boat = Boat { ..yacht(), chain_m: 10.0 }
+  (anchor, bow) = (Position { east: 0, north: 0 }, Position { east: 7900, north: 0 })
+  var pose = Pose { anchor, bow, heading: toward(270.0), pull: 0.0, grip: :holding }
+  var velocity = Vector.zero()
+  for frame in 1..night.frames.size {
+    advance(edit pose, edit velocity, night, frame, boat, boat.resistance())
+    expect pose.bow == bow and (frame <= 300 or pose.grip is :holding)
+  }
+
+  expect pose.anchor.east > 1000
 }
 
 // The water is 6 m deep as far as 39 m east, and a quay stands 3 m above datum a meter beyond.
@@ -299,8 +305,7 @@ test "a boat that's blown onto a quay stops at its foot, and the flood doesn't d
     at("22:30", wind, tide: 3.0),
   ])
   boat = Boat { ..yacht(), chain_m: each(12.0, 20.0, 30.0) }
-  anchor = Position { east: 38_000 - millimeters(0.6 * boat.chain_m), north: 60_000 }
-  track = simulate(night, boat, anchor)
+  track = simulate(night, boat, Position { east: 28_500, north: 60_000 })
   expect -0.105 < track.least_clearance(night) < 0.0
   expect track.poses.all(pose => pose.grip is :holding)
 }
