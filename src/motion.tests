@@ -80,6 +80,19 @@ test "she stops on a lee shore, and comes off when the wind turns" {
   expect not track.is_aground(night, 1800)
 }
 
+test "driven 10 cm into a beach, she stays there when the wind turns" {
+  knots = F64(each(10..=20))
+  beach = Seabed { spacing_m: 400.0, depths_m: [[-17.0, -17.0], [23.0, 23.0]] }
+  night = Night(beach, [
+    at("20:00", wind: (knots, 90.0)),
+    at("20:10", wind: (knots, 170.0)),
+    at("20:30", wind: (knots, 0.0)),
+    at("21:00", wind: (knots, 0.0)),
+  ])
+  track = simulate(night, yacht(), middle)
+  expect track.least_clearance(night).is_near(-0.1, 0.001) and track.is_aground(night, 1800)
+}
+
 test "a rock between her bow and her middle is found" {
   var depths: List<List<Sounding>> = List.filled(2, List.filled(12, 5.0))
   for edit row in depths { row[3] = 1.0 }
