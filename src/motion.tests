@@ -200,7 +200,9 @@ fn expect_anchor_rules(night: Night, boat: Boat, before: Pose, pose: Pose, frame
     }
   }
 
-  if sounded(night, boat, before, frame, steps: 10) < -0.1001 { expect pose.bow == before.bow }
+  if model.clearance(night, boat, before, frame) < -0.0991 {
+    expect pose.bow == before.bow and (pose.heading - before.heading).length() < 1e-12
+  }
 }
 
 // Only the ebb can leave her more than 10 cm short. Being kept to a millimeter, and within her
