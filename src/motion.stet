@@ -175,6 +175,12 @@ fn Pose.fallen_back(self, span: F64) -> Pose {
   Pose { ..self, bow: Position.nearest(@anchor.point() - @heading * span) }
 }
 
+// From 1 if she's afloat to 0 if she's stuck fast. She sinks ever more slowly, so the last
+// millimeter counts as stuck, or she'd never get there.
+fn freedom_at(under_keel: F64) -> F64 {
+  if under_keel <= 0.001 - mud_depth { 0.0 } else { min(1.0 + under_keel / mud_depth, 1.0) }
+}
+
 // How much of a move she makes before she's stuck fast, up to the share that she's free to make. On
 // a steep bank, all of that could carry her meters up.
 fn share_before_stuck(most: F64, clearance_after: fn(F64) -> F64) -> F64 {
@@ -190,7 +196,7 @@ fn share_before_stuck(most: F64, clearance_after: fn(F64) -> F64) -> F64 {
 }
 
 // How the air and the water alone would move her in a frame. `response` is the speed that one
-// newton adds in that frame. `freedom` runs from 0 if she's stuck fast to 1 if she's afloat.
+// newton adds in that frame.
 data Surge { heading: Vector, velocity: Vector, response: F64 }
 
 fn Surge.new(
@@ -233,7 +239,7 @@ fn advance(
   claim obeys_hold(night, boat, (old pose).anchor, pose, frame)
 
   (before, way) = (pose, velocity)
-  freedom = (1.0 + clearance(night, boat, pose, frame) / mud_depth).clamp(0.0, 1.0)
+  freedom = freedom_at(clearance(night, boat, pose, frame))
   move(edit pose, edit velocity, night, frame, boat, resistance, freedom)
   if freedom == 0.0 or clearance(night, boat, pose, frame) >= -mud_depth { return }
 

@@ -66,13 +66,13 @@ test "adrift, she gathers way until the water holds her back as hard as the wind
   }
 }
 
-test "she stops on a lee shore, and comes off when the wind turns" {
+test "she stops on a lee shore, and comes off when the wind turns and the tide eases her" {
   beach = Seabed { spacing_m: 400.0, depths_m: [[-17.0, -17.0], [23.0, 23.0]] }
   night = Night(beach, [
     at("20:00", wind: (15.0, 90.0)),
     at("20:10", wind: (15.0, 170.0)),
     at("20:30", wind: (15.0, 0.0)),
-    at("21:00", wind: (15.0, 0.0)),
+    at("21:00", wind: (15.0, 0.0), tide: 0.02),
   ])
   track = simulate(night, yacht(), middle)
   expect not track.is_aground(night, 0) and track.is_aground(night, 300)
