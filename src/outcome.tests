@@ -64,3 +64,107 @@ test "a wind that goes from 332.3 to 152.3 turns clockwise" {
   night = Night(level(6.0), [at("22:00", wind: (15.0, 332.3)), at("22:01", wind: (15.0, 152.3))])
   expect night.frames[15].wind.x < 0.0
 }
+
+// The rest are drawn in whole tenths, so the right answer comes from exact arithmetic. Each tie is
+// also missed by a millimeter either way.
+type Tenths = Int where 1 <= it <= 99
+type Quarter = Int where 0 <= it <= 3
+
+fn tenths(count: Int, millimeters: Int = 0) -> F64 { F64(100 * count + millimeters) / 1000.0 }
+
+test "she's aground just when her draft is more than the depth and the tide" (
+  draft: Tenths,
+  tide: Tenths,
+) {
+  excess = each(-1, 0, 1)
+  boat = Boat { ..yacht(), draft_m: tenths(draft, excess) }
+  outcome = Outcome(Scenario {
+    ..steady(level(tenths(draft - tide)), tide: tenths(tide)),
+    boats: [anchored(boat, Place { east: 100.0, north: 100.0 })],
+  })
+
+  expect outcome.fleet[0].groundings(outcome.night).is_empty() == (excess <= 0)
+  expect report.write(outcome).contains(" 0.00 m") == (excess <= 0)
+}
+
+// A place that's `across` the wind from the chart's corner, and well in from its other edges.
+fn abeam(wind: Quarter, across: F64) -> Place {
+  if wind % 2 == 0 {
+    Place { east: across, north: 200.0 }
+  } else {
+    Place { east: 200.0, north: across }
+  }
+}
+
+test "two boats abreast are close just when the gap is under the limit" (
+  wind: Quarter,
+  start: Tenths,
+  beam: Tenths,
+  limit: Tenths,
+) {
+  excess = each(-1, 0, 1)
+  boat = Boat { ..yacht(), beam_m: tenths(beam) }
+  outcome = Outcome(Scenario {
+    ..steady(level(6.0), wind_from: 90.0 * F64(wind)),
+    close_m: tenths(limit),
+    boats: [
+      anchored(boat, abeam(wind, tenths(500 + start))),
+      anchored(boat, abeam(wind, tenths(500 + start + beam + limit, excess))),
+    ],
+  })
+
+  expect outcome.approaches.is_empty() == (excess >= 0)
+}
+
+test "of a spot on each side of a boat, the second is suggested just when it has more room" (
+  wind: Quarter,
+  start: Tenths,
+  spare: Tenths,
+) {
+  excess = each(-1, 0, 1)
+  (middle, room) = (1000 + start, 50 + spare)
+  spots: List<Place> = [
+    abeam(wind, tenths(middle - 30 - room)),
+    abeam(wind, tenths(middle + 30 + room, excess)),
+  ]
+  printed = report.write(Outcome(Scenario {
+    ..steady(level(6.0), wind_from: 90.0 * F64(wind)),
+    boats: [anchored(yacht(), abeam(wind, tenths(middle)))],
+    newcomer: trying(spots),
+  }))
+
+  best = spots[if excess > 0 { 1 } else { 0 }]
+  expect printed.contains("Suggested spot: {best.east} m east, {best.north} m north")
+  expect printed.count("with {room / 10}.{room % 10} m") == if excess < 0 { 1 } else { 2 }
+}
+
+test "a boat along any edge is off the chart just when she's beyond it" (
+  wind: Quarter,
+  cells: Tenths,
+  spacing: Tenths,
+) {
+  (excess, is_far_edge) = (each(-1, 0, 1), each(false, true))
+  rows = 6 + cells / 10
+  seabed = Seabed {
+    spacing_m: tenths(500 + spacing),
+    depths_m: List.filled(rows + 1, List.filled(rows + 1, 6.0)),
+  }
+
+  edge = if is_far_edge { tenths(rows * (500 + spacing), excess) } else { tenths(0, -excess) }
+  outcome = Outcome(Scenario {
+    ..steady(seabed, wind_from: 90.0 * F64(wind)),
+    boats: [anchored(yacht(), abeam(wind, edge))],
+  })
+
+  expect report.write(outcome).contains("off the chart") == (excess > 0)
+}
+
+test "a wind that reverses turns clockwise, from every bearing" {
+  for from in 0..=3600 {
+    night = Night(level(6.0), [
+      at("22:00:00", wind: (15.0, tenths(from))),
+      at("22:00:04", wind: (15.0, tenths((from + 1800) % 3600))),
+    ])
+    expect night.frames[0].wind.cross(night.frames[1].wind) < 0.0
+  }
+}
