@@ -34,6 +34,8 @@ None.
   toward her until the chain reaches it, and doesn't haul her back.
 - Places and depths are kept to a millimeter, and that rounding never drags an anchor. A rising tide
   may drag a stuck boat's, by leaving her chain too short.
+- Gaps, the water under a keel and the chart's edges are measured to a nanometer, so that numbers
+  which tie on paper tie here too. With exactly her draft she floats, and the edge is on the chart.
 - Where the water is deeper than the chain is long, the anchor hangs under the bow and the boat
   drifts. That counts as dragging.
 - Boats and chains pass through each other. Hulls that meet are logged as "touching", and crossed

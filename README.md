@@ -63,7 +63,7 @@ These hold in every frame of any night that the program finishes simulating.
 - A boat's least under keel is the least of all her frames. Her groundings are just the unbroken
   runs of frames in which that water is below zero.
 - The depth at a place is the weighted mean of the four soundings around it. The water under a keel
-  is such a depth, plus that frame's tide, less her draft.
+  is such a depth, plus that frame's tide, less her draft, to a nanometer.
 
 The proofs stop at the measurements that they rest on, and before anything is put into words or
 drawn. They don't rule out a panic: some indexes and number ranges are checked only as it runs.

@@ -1,5 +1,5 @@
 // The water between two boats. A hull is taken as an oblong of her length and beam with round ends.
-import ./position { Vector }
+import ./position { Vector, tidy }
 
 // Everything within `radius` of the line from `fore` to `aft`.
 pub type Hull { fore: Vector, aft: Vector, radius: F64 }
@@ -37,7 +37,7 @@ pub fn Hull.gap(self, other: Hull) -> F64 {
     min(@distance_squared(other.fore), @distance_squared(other.aft)),
     min(other.distance_squared(@fore), other.distance_squared(@aft)),
   )
-  max(squared.sqrt() - (@radius + other.radius), 0.0)
+  max(tidy(squared.sqrt() - (@radius + other.radius)), 0.0)
 }
 
 // The margin keeps rounding from making two boats in line ahead seem to cross.

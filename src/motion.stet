@@ -2,7 +2,7 @@
 // swings behind it like a weathervane. Boats don't push each other, so each is simulated alone.
 import ./boat { Boat, Resistance }
 import ./night { Conditions, Night, frame_length }
-import ./position { Position, Vector, is_within_reach, millimeters, tether, toward, turn }
+import ./position { Position, Vector, is_within_reach, millimeters, tether, tidy, toward, turn }
 import ./seabed { Shoal }
 import ./spells { Spell }
 
@@ -36,9 +36,9 @@ pub fn shoal_under(night: Night, boat: Boat, pose: Pose) -> Shoal {
 // The least water under her keel, anywhere from bow to stern.
 pub fn clearance(night: Night, boat: Boat, pose: Pose, frame: Int) -> F64 {
   spec shoal = night.seabed.shallowest(pose.bow.point(), -pose.heading, boat.length_m)
-  claim identical(result, shoal.depth + night.frames[frame].tide - boat.draft_m)
+  claim identical(result, tidy(shoal.depth + night.frames[frame].tide - boat.draft_m))
 
-  shoal_under(night, boat, pose).depth + night.frames[frame].tide - boat.draft_m
+  tidy(shoal_under(night, boat, pose).depth + night.frames[frame].tide - boat.draft_m)
 }
 
 pub fn Track.is_aground(self, night: Night, frame: Int) -> Bool {

@@ -1,7 +1,7 @@
 // The wind, current and tide in each frame, filled in between the times that the instructor gives.
 import json { Json }
 import time { TimeOfDay }
-import ./position { Position, Vector, millimeters, mix, toward }
+import ./position { Position, Vector, millimeters, mix, tidy, toward }
 import ./seabed { Seabed }
 import ./spells { Spell }
 
@@ -48,7 +48,7 @@ fn Reading.current(self) -> Vector { toward(@current_to) * (@current_knots * kno
 
 // The wind keeps blowing as it turns the shorter way, but a current that reverses goes slack.
 fn blend(earlier: Reading, later: Reading, share: F64) -> Conditions {
-  veer = 180.0 - (180.0 + earlier.wind_from - later.wind_from).floor_mod(360.0)
+  veer = 180.0 - tidy(180.0 + earlier.wind_from - later.wind_from).floor_mod(360.0)
   wind_speed = mix(earlier.wind_knots, later.wind_knots, share) * knot
   Conditions {
     wind: -toward(earlier.wind_from + veer * share) * wind_speed,

@@ -16,6 +16,14 @@ pub fn millimeters(length: F64) -> Int {
 
 pub fn meters(length: Int) -> F64 { F64(length) / 1000.0 }
 
+// Rounds a measurement to nine places before anything is decided by it, so that numbers which tie
+// on paper also tie here. In floats, 1.4 + 0.2 is less than 1.6. Adding zero turns -0 into 0.
+pub fn tidy(measurement: F64) -> F64 {
+  claim if measurement.abs() <= 1e5 { (result - measurement).abs() <= 1e-9 }
+
+  (measurement * 1e9).round() / 1e9 + 0.0
+}
+
 pub fn mix(from: F64, to: F64, share: F64) -> F64 { from + (to - from) * share }
 
 // The unit vector toward a compass bearing, in degrees.

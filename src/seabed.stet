@@ -1,6 +1,6 @@
 // The chart: a grid of soundings, with even slopes between them.
 import json { Json }
-import ./position { Vector, mix }
+import ./position { Vector, mix, tidy }
 
 // Meters below chart datum, so land and drying banks are negative.
 pub type Sounding = F64 where -1000.0 <= it <= 1000.0, "must be -1000 to 1000"
@@ -18,11 +18,13 @@ fn is_grid(rows: [List<Sounding>]) -> Bool {
 
 // The northeast corner.
 pub fn Seabed.extent(self) -> Vector {
-  Vector { x: F64(@depths_m[0].size - 1), y: F64(@depths_m.size - 1) } * @spacing_m
+  cells = Vector { x: F64(@depths_m[0].size - 1), y: F64(@depths_m.size - 1) }
+  cells.map(count => tidy(count * @spacing_m))
 }
 
 pub fn Seabed.covers(self, point: Vector) -> Bool {
-  0.0 <= point.x <= @extent().x and 0.0 <= point.y <= @extent().y
+  corner = @extent()
+  0.0 <= tidy(point.x) <= corner.x and 0.0 <= tidy(point.y) <= corner.y
 }
 
 // The mean of the four soundings around a cell, each weighted by how near it is to the place that's
@@ -43,8 +45,9 @@ pub fn Seabed.depth(self, point: Vector) -> F64 {
     (result - @weighted_mean(south.0, east.0, east.1, south.1)).abs() <= 1e-9
   }
 
+  last_row = @depths_m.size - 1
   (column, across) = find_cell(point.x / @spacing_m, @depths_m[0].size - 1)
-  (row, down) = find_cell((@extent().y - point.y) / @spacing_m, @depths_m.size - 1)
+  (row, down) = find_cell((F64(last_row) * @spacing_m - point.y) / @spacing_m, last_row)
   north = mix(@depths_m[row][column], @depths_m[row][column + 1], across)
   south = mix(@depths_m[row + 1][column], @depths_m[row + 1][column + 1], across)
   mix(north, south, down)
