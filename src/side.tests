@@ -3,6 +3,7 @@ import ./position { Position, toward }
 import ./samples { Berth, among_rocks, at, level, yacht }
 import ./seabed { Seabed, Sounding }
 import ./spells { Spell }
+import ./viewer { Picture }
 
 type Knots = Int where 1 <= it <= 50
 type Depth = Int where 2 <= it <= 40
@@ -74,4 +75,21 @@ test "the water drawn under her keel is the water that's reported" (seed: u64, s
   anchored = Pose { ..pose, anchor: Position { ..pose.bow, east: pose.bow.east + Int(span_mm) } }
   drawn = least_drawn_depth(night, boat, anchored) + night.frames[0].tide - boat.draft_m
   expect drawn.is_near(motion.clearance(night, boat, anchored, 0), 1e-5)
+}
+
+test "a boat that lies off a drying bank still has her keel in sight at low water" {
+  bank: List<List<Sounding>> = List.filled(4, List.filled(9, -1.5))
+  channel: List<List<Sounding>> = List.filled(6, List.filled(9, 4.0))
+  wind = (15.0, 0.0)
+  night = Night(Seabed { spacing_m: 10.0, depths_m: bank + channel }, [
+    at("22:00", wind, tide: 6.0),
+    at("22:10", wind),
+  ])
+  track = motion.simulate(night, yacht(), Position { east: 40_000, north: 62_000 })
+  low_water = Reel { frames: Spell { first: 300, last: 300 }, length: 1s }
+  area = Area { x: 0.0, y: 0.0, width: 568.0, height: 250.0 }
+  still = Picture(draw(night, Actor { track, color: ink }, low_water, area).xml())
+  hull = still.at(none).first_where(shape => shape.attribute("d").starts_with("M0 0Q"))
+    else panic("no hull is drawn")
+  expect hull.transform.place(xy(0.5, 1.0)).y < area.height
 }
