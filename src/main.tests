@@ -7,6 +7,7 @@ import ./model_picture { expect_frame }
 import ./model_report
 import ./samples { any_scenario }
 import ./scenario { Newcomer, Scenario }
+import ./seabed { Seabed, Sounding }
 import ./viewer { Picture }
 
 const two_boats: Str = embed "../examples/two-boats.json"
@@ -311,6 +312,19 @@ test "an animation shows each frame of the night in its turn" (seed: u64, ends: 
   (first, last) = if ends[0] < ends[1] { (ends[0], ends[1]) } else { (0, 150) }
   expect_animation(json.encode(any_scenario(seed)), first, last)
 }
+
+test "with a big tide over deep holes, every boat stays in sight" (seed: u64) with scenarios {
+  var given = any_scenario(seed)
+  for edit reading in given.weather { reading.tide_m *= 4.0 }
+  given.seabed = Seabed {
+    ..given.seabed,
+    depths_m: given.seabed.depths_m.map(row => row.map(depth => deepened(depth))),
+  }
+
+  expect_animation(json.encode(given), 0, 150, stride: 30)
+}
+
+fn deepened(depth: F64) -> Sounding { 3.0 * depth }
 
 test "a long night's animation keeps time to its end" with scenarios {
   expect_animation(two_boats, 0, 7200, stride: 48)

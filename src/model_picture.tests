@@ -175,6 +175,11 @@ fn expect_from_side(side: [Shape], night: Night, track: Track, frame: Int, logge
   expect anchor.y.is_near(surface + sunk * scale, error)
   expect_in_sight(side, anchor)
 
+  // Her keel is in sight, and so is the bottom under it, if her chain could reach that far down.
+  water = model.clearance(night, boat, pose, frame) + boat.draft_m
+  expect_in_sight(side, hull.transform.place(xy(1.0, 1.0)))
+  expect_in_sight(side, xy(bow.x, surface + min(water, boat.chain_m) * scale))
+
   lines = side.filter(shape => shape.name == "polyline" and shape.stroke == hull.fill)
   chain = only(lines, shape => shape.fill == "none").line
   expect_near(chain[0], anchor, error)
