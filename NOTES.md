@@ -45,8 +45,9 @@ None.
 - A boat is aground when the water anywhere along her centerline, from bow to stern, is less than
   her draft. A rock beside that line doesn't ground her. She slows as her keel sinks in, and is
   stuck at 10 cm until the tide lifts her, however fast she comes and however steep the bank.
-- The view from the side shows the shallowest point under her centerline at its true depth. The rest
-  of the bottom is drawn through a few points, so it may leave out other small rocks.
+- The view from the side shows the shallowest point under her centerline at its true depth, unless
+  that's deeper than her chain is long. The rest of the bottom is drawn through a few points, so it
+  may leave out other small rocks.
 - Anchors and spots have to be on the chart. Beyond it, the depth is that of the nearest edge.
 - The report has a line for each grounding. Dragging, a lifted anchor and leaving the chart each get
   one line per boat, from the first such frame to the last.

@@ -76,17 +76,24 @@ fn chain_at(night: Night, boat: Boat, pose: Pose, frame: Int) -> List<Vector> {
   links + [bow]
 }
 
+// The view takes in her anchor, her keel, and the bottom under her as far down as her chain
+// reaches.
+fn lowest_in_sight(night: Night, boat: Boat, pose: Pose, frame: Int) -> F64 {
+  tide = night.frames[frame].tide
+  under_her =
+    max(-motion.shoal_under(night, boat, pose).depth, tide - max(boat.chain_m, boat.draft_m))
+  min(anchor_at(night, boat, pose, frame).y, under_her)
+}
+
 // `origin` is the pixel of chart datum above the anchor, and `scale` is in pixels per meter.
 type View { night: read Night, actor: Actor, reel: Reel, area: Area, origin: Vector, scale: F64 }
 
 pub fn draw(night: Night, actor: Actor, reel: Reel, area: Area) -> Html {
   boat = actor.track.boat
   poses = actor.track.poses
-  (_, high_tide) = night.range(frame => night.frames[frame].tide)
   (_, highest) = night.range(frame => bow_at(night, boat, poses[frame], frame).y)
-  (lowest, _) = night.range(frame => anchor_at(night, boat, poses[frame], frame).y)
+  (bottom, _) = night.range(frame => lowest_in_sight(night, boat, poses[frame], frame))
   top = highest + boat.length_m
-  bottom = min(lowest, high_tide - boat.draft_m)
 
   room = xy(area.width - 32.0, area.height - caption_pixels - 24.0)
   scale = min(room.x / (boat.chain_m + boat.length_m), room.y / (top - bottom))
