@@ -52,6 +52,12 @@ pub fn Reel.line(self, through: fn(Int) -> List<Vector>) -> Html {
   "<polyline points='{numbers(keys[0].values)}'>{motion}</polyline>"
 }
 
+// The points of a line that doesn't move, and passes near a pixel for each frame.
+pub fn Reel.curve(self, through: fn(Int) -> Vector) -> Text {
+  keys = @keyframes(pixel_tolerance, frame => coordinates([through(frame)]))
+  keys.map(key => numbers(key.values)).join(" ")
+}
+
 pub fn Reel.shown_when(self, content: Html, is_shown: fn(Int) -> Bool) -> Html {
   @shown_in(content, spells.find(List.filled_by(@frames.last + 1, frame => is_shown(frame))))
 }

@@ -7,7 +7,7 @@ import ./drawing {
 }
 import ./night { Night, frame_length }
 import ./outcome { Outcome }
-import ./reel { Reel, points }
+import ./reel { Reel }
 import ./spells { Spell }
 
 // In pixels.
@@ -16,7 +16,6 @@ const graphs_top = 40.0
 const graph_height = 22.0
 const lanes_top = graphs_top + 3.0 * graph_height + 4.0
 const lane_height = 15.0
-const graph_steps = 360
 
 pub fn height(boats: Int) -> F64 { lanes_top + lane_height * F64(boats) + 30.0 }
 
@@ -81,12 +80,9 @@ fn Axis.graph(self, name: Str, color: Str, value_at: fn(Int) -> F64) -> Html {
   (least, most) = @night.range(value_at)
   base = min(least, 0.0)
   scale = if most > base { (graph_height - 3.0) / (most - base) } else { 0.0 }
-  curve = List.filled_by(graph_steps + 1, step => {
-    frame = (@night.frames.size - 1) * step / graph_steps
-    xy(@x(frame), (base - value_at(frame)) * scale)
-  })
-
-  "{label(name, color, -4.0)}<path d='M{left} 0 {points(curve)}V0' fill='{color}' opacity='.5'/>"
+  all_night = Reel { frames: Spell { first: 0, last: @night.frames.size - 1 }, length: 0s }
+  curve = all_night.curve(frame => xy(@x(frame), (base - value_at(frame)) * scale))
+  "{label(name, color, -4.0)}<path d='M{left} 0 {curve}V0' fill='{color}' opacity='.5'/>"
 }
 
 fn Axis.lane(self, outcome: Outcome, index: Int, actor: Actor) -> Html {
