@@ -1,7 +1,20 @@
 # Notes
 
 ## Open questions
-None.
+1. **Should a rock that she sweeps over between two frames ground her?** Only frames count, as rules
+   6 and 7 say. A fast swing can pass over a pinnacle on a chart with 1 m spacing, at a spot that's
+   called clear. The alternative is to sound all the water that her centerline sweeps.
+2. **Should a spot be refused for a short scope, or for lying on a neighbor's chain?** Neither counts.
+   With 10 m of chain in 9 m of water and 35 knots, a spot is suggested, and so is one that drops her
+   anchor on another boat's chain. The alternatives are a least scope, and a check of the chains.
+3. **Should the flood drag the anchor of a boat that's pinned on a steep bank?** It can, at its full
+   hold in a moderate breeze, as the wind keeps her stuck while her chain comes taut. The alternative
+   is to let the chain always pull her off.
+4. **Does a calm have a direction?** Its `wind_from` counts, so a wind that goes from 0 knots at 0°
+   to 20 at 180° blows from the east on the way. The alternative is to take the other reading's.
+5. **Is 5 cm the right margin to end a close approach?** With none, one slow approach is logged many
+   times. Groundings have none, by rule 7, so now and then one is logged as two, a few frames apart.
+6. **How should a grounding of under 5 mm be printed?** It's "-0.00 m". It could be "-0.01 m".
 
 ## Rules that must always hold
 1. No boat gets farther from her anchor than her chain allows at that depth, which is the depth over
@@ -48,6 +61,8 @@ None.
 - The view from the side shows the shallowest point under her centerline at its true depth, unless
   that's deeper than her chain is long. The rest of the bottom is drawn through a few points, so it
   may leave out other small rocks.
+- The view from above follows a boat only while her anchor is on the chart. Its waterline moves in
+  12 steps between low and high tide.
 - Anchors and spots have to be on the chart. Beyond it, the depth is that of the nearest edge.
 - The report has a line for each grounding. Dragging, a lifted anchor and leaving the chart each get
   one line per boat, from the first such frame to the last.

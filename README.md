@@ -65,8 +65,9 @@ These hold in every frame of any night that the program finishes simulating.
 - The depth at a place is the weighted mean of the four soundings around it. The water under a keel
   is such a depth, plus that frame's tide, less her draft, to a nanometer.
 
-The proofs stop at the measurements that they rest on, and before anything is put into words or
-drawn. They don't rule out a panic: some indexes and number ranges are checked only as it runs.
+The proofs say nothing of what happens between two frames. They stop at the measurements that they
+rest on, and before anything is put into words or drawn. They don't rule out a panic: some indexes
+and number ranges are checked only as it runs.
 
 ## What's only tested
 
@@ -75,14 +76,15 @@ Most of these are compared, on drawn scenarios, with slow and plain versions in 
 - The measurements: finding the shallowest point under a keel, the gap between two hulls, whether a
   boat is on the chart, the weather in each frame, and laying out the grid. The water under a keel
   is compared with 10,000 soundings from bow to stern, and gaps are tried for boats of 1 to 500 m.
-- The physics, which decides what pull a boat needs and how far an anchor slides. The sag is
-  compared with a chain of 1,000 separate links. Among rocks and holes, each frame's bow and anchor
-  are checked against the pull, and a stuck boat has to stay put. The forces of air and water are
-  rules of thumb.
+  Ties between round numbers are tried exactly, and a millimeter to each side.
+- The physics, which decides what pull a boat needs, how hard the bottom holds her and how far an
+  anchor slides. The sag is compared with a chain of 1,000 separate links. Among rocks and holes,
+  each frame's bow and anchor are checked against the pull, and a boat has to stick at 10 cm and stay
+  put. The forces of air and water are rules of thumb.
 - Reading the scenario, and writing the report. Every line of the report is compared with the plain
   version's.
 - That the picture shows the same night. Saved stills and animations are played by a small viewer,
   and not by a browser. Each boat's place, heading, anchor and warnings are read back from above, to
   within half a pixel each way and about half a degree. The side views, the spots, the timeline's
-  bars and the clock are read back too. The chart's shading and the weather's dials and graphs
-  aren't.
+  bars, the wind's graph and the clock are read back too. The chart's shading and the weather's
+  dials aren't.
