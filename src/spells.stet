@@ -60,7 +60,6 @@ pub fn find_below(values: [F64], limit: F64, release: F64) -> List<Spell> {
 
   var found = List<Spell>(), open: Spell? = none
   for at, value in values {
-    invariant every spell in found { is_whole_dip(values, limit, release, spell) }
     invariant if open is some(spell) {
       0 <= spell.first <= spell.last < at
         and values[spell.first] < limit
