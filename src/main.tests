@@ -5,7 +5,8 @@ import server/scenarios { CommandResult, check_all_or_nothing, read_file, run_co
 import ./drawing
 import ./model_picture { expect_frame }
 import ./model_report
-import ./samples { any_scenario }
+import ./night { Reading }
+import ./samples { any_scenario, at }
 import ./scenario { Newcomer, Scenario }
 import ./seabed { Seabed, Sounding }
 import ./viewer { Picture }
@@ -115,8 +116,16 @@ fn latecomer_at(spots: [(F64, F64)]) -> Text {
     """
 }
 
+fn night_of(seabed: Seabed, weather: List<Reading>, boats: Str) -> Text {
+  "\{\"seabed\": {json.encode(seabed)}, \"weather\": {json.encode(weather)}, {boats}}"
+}
+
 fn expect_ebb_report(source: Str, body: Str) {
-  heading = "A Night at Anchor\n22:00:00 to 23:00:00, in frames 0 to 1800, 2s apart"
+  expect_report(source, "22:00:00 to 23:00:00, in frames 0 to 1800", body)
+}
+
+fn expect_report(source: Str, times: Str, body: Str) {
+  heading = "A Night at Anchor\n{times}, 2s apart"
   with_tool(() => {
     write_file("night.json", source)
     expect run_command("night.json") == CommandResult { stdout: "{heading}\n\n{body}\n" }
@@ -196,6 +205,60 @@ test "a bar between two islets grounds her, though no sounding is on it" with sc
     """)
 }
 
+test "a southwesterly that dies away and comes back doesn't blow her south" with scenarios {
+  water: List<List<Sounding>> = List.filled(3, List.filled(5, 6.0))
+  beach: List<List<Sounding>> = [List.filled(5, -1.0)]
+  source = night_of(
+    Seabed { spacing_m: 40.0, depths_m: water + beach },
+    [at("21:00", wind: (12.0, 225.0)), at("23:00"), at("01:00", wind: (12.0, 225.0))],
+    latecomer_at([(80.0, 40.0)]),
+  )
+  expect_report(
+    source,
+    "21:00:00 to 01:00:00, in frames 0 to 7200",
+    """
+      {empty_anchorage}
+
+      Spots for Latecomer (1 clear of 1 tried):
+        spot                   verdict
+        80 m east, 40 m north  clear
+      Suggested spot: 80 m east, 40 m north
+      """,
+  )
+}
+
+test "calms before and after a wind don't bring two boats together" with scenarios {
+  wren = sloop.replace("0.5", "0.9").replace("30", "20")
+  source = night_of(
+    Seabed { spacing_m: 200.0, depths_m: [[5.0, 5.0], [5.0, 5.0]] },
+    [
+      at("21:00", wind: (14.0, 270.0)),
+      at("22:00"),
+      at("22:30"),
+      at("23:30", wind: (16.0, 150.0)),
+      at("00:30"),
+    ],
+    """
+      "boats": [\{"name": "Wren", {wren}, "anchor": {place(80.0, 100.0)}},
+        \{"name": "Petrel", {sloop.replace("30", "40")}, "anchor": {place(100.0, 88.0)}}]
+      """,
+  )
+  expect_report(
+    source,
+    "21:00:00 to 00:30:00, in frames 0 to 6300",
+    """
+      Boats:
+        boat     chain  farthest out  most pull    hold  least under keel
+        Wren    20.0 m        19.2 m      59 kg  400 kg            3.50 m
+        Petrel  40.0 m        39.1 m      42 kg  400 kg            3.50 m
+
+      Close approaches (hulls under 5 m apart): none
+
+      Dragging and grounding: none
+      """,
+  )
+}
+
 fn expect_model_report(given: Scenario) {
   with_tool(() => {
     write_file("night.json", json.encode(given))
@@ -242,7 +305,7 @@ test "those scenarios do have every kind of line" {
 test "the five spots that are printed of a grid are its roomiest" with scenarios {
   given = any_scenario(1)
   newcomer = Newcomer { boat: format.Flat { value: samples.yacht() } }
-  brief = Scenario { ..given, weather: [given.weather[0], samples.at("23:58:20")], newcomer }
+  brief = Scenario { ..given, weather: [given.weather[0], at("23:58:20")], newcomer }
   expect model_report.lines(brief).count(line => line.contains("clear, with")) == 5
   expect_model_report(brief)
 }
