@@ -344,6 +344,30 @@ fn drawn(options: Str) -> Text {
   read_file("night.svg") else panic("no picture was saved")
 }
 
+type Degrees = Int where 0 <= it <= 360
+
+test "a calm's wind_from changes nothing in the report or the picture" (
+  seed: u64,
+  bearings: [Degrees; 3],
+) {
+  var given = any_scenario(seed)
+  calms = each("0", "1", "2", "01", "12")
+  var outputs = List<Text>()
+  for is_turned in [false, true] {
+    for i, edit reading in given.weather {
+      if not calms.contains("{i}") { continue }
+      reading.wind_knots = 0.0
+      if is_turned { reading.wind_from = F64(bearings[i]) }
+    }
+
+    outcome = Outcome(given)
+    reel = Reel { frames: Spell { first: 0, last: 150 }, length: 20s }
+    outputs.push(report.write(outcome) + picture.draw(outcome, reel))
+  }
+
+  expect outputs[0] == outputs[1]
+}
+
 type Frame = Int where 0 <= it <= 150
 
 test "a still shows its frame of the night" (seed: u64, frame: Frame) with scenarios {

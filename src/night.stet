@@ -57,6 +57,15 @@ fn blend(earlier: Reading, later: Reading, share: F64) -> Conditions {
   }
 }
 
+// A calm's `wind_from` changes nothing, not even the sign of a zero.
+pub proof fn calm_has_no_direction(calm: Reading, other: Reading, bearing: Bearing, share: F64) {
+  require calm.wind_knots == 0.0
+
+  spec turned = Reading { ..calm, wind_from: bearing }
+  claim identical(blend(turned, other, share), blend(calm, other, share))
+  claim identical(blend(other, turned, share), blend(other, calm, share))
+}
+
 pub data Night { seabed: Seabed, start: TimeOfDay, frames: List<Conditions> } where frames.size > 0
 
 pub fn Night.new(seabed: Seabed, weather: Weather) -> Night {

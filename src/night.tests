@@ -19,6 +19,24 @@ test "the wind turns the shorter way, or clockwise in a tie" {
   expect (night.frames[30].wind - Vector { x: 0.0, y: -15.0 * knot }).length() < 1e-9
 }
 
+type Degrees = Int where 0 <= it <= 360
+type Knots = Int where 1 <= it <= 200
+
+test "out of a calm and into one, the wind keeps its direction, and only its speed changes" (
+  bearings: [Degrees; 5],
+  knots: [Knots; 2],
+) {
+  // A breath of wind is still a wind.
+  scale = each(1.0, 1e-12)
+  speeds = [0.0, scale * F64(knots[0]), 0.0, 0.0, scale * F64(knots[1])]
+  readings = List.filled_by(5, i => at("20:0{i}", wind: (speeds[i], F64(bearings[i]))))
+  for frame, conditions in Night(level(5.0), readings).frames {
+    (peak, from) = if frame < 75 { (1, bearings[1]) } else { (4, bearings[4]) }
+    speed = speeds[peak] * knot * max(1.0 - F64((frame - 30 * peak).abs()) / 30.0, 0.0)
+    expect (conditions.wind + toward(F64(from)) * speed).length() <= 1e-9 * speed
+  }
+}
+
 test "a current goes slack as it reverses" {
   night = Night(level(5.0), [at("20:00", current: (1.0, 90.0)), at("20:02", current: (1.0, 270.0))])
   expect night.frames[0].current.x == knot
