@@ -10,11 +10,9 @@
 3. **Should the flood drag the anchor of a boat that's pinned on a steep bank?** It can, at its full
    hold in a moderate breeze, as the wind keeps her stuck while her chain comes taut. The alternative
    is to let the chain always pull her off.
-4. **Does a calm have a direction?** Its `wind_from` counts, so a wind that goes from 0 knots at 0°
-   to 20 at 180° blows from the east on the way. The alternative is to take the other reading's.
-5. **Is 5 cm the right margin to end a close approach?** With none, one slow approach is logged many
+4. **Is 5 cm the right margin to end a close approach?** With none, one slow approach is logged many
    times. Groundings have none, by rule 7, so now and then one is logged as two, a few frames apart.
-6. **How should a grounding of under 5 mm be printed?** It's "-0.00 m". It could be "-0.01 m".
+5. **How should a grounding of under 5 mm be printed?** It's "-0.00 m". It could be "-0.01 m".
 
 ## Rules that must always hold
 1. No boat gets farther from her anchor than her chain allows at that depth, which is the depth over
@@ -27,6 +25,7 @@
    any frame.
 7. "Least under keel" is the least anywhere along a boat's centerline all night, and she is logged
    aground in just the frames where the water under her keel is below zero.
+8. A calm's `wind_from` changes nothing in the report or the picture.
 
 ## Other rules
 - A boat gives two weights. The chain's sets the sag, and the boat's sets how hard she snatches at
@@ -37,6 +36,9 @@
 - The instructor may list the candidate spots. If not, a grid over the chart is tried.
 - Between readings, the wind turns the shorter way (clockwise in a tie), a reversing current goes
   slack, and the tide changes evenly.
+- A reading of exactly 0 knots has no direction. Between it and a reading with wind, before or after,
+  the wind keeps that other reading's direction, and only its speed changes. A calm's `wind_from` is
+  still required, and still 0 to 360.
 - Each boat starts the night lying back on her chain in the first reading's weather, or at the first
   shoal on the way. That way begins with her bow over her anchor, so she starts there if she's
   already aground. In a flat calm she faces north.

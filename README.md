@@ -34,7 +34,7 @@ Places are `east` and `north`, in meters from the chart's southwest corner.
 | `title` | Optional. |
 | `close_m` | Hulls with less water than this between them are close. It's 5 if left out. |
 | `seabed` | `depths_m` is a grid of depths below chart datum, `spacing_m` apart, with north at the top. Land is negative. |
-| `weather` | Two or more readings, in order and within 24 hours. Each has a `time`, `wind_knots`, `wind_from`, `current_knots`, `current_to` and `tide_m` above datum. Bearings are in degrees. |
+| `weather` | Two or more readings, in order and within 24 hours. Each has a `time`, `wind_knots`, `wind_from`, `current_knots`, `current_to` and `tide_m` above datum. Bearings are in degrees. At 0 knots, `wind_from` is needed but has no effect. |
 | `boats` | Each has a `name`, `anchor`, `length_m`, `beam_m`, `draft_m`, `weight_kg`, `chain_m`, `chain_kg_per_m`, `hold_kg` and `follows_wind`. |
 | `newcomer` | Optional. A boat with no `anchor`, and the `spots` to try. With no spots, a grid of a few hundred is tried. |
 
@@ -49,6 +49,7 @@ These hold in every frame of any night that the program finishes simulating.
 - The night is made from the scenario's chart and weather. Each boat starts at her own anchor, and
   the scenario's `close_m` is the limit throughout. The report and the picture are both given that
   one night.
+- A calm's `wind_from` makes no difference to the weather between it and the reading before or after.
 - No bow is farther from its anchor than its chain can reach in the depth over that anchor.
 - An anchor on the bottom stays exactly where it is unless it's dragging, and the pull is then its
   stated hold. No pull is ever more. After the first frame, it drags just when a pull of that hold

@@ -315,6 +315,8 @@ test "a mistake in the scenario is named" with scenarios {
     (`"chain_m": 30`, `"chain_m": -3`, `"boats[0].chain_m": must be 1 to 2000`),
     (`"chain_m": 30`, `"chain_m": "NaN"`, `"boats[0].chain_m": must be 1 to 2000`),
     (`"draft_m": 1.1,`, "", `"boats[0].draft_m": is needed`),
+    (`12, "wind_from": 270`, "0", `"weather[0].wind_from": is needed`),
+    (`12, "wind_from": 270`, `0, "wind_from": 361`, `"weather[0].wind_from": must be 0 to 360`),
     ("6.5", "16.5", `"boats[0]": beam_m can't be more than length_m`),
     ("02:00", "25:00", `"weather[1].time": must be a time of day, such as 09:30`),
     ("Petrel", " ", `"boats[1].name": must be one line that isn't blank`),

@@ -46,12 +46,19 @@ pub data Conditions { wind: Vector, current: Vector, tide: F64 }
 
 fn Reading.current(self) -> Vector { toward(@current_to) * (@current_knots * knot) }
 
+// A calm has no direction.
+fn Reading.wind_bearing(self) -> F64? {
+  if @wind_knots == 0.0 { none } else { @wind_from }
+}
+
 // The wind keeps blowing as it turns the shorter way, but a current that reverses goes slack.
 fn blend(earlier: Reading, later: Reading, share: F64) -> Conditions {
-  veer = 180.0 - tidy(180.0 + earlier.wind_from - later.wind_from).floor_mod(360.0)
+  from = earlier.wind_bearing() else later.wind_bearing() else 0.0
+  to = later.wind_bearing() else from
+  veer = 180.0 - tidy(180.0 + from - to).floor_mod(360.0)
   wind_speed = mix(earlier.wind_knots, later.wind_knots, share) * knot
   Conditions {
-    wind: -toward(earlier.wind_from + veer * share) * wind_speed,
+    wind: -toward(from + veer * share) * wind_speed,
     current: earlier.current().mix(later.current(), share),
     tide: mix(earlier.tide_m, later.tide_m, share),
   }
