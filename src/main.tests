@@ -6,7 +6,7 @@ import ./drawing
 import ./model_picture { expect_frame }
 import ./model_report
 import ./night { Reading }
-import ./samples { any_scenario, at }
+import ./samples { any_scenario, at, pinnacle, wind_shift }
 import ./scenario { Newcomer, Scenario }
 import ./seabed { Seabed, Sounding }
 import ./viewer { Picture }
@@ -257,6 +257,39 @@ test "calms before and after a wind don't bring two boats together" with scenari
       Dragging and grounding: none
       """,
   )
+}
+
+// The rock is at 16 m east, 20 m north, with 0.5 m over it. She has 24 m of chain.
+fn expect_wind_shift_report(boats: Str, body: Str) {
+  seabed = pinnacle(2.0, 40, 6.0, rock: (8, 10), top: 0.5)
+  source = night_of(seabed, wind_shift(), boats.replace("30", "24"))
+  expect_report(source, "22:00:00 to 22:20:00, in frames 0 to 600", body)
+}
+
+test "a spot isn't suggested where she'd swing through a pinnacle" with scenarios {
+  expect_wind_shift_report(latecomer_at([(40.0, 40.0), (60.0, 44.0)]), """
+    {empty_anchorage}
+
+    Spots for Latecomer (1 clear of 2 tried):
+      spot                   verdict
+      40 m east, 40 m north  aground in frame 91, at 22:03:02
+      60 m east, 44 m north  clear
+    Suggested spot: 60 m east, 44 m north
+    """)
+}
+
+test "a boat that swings onto a pinnacle between two frames sticks on it" with scenarios {
+  expect_wind_shift_report(wren_at(40.0, 40.0), """
+    Boats:
+      boat   chain  farthest out  most pull    hold  least under keel
+      Wren  24.0 m        23.2 m     202 kg  400 kg           -0.10 m
+
+    Close approaches (hulls under 5 m apart): none
+
+    Dragging and grounding:
+      boat  what     frames               time
+      Wren  aground  91-600  22:03:02-22:20:00
+    """)
 }
 
 fn expect_model_report(given: Scenario) {

@@ -324,3 +324,13 @@ test "a boat that's blown onto a quay stops at its foot, and the flood doesn't d
   expect -0.105 < track.least_clearance(night) < 0.0
   expect track.poses.all(pose => pose.grip is :holding)
 }
+
+test "a dinghy on a very long chain doesn't fall back through a pinnacle" {
+  ridge = each(100..106)
+  var depths: List<List<Sounding>> = List.filled(2, List.filled(200, 20.0))
+  for edit row in depths { row[ridge] = 0.0 }
+  night = steady(Seabed { spacing_m: 1.0, depths_m: depths }, wind: (15.0, 270.0))
+  dinghy = Boat { ..yacht(), length_m: 1.0, beam_m: 0.5, draft_m: 0.3, chain_m: 2000.0 }
+  track = simulate(night, dinghy, Position { east: 0, north: 0 })
+  expect track.is_aground(night, 0) and track.poses[0].bow.east < 1000 * ridge
+}

@@ -13,6 +13,13 @@ pub fn level(depth: F64) -> Seabed {
   Seabed { spacing_m: 400.0, depths_m: [[depth, depth], [depth, depth]] }
 }
 
+// A level chart, `cells` each way, with one shallower sounding that's so many cells east and north.
+pub fn pinnacle(spacing: F64, cells: Int, depth: F64, rock: (Int, Int), top: F64) -> Seabed {
+  var depths: List<List<Sounding>> = List.filled(cells + 1, List.filled(cells + 1, depth))
+  depths[cells - rock.1][rock.0] = top
+  Seabed { spacing_m: spacing, depths_m: depths }
+}
+
 // The wind and the current are each a speed in knots and a bearing.
 pub fn at(
   clock: Str,
@@ -28,6 +35,16 @@ pub fn at(
     current_to: current.1,
     tide_m: tide,
   }
+}
+
+// The wind veers 120° in two minutes.
+pub fn wind_shift() -> List<Reading> {
+  [
+    at("22:00", wind: (35.0, 0.0)),
+    at("22:02", wind: (24.0, 0.0)),
+    at("22:04", wind: (24.0, 120.0)),
+    at("22:20", wind: (24.0, 120.0)),
+  ]
 }
 
 pub fn yacht(name: Str = "Tern") -> Boat {
