@@ -67,6 +67,24 @@ pub fn clearance(night: Night, boat: Boat, pose: Pose, frame: Int) -> F64 {
   least - boat.draft_m
 }
 
+// The least water under her keel as her bow goes straight from one pose to the next and she turns
+// evenly, in steps that move no part of her more than `step`. Each of those centerlines is sounded
+// by `shallowest`, which isn't what this checks, and is itself compared with `sounded`.
+pub fn swept(night: Night, boat: Boat, from: Pose, to: Pose, frame: Int, step: F64) -> F64 {
+  (start, end) = (point(from.bow), point(to.bow))
+  angle = from.heading.cross(to.heading).atan2(from.heading.dot(to.heading))
+  steps = 1 + (((end - start).length() + angle.abs() * boat.length_m) / step).to_int_clamped(0)
+  var least = F64.infinity()
+  for i in 0..=steps {
+    share = F64(i) / F64(steps)
+    direction = from.heading.y.atan2(from.heading.x) + angle * share
+    astern = Vector { x: -direction.cos(), y: -direction.sin() }
+    least = min(least, night.seabed.shallowest(start.mix(end, share), astern, boat.length_m).depth)
+  }
+
+  least + night.frames[frame].tide - boat.draft_m
+}
+
 // How far a place is outside her hull, measured along her and across her.
 fn outside(boat: Boat, pose: Pose, place: Vector) -> F64 {
   from_middle = place - (point(pose.bow) - pose.heading * (boat.length_m / 2.0))

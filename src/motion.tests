@@ -2,7 +2,8 @@ import random
 import ./boat { kilograms }
 import ./model { sounded }
 import ./samples {
-  Berth, among_rocks, any_boat, at, level, rocky, rough_weather, sounding_error, yacht,
+  Berth, among_rocks, any_boat, at, level, pinnacle, rocky, rough_weather, sounding_error,
+  wind_shift, yacht,
 }
 import ./seabed { Seabed, Sounding }
 
@@ -205,11 +206,12 @@ fn expect_anchor_rules(night: Night, boat: Boat, before: Pose, pose: Pose, frame
   }
 }
 
-// Only the ebb can leave her more than 10 cm short. Being kept to a millimeter, and within her
-// chain's reach, may add a centimeter on these slopes.
+// Only the ebb can leave her more than 10 cm short, in a frame or on her way there. Being kept to a
+// millimeter, and within her chain's reach, may add a centimeter on these slopes.
 fn expect_no_leap(night: Night, boat: Boat, before: Pose, pose: Pose, frame: Int) {
   deepest = min(model.clearance(night, boat, before, frame), -0.1)
   expect model.clearance(night, boat, pose, frame) >= deepest - 0.01
+  expect model.swept(night, boat, before, pose, frame, step: 0.02) >= deepest - 0.01
 }
 
 // It adds what a slope of 4 in 1 could hide between two soundings, or 2 mm to one side of them.
@@ -230,6 +232,11 @@ fn expect_anchor_rules_in_rough_night(seed: u64) {
     seabed.depths_m[rng.below(9)][rng.below(9)] = 50.0 * rng.float()
   }
 
+  expect_rules_for_four_boats(seabed, edit rng)
+}
+
+// The chart is 160 m square.
+fn expect_rules_for_four_boats(seabed: Seabed, edit rng: random.Rng) {
   night = Night(seabed, rough_weather(edit rng))
   for _ in 0..4 {
     boat = any_boat("Tern", edit rng)
@@ -251,6 +258,96 @@ test "among rocks and holes, an anchor drags just at its hold, and a boat sticks
 
 test "an anchor slides straight down a slope or across it, in one step or in very many" {
   expect_anchor_rules_in_rough_night(each(60, 1_416_569_029_071_206_111, 5_853_063_372_849_820_936))
+}
+
+test "swinging or dragging through a reef, no boat passes over ground that she'd stick on" (
+  seed: u64,
+) {
+  var rng = random.new(seed)
+  var depths: List<List<Sounding>> = List.filled(81, List.filled(81, 5.0))
+  for _ in 0..150 {
+    depths[rng.below(81)][rng.below(81)] = 2.0 * rng.float() - 1.0
+  }
+
+  expect_rules_for_four_boats(Seabed { spacing_m: 2.0, depths_m: depths }, edit rng)
+}
+
+// Follows a boat through a rough night in open water, puts a rock in her way, and follows her again
+// until she meets it. Returns true if it caught her between two frames that would both be afloat.
+fn expect_rock_stops_her_just_at_10_cm(seed: u64) -> Bool {
+  var rng = random.new(seed)
+  (weather, boat) = (rough_weather(edit rng), any_boat("Tern", edit rng))
+  anchor = Position { east: 50_000, north: 50_000 }
+  open = Night(level(6.0), weather)
+  free = simulate(open, boat, anchor).poses
+
+  back = boat.length_m * rng.float()
+  meeting = List
+      .filled_by(8, _ => 1 + rng.below(150))
+      .max_by(frame => (free[frame].aft(back) - free[frame - 1].aft(back)).length())
+    else panic("no frames")
+  rock = free[meeting].aft(back).mix(free[meeting - 1].aft(back), 0.5).map(n => n.round())
+  top = boat.draft_m - open.frames[meeting].tide - 0.6 * rng.float()
+  cell = (rock.x.to_int_clamped(0, 100), rock.y.to_int_clamped(0, 100))
+  night = Night(pinnacle(1.0, 100, 6.0, cell, top.clamp(-2.0, 4.0)), weather)
+  poses = simulate(night, boat, anchor).poses
+  for frame in 1..poses.size {
+    (before, wanted) = (free[frame - 1], free[frame])
+    is_anchor_near = [before, wanted].any(pose => {
+      night.depth_over(pose.anchor, frame) != open.depth_over(pose.anchor, frame)
+    })
+
+    if is_anchor_near or poses[frame - 1] != before or clearance(night, boat, before, frame) < 0.0 {
+      break
+    }
+
+    // Steps of 5 mm can miss 3 cm of this rock's height.
+    least = model.swept(night, boat, before, wanted, frame, step: 0.005)
+    if least > -0.07 { expect poses[frame] == wanted }
+    if least < -0.102 {
+      expect clearance(night, boat, poses[frame], frame).is_near(-0.1, 0.025)
+      return clearance(night, boat, wanted, frame) >= 0.0
+    }
+  }
+
+  false
+}
+
+test "a rock in her way stops her just when she'd be more than 10 cm short" (seed: u64) {
+  _ = expect_rock_stops_her_just_at_10_cm(seed)
+}
+
+test "some of those rocks catch her between frames" {
+  expect List
+      .filled_by(40, seed => u64(seed))
+      .count(seed => expect_rock_stops_her_just_at_10_cm(seed))
+    >= 5
+}
+
+test "between frames, she sticks on the tip of a needle, but not if she's just 10 cm short" {
+  (top, does_stick) = each((1.39, true), (1.399, true), (1.4, false), (1.45, false))
+  night = Night(pinnacle(2.0, 40, 6.0, rock: (8, 10), top), wind_shift())
+  boat = Boat { ..yacht(), chain_m: 24.0 }
+  track = simulate(night, boat, Position { east: 40_000, north: 40_000 })
+  expect track.groundings(night) == if does_stick { [Spell { first: 91, last: 600 }] } else { [] }
+}
+
+test "adrift at any speed, she's aground in the frame when she meets a wall, however steep" {
+  (knots, depth) = (each(2.0, 20.0), each(40.0, 1000.0))
+  (wall, top) = (each(150, 171, 190), each(1.0, -1000.0))
+  var depths: List<List<Sounding>> = List.filled(2, List.filled(200, depth))
+  for edit row in depths { row[wall] = top }
+  flood = (knots, 90.0)
+  start = Position { east: 0, north: 0 }
+  night = steady(Seabed { spacing_m: 1.0, depths_m: depths }, wind: (0.0, 0.0), flood)
+  free = simulate(steady(level(depth), wind: (0.0, 0.0), flood), yacht(), start).poses
+
+  // Her stern leads, and is 10 cm short at this place on the wall's near side.
+  foot = F64(wall) - (1.4 - top) / (depth - top)
+  meeting = free.find_where(pose => pose.aft(10.0).x > foot) else panic("she never gets there")
+  track = simulate(night, yacht(), start)
+  expect track.groundings(night) == [Spell { first: meeting, last: 300 }]
+  expect track.poses[meeting..].all(pose => pose.aft(10.0).x.is_near(foot, 0.0015))
 }
 
 // The anchor is on a bank at chart datum, and she lies off it in `depth`. In a breeze that pulls
