@@ -2,7 +2,7 @@
 // swings behind it like a weathervane. Boats don't push each other, so each is simulated alone.
 import ./boat { Boat, Resistance }
 import ./night { Conditions, Night, frame_length }
-import ./position { Position, Vector, is_within_reach, millimeters, tether, tidy, toward, turn }
+import ./position { Position, Vector, is_within_reach, millimeters, tether, tidy, toward, turn, turned }
 import ./seabed { Shoal }
 import ./spells { Spell }
 
@@ -347,6 +347,5 @@ fn swing(
 ) -> Vector {
   force = resistance.load(conditions, Vector.zero()).force
   drift = (force.length() / resistance.water).sqrt() * seconds
-  degrees = turn(heading, -force) * drift / (drift + length)
-  heading.rotate(toward(90.0 + degrees))
+  turned(heading, turn(heading, -force) * drift / (drift + length))
 }

@@ -34,6 +34,10 @@ pub fn toward(bearing: F64) -> Vector {
 // The shorter turn from one direction to another, in degrees clockwise.
 pub fn turn(from: Vector, to: Vector) -> F64 { to.cross(from).atan2(from.dot(to)).to_degrees() }
 
+pub fn turned(direction: Vector, degrees_clockwise: F64) -> Vector {
+  direction.rotate(toward(90.0 + degrees_clockwise))
+}
+
 pub fn Position.nearest(point: Vector) -> Position {
   Position { east: millimeters(point.x), north: millimeters(point.y) }
 }

@@ -72,6 +72,23 @@ fn find_cell(coordinate: F64, cells: Int) -> (Int, F64) {
   (cell, (coordinate - F64(cell)).clamp(0.0, 1.0))
 }
 
+// The shallowest of the soundings that the depths in a box are made from, of those whose places
+// count. `low` is the box's southwest corner, and `high` its northeast.
+pub fn Seabed.least_sounding(self, low: Vector, high: Vector, counts: fn(Vector) -> Bool) -> F64 {
+  (rows, columns) = (@depths_m.size - 1, @depths_m[0].size - 1)
+  (west, east) = (find_cell(low.x / @spacing_m, columns).0, find_cell(high.x / @spacing_m, columns).0)
+  (south, north) = (find_cell(low.y / @spacing_m, rows).0, find_cell(high.y / @spacing_m, rows).0)
+  var least = F64.infinity()
+  for y in south..=north + 1 {
+    for x in west..=east + 1 {
+      depth = @depths_m[rows - y][x]
+      if depth < least and counts(Vector { x: F64(x), y: F64(y) } * @spacing_m) { least = depth }
+    }
+  }
+
+  least
+}
+
 // The depth below chart datum at a point that's `along` meters down a line.
 pub data Shoal { along: F64, depth: F64 }
 
