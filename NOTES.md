@@ -1,18 +1,15 @@
 # Notes
 
 ## Open questions
-1. **Should a rock that she sweeps over between two frames ground her?** Only frames count, as rules
-   6 and 7 say. A fast swing can pass over a pinnacle on a chart with 1 m spacing, at a spot that's
-   called clear. The alternative is to sound all the water that her centerline sweeps.
-2. **Should a spot be refused for a short scope, or for lying on a neighbor's chain?** Neither counts.
+1. **Should a spot be refused for a short scope, or for lying on a neighbor's chain?** Neither counts.
    With 10 m of chain in 9 m of water and 35 knots, a spot is suggested, and so is one that drops her
    anchor on another boat's chain. The alternatives are a least scope, and a check of the chains.
-3. **Should the flood drag the anchor of a boat that's pinned on a steep bank?** It can, at its full
+2. **Should the flood drag the anchor of a boat that's pinned on a steep bank?** It can, at its full
    hold in a moderate breeze, as the wind keeps her stuck while her chain comes taut. The alternative
    is to let the chain always pull her off.
-4. **Is 5 cm the right margin to end a close approach?** With none, one slow approach is logged many
+3. **Is 5 cm the right margin to end a close approach?** With none, one slow approach is logged many
    times. Groundings have none, by rule 7, so now and then one is logged as two, a few frames apart.
-5. **How should a grounding of under 5 mm be printed?** It's "-0.00 m". It could be "-0.01 m".
+4. **How should a grounding of under 5 mm be printed?** It's "-0.00 m". It could be "-0.01 m".
 
 ## Rules that must always hold
 1. No boat gets farther from her anchor than her chain allows at that depth, which is the depth over
@@ -26,6 +23,7 @@
 7. "Least under keel" is the least anywhere along a boat's centerline all night, and she is logged
    aground in just the frames where the water under her keel is below zero.
 8. A calm's `wind_from` changes nothing in the report or the picture.
+9. However fast she swings or drags, no boat passes over ground that she'd stick on.
 
 ## Other rules
 - A boat gives two weights. The chain's sets the sag, and the boat's sets how hard she snatches at
@@ -60,6 +58,10 @@
 - A boat is aground when the water anywhere along her centerline, from bow to stern, is less than
   her draft. A rock beside that line doesn't ground her. She slows as her keel sinks in, and is
   stuck at 10 cm until the tide lifts her, however fast she comes and however steep the bank.
+- Between two frames, her bow is taken to move in a straight line while she turns evenly, at the later
+  frame's tide. If that would carry her centerline over ground where she'd be more than 10 cm short,
+  she sticks on it, and is aground there in the later frame. On a cliff that can put her up to a
+  millimeter past the place where she'd be 10 cm short.
 - The view from the side shows the shallowest point under her centerline at its true depth, unless
   that's deeper than her chain is long. The rest of the bottom is drawn through a few points, so it
   may leave out other small rocks.

@@ -42,6 +42,10 @@ Places are `east` and `north`, in meters from the chart's southwest corner.
 Every boat feels both: a knot of current pushes as hard as 24 knots of wind at 0, 12 at 0.5 and 6
 at 1. [NOTES.md](NOTES.md) has the model's other rules.
 
+A boat sticks on any ground that would leave her more than 10 cm short, even if she'd cross it between
+two frames. There are two limits. A lighter brush between frames may go unlogged, and close approaches
+are judged only in frames.
+
 ## What's proved
 
 These hold in every frame of any night that the program finishes simulating.
@@ -82,6 +86,9 @@ Most of these are compared, on drawn scenarios, with slow and plain versions in 
   anchor slides. The sag is compared with a chain of 1,000 separate links. Among rocks and holes,
   each frame's bow and anchor are checked against the pull, and a boat has to stick at 10 cm and stay
   put. The forces of air and water are rules of thumb.
+- That no boat passes over ground that she'd stick on. Moves through reefs are gone over in steps of
+  2 cm or less. A rock that's put in her way has to stop her in that frame if she'd be more than 10 cm
+  short, and to leave her alone if it's deep enough. Needles and cliffs are tried too.
 - Reading the scenario, and writing the report. Every line of the report is compared with the plain
   version's.
 - That the picture shows the same night. Saved stills and animations are played by a small viewer,

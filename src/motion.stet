@@ -2,15 +2,21 @@
 // swings behind it like a weathervane. Boats don't push each other, so each is simulated alone.
 import ./boat { Boat, Resistance }
 import ./night { Conditions, Night, frame_length }
-import ./position { Position, Vector, is_within_reach, millimeters, tether, tidy, toward, turn, turned }
+import ./position {
+  Position, Vector, is_within_reach, millimeters, mix, tether, tidy, toward, turn, turned,
+}
 import ./seabed { Shoal }
 import ./spells { Spell }
+import ./sweep { Centerline, Sweep }
 
 // The keel sinks this many meters into the bottom before she's stuck fast.
 const mud_depth = 0.1
 
 // This finds where she sticks to within a millimeter, in a move of up to 10 m.
 const share_tolerance = 1e-4
+
+// And this does so in the fastest move that any weather gives.
+const strike_tolerance = 1e-7
 
 const frame_seconds = frame_length.float_seconds()
 
@@ -38,8 +44,10 @@ pub fn clearance(night: Night, boat: Boat, pose: Pose, frame: Int) -> F64 {
   spec shoal = night.seabed.shallowest(pose.bow.point(), -pose.heading, boat.length_m)
   claim identical(result, tidy(shoal.depth + night.frames[frame].tide - boat.draft_m))
 
-  tidy(shoal_under(night, boat, pose).depth + night.frames[frame].tide - boat.draft_m)
+  water_under_keel(boat, shoal_under(night, boat, pose).depth, night.frames[frame].tide)
 }
+
+fn water_under_keel(boat: Boat, depth: F64, tide: F64) -> F64 { tidy(depth + tide - boat.draft_m) }
 
 pub fn Track.is_aground(self, night: Night, frame: Int) -> Bool {
   clearance(night, @boat, @poses[frame], frame) < 0.0
@@ -135,12 +143,15 @@ pub fn simulate(night: Night, boat: Boat, anchor: Position) -> Track {
     }
 
     // The solver already keeps her in reach, apart from its rounding.
-    depth = night.depth_over(pose.anchor, frame)
-    pose.bow = tether(pose.bow, pose.anchor, millimeters(boat.chain_m), depth)
+    pose.bow = tethered_bow(night, boat, pose, frame)
     poses.push(pose)
   }
 
   Track { boat, poses }
+}
+
+fn tethered_bow(night: Night, boat: Boat, pose: Pose, frame: Int) -> Position {
+  tether(pose.bow, pose.anchor, millimeters(boat.chain_m), night.depth_over(pose.anchor, frame))
 }
 
 // She begins the night having fallen back on her chain, or as far as the first shoal on the way.
@@ -155,12 +166,15 @@ fn settle(night: Night, boat: Boat, anchor: Position) -> Pose {
 
   pull = min(force.length(), boat.hold())
   span = chain.span(pull)
-  stride = span / 1000.0
-  for step in 0..1000 {
+
+  // No stride is longer than she is, so no rock is stepped over.
+  steps = (span / boat.length_m).ceil().to_int_clamped(1000)
+  stride = span / F64(steps)
+  for step in 0..steps {
     afloat = stride * F64(step)
     if clearance(night, boat, start.fallen_back(afloat + stride), 0) >= 0.0 { continue }
 
-    share = share_before_stuck(1.0, part => {
+    share = share_before_stuck(1.0, share_tolerance, part => {
       clearance(night, boat, start.fallen_back(afloat + stride * part), 0)
     })
 
@@ -183,11 +197,11 @@ fn freedom_at(under_keel: F64) -> F64 {
 
 // How much of a move she makes before she's stuck fast, up to the share that she's free to make. On
 // a steep bank, all of that could carry her meters up.
-fn share_before_stuck(most: F64, clearance_after: fn(F64) -> F64) -> F64 {
+fn share_before_stuck(most: F64, tolerance: F64, clearance_after: fn(F64) -> F64) -> F64 {
   if clearance_after(most) >= -mud_depth { return most }
 
   var low = 0.0, high = most
-  while high - low > share_tolerance {
+  while high - low > tolerance {
     middle = (low + high) / 2.0
     if clearance_after(middle) >= -mud_depth { low = middle } else { high = middle }
   }
@@ -227,7 +241,8 @@ spec fn exceeds_hold(night: Night, frame: Int, boat: Boat, pose: Pose, surge: Su
 }
 
 // Moves her through one frame. The bottom holds her back as her keel sinks in, and by more than
-// that if she'd otherwise be carried past the place where she sticks.
+// that if she'd otherwise be carried past the place where she sticks. A rock on the way stops her
+// dead.
 fn advance(
   edit pose: Pose,
   edit velocity: Vector,
@@ -241,17 +256,97 @@ fn advance(
   (before, way) = (pose, velocity)
   freedom = freedom_at(clearance(night, boat, pose, frame))
   move(edit pose, edit velocity, night, frame, boat, resistance, freedom)
-  if freedom == 0.0 or clearance(night, boat, pose, frame) >= -mud_depth { return }
+  if freedom == 0.0 or not is_near_shoal(night, boat, before, pose, frame) { return }
 
-  share = share_before_stuck(freedom, part => {
-    var tried = copy before, tried_way = copy way
-    move(edit tried, edit tried_way, night, frame, boat, resistance, part)
-    clearance(night, boat, tried, frame)
+  if clearance(night, boat, pose, frame) < -mud_depth {
+    share = share_before_stuck(freedom, share_tolerance, part => {
+      var tried = copy before, tried_way = copy way
+      move(edit tried, edit tried_way, night, frame, boat, resistance, part)
+      clearance(night, boat, tried, frame)
+    })
+
+    // If that leaves her afloat, the bank is too steep to slow her, and she strikes it.
+    var slowed = copy before, slowed_way = copy way
+    move(edit slowed, edit slowed_way, night, frame, boat, resistance, share)
+    if clearance(night, boat, slowed, frame) < 0.0 {
+      pose = slowed
+      velocity = slowed_way
+    }
+  }
+
+  if find_strike(night, boat, before, pose, frame) is some(stuck) {
+    pose = stuck
+    move(edit pose, edit velocity, night, frame, boat, resistance, freedom: 0.0)
+  }
+}
+
+fn sweep_between(boat: Boat, from: Pose, to: Pose) -> Sweep {
+  Sweep {
+    from: Centerline { bow: from.bow.point(), heading: from.heading, length: boat.length_m },
+    to: Centerline { bow: to.bow.point(), heading: to.heading, length: boat.length_m },
+  }
+}
+
+// Most moves are nowhere near ground that she could stick on, and need no closer look.
+fn is_near_shoal(night: Night, boat: Boat, from: Pose, to: Pose, frame: Int) -> Bool {
+  end = Pose { ..to, bow: tethered_bow(night, boat, to, frame) }
+  depth = sweep_between(boat, from, end).least_depth_nearby(night.seabed)
+  water_under_keel(boat, depth, night.frames[frame].tide) < -mud_depth
+}
+
+// Where she sticks on the way from one pose to the next, if she does, even with both of them
+// afloat.
+fn find_strike(night: Night, boat: Boat, from: Pose, to: Pose, frame: Int) -> Pose? {
+  end = Pose { ..to, bow: tethered_bow(night, boat, to, frame) }
+  share = share_before_strike(night, boat, from, frame, part => from.partway(end, part))
+  if share == 1.0 { return none }
+
+  // Her bow moves by whole millimeters, which on a steep rock can leave her short of being stuck.
+  // A slight turn into it takes up the rest.
+  short = from.partway(end, share)
+  if is_stuck(night, boat, short, frame) { return short }
+  for degrees in [1.0, -1.0] {
+    turning = share_before_strike(night, boat, from, frame, part => short.turned(degrees * part))
+    wedged = short.turned(degrees * turning)
+    if is_stuck(night, boat, wedged, frame) { return wedged }
+  }
+
+  // That's no help if she meets it head on, so she goes the next millimeter.
+  over = from.partway(end, share + strike_tolerance)
+  if is_stuck(night, boat, over, frame) { over } else { short }
+}
+
+fn is_stuck(night: Night, boat: Boat, pose: Pose, frame: Int) -> Bool {
+  freedom_at(clearance(night, boat, pose, frame)) == 0.0
+}
+
+// How far along a range of poses, from 0 to 1, she can get without sticking on the way there.
+fn share_before_strike(
+  night: Night,
+  boat: Boat,
+  from: Pose,
+  frame: Int,
+  pose_at: fn(F64) -> Pose,
+) -> F64 {
+  share_before_stuck(1.0, strike_tolerance, part => {
+    depth = sweep_between(boat, from, pose_at(part)).least_depth(night.seabed)
+    water_under_keel(boat, depth, night.frames[frame].tide)
   })
+}
 
-  pose = before
-  velocity = way
-  move(edit pose, edit velocity, night, frame, boat, resistance, share)
+fn Pose.turned(self, degrees: F64) -> Pose { Pose { ..self, heading: turned(@heading, degrees) } }
+
+// Her bow is rounded toward her anchor, so that the rounding can't strain her chain.
+fn Pose.partway(self, to: Pose, share: F64) -> Pose {
+  east = mix(F64(@bow.east - @anchor.east), F64(to.bow.east - @anchor.east), share)
+  north = mix(F64(@bow.north - @anchor.north), F64(to.bow.north - @anchor.north), share)
+  Pose {
+    ..@turned(turn(@heading, to.heading) * share),
+    bow: Position {
+      east: @anchor.east + east.to_int_clamped(),
+      north: @anchor.north + north.to_int_clamped(),
+    },
+  }
 }
 
 fn move(
@@ -310,12 +405,7 @@ fn rounding_allowance(night: Night, boat: Boat, pose: Pose, frame: Int, give: F6
   allowance = 0.001 - give * boat.hold()
   if allowance <= 0.0 { return 0.0 }
 
-  depth = night.depth_over(pose.anchor, frame)
-  if tether(pose.bow, pose.anchor, millimeters(boat.chain_m), depth) == pose.bow {
-    allowance
-  } else {
-    0.0
-  }
+  if tethered_bow(night, boat, pose, frame) == pose.bow { allowance } else { 0.0 }
 }
 
 // An anchor that has dragged into deeper water may be beyond her chain's reach there. It can't hold

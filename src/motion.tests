@@ -1,6 +1,7 @@
 import random
 import ./boat { kilograms }
 import ./model { sounded }
+import ./night { Reading }
 import ./samples {
   Berth, among_rocks, any_boat, at, level, pinnacle, rocky, rough_weather, sounding_error,
   wind_shift, yacht,
@@ -301,12 +302,15 @@ fn expect_rock_stops_her_just_at_10_cm(seed: u64) -> Bool {
       break
     }
 
-    // Steps of 5 mm can miss 3 cm of this rock's height.
+    // Steps of 5 mm can miss 3 cm of this rock's height. If it's struck between frames, she has to
+    // be stuck fast at once, or she could slip off again.
     least = model.swept(night, boat, before, wanted, frame, step: 0.005)
     if least > -0.07 { expect poses[frame] == wanted }
     if least < -0.102 {
-      expect clearance(night, boat, poses[frame], frame).is_near(-0.1, 0.025)
-      return clearance(night, boat, wanted, frame) >= 0.0
+      under_keel = clearance(night, boat, poses[frame], frame)
+      is_between_frames = clearance(night, boat, wanted, frame) >= 0.0
+      expect -0.11 <= under_keel <= if is_between_frames { -0.099 } else { -0.075 }
+      return is_between_frames
     }
   }
 
@@ -330,6 +334,14 @@ test "between frames, she sticks on the tip of a needle, but not if she's just 1
   boat = Boat { ..yacht(), chain_m: 24.0 }
   track = simulate(night, boat, Position { east: 40_000, north: 40_000 })
   expect track.groundings(night) == if does_stick { [Spell { first: 91, last: 600 }] } else { [] }
+}
+
+test "striking a rock doesn't drag the anchor of a chain that's dead straight" {
+  boat = Boat { ..yacht(), chain_m: 24.0, chain_kg_per_m: 0.01, hold_kg: 100_000.0 }
+  veer: List<Reading> = [at("22:00", wind: (24.0, 30.0)), at("22:10", wind: (24.0, 70.0))]
+  night = Night(pinnacle(2.0, 40, 6.0, rock: (8, 10), top: 1.399), veer)
+  track = simulate(night, boat, Position { east: 40_000 + 7 * each(0..100), north: 40_000 })
+  expect track.is_aground(night, 300) and track.poses.all(pose => pose.grip is :holding)
 }
 
 test "adrift at any speed, she's aground in the frame when she meets a wall, however steep" {

@@ -76,7 +76,8 @@ fn find_cell(coordinate: F64, cells: Int) -> (Int, F64) {
 // count. `low` is the box's southwest corner, and `high` its northeast.
 pub fn Seabed.least_sounding(self, low: Vector, high: Vector, counts: fn(Vector) -> Bool) -> F64 {
   (rows, columns) = (@depths_m.size - 1, @depths_m[0].size - 1)
-  (west, east) = (find_cell(low.x / @spacing_m, columns).0, find_cell(high.x / @spacing_m, columns).0)
+  (west, east) =
+    (find_cell(low.x / @spacing_m, columns).0, find_cell(high.x / @spacing_m, columns).0)
   (south, north) = (find_cell(low.y / @spacing_m, rows).0, find_cell(high.y / @spacing_m, rows).0)
   var least = F64.infinity()
   for y in south..=north + 1 {

@@ -25,9 +25,8 @@ pub fn Sweep.at(self, share: F64) -> Centerline {
 
 // The least depth below chart datum that she passes over.
 pub fn Sweep.least_depth(self, seabed: Seabed) -> F64 {
-  // A cell has no hump inside it, so that's at a sounding or on the outline of what she sweeps. In
-  // a short enough step, the outline is her two centerlines and straight paths for her bow and
-  // stern.
+  // No peak lies between soundings, so that's at a sounding or on the outline of what she sweeps.
+  // In a short step, the outline is her two centerlines, and straight paths for her bow and stern.
   angle = turn(@from.heading, @to.heading).abs().to_radians()
   bend = angle * (angle * @from.length + 2.0 * (@to.bow - @from.bow).length())
   steps = (bend / 8.0 / curve_tolerance).sqrt().ceil().to_int_clamped(1)
