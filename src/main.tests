@@ -292,6 +292,36 @@ test "a boat that swings onto a pinnacle between two frames sticks on it" with s
     """)
 }
 
+test "a grounding of 3 mm prints as -0.01 m" with scenarios {
+  boats = [("Wren", "1.503", 50.0), ("Petrel", "1.5", 100.0), ("Tern", "1.497", 150.0)].map(
+    ((name, draft, east)) => """
+      \{"name": "{name}", {sloop.replace("1.5", draft)}, "anchor": {place(east, 100.0)}}
+      """
+  )
+  source = night_of(
+    Seabed { spacing_m: 200.0, depths_m: [[1.5, 1.5], [1.5, 1.5]] },
+    [at("22:00", wind: (15.0, 0.0)), at("23:00", wind: (15.0, 0.0))],
+    "\"boats\": [{boats.join(", ")}]",
+  )
+  expect_report(
+    source,
+    "22:00:00 to 23:00:00, in frames 0 to 1800",
+    """
+      Boats:
+        boat     chain  farthest out  most pull    hold  least under keel
+        Wren    30.0 m        29.9 m     137 kg  400 kg           -0.01 m
+        Petrel  30.0 m        29.8 m      37 kg  400 kg            0.00 m
+        Tern    30.0 m        29.8 m      37 kg  400 kg            0.00 m
+
+      Close approaches (hulls under 5 m apart): none
+
+      Dragging and grounding:
+        boat  what     frames               time
+        Wren  aground  0-1800  22:00:00-23:00:00
+      """,
+  )
+}
+
 fn expect_model_report(given: Scenario) {
   with_tool(() => {
     write_file("night.json", json.encode(given))
