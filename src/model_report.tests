@@ -69,7 +69,8 @@ fn boat_line(night: Night, track: Track) -> Text {
   pull = -least(0, last, frame => -poses[frame].pull / 9.81)
   keel = least(0, last, frame => under_keel(night, track, frame))
   forces = "{pull.to_fixed(0)} kg {boat.hold_kg.to_fixed(0)} kg"
-  "{boat.name} {boat.chain_m.to_fixed(1)} m {out.to_fixed(1)} m {forces} {keel.to_fixed(2)} m"
+  under = keel.to_fixed(2).replace("-0.00", "-0.01")
+  "{boat.name} {boat.chain_m.to_fixed(1)} m {out.to_fixed(1)} m {forces} {under} m"
 }
 
 fn approach_lines(night: Night, fleet: [Track], limit: F64) -> List<Text> {

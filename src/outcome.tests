@@ -87,6 +87,21 @@ test "she's aground just when her draft is more than the depth and the tide" (
   expect report.write(outcome).contains(" 0.00 m") == (excess <= 0)
 }
 
+test "a least under keel reads below zero just when she's aground, and else rounds to the nearest" (
+  tide: Tenths,
+) {
+  // These are tenths of a millimeter, and none is halfway between two centimeters.
+  spare = each(-1051, -151, -149, -51, -49, -1, 0, 1, 49, 51, 149, 151)
+  printed = report.write(Outcome(Scenario {
+    ..steady(level(1.5 - tenths(tide) + F64(spare) / 10_000.0), tide: tenths(tide)),
+    boats: [anchored(yacht(), Place { east: 100.0, north: 100.0 })],
+  }))
+
+  centimeters = (spare.abs() + 50) / 100
+  figure: Text = if spare < 0 { "-0.{max(centimeters, 1).zero_pad(2)}" } else { "0.0{centimeters}" }
+  expect printed.contains(" {figure} m\n") and printed.contains("aground") == (spare < 0)
+}
+
 // A place that's `across` the wind from the chart's corner, and well in from its other edges.
 fn abeam(wind: Quarter, across: F64) -> Place {
   if wind % 2 == 0 {
