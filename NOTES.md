@@ -9,7 +9,6 @@
    is to let the chain always pull her off.
 3. **Is 5 cm the right margin to end a close approach?** With none, one slow approach is logged many
    times. Groundings have none, by rule 7, so now and then one is logged as two, a few frames apart.
-4. **How should a grounding of under 5 mm be printed?** It's "-0.00 m". It could be "-0.01 m".
 
 ## Rules that must always hold
 1. No boat gets farther from her anchor than her chain allows at that depth, which is the depth over
@@ -70,6 +69,7 @@
 - Anchors and spots have to be on the chart. Beyond it, the depth is that of the nearest edge.
 - The report has a line for each grounding. Dragging, a lifted anchor and leaving the chart each get
   one line per boat, from the first such frame to the last.
+- A least under keel that's below zero prints as "-0.01 m" or lower.
 - A spot is also refused if the newcomer would drag or swing off the chart. Of the clear spots, the
   one that keeps her farthest from every neighbor is suggested, or the first tried in a tie.
 - Every listed spot gets a line in the report. Of a grid's, only the five roomiest do.

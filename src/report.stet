@@ -51,6 +51,12 @@ pub fn gap_text(gap: F64) -> Text {
   if gap == 0.0 { "touching" } else { "{((gap * 10.0).floor() / 10.0).to_fixed(1)} m" }
 }
 
+// The slightest grounding still reads as one, and not as "-0.00 m".
+fn clearance_text(clearance: F64) -> Text {
+  shown = if clearance < 0.0 { min(clearance, -0.01) } else { clearance }
+  "{shown.to_fixed(2)} m"
+}
+
 fn spell_cells(night: Night, spell: Spell) -> Row {
   ["{spell.first}-{spell.last}", "{night.clock(spell.first)}-{night.clock(spell.last)}"]
 }
@@ -69,7 +75,7 @@ fn boat_row(night: Night, track: Track) -> Row {
     "{span.to_fixed(1)} m",
     "{kilograms(pull).to_fixed(0)} kg",
     "{track.boat.hold_kg.to_fixed(0)} kg",
-    "{track.least_clearance(night).to_fixed(2)} m",
+    clearance_text(track.least_clearance(night)),
   ]
 }
 
