@@ -3,7 +3,7 @@ import format
 import json
 import server/scenarios { CommandResult, check_all_or_nothing, read_file, run_command, write_file }
 import ./drawing
-import ./model_picture { expect_frame }
+import ./model_picture { expect_frame, read_dial }
 import ./model_report
 import ./night { Reading }
 import ./samples { any_scenario, at, pinnacle, wind_shift }
@@ -509,6 +509,50 @@ test "a boat on a rock is marked aground in both views, from the first logged fr
 
     svg = drawn("--from 515 --to 515")
     expect svg.count("AGROUND") == 2 and svg.contains("aground: frames 515-1800")
+  })
+}
+
+// In a west wind and a current that sets north, the ebb uncovers a bank at 40 m east, 20 m north.
+fn drying_bank() -> Text {
+  seabed = Seabed {
+    spacing_m: 20.0,
+    depths_m: [
+      [9.0, 9.0, 8.0, 8.0, 7.0],
+      [7.0, 6.0, 6.0, 5.0, 5.0],
+      [4.0, 3.0, -1.0, 2.0, 3.0],
+      [2.0, 1.0, -0.5, 1.0, 2.0],
+    ],
+  }
+
+  wind = (12.0, 270.0)
+  current = (0.5, 0.0)
+  weather: List<Reading> = [at("22:00", wind, current, tide: 2.0), at("23:00", wind, current)]
+  night_of(seabed, weather, wren_at(25.0, 42.0).replace("30", "25"))
+}
+
+fn still_of(source: Str, frame: Int) -> Picture {
+  write_file("night.json", source)
+  Picture(drawn("--from {frame} --to {frame}"))
+}
+
+test "she lies clear of the drying bank" with scenarios {
+  expect_ebb_report(drying_bank(), """
+    Boats:
+      boat   chain  farthest out  most pull    hold  least under keel
+      Wren  25.0 m        23.4 m      25 kg  400 kg            5.03 m
+
+    Close approaches (hulls under 5 m apart): none
+
+    Dragging and grounding: none
+    """)
+}
+
+test "a west wind's arrow points east, and a north-going current's points north" with scenarios {
+  with_tool(() => {
+    still = still_of(drying_bank(), each(0, 1800))
+    expect read_dial(still.at(none), "wind from W", "calm") is some(wind) and wind.x > 0.9999
+    expect read_dial(still.at(none), "current to N", "slack") is some(current)
+      and current.y > 0.9999
   })
 }
 

@@ -217,6 +217,25 @@ fn expect_clock(shapes: [Shape], night: Night, frame: Int) {
   expect face == "{night.clock(frame)}".first_bytes(5)
 }
 
+// Which way the arrow points, on the chart, that has the color of the speed under this caption.
+// It's none if no arrow shows.
+pub fn read_dial(shapes: [Shape], moving: Str, still: Str) -> Vector? {
+  caption = only(shapes, shape => shape.words.starts_with(moving) or shape.words == still)
+  speed = only(shapes, shape => {
+    shape.words.ends_with(" kn") and shape.transform.origin.x == caption.transform.origin.x
+  })
+
+  arrows =
+    shapes.filter(shape => shape.name == "path" and shape.panel == "" and shape.fill == speed.fill)
+  expect arrows.size == if caption.words == still { 0 } else { 1 }
+
+  // Its outline begins at its tip.
+  arrow = try arrows.first()
+  tip = viewer.points(viewer.numbers(arrow.attribute("d").cut('L').0))[0]
+  shaft = arrow.transform.place(tip) - arrow.transform.origin
+  xy(shaft.x, -shaft.y).normalize_or_zero()
+}
+
 // The outcome has to have at least one boat, and no more than have colors of their own.
 pub fn expect_frame(shapes: [Shape], outcome: Outcome, frame: Int) {
   var tracks = copy outcome.fleet
