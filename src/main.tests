@@ -556,6 +556,12 @@ test "a west wind's arrow points east, and a north-going current's points north"
   })
 }
 
+test "at slack water, the current has no arrow" with scenarios {
+  with_tool(() => {
+    expect read_dial(still_of(two_boats, 3600).at(none), "current to", "slack") is none
+  })
+}
+
 test "several frames are animated, and one is a still" with scenarios {
   with_tool(() => {
     expect drawn("--from 6000 --to 6200 --seconds 7").contains("dur='7s'")
