@@ -478,6 +478,19 @@ test "with a big tide over deep holes, every boat stays in sight" (seed: u64) wi
 
 fn deepened(depth: F64) -> Sounding { 3.0 * depth }
 
+test "the arrows follow a wind that dies away, and a current that reverses on any bearing" (
+  seed: u64,
+  bearing: Degrees,
+) with scenarios {
+  current = (1.5, F64(bearing))
+  weather: List<Reading> = [
+    at("22:00", wind: (20.0, F64(bearing)), current),
+    at("22:01", current: (1.5, F64((bearing + 180) % 360))),
+    at("22:02", wind: (10.0, 0.0), current),
+  ]
+  expect_animation(json.encode(Scenario { ..any_scenario(seed), weather }), 0, 60, stride: 5)
+}
+
 test "a long night's animation keeps time to its end" with scenarios {
   expect_animation(two_boats, 0, 7200, stride: 48)
 }

@@ -236,6 +236,13 @@ pub fn read_dial(shapes: [Shape], moving: Str, still: Str) -> Vector? {
   xy(shaft.x, -shaft.y).normalize_or_zero()
 }
 
+fn expect_arrow(arrow: Vector?, flow: Vector) {
+  expect (arrow is none) == (flow.length() < 1e-10)
+  if arrow is some(direction) {
+    expect direction.dot(flow) >= flow.length() * degree_error.to_radians().cos()
+  }
+}
+
 // The outcome has to have at least one boat, and no more than have colors of their own.
 pub fn expect_frame(shapes: [Shape], outcome: Outcome, frame: Int) {
   var tracks = copy outcome.fleet
@@ -246,6 +253,8 @@ pub fn expect_frame(shapes: [Shape], outcome: Outcome, frame: Int) {
   expect above.count(is_hull) == tracks.size
   expect_spots(above, chart, outcome)
   expect_clock(shapes, outcome.night, frame)
+  expect_arrow(read_dial(shapes, "wind from", "calm"), outcome.night.frames[frame].wind)
+  expect_arrow(read_dial(shapes, "current to", "slack"), outcome.night.frames[frame].current)
 
   timeline = panel_of(shapes, only(shapes, shape => shape.words == "frame"))
   captions = shapes.filter(shape => shape.words.ends_with("m of chain"))
