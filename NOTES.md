@@ -64,6 +64,7 @@
 - The view from the side shows the shallowest point under her centerline at its true depth, unless
   that's deeper than her chain is long. The rest of the bottom is drawn through a few points, so it
   may leave out other small rocks.
+- An arrow points the way that the air or the water goes. A calm has none, and nor has slack water.
 - The view from above follows a boat only while her anchor is on the chart. Its waterline moves in
   12 steps between low and high tide.
 - Anchors and spots have to be on the chart. Beyond it, the depth is that of the nearest edge.

@@ -57,9 +57,10 @@ fn blend(earlier: Reading, later: Reading, share: F64) -> Conditions {
   to = later.wind_bearing() else from
   veer = 180.0 - tidy(180.0 + from - to).floor_mod(360.0)
   wind_speed = mix(earlier.wind_knots, later.wind_knots, share) * knot
+  current = earlier.current().mix(later.current(), share)
   Conditions {
     wind: -toward(from + veer * share) * wind_speed,
-    current: earlier.current().mix(later.current(), share),
+    current: if tidy(current.length()) == 0.0 { Vector.zero() } else { current },
     tide: mix(earlier.tide_m, later.tide_m, share),
   }
 }
