@@ -3,6 +3,7 @@ import format
 import json
 import server/scenarios { CommandResult, check_all_or_nothing, read_file, run_command, write_file }
 import ./drawing
+import ./model_chart { Background, expect_seabed }
 import ./model_picture { expect_frame, read_dial }
 import ./model_report
 import ./night { Reading }
@@ -440,11 +441,14 @@ test "a still shows its frame of the night" (seed: u64, frame: Frame) with scena
   with_tool(() => {
     write_file("night.json", json.encode(given))
     still = Picture(drawn("--from {frame} --to {frame}"))
-    expect_frame(still.at(none), Outcome(given), frame)
+    outcome = Outcome(given)
+    expect_frame(still.at(none), outcome, frame)
+    expect_seabed(still.at(none), outcome, frame)
   })
 }
 
-// Plays the frames from `first` to `last` in 20 seconds, and looks at every `stride`th.
+// Plays the frames from `first` to `last` in 20 seconds, and looks at every `stride`th. The seabed
+// is slow to read, so that's only done in those that are a multiple of 30 from the first.
 fn expect_animation(source: Str, first: Int, last: Int, stride: Int = 1) {
   outcome = Outcome(scenario.parse(source))
   with_tool(() => {
@@ -454,7 +458,9 @@ fn expect_animation(source: Str, first: Int, last: Int, stride: Int = 1) {
     for frame in first..=last by stride {
       // Key times are rounded to a millionth, so it looks that much later.
       progress = F64(frame - first) / F64(last - first) + 1e-6
-      expect_frame(animation.at(20.0 * progress), outcome, frame)
+      shapes = animation.at(20.0 * progress)
+      expect_frame(shapes, outcome, frame)
+      if (frame - first) % 30 == 0 { expect_seabed(shapes, outcome, frame) }
     }
   })
 }
@@ -567,6 +573,21 @@ test "a west wind's arrow points east, and a north-going current's points north"
     expect read_dial(still.at(none), "current to N", "slack") is some(current)
       and current.y > 0.9999
   })
+}
+
+test "a bank is under water at high tide, and sand at low" with scenarios {
+  outcome = Outcome(scenario.parse(drying_bank()))
+  with_tool(() => {
+    frame = each(0, 1800)
+    still = still_of(drying_bank(), frame)
+    surface = Background(still.at(none), outcome).at(drawing.xy(40.0, 20.0))
+    expect if frame == 0 { surface is :water(_) } else { surface is :bank }
+    expect_seabed(still.at(none), outcome, frame)
+  })
+}
+
+test "an animation uncovers that bank as the tide falls" with scenarios {
+  expect_animation(drying_bank(), 0, 1800, stride: 90)
 }
 
 test "at slack water, the current has no arrow" with scenarios {

@@ -59,14 +59,22 @@ fn panel_of(shapes: [Shape], shape: Shape) -> List<Shape> {
 }
 
 // The pixel of the chart's southwest corner, and the pixels in a meter.
-data Chart { corner: Vector, scale: F64 }
+pub data Chart { corner: Vector, scale: F64 }
 
-fn Chart.pixel(self, place: Vector) -> Vector { @corner + xy(place.x, -place.y) * @scale }
+pub fn Chart.pixel(self, place: Vector) -> Vector { @corner + xy(place.x, -place.y) * @scale }
+
+pub fn Chart.place(self, pixel: Vector) -> Vector { (pixel - @corner) / xy(@scale, -@scale) }
+
+pub fn view_from_above(shapes: [Shape]) -> List<Shape> {
+  compass = shapes.first_where(shape => shape.words == "N") else panic("no view from above")
+  expect shapes.count(shape => shape.words == "N") == 1
+  panel_of(shapes, compass)
+}
 
 fn is_hull(shape: Shape) -> Bool { shape.attribute("d").starts_with("M0 0C") }
 
 // The first hull gives the scale, which the chart's outline and the scale bar have to share.
-fn read_chart(above: [Shape], outcome: Outcome) -> Chart {
+pub fn read_chart(above: [Shape], outcome: Outcome) -> Chart {
   hull = above.first_where(is_hull) else panic("no boat is drawn")
   shade = only(above, shape => shape.attribute("fill-rule") == "evenodd")
   outline = viewer.points(viewer.numbers(shade.attribute("d")))[4..]
@@ -248,7 +256,7 @@ pub fn expect_frame(shapes: [Shape], outcome: Outcome, frame: Int) {
   var tracks = copy outcome.fleet
   if outcome.search is some(search) and search.suggestion is some(track) { tracks.push(track) }
 
-  above = panel_of(shapes, only(shapes, shape => shape.words == "N"))
+  above = view_from_above(shapes)
   chart = read_chart(above, outcome)
   expect above.count(is_hull) == tracks.size
   expect_spots(above, chart, outcome)

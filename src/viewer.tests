@@ -129,6 +129,30 @@ pub fn Shape.attribute(self, name: Str) -> Str { @attributes.get(name) else "" }
 
 pub fn Shape.number(self, name: Str) -> F64 { numbers(@attributes[name])[0] }
 
+// The loops of a path that has only straight sides.
+pub fn Shape.loops(self) -> List<List<Vector>> {
+  @attribute("d")
+    .split('Z')
+    .map(part => points(numbers(part)).map(point => @transform.place(point)))
+}
+
+// SVG fills wherever a path's loops, taken together, wind around.
+pub fn encloses(loops: [List<Vector>], pixel: Vector) -> Bool {
+  var winding = 0
+  for corners in loops {
+    for i, from in corners {
+      to = corners[(i + 1) % corners.size]
+      if (from.y <= pixel.y) == (to.y <= pixel.y) { continue }
+      x = from.x + (to.x - from.x) * (pixel.y - from.y) / (to.y - from.y)
+      if x > pixel.x {
+        winding += if to.y > from.y { 1 } else { -1 }
+      }
+    }
+  }
+
+  winding != 0
+}
+
 fn Element.animated(self, attribute: Str, seconds: F64?) -> (Str, List<F64>)? {
   animation = try @animations.first_where(found => found.attribute == attribute)
   (animation.kind, animation.at(try seconds))
