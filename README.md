@@ -94,5 +94,5 @@ Most of these are compared, on drawn scenarios, with slow and plain versions in 
 - That the picture shows the same night. Saved stills and animations are played by a small viewer,
   and not by a browser. Each boat's place, heading, anchor and warnings are read back from above, to
   within half a pixel each way and about half a degree. The side views, the spots, the timeline's
-  bars, the wind's graph and the clock are read back too. The chart's shading and the weather's
-  dials aren't.
+  bars, the wind's graph, the clock and the arrows for wind and current are read back too. So are
+  the chart's printed depths, and, to within 6 pixels, its banks and that deeper water is darker.

@@ -586,6 +586,23 @@ test "a bank is under water at high tide, and sand at low" with scenarios {
   })
 }
 
+test "6.0 is printed north of 3.0, in darker water" with scenarios {
+  outcome = Outcome(scenario.parse(drying_bank()))
+  with_tool(() => {
+    still = still_of(drying_bank(), each(0, 1800))
+    background = Background(still.at(none), outcome)
+    (north, south) = (drawing.xy(20.0, 40.0), drawing.xy(20.0, 20.0))
+    for (place, words) in [(north, "6.0"), (south, "3.0")] {
+      figures = background.figures.filter(figure => (figure.place - place).length() < 0.05)
+      expect figures.size == 1 and figures[0].words == words
+    }
+
+    expect background.at(north) is :water(darker)
+      and background.at(south) is :water(lighter)
+      and darker < lighter
+  })
+}
+
 test "an animation uncovers that bank as the tide falls" with scenarios {
   expect_animation(drying_bank(), 0, 1800, stride: 90)
 }

@@ -13,6 +13,9 @@ const outline_error = 6.0
 // The lightness of water is its red, green and blue added up.
 pub type Surface = water(lightness: F64) | bank | land
 
+// A depth that's printed on the chart.
+pub data Figure { place: Vector, words: Text }
+
 data Layer { surface: Surface, loops: List<List<Vector>> }
 
 // `open_water` is under all of the layers, and the view's `origin` and `size` are in pixels.
@@ -22,6 +25,7 @@ pub type Background {
   size: Vector,
   open_water: Surface,
   layers: List<Layer>,
+  pub figures: List<Figure>,
 }
 
 fn surface_of(color: Str) -> Surface {
@@ -37,8 +41,12 @@ pub fn Background.new(shapes: [Shape], outcome: Outcome) -> Background {
   above = view_from_above(shapes)
   end = above.find_where(shape => shape.attribute("fill-rule") == "evenodd") else panic("no shade")
   [panel, water] = above[..end].filter(shape => shape.name == "rect")[..] else panic("no water")
+  chart = read_chart(above, outcome)
   Background {
-    chart: read_chart(above, outcome),
+    chart,
+    figures: above[..end]
+      .filter(shape => shape.name == "text")
+      .map(shape => Figure { place: chart.place(shape.transform.origin), words: shape.words }),
     size: xy(panel.number("width"), panel.number("height")),
     origin: panel.transform.origin,
     open_water: surface_of(water.fill),
@@ -109,4 +117,29 @@ pub fn expect_seabed(shapes: [Shape], outcome: Outcome, frame: Int) {
       :land => expect sight.least + high < 0.0
     }
   }
+
+  expect_deeper_is_darker(sights, night.seabed, low)
+  for figure in background.figures { expect_figure(figure, night.seabed, background.chart.scale) }
+}
+
+fn expect_deeper_is_darker(sights: [Sight], seabed: Seabed, low_tide: F64) {
+  // Below the low-water line, no one shade covers more than a meter, or a quarter of all the
+  // depths.
+  deepest = seabed.depths_m.flat_map(row => row).max() else panic("no depths")
+  band = max((deepest + low_tide) / 4.0, 1.0)
+  for shallow in sights {
+    :water(lighter) = shallow.surface else continue
+    for deep in sights {
+      :water(darker) = deep.surface else continue
+      if deep.least > shallow.most { expect darker <= lighter }
+      if deep.least > max(shallow.most, -low_tide) + band { expect darker < lighter }
+    }
+  }
+}
+
+// It's the depth of a sounding, at that sounding's place on the chart.
+fn expect_figure(figure: Figure, seabed: Seabed, scale: F64) {
+  place = (figure.place / seabed.spacing_m).map(n => n.round() * seabed.spacing_m)
+  expect (figure.place - place).length() * scale < 0.15 and seabed.covers(place)
+  expect figure.words == model.depth(seabed, place).to_fixed(1)
 }
