@@ -1,14 +1,7 @@
 # Notes
 
 ## Open questions
-1. **Should a spot be refused for a short scope, or for lying on a neighbor's chain?** Neither counts.
-   With 10 m of chain in 9 m of water and 35 knots, a spot is suggested, and so is one that drops her
-   anchor on another boat's chain. The alternatives are a least scope, and a check of the chains.
-2. **Should the flood drag the anchor of a boat that's pinned on a steep bank?** It can, at its full
-   hold in a moderate breeze, as the wind keeps her stuck while her chain comes taut. The alternative
-   is to let the chain always pull her off.
-3. **Is 5 cm the right margin to end a close approach?** With none, one slow approach is logged many
-   times. Groundings have none, by rule 7, so now and then one is logged as two, a few frames apart.
+None.
 
 ## Rules that must always hold
 1. No boat gets farther from her anchor than her chain allows at that depth, which is the depth over
@@ -23,13 +16,15 @@
    aground in just the frames where the water under her keel is below zero.
 8. A calm's `wind_from` changes nothing in the report or the picture.
 9. However fast she swings or drags, no boat passes over ground that she'd stick on.
+10. The picture's arrows, banks and depths are those of the night in the log.
 
 ## Other rules
 - A boat gives two weights. The chain's sets the sag, and the boat's sets how hard she snatches at
   it.
 - A close approach is two hulls with less than `close_m` of water between them, 5 m unless the
   instructor says otherwise. It's logged from the first such frame to the last, and is still the
-  same approach until the gap has opened to 5 cm more than that.
+  same approach until the gap has opened to 5 cm more than that. Groundings have no such margin, so
+  now and then one is logged as two, a few frames apart.
 - The instructor may list the candidate spots. If not, a grid over the chart is tried.
 - Between readings, the wind turns the shorter way (clockwise in a tie), a reversing current goes
   slack, and the tide changes evenly.
@@ -44,8 +39,8 @@
 - The hold is compared with the chain's horizontal pull, and doesn't fall with a short scope. A
   dragging anchor holds again as soon as the pull eases. If it drags into deeper water, it slides on
   toward her until the chain reaches it, and doesn't haul her back.
-- Places and depths are kept to a millimeter, and that rounding never drags an anchor. A rising tide
-  may drag a stuck boat's, by leaving her chain too short.
+- Places and depths are kept to a millimeter, and that rounding never drags an anchor. The flood may
+  drag the anchor of a boat that's pinned on a bank, by leaving her chain too short.
 - Gaps, the water under a keel and the chart's edges are measured to a nanometer, so that numbers
   which tie on paper tie here too. With exactly her draft she floats, and the edge is on the chart.
 - Where the water is deeper than the chain is long, the anchor hangs under the bow and the boat
@@ -66,13 +61,15 @@
   may leave out other small rocks.
 - An arrow points the way that the air or the water goes. A calm has none, and nor has slack water.
 - The view from above follows a boat only while her anchor is on the chart. Its waterline moves in
-  12 steps between low and high tide.
+  12 steps between low and high tide, and a bank shows only while it's dry. Each depth is printed
+  where it was taken, and deeper water is darker.
 - Anchors and spots have to be on the chart. Beyond it, the depth is that of the nearest edge.
 - The report has a line for each grounding. Dragging, a lifted anchor and leaving the chart each get
   one line per boat, from the first such frame to the last.
 - A least under keel that's below zero prints as "-0.01 m" or lower.
 - A spot is also refused if the newcomer would drag or swing off the chart. Of the clear spots, the
   one that keeps her farthest from every neighbor is suggested, or the first tried in a tie.
+- Neither a short scope nor a neighbor's chain refuses a spot.
 - Every listed spot gets a line in the report. Of a grid's, only the five roomiest do.
 - Numbers far beyond any real boat or weather are refused, with the range that's allowed. So are
   unknown fields, and two names that differ only in case.
