@@ -265,7 +265,11 @@ test "swinging or dragging through a reef, no boat passes over ground that she'd
   seed: u64,
 ) {
   var rng = random.new(seed)
-  var depths: List<List<Sounding>> = List.filled(81, List.filled(81, 5.0))
+  var depths: List<List<Sounding>> = List.filled(81, List.filled(81, 0.0))
+  for edit row in depths {
+    for edit depth in row { depth = 4.5 + 0.5 * rng.float() }
+  }
+
   for _ in 0..150 {
     depths[rng.below(81)][rng.below(81)] = 2.0 * rng.float() - 1.0
   }
