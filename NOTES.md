@@ -6,7 +6,7 @@ None.
 ## Rules that must always hold
 1. No boat gets farther from her anchor than her chain allows at that depth, which is the depth over
    the anchor, with that frame's tide.
-2. A suggested spot has no close approach or grounding in the simulated night.
+2. A suggested spot has no close approach, grounding or dragging in any of the nights.
 3. Each close approach is logged once, with both boats and its first and last frame.
 4. An anchor on the bottom drags when its stated hold is exceeded, and only then.
 5. The picture shows the same night as the log.
@@ -17,6 +17,8 @@ None.
 8. A calm's `wind_from` changes nothing in the report or the picture.
 9. However fast she swings or drags, no boat passes over ground that she'd stick on.
 10. The picture's arrows, banks and depths are those of the night in the log.
+11. Adding a what-if never clears a spot, gives it more room, or changes another night's log.
+12. Every night keeps all the rules that the forecast's does.
 
 ## Other rules
 - A boat gives two weights. The chain's sets the sag, and the boat's sets how hard she snatches at
@@ -31,7 +33,7 @@ None.
 - A reading of exactly 0 knots has no direction. Between it and a reading with wind, before or after,
   the wind keeps that other reading's direction, and only its speed changes. A calm's `wind_from` is
   still required, and still 0 to 360.
-- Each boat starts the night lying back on her chain in the first reading's weather, or at the first
+- Each boat starts the night lying back on her chain in the first frame's weather, or at the first
   shoal on the way. That way begins with her bow over her anchor, so she starts there if she's
   already aground. In a flat calm she faces north.
 - Chain is measured from the waterline at the bow. Its sag is solved for a level bottom, and it
@@ -73,3 +75,17 @@ None.
 - Every listed spot gets a line in the report. Of a grid's, only the five roomiest do.
 - Numbers far beyond any real boat or weather are refused, with the range that's allowed. So are
   unknown fields, and two names that differ only in case.
+- A what-if is the forecast with every reading changed, and then its wind made late. One that changes
+  nothing is allowed, and is the forecast over again.
+- A what-if is refused if it would take any reading's speed or tide out of range, even a reading whose
+  wind comes too late to blow. The very end of a range is allowed, and a bearing just goes on round.
+- The nights' names have to differ from each other, but a what-if may have a boat's name.
+- In "Trouble in any night", a boat's rows are "close to" each later boat, then "drags", "aground" and
+  "off the chart". A lifted anchor counts as dragging.
+- A spot is clear only if it's clear in every night, and its room is the least in any. A refusal is
+  from the first night that has one, even if a later night's trouble comes sooner.
+- "Trouble in any night" and the spots are the same whichever night is shown, and so are the spots'
+  marks. One that the forecast refuses has no mark if it's ashore in the forecast's first frame. One
+  that only a what-if refuses always has its mark.
+- The title has a night's name only for a what-if, spelled as in the scenario. `--night forecast` is
+  allowed with or without what-ifs.
