@@ -405,6 +405,75 @@ test "a mistake in the scenario is named" with scenarios {
   })
 }
 
+fn with_what_ifs(source: Str, what_ifs: Str) -> Text {
+  "{source.trim().trim_suffix("}")}, \"what_ifs\": [{what_ifs}]}"
+}
+
+// The wind rises from 15 to 70 knots, in a current of 8 and then on a tide of -16 m.
+fn gale(what_ifs: Str) -> Text {
+  weather: List<Reading> = [
+    at("22:00", wind: (15.0, 0.0), current: (8.0, 0.0)),
+    at("22:10", wind: (70.0, 0.0), tide: -16.0),
+  ]
+  with_what_ifs(night_of(samples.level(25.0), weather, wren_at(100.0, 100.0)), what_ifs)
+}
+
+fn expect_refusal(source: Str, message: Str) {
+  with_tool(() => {
+    write_file("night.json", source)
+    expect run_command("night.json")
+      == CommandResult { exit_code: 1, stderr: "anchorage: {message}\n" }
+  })
+}
+
+test "a what-if's name follows the rules for a boat's" with scenarios {
+  (what_ifs, message) = each(
+    (`{"name": "Forecast", "wind_veer": 10}`, "two nights are named Forecast"),
+    (`{"name": "late"}, {"name": "LATE"}`, "two nights are named LATE"),
+    (`{"name": " "}`, `"what_ifs[0].name": must be one line that isn't blank`),
+    (`{"name": "a\nb"}`, `"what_ifs[0].name": must be one line that isn't blank`),
+    (`{"wind_veer": 10}`, `"what_ifs[0].name": is needed`),
+  )
+  expect_refusal(gale(what_ifs), message)
+}
+
+test "a what-if with a bad field is refused by name" with scenarios {
+  (field, value, reason) = each(
+    ("wind_veer", "180.1", "must be -180 to 180"),
+    ("wind_veer", "-180.1", "must be -180 to 180"),
+    ("wind_factor", "3.01", "must be 0 to 3"),
+    ("current_factor", "-0.01", "must be 0 to 3"),
+    ("wind_late_minutes", "361", "must be -360 to 360"),
+    ("wind_late_minutes", "-361", "must be -360 to 360"),
+    ("wind_late_minutes", "1.5", "must be a whole number"),
+    ("tide_change_m", "5.01", "must be -5 to 5"),
+    ("tide_change_m", "-5.01", "must be -5 to 5"),
+  )
+  expect_refusal(
+    gale(`{"name": "good"}, {"` + "{field}\": {value}" + `, "name": "odd"}`),
+    "\"what_ifs[1].{field}\": {reason} (in the what-if odd)",
+  )
+}
+
+test "a what-if that would take a reading out of its range is refused by name" with scenarios {
+  (change, reading) = each(
+    (`"wind_factor": 3`, "weather[1].wind_knots"),
+    (`"wind_factor": 3, "wind_late_minutes": 60`, "weather[1].wind_knots"),
+    (`"current_factor": 2.51`, "weather[0].current_knots"),
+    (`"tide_change_m": -4.01`, "weather[1].tide_m"),
+  )
+  expect_refusal(
+    gale(`{"name": "veered", "wind_veer": 10}, {"name": "hurricane", ` + change + "}"),
+    "the what-if hurricane would take {reading} out of its range",
+  )
+}
+
+test "there may be 12 what-ifs, and one may have a boat's name" with scenarios {
+  dozen = `{"name": "Wren"}` + List.filled_by(11, i => ", \{\"name\": \"{i}\"}").join("")
+  expect scenario.parse(gale(dozen)).what_ifs.size == 12
+  expect_refusal(gale(dozen + `, {"name": "one more"}`), `"what_ifs": can't be more than 12`)
+}
+
 fn drawn(options: Str) -> Text {
   expect run_command("night.json -o night.svg {options}").exit_code == 0
   read_file("night.svg") else panic("no picture was saved")
@@ -654,6 +723,14 @@ test "a missing file, and help" with scenarios {
 test "a damaged scenario is read or refused, and doesn't panic" (position: u16, new_byte: u8?) {
   var input = copy two_boats.bytes
   index = Int(position) % input.size
+  if new_byte is some(byte) { input[index] = byte } else { input.truncate(index) }
+  _ = scenario.parse(input) catch e { expect not e.message.is_empty() }
+}
+
+test "a damaged what-if is read or refused, and doesn't panic" (position: u8, new_byte: u8?) {
+  var input =
+    gale(`{"name": "a", "wind_veer": -10, "wind_factor": 2, "wind_late_minutes": 5}`).into_bytes()
+  index = input.size - 1 - Int(position) % 90
   if new_byte is some(byte) { input[index] = byte } else { input.truncate(index) }
   _ = scenario.parse(input) catch e { expect not e.message.is_empty() }
 }

@@ -10,9 +10,9 @@ pub const frame_length = 2s
 pub const knot = 1852.0 / 3600.0
 
 type Bearing = F64 where 0.0 <= it <= 360.0, "must be 0 to 360"
-type WindSpeed = F64 where 0.0 <= it <= 200.0, "must be 0 to 200"
-type CurrentSpeed = F64 where 0.0 <= it <= 20.0, "must be 0 to 20"
-type Tide = F64 where -20.0 <= it <= 20.0, "must be -20 to 20"
+pub type WindSpeed = F64 where 0.0 <= it <= 200.0, "must be 0 to 200"
+pub type CurrentSpeed = F64 where 0.0 <= it <= 20.0, "must be 0 to 20"
+pub type Tide = F64 where -20.0 <= it <= 20.0, "must be -20 to 20"
 
 pub data Reading {
   time: TimeOfDay,

@@ -6,8 +6,12 @@ import ./boat { Boat, Name }
 import ./night { Weather }
 import ./position { Position, Vector, millimeters }
 import ./seabed { Seabed }
+import ./what_if { WhatIf }
+
+const forecast_name = "forecast"
 
 type Gap = F64 where 0.0 < it <= 1000.0, "must be more than 0, and at most 1000"
+type WhatIfs = List<WhatIf> where it.size <= 12, "can't be more than 12"
 
 // Meters east and north of the chart's southwest corner.
 pub data Place is Json { east: F64, north: F64 }
@@ -24,6 +28,7 @@ pub data Scenario is Json {
   weather: Weather,
   boats: List<AnchoredBoat>,
   newcomer: Newcomer?,
+  what_ifs: WhatIfs = [],
 }
 
 pub data Invalid { message: Text }
@@ -37,29 +42,48 @@ pub fn Place.position(self) -> Position {
 }
 
 pub fn parse(source: [u8]) -> Scenario {
-  scenario = json.decode_strict<Scenario>(source) catch e { fail Invalid { message: "{e}" } }
+  scenario = json.decode_strict<Scenario>(source) catch e {
+    owner = what_if_at(source, e.path) else fail Invalid { message: "{e}" }
+    fail Invalid { message: "{e} (in the what-if {owner})" }
+  }
 
   var names = Set<Text>()
   for anchored in scenario.boats {
     name = anchored.boat.value.name
-    add_name(edit names, name)
+    add_name(edit names, name, "boats")
     check_charted(scenario.seabed, anchored.anchor, "the anchor of {name}")
   }
 
   if scenario.newcomer is some(newcomer) {
-    add_name(edit names, newcomer.boat.value.name)
+    add_name(edit names, newcomer.boat.value.name, "boats")
     for spot in newcomer.spots {
       check_charted(scenario.seabed, spot, "the spot at {spot.east} m east, {spot.north} m north")
+    }
+  }
+
+  var nights = Set.of([unicode.name_key(forecast_name)])
+  for what_if in scenario.what_ifs {
+    add_name(edit nights, what_if.name, "nights")
+    _ = what_if.readings(scenario.weather) catch e {
+      reading = "weather[{e.index}].{e.field}"
+      fail Invalid { message: "the what-if {what_if.name} would take {reading} out of its range" }
     }
   }
 
   scenario
 }
 
-// The log tells boats apart by their names alone.
-fn add_name(edit names: Set<Text>, name: Str) {
+// The name of the what-if that a path such as what_ifs[2].wind_veer is in, if it has a good one.
+fn what_if_at(source: [u8], path: Str) -> Name? {
+  index = try (try path.strip_prefix("what_ifs[")).cut(']').0.to_int()
+  document = json.parse(source) catch _ { return none }
+  document.at("what_ifs").item(index).at("name").decode<Name>() catch _ { return none }
+}
+
+// The log tells boats apart by their names alone, and nights too.
+fn add_name(edit names: Set<Text>, name: Str, kind: Str) {
   key = unicode.name_key(name)
-  if names.has(key) { fail Invalid { message: "two boats are named {name}" } }
+  if names.has(key) { fail Invalid { message: "two {kind} are named {name}" } }
   names.add(key)
 }
 
