@@ -2,9 +2,10 @@
 // they check, so that one slip can't change both.
 import ./boat { Boat }
 import ./motion { Pose, Track }
-import ./night { Night }
+import ./night { Conditions, Night }
 import ./position { Position, Vector }
 import ./seabed { Seabed }
+import ./what_if { WhatIf }
 
 pub fn point(place: Position) -> Vector {
   Vector { x: F64(place.east) * 0.001, y: F64(place.north) * 0.001 }
@@ -28,6 +29,18 @@ pub fn depth(seabed: Seabed, place: Vector) -> F64 {
 
 pub fn water(night: Night, place: Vector, frame: Int) -> F64 {
   depth(night.seabed, place) + night.frames[frame].tide
+}
+
+// The forecast's weather in one frame, as a what-if changes it.
+pub fn changed(forecast: Night, what_if: WhatIf, frame: Int) -> Conditions {
+  second = (2 * frame - 60 * what_if.wind_late_minutes).clamp(0, 2 * forecast.frames.size - 2)
+  wind = forecast.frames[second / 2].wind
+  bearing = wind.x.atan2(wind.y) + what_if.wind_veer.to_radians()
+  Conditions {
+    wind: Vector { x: bearing.sin(), y: bearing.cos() } * (wind.length() * what_if.wind_factor),
+    current: forecast.frames[frame].current * what_if.current_factor,
+    tide: forecast.frames[frame].tide + what_if.tide_change_m,
+  }
 }
 
 // The least water that a lead line finds under her keel, in even steps from bow to stern.

@@ -94,6 +94,25 @@ pub fn Night.new(seabed: Seabed, weather: Weather) -> Night {
   Night { seabed, start: weather[0].time, frames }
 }
 
+// Each frame gets the wind of so many minutes earlier. Beyond the night's ends, that's the first or
+// the last frame's.
+pub fn Night.delay_wind(edit self, minutes: Int) {
+  spec last = (old @frames).size - 1
+  claim identical(@seabed, (old self).seabed) and @start == (old self).start
+  claim @frames.size == (old self).frames.size
+  claim every frame, conditions in @frames {
+    identical(conditions, Conditions {
+      ..(old self).frames[frame],
+      wind: (old self).frames[(frame - 30 * minutes).clamp(0, last)].wind,
+    })
+  }
+
+  delay = minutes * (1m.ms() / frame_length.ms())
+  @frames = List.filled_by(@frames.size, frame => {
+    Conditions { ..@frames[frame], wind: @frames[(frame - delay).clamp(0, @frames.size - 1)].wind }
+  })
+}
+
 // The depth of water in meters, which is negative on dry land.
 pub fn Night.water(self, point: Vector, frame: Int) -> F64 {
   @seabed.depth(point) + @frames[frame].tide

@@ -8,6 +8,7 @@ import ./night { Night, Reading }
 import ./position { Position, Vector, mix, toward }
 import ./scenario { AnchoredBoat, Newcomer, Place, Scenario }
 import ./seabed { Seabed, Sounding }
+import ./what_if { WhatIf }
 
 pub fn level(depth: F64) -> Seabed {
   Seabed { spacing_m: 400.0, depths_m: [[depth, depth], [depth, depth]] }
@@ -157,4 +158,15 @@ pub fn any_scenario(seed: u64) -> Scenario {
     boats,
     newcomer: if spots.is_empty() { none } else { newcomer },
   }
+}
+
+// It makes about half of the changes that it could, by amounts that suit rough weather.
+pub fn any_what_if(name: Str, edit rng: random.Rng) -> WhatIf {
+  var what_if = WhatIf { name }
+  if rng.below(2) == 0 { what_if.wind_veer = mix(-180.0, 180.0, rng.float()) }
+  if rng.below(2) == 0 { what_if.wind_factor = F64(rng.below(13)) / 4.0 }
+  if rng.below(2) == 0 { what_if.wind_late_minutes = rng.below(13) - 6 }
+  if rng.below(2) == 0 { what_if.current_factor = F64(rng.below(13)) / 4.0 }
+  if rng.below(2) == 0 { what_if.tide_change_m = mix(-2.0, 2.0, rng.float()) }
+  what_if
 }

@@ -3,7 +3,7 @@ import format
 import json { Json }
 import unicode
 import ./boat { Boat, Name }
-import ./night { Weather }
+import ./night { Night, Weather }
 import ./position { Position, Vector, millimeters }
 import ./seabed { Seabed }
 import ./what_if { WhatIf }
@@ -39,6 +39,24 @@ pub fn Place.position(self) -> Position {
   claim result.east == millimeters(@east) and result.north == millimeters(@north)
 
   Position.nearest(@point())
+}
+
+// The nights are the forecast, and then the what-ifs as listed. An index is a place in that order.
+pub fn Scenario.night_names(self) -> List<Text> {
+  claim result.size == 1 + @what_ifs.size
+
+  var names: List<Text> = [forecast_name]
+  for what_if in @what_ifs { names.push(what_if.name) }
+  names
+}
+
+pub fn Scenario.night(self, index: Int) -> Night {
+  claim identical(result.seabed, @seabed)
+  claim if index == 0 { identical(result, Night(@seabed, @weather)) }
+
+  if index == 0 { return Night(@seabed, @weather) }
+
+  @what_ifs[index - 1].night(@seabed, @weather) catch _ { panic("parse refuses such a what-if") }
 }
 
 pub fn parse(source: [u8]) -> Scenario {

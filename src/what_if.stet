@@ -1,7 +1,8 @@
 // A way in which the forecast may be wrong.
 import json { Json }
 import ./boat { Name }
-import ./night { CurrentSpeed, Reading, Tide, Weather, WindSpeed }
+import ./night { CurrentSpeed, Night, Reading, Tide, Weather, WindSpeed }
+import ./seabed { Seabed }
 
 type Veer = F64 where -180.0 <= it <= 180.0, "must be -180 to 180"
 type Factor = F64 where 0.0 <= it <= 3.0, "must be 0 to 3"
@@ -19,6 +20,15 @@ pub data WhatIf is Json {
 
 // A what-if would take this field out of its range, in the reading at this index.
 pub data OutOfRange { index: Int, field: Text }
+
+// Changing every reading changes every frame between them in the same way. It also gives just the
+// night that an instructor would get by writing those readings, with no other rounding to decide
+// which way a boat swings in a tie.
+pub fn WhatIf.night(self, seabed: Seabed, forecast: Weather) -> Night {
+  var night = Night(seabed, @readings(forecast))
+  night.delay_wind(@wind_late_minutes)
+  night
+}
 
 pub fn WhatIf.readings(self, forecast: Weather) -> List<Reading> {
   var changed = List<Reading>()

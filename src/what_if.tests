@@ -1,4 +1,54 @@
-import ./samples { at }
+import random
+import ./model
+import ./samples { any_what_if, at, level, rough_weather }
+
+fn expect_model_night(weather: Weather, what_if: WhatIf) {
+  forecast = Night(level(6.0), weather)
+  night = what_if.night(level(6.0), weather)
+  expect night.start == forecast.start and night.frames.size == forecast.frames.size
+  for frame, conditions in night.frames {
+    wanted = model.changed(forecast, what_if, frame)
+    expect (conditions.wind - wanted.wind).length() < 1e-9
+    expect (conditions.current - wanted.current).length() < 1e-9
+    expect conditions.tide.is_near(wanted.tide, 1e-9)
+  }
+}
+
+test "a what-if changes the weather of every frame, with calms and between frames too" (seed: u64) {
+  var rng = random.new(seed)
+  var weather = rough_weather(edit rng)
+  weather.push(at(each("00:04", "00:04:01"), wind: (30.0, 360.0)))
+  for edit reading in weather {
+    if rng.below(4) == 0 { reading.wind_knots = 0.0 }
+  }
+
+  expect_model_night(weather, any_what_if("odd", edit rng))
+}
+
+test "a wind that reverses still turns clockwise, however it's veered" {
+  weather: List<Reading> = [
+    at("22:00:00", wind: (15.0, 332.3)),
+    at("22:00:04", wind: (15.0, 152.3)),
+  ]
+  for tenths in -1800..=1800 {
+    expect_model_night(weather, WhatIf { name: "veered", wind_veer: F64(tenths) / 10.0 })
+  }
+}
+
+test "a wind may be six hours late or early, in a short night or a long one" {
+  weather: List<Reading> = [
+    at("19:00", wind: (5.0, 10.0)),
+    at(each("19:01", "07:00"), wind: (25.0, 100.0), tide: 2.0),
+  ]
+  expect_model_night(weather, WhatIf { name: "late", wind_late_minutes: each(-360, 360) })
+}
+
+test "a what-if that changes nothing is the forecast, to the last bit" (seed: u64) {
+  var rng = random.new(seed)
+  var weather = rough_weather(edit rng)
+  weather[1].wind_from = each(0.0, 123.4, 360.0)
+  expect WhatIf { name: "same" }.night(level(6.0), weather) == Night(level(6.0), weather)
+}
 
 test "a tide may be taken to either end of its range, and not a millimeter more" {
   sign = each(1.0, -1.0)
