@@ -7,7 +7,7 @@ import ./model_chart { Background, expect_seabed }
 import ./model_picture { expect_frame, read_dial }
 import ./model_report
 import ./night { Reading }
-import ./samples { any_scenario, at, pinnacle, wind_shift }
+import ./samples { any_scenario, at, doubtful_scenario, pinnacle, wind_shift }
 import ./scenario { Newcomer, Scenario }
 import ./seabed { Seabed, Sounding }
 import ./viewer { Picture }
@@ -364,6 +364,39 @@ test "those scenarios do have every kind of line" {
 
   // One has floated off, and grounded again.
   expect reports.any(text => ["Auk", "Brant", "Coot"].any(name => text.count("{name} aground") > 1))
+}
+
+test "with what-ifs too, every line of the report is what a plain reading gives" (seed: u64)
+    with scenarios {
+  expect_model_report(doubtful_scenario(seed))
+}
+
+test "the report is right for what-ifs that have every kind of line" with scenarios {
+  expect_model_report(doubtful_scenario(u64(each(0..steady_seeds))))
+}
+
+test "those what-ifs do have every kind of line" {
+  reports =
+    List.filled_by(steady_seeds, seed => report.write(Outcome(doubtful_scenario(u64(seed)))))
+  printed = reports.join("").words().list().join(" ")
+  for words in [
+    "Auk close to Brant forecast, odd",
+    "drags odd",
+    "aground odd",
+    "off the chart odd",
+    "odd, Odder, oddest of all",
+  ] {
+    expect printed.contains(words)
+  }
+}
+
+test "an empty list of what-ifs changes nothing" with scenarios {
+  with_tool(() => {
+    plain = drawn("--to 0")
+    write_file("night.json", with_what_ifs(two_boats, ""))
+    expect run_command("night.json") == CommandResult { stdout: two_boats_report }
+    expect drawn("--to 0") == plain
+  })
 }
 
 test "the five spots that are printed of a grid are its roomiest" with scenarios {

@@ -1,5 +1,6 @@
 // The report as NOTES.md describes it, without its blank lines or the padding of its columns. Only
-// the boats' motion and the grid's spots come from the program. The rest is measured by the model.
+// the weather, the boats' motion and the grid's spots come from the program. The rest is measured
+// by the model.
 import ./model
 import ./motion { Track, simulate }
 import ./night { Night }
@@ -120,6 +121,49 @@ fn trouble_lines(night: Night, track: Track) -> List<Text> {
   in_order(rows)
 }
 
+// One night, and how the boats move in it.
+data Run { name: Text, night: Night, fleet: List<Track> }
+
+fn run(given: Scenario, name: Str, night: Night) -> Run {
+  fleet = given.boats.map(anchored => {
+    simulate(night, anchored.boat.value, position(anchored.anchor.east, anchored.anchor.north))
+  })
+
+  Run { name, night, fleet }
+}
+
+// A line that begins with these words, if something is ever so in any of the nights.
+fn nights_line(words: Str, nights: [Run], is_so: fn(Run, Int) -> Bool) -> List<Text> {
+  found = nights.filter(one => not runs(one.night, frame => is_so(one, frame)).is_empty())
+  if found.is_empty() { [] } else { ["{words} {found.map(one => one.name).join(", ")}"] }
+}
+
+fn any_night_lines(nights: [Run], limit: F64) -> List<Text> {
+  names = nights[0].fleet.map(track => track.boat.name)
+  var found = List<Text>()
+  for i, name in names {
+    for j in i + 1..names.size {
+      found += nights_line("{name} close to {names[j]}", nights, (one, frame) => {
+        model.gap(one.fleet[i], one.fleet[j], frame) < limit
+      })
+    }
+
+    found += nights_line("{name} drags", nights, (one, frame) => {
+      one.fleet[i].poses[frame].grip is :dragging | :lifted
+    })
+
+    found += nights_line("{name} aground", nights, (one, frame) => {
+      under_keel(one.night, one.fleet[i], frame) < 0.0
+    })
+
+    found += nights_line("{name} off the chart", nights, (one, frame) => {
+      is_off_chart(one.night, one.fleet[i], frame)
+    })
+  }
+
+  found
+}
+
 // `room` is none if the spot is refused.
 data Tried { place: Text, verdict: Text, room: F64? = none }
 
@@ -155,12 +199,14 @@ fn position(east: F64, north: F64) -> Position {
 
 // The scenario has to have at least one boat.
 pub fn lines(given: Scenario) -> List<Text> {
-  night = Night(given.seabed, given.weather)
-  last = night.frames.size - 1
-  fleet = given.boats.map(anchored => {
-    simulate(night, anchored.boat.value, position(anchored.anchor.east, anchored.anchor.north))
-  })
+  var nights: List<Run> = [run(given, "forecast", Night(given.seabed, given.weather))]
+  for what_if in given.what_ifs {
+    changed = what_if.night(given.seabed, given.weather) catch _ { panic("it's out of range") }
+    nights.push(run(given, what_if.name, changed))
+  }
 
+  (night, fleet) = (nights[0].night, nights[0].fleet)
+  last = night.frames.size - 1
   var found: List<Text> = [
     given.title,
     "{clock(night, 0)} to {clock(night, last)}, in frames 0 to {last}, 2s apart",
@@ -180,6 +226,14 @@ pub fn lines(given: Scenario) -> List<Text> {
     "boat what frames time",
     fleet.flat_map(track => trouble_lines(night, track)),
   )
+
+  if nights.size > 1 {
+    found += section(
+      "Trouble in any night",
+      "boat what nights",
+      any_night_lines(nights, given.close_m),
+    )
+  }
 
   newcomer = given.newcomer else return found
   listed = newcomer.spots.map(spot => position(spot.east, spot.north))

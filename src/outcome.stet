@@ -1,10 +1,13 @@
 // All that happened in a night. The report and the picture are both made from this.
-import parallel
 import ./approaches { Approach }
+import ./logbook { Logbook }
 import ./motion { Track }
 import ./night { Night }
 import ./scenario { Scenario }
-import ./spots { Search }
+import ./spots { Search, Trouble }
+
+// A night's name, and each boat's troubles in it.
+pub data Summary { name: Text, troubles: List<List<Trouble>> }
 
 pub data Outcome {
   title: Text,
@@ -12,6 +15,7 @@ pub data Outcome {
   night: Night,
   fleet: List<Track>,
   approaches: List<Approach>,
+  summaries: List<Summary>,  // One for each night, or none if there are no what-ifs.
   search: Search?,
   has_listed_spots: Bool,  // The instructor chose the spots, and they aren't a grid.
 }
@@ -76,12 +80,20 @@ pub fn Outcome.new(scenario: Scenario) -> Outcome {
     }
   }
 
-  night = Night(scenario.seabed, scenario.weather)
-  fleet = parallel.map(scenario.boats, anchored => {
-    motion.simulate(night, anchored.boat.value, anchored.anchor.position())
-  })
+  forecast = Logbook(scenario, 0)
+  names = scenario.night_names()
+  var summaries = List<Summary>()
+  if names.size > 1 {
+    summaries.push(Summary { name: names[0], troubles: forecast.troubles() })
+  }
 
-  log = approaches.log(fleet, scenario.close_m)
+  // A night's tracks take a lot of memory, so each what-if's are dropped before the next is begun.
+  for index in 1..names.size {
+    logbook = Logbook(scenario, index)
+    summaries.push(Summary { name: names[index], troubles: logbook.troubles() })
+  }
+
+  Logbook { night, fleet, approaches: log } = take forecast
   search = scenario.newcomer.map(newcomer => {
     listed = newcomer.spots.map(spot => spot.position())
     candidates = if listed.is_empty() { spots.grid(night.seabed) } else { listed }
@@ -94,7 +106,10 @@ pub fn Outcome.new(scenario: Scenario) -> Outcome {
     night,
     fleet,
     approaches: log,
+    summaries,
     search,
     has_listed_spots: scenario.newcomer is some(newcomer) and not newcomer.spots.is_empty(),
   }
 }
+
+pub fn Outcome.has_what_ifs(self) -> Bool { not @summaries.is_empty() }

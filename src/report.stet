@@ -2,12 +2,13 @@
 import unicode { Align }
 import ./approaches
 import ./boat { kilograms }
+import ./logbook { possible_troubles }
 import ./motion { Track }
 import ./night { Night, frame_length }
 import ./outcome { Outcome }
 import ./position { Position, meters }
 import ./spells { Spell }
-import ./spots { Search, Trial }
+import ./spots { Search, Trial, Trouble }
 
 // Of a grid's spots, only the roomiest few are printed.
 const roomiest_listed = 5
@@ -21,6 +22,7 @@ pub fn write(outcome: Outcome) -> Text {
     close_approaches(outcome),
     troubles(outcome),
   ]
+  if outcome.has_what_ifs() { sections.push(troubles_in_any_night(outcome)) }
   if outcome.search is some(search) { sections.push(newcomer(outcome, search)) }
   sections.join("\n")
 }
@@ -137,6 +139,32 @@ fn overall(spells: [Spell]) -> Spell? {
   Spell { first: (try spells.first()).first, last: (try spells.last()).last }
 }
 
+fn troubles_in_any_night(outcome: Outcome) -> Text {
+  var rows = List<Row>()
+  for boat, track in outcome.fleet {
+    for trouble in possible_troubles(boat, outcome.fleet.size) {
+      var nights = List<Str>()
+      for summary in outcome.summaries {
+        if summary.troubles[boat].has(trouble) { nights.push(summary.name) }
+      }
+
+      if nights.is_empty() { continue }
+      rows.push([track.boat.name, trouble_text(outcome, trouble), nights.join(", ")])
+    }
+  }
+
+  section("Trouble in any night", ["boat", "what", "nights"], 3, rows)
+}
+
+fn trouble_text(outcome: Outcome, trouble: Trouble) -> Text {
+  match trouble {
+    :aground => "aground"
+    :close_to(neighbor) => "close to {outcome.fleet[neighbor].boat.name}"
+    :drags => "drags"
+    :off_chart => "off the chart"
+  }
+}
+
 pub fn place_text(place: Position) -> Text {
   "{meters(place.east)} m east, {meters(place.north)} m north"
 }
@@ -168,11 +196,10 @@ pub fn verdict_text(outcome: Outcome, trial: Trial) -> Text {
     :clear(room) if room.is_finite() => "clear, with {gap_text(room)} to the nearest boat"
     :clear(_) => "clear"
     :refused(frame, trouble) => {
-      what: Text = match trouble {
-        :aground => "aground"
-        :close_to(neighbor) => "close to {outcome.fleet[neighbor].boat.name}"
-        :drags => "drags"
-        :off_chart => "swings off the chart"
+      what: Text = if trouble is :off_chart {
+        "swings off the chart"
+      } else {
+        trouble_text(outcome, trouble)
       }
 
       "{what} in frame {frame}, at {outcome.night.clock(frame)}"

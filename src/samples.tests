@@ -170,3 +170,14 @@ pub fn any_what_if(name: Str, edit rng: random.Rng) -> WhatIf {
   if rng.below(2) == 0 { what_if.tide_change_m = mix(-2.0, 2.0, rng.float()) }
   what_if
 }
+
+// `any_scenario`, with one to three what-ifs.
+pub fn doubtful_scenario(seed: u64) -> Scenario {
+  var rng = random.new(~seed)
+  var what_ifs = List<WhatIf>()
+  for name in ["odd", "Odder", "oddest of all"].first_items(1 + rng.below(3)) {
+    what_ifs.push(any_what_if(name, edit rng))
+  }
+
+  Scenario { ..any_scenario(seed), what_ifs }
+}

@@ -1,0 +1,61 @@
+// What the anchored boats do in one of a scenario's nights.
+import parallel
+import ./approaches { Approach }
+import ./motion { Track }
+import ./night { Night }
+import ./scenario { Scenario }
+import ./spots { Trouble }
+
+pub data Logbook { night: Night, fleet: List<Track>, approaches: List<Approach> }
+
+pub fn Logbook.new(scenario: Scenario, index: Int) -> Logbook {
+  claim identical(result.night, scenario.night(index))
+
+  // Every boat is simulated all night from her own anchor. She stays within her chain's reach, and
+  // her anchor stays where it is until it's pulled at its hold.
+  claim result.fleet.size == scenario.boats.size
+  claim every i, track in result.fleet {
+    identical(track.boat, scenario.boats[i].boat.value)
+      and motion.is_anchored(result.night, track, scenario.boats[i].anchor.position())
+  }
+
+  claim every i, track in result.fleet {
+    identical(track, motion.simulate(result.night, track.boat, scenario.boats[i].anchor.position()))
+  }
+
+  // The log is about that same fleet, and uses the instructor's limit.
+  claim approaches.is_exact_log(result.approaches, result.fleet, scenario.close_m)
+
+  night = scenario.night(index)
+  fleet = parallel.map(scenario.boats, anchored => {
+    motion.simulate(night, anchored.boat.value, anchored.anchor.position())
+  })
+
+  log = approaches.log(fleet, scenario.close_m)
+  Logbook { night, fleet, approaches: log }
+}
+
+// The troubles that this boat could have, in the report's order. A close approach is listed under
+// the earlier of its two boats.
+pub fn possible_troubles(boat: Int, fleet_size: Int) -> List<Trouble> {
+  var troubles = List<Trouble>()
+  for neighbor in boat + 1..fleet_size { troubles.push(:close_to(neighbor)) }
+  troubles + [:drags, :aground, :off_chart]
+}
+
+// Each boat's troubles, in the fleet's order.
+pub fn Logbook.troubles(self) -> List<List<Trouble>> {
+  parallel.filled_by(@fleet.size, boat => {
+    possible_troubles(boat, @fleet.size).filter(trouble => @has(boat, trouble))
+  })
+}
+
+fn Logbook.has(self, boat: Int, trouble: Trouble) -> Bool {
+  track = @fleet[boat]
+  match trouble {
+    :close_to(neighbor) => @approaches.any(entry => entry.one == boat and entry.other == neighbor)
+    :drags => track.poses.any(pose => pose.grip is not :holding)
+    :aground => not track.groundings(@night).is_empty()
+    :off_chart => not @night.when(frame => track.is_off_chart(@night, frame)).is_empty()
+  }
+}
