@@ -385,9 +385,129 @@ test "those what-ifs do have every kind of line" {
     "aground odd",
     "off the chart odd",
     "odd, Odder, oddest of all",
+    "(forecast)",
+    "(odd)",
+    "(Odder)",
+    "Suggested spot",
+    "alone: none",
   ] {
     expect printed.contains(words)
   }
+}
+
+const petrel = """
+  "name": "Petrel", "length_m": 11, "beam_m": 3, "draft_m": 1.9, "weight_kg": 11000,
+  "follows_wind": 0.1, "chain_m": 30, "chain_kg_per_m": 1.4, "hold_kg": 400
+  """
+
+const meringue = """
+  "name": "Meringue", "length_m": 12, "beam_m": 6, "draft_m": 1.1, "weight_kg": 5000,
+  "follows_wind": 0.9, "chain_m": 30, "chain_kg_per_m": 1.4, "hold_kg": 400
+  """
+
+const pond = Seabed { spacing_m: 200.0, depths_m: [[6.0, 6.0], [6.0, 6.0]] }
+
+fn backed_or_veered() -> Text {
+  current = (0.6, 180.0)
+  weather: List<Reading> = [
+    at("22:00", wind: (14.0, 270.0), current, tide: 1.0),
+    at("22:10", wind: (14.0, 270.0), current, tide: 1.0),
+    at("22:30", wind: (16.0, 320.0), current, tide: 1.0),
+  ]
+  night_of(pond, weather, """
+    "title": "A wind shift",
+    "boats": [\{{petrel}, "anchor": {place(70.0, 140.0)}}, \{{meringue}, "anchor": {place(50.0, 124.0)}}],
+    "newcomer": \{"name": "Latecomer", {sloop},
+      "spots": [{place(100.0, 110.0)}, {place(95.0, 150.0)}, {place(130.0, 37.0)}, {place(60.0, 125.0)}]},
+    "what_ifs": [\{"name": "backed", "wind_veer": -40}, \{"name": "Veered", "wind_veer": 30}]
+    """)
+}
+
+// This much is the same whichever night is shown.
+const backed_or_veered_ending = """
+  Trouble in any night:
+    boat    what               nights
+    Petrel  close to Meringue  forecast, backed
+
+  Spots for Latecomer (2 clear of 4 tried, in 3 nights):
+    spot                     verdict
+    100 m east, 110 m north  clear, with 19.0 m to the nearest boat
+    95 m east, 150 m north   clear, with 24.1 m to the nearest boat
+    130 m east, 37 m north   swings off the chart in frame 786, at 22:26:12 (Veered)
+    60 m east, 125 m north   close to Petrel in frame 0, at 22:00:00 (forecast)
+  Suggested spot: 95 m east, 150 m north
+  On the forecast alone: 130 m east, 37 m north
+  """
+
+fn expect_printed(source: Str, options: Str, wanted: Str) {
+  with_tool(() => {
+    write_file("night.json", source)
+    expect run_command("night.json {options}") == CommandResult { stdout: "{wanted}\n" }
+  })
+}
+
+test "the suggested spot is the roomiest that's clear in every night" with scenarios {
+  expect_printed(
+    backed_or_veered(),
+    "",
+    """
+      A wind shift
+      22:00:00 to 22:30:00, in frames 0 to 900, 2s apart
+
+      Boats:
+        boat       chain  farthest out  most pull    hold  least under keel
+        Petrel    30.0 m        28.6 m      46 kg  400 kg            5.10 m
+        Meringue  30.0 m        29.0 m      90 kg  400 kg            5.90 m
+
+      Close approaches (hulls under 5 m apart):
+        boat    neighbor  frames               time  closest
+        Petrel  Meringue   0-499  22:00:00-22:16:38    1.1 m
+
+      Dragging and grounding: none
+
+      {backed_or_veered_ending}
+      """,
+  )
+}
+
+test "a grid's five roomiest go by their least room in any night" with scenarios {
+  seabed = Seabed { spacing_m: 40.0, depths_m: [[5.0, 5.0, 5.0], [5.0, 5.0, 5.0], [5.0, 5.0, 0.0]] }
+  wren = sloop.replace("30", "18").replace("10", "7.5")
+  source = night_of(seabed, [at("22:00", wind: (12.0, 10.0)), at("22:04", wind: (15.0, 20.0))], """
+    "title": "A small pool",
+    "boats": [\{"name": "Wren", {wren}, "anchor": {place(22.0, 70.0)}}],
+    "newcomer": \{"name": "Latecomer", {sloop.replace("30", "20")}},
+    "what_ifs": [\{"name": "backed", "wind_veer": -30},
+      \{"name": "veered and low", "wind_veer": 25, "tide_change_m": -1}]
+    """)
+  expect_printed(
+    source,
+    "",
+    """
+      A small pool
+      22:00:00 to 22:04:00, in frames 0 to 120, 2s apart
+
+      Boats:
+        boat   chain  farthest out  most pull    hold  least under keel
+        Wren  18.0 m        16.8 m      21 kg  400 kg            3.50 m
+
+      Close approaches (hulls under 5 m apart): none
+
+      Dragging and grounding: none
+
+      Trouble in any night: none
+
+      Spots for Latecomer (147 clear of 400 tried, in 3 nights):
+        spot                   verdict
+        70 m east, 42 m north  clear, with 50.8 m to the nearest boat
+        66 m east, 38 m north  clear, with 49.6 m to the nearest boat
+        62 m east, 34 m north  clear, with 48.9 m to the nearest boat
+        58 m east, 30 m north  clear, with 48.9 m to the nearest boat
+        70 m east, 46 m north  clear, with 48.6 m to the nearest boat
+      Suggested spot: 70 m east, 42 m north
+      On the forecast alone: 78 m east, 38 m north
+      """,
+  )
 }
 
 test "an empty list of what-ifs changes nothing" with scenarios {

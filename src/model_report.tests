@@ -190,6 +190,20 @@ fn try_spot(night: Night, fleet: [Track], limit: F64, track: Track) -> Tried {
   Tried { place, verdict: "clear, with {gap_text(room)} to the nearest boat", room }
 }
 
+// `tries` has one for each night.
+fn combined(tries: [Tried], nights: [Run]) -> Tried {
+  if tries.find_where(tried => tried.room is none) is some(i) {
+    suffix: Text = if nights.size > 1 { " ({nights[i].name})" } else { "" }
+    return Tried { ..tries[i], verdict: tries[i].verdict + suffix }
+  }
+
+  tries.sorted_by(tried => tried.room else 0.0)[0]
+}
+
+fn roomiest_first(tried: [Tried]) -> List<Tried> {
+  tried.filter(spot => spot.room is not none).sorted_by(spot => -(spot.room else 0.0))
+}
+
 fn position(east: F64, north: F64) -> Position {
   Position {
     east: (east * 1000.0).round().to_int_clamped(),
@@ -237,16 +251,18 @@ pub fn lines(given: Scenario) -> List<Text> {
 
   newcomer = given.newcomer else return found
   listed = newcomer.spots.map(spot => position(spot.east, spot.north))
-  tried = (if listed.is_empty() { spots.grid(given.seabed) } else { listed }).map(spot => {
-    try_spot(night, fleet, given.close_m, simulate(night, newcomer.boat.value, spot))
+  tries = (if listed.is_empty() { spots.grid(given.seabed) } else { listed }).map(spot => {
+    nights.map(one => {
+      try_spot(one.night, one.fleet, given.close_m, simulate(one.night, newcomer.boat.value, spot))
+    })
   })
 
-  clear = tried
-    .filter(spot => spot.room is not none)
-    .sorted_by(spot => spot.room.map(room => -room) else 0.0)
+  tried = tries.map(spot => combined(spot, nights))
+  clear = roomiest_first(tried)
+  count: Text = if nights.size > 1 { ", in {nights.size} nights" } else { "" }
   shown = if listed.is_empty() { clear.first_items(5) } else { tried[..] }
   found += section(
-    "Spots for {newcomer.boat.value.name} ({clear.size} clear of {tried.size} tried)",
+    "Spots for {newcomer.boat.value.name} ({clear.size} clear of {tried.size} tried{count})",
     "spot verdict",
     shown.map(spot => "{spot.place} {spot.verdict}"),
   )
@@ -257,5 +273,10 @@ pub fn lines(given: Scenario) -> List<Text> {
       "No spot can be suggested."
     }
   )
+  if nights.size > 1 {
+    alone = roomiest_first(tries.map(spot => spot[0]))
+    found.push("On the forecast alone: {alone.first()?.place else "none"}")
+  }
+
   found
 }

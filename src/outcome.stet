@@ -4,7 +4,7 @@ import ./logbook { Logbook }
 import ./motion { Track }
 import ./night { Night }
 import ./scenario { Scenario }
-import ./spots { Search, Trouble }
+import ./spots { Search, Trial, Trouble }
 
 // A night's name, and each boat's troubles in it.
 pub data Summary { name: Text, troubles: List<List<Trouble>> }
@@ -87,17 +87,34 @@ pub fn Outcome.new(scenario: Scenario) -> Outcome {
     summaries.push(Summary { name: names[0], troubles: forecast.troubles() })
   }
 
+  var trials = List<Trial>()
+  if scenario.newcomer is some(newcomer) {
+    listed = newcomer.spots.map(spot => spot.position())
+    candidates = if listed.is_empty() { spots.grid(scenario.seabed) } else { listed }
+    trials = spots.try_all(
+      forecast.night, forecast.fleet, scenario.close_m, newcomer.boat.value, candidates,
+    )
+  }
+
+  forecast_spot = spots.best_spot(trials)
+
   // A night's tracks take a lot of memory, so each what-if's are dropped before the next is begun.
   for index in 1..names.size {
     logbook = Logbook(scenario, index)
     summaries.push(Summary { name: names[index], troubles: logbook.troubles() })
+    if scenario.newcomer is some(newcomer) {
+      trials = spots.retry(
+        trials, index, logbook.night, logbook.fleet, scenario.close_m, newcomer.boat.value,
+      )
+    }
   }
 
   Logbook { night, fleet, approaches: log } = take forecast
   search = scenario.newcomer.map(newcomer => {
-    listed = newcomer.spots.map(spot => spot.position())
-    candidates = if listed.is_empty() { spots.grid(night.seabed) } else { listed }
-    spots.search(night, fleet, scenario.close_m, newcomer.boat.value, candidates)
+    // Keeping every spot's track would take a lot of memory too, so the best is simulated again.
+    boat = newcomer.boat.value
+    suggestion = spots.best_spot(trials).map(spot => motion.simulate(night, boat, spot))
+    Search { boat, trials, suggestion, forecast_spot }
   })
 
   Outcome {

@@ -6,6 +6,7 @@ import ./report
 import ./samples { at, level, yacht }
 import ./scenario { AnchoredBoat, Newcomer, Place }
 import ./seabed { Seabed }
+import ./what_if { WhatIf }
 
 fn anchored(boat: Boat, anchor: Place) -> AnchoredBoat {
   AnchoredBoat { boat: format.Flat { value: boat }, anchor }
@@ -47,6 +48,38 @@ test "of two spots with 27 m of room, the first is suggested" {
   newcomer = trying([Place { east: 130.0, north: 100.0 }, Place { east: 70.0, north: 100.0 }])
   printed = report.write(Outcome(Scenario { ..steady(level(6.0)), boats, newcomer }))
   expect printed.count("with 27.0 m") == 2 and printed.contains("Suggested spot: 130 m east")
+}
+
+test "of two spots whose least room is the same, but in different nights, the first is suggested" {
+  boats: List<AnchoredBoat> = [
+    anchored(Boat { ..yacht(), chain_m: 60.0 }, Place { east: 200.0, north: 200.0 }),
+  ]
+  (first, second) = each((260.0, 140.0), (140.0, 260.0))
+  newcomer = trying([Place { east: first, north: 200.0 }, Place { east: second, north: 200.0 }])
+  what_ifs: List<WhatIf> = [
+    WhatIf { name: "east", wind_veer: 90.0 },
+    WhatIf { name: "west", wind_veer: -90.0 },
+  ]
+  outcome = Outcome(Scenario { ..steady(level(6.0)), boats, newcomer, what_ifs })
+  expect outcome.search is some(found) and found.trials[0].night + found.trials[1].night == 3
+  expect report.write(outcome).contains("Suggested spot: {first} m east")
+}
+
+test "a refusal is from the first night that has one, though a later night's is sooner" {
+  what_ifs: List<WhatIf> = [
+    WhatIf { name: "neaps", tide_change_m: 1.0 },
+    WhatIf { name: "low", tide_change_m: -0.75 },
+    WhatIf { name: "dry", tide_change_m: -5.0 },
+  ]
+  printed = report.write(Outcome(Scenario {
+    ..steady(level(2.0)),
+    weather: [at("22:00", wind: (15.0, 0.0), tide: 0.5), at("22:01", wind: (15.0, 0.0))],
+    newcomer: trying([Place { east: 200.0, north: 200.0 }]),
+    what_ifs,
+  }))
+
+  // In frame 15, she has exactly her draft.
+  expect printed.contains("aground in frame 16, at 22:00:32 (low)\n")
 }
 
 test "a boat that lies along the chart's edge is on the chart" {

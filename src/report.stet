@@ -178,13 +178,20 @@ fn newcomer(outcome: Outcome, search: Search) -> Text {
   }
 
   rows = listed.map(trial => spot_row(outcome, trial))
-  title = "Spots for {search.boat.name} ({clear.size} clear of {search.trials.size} tried)"
-  advice = match search.suggestion {
+  var tally = "{clear.size} clear of {search.trials.size} tried"
+  var advice: Text = match search.suggestion {
     some(track) => "Suggested spot: {place_text(track.poses[0].anchor)}\n"
     none => "No spot can be suggested.\n"
   }
 
-  section(title, ["spot", "verdict"], 2, rows) + advice
+  if outcome.has_what_ifs() {
+    tally.add(", in {outcome.summaries.size} nights")
+    advice.add(
+      "On the forecast alone: {search.forecast_spot.map(spot => place_text(spot)) else "none"}\n"
+    )
+  }
+
+  section("Spots for {search.boat.name} ({tally})", ["spot", "verdict"], 2, rows) + advice
 }
 
 fn spot_row(outcome: Outcome, trial: Trial) -> Row {
@@ -202,7 +209,12 @@ pub fn verdict_text(outcome: Outcome, trial: Trial) -> Text {
         trouble_text(outcome, trouble)
       }
 
-      "{what} in frame {frame}, at {outcome.night.clock(frame)}"
+      refusal = "{what} in frame {frame}, at {outcome.night.clock(frame)}"
+      if outcome.has_what_ifs() {
+        "{refusal} ({outcome.summaries[trial.night].name})"
+      } else {
+        refusal
+      }
     }
   }
 }

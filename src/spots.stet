@@ -18,10 +18,13 @@ pub type Verdict =
   | clear(room: F64)  // The least gap to any neighbor all night, which is infinite if there's none.
   | refused(frame: Int, trouble: Trouble)  // The first thing to go wrong.
 
-pub data Trial { anchor: Position, verdict: Verdict }
+// The verdict is that of the first night to refuse the spot, or else of the one with the least
+// room. `night` is that night's index.
+pub data Trial { anchor: Position, verdict: Verdict, night: Int }
 
-// `suggestion` is her night at the clear spot that has the most room.
-pub data Search { boat: Boat, trials: List<Trial>, suggestion: Track? }
+// `suggestion` is her track, in the night that's shown, at the clear spot that has the most room.
+// `forecast_spot` is where that would be with no what-ifs.
+pub data Search { boat: Boat, trials: List<Trial>, suggestion: Track?, forecast_spot: Position? }
 
 // Spots a whole number of meters apart that cover the chart, from its southwest corner.
 pub fn grid(seabed: Seabed) -> List<Position> {
@@ -173,40 +176,56 @@ fn find_roomiest(trials: [Trial]) -> Int? {
   found
 }
 
-pub fn search(night: Night, fleet: [Track], limit: F64, boat: Boat, spots: [Position]) -> Search {
-  // A suggested spot has no close approach or grounding in the simulated night.
-  claim if result.suggestion is some(track) {
-    is_quiet_night(night, fleet, limit, track)
-      and identical(track, simulate(night, boat, track.poses[0].anchor))
-  }
-
-  // Every spot is tried, and is called clear just when her night there is quiet.
-  claim identical(result.boat, boat) and result.trials.size == spots.size
-  claim every i, trial in result.trials {
-    trial.anchor == spots[i]
-      and (trial.verdict is :clear(_))
-        == is_quiet_night(night, fleet, limit, simulate(night, boat, spots[i]))
-  }
-
-  claim every i, trial in result.trials {
-    is_true_verdict(night, fleet, limit, simulate(night, boat, spots[i]), trial.verdict)
-  }
-
-  // The roomiest clear spot is suggested, if any is clear.
-  claim if result.suggestion is some(track) {
-    any best in 0..spots.size {
-      is_roomiest(result.trials, best) and track.poses[0].anchor == spots[best]
+// The roomiest clear spot, if any is clear.
+pub spec fn is_best_spot(trials: [Trial], spot: Position?) -> Bool {
+  (spot is not none) == trials.any(trial => trial.verdict is :clear(_))
+    and if spot is some(anchor) {
+      any best, trial in trials { is_roomiest(trials, best) and trial.anchor == anchor }
     }
-  }
+}
 
-  claim (result.suggestion is not none) == result.trials.any(trial => trial.verdict is :clear(_))
+pub fn best_spot(trials: [Trial]) -> Position? {
+  claim is_best_spot(trials, result)
 
-  trials = parallel.map(spots, anchor => {
-    Trial { anchor, verdict: judge(night, fleet, limit, simulate(night, boat, anchor)) }
+  trials[try find_roomiest(trials)].anchor
+}
+
+// What becomes of her at one spot in one night.
+pub fn verdict_at(night: Night, fleet: [Track], limit: F64, boat: Boat, spot: Position) -> Verdict {
+  claim (result is :clear(_)) == is_quiet_night(night, fleet, limit, simulate(night, boat, spot))
+  claim is_true_verdict(night, fleet, limit, simulate(night, boat, spot), result)
+
+  judge(night, fleet, limit, simulate(night, boat, spot))
+}
+
+// Tries every spot in the forecast's night.
+pub fn try_all(
+  night: Night,
+  fleet: [Track],
+  limit: F64,
+  boat: Boat,
+  spots: [Position],
+) -> List<Trial> {
+  parallel.map(spots, anchor => {
+    Trial { anchor, verdict: verdict_at(night, fleet, limit, boat, anchor), night: 0 }
   })
+}
 
-  best = find_roomiest(trials) else return Search { boat, trials, suggestion: none }
+// Tries the spots that are still clear in a later night. Most are refused by then, so this is far
+// quicker than the first.
+pub fn retry(
+  trials: [Trial],
+  index: Int,
+  night: Night,
+  fleet: [Track],
+  limit: F64,
+  boat: Boat,
+) -> List<Trial> {
+  parallel.map(trials, trial => {
+    :clear(room) = trial.verdict else return trial
+    verdict = verdict_at(night, fleet, limit, boat, trial.anchor)
+    if verdict is :clear(here) and not (here < room) { return trial }
 
-  // Keeping every spot's track would take a lot of memory, so the best one is simulated again.
-  Search { boat, trials, suggestion: simulate(night, boat, spots[best]) }
+    Trial { ..trial, verdict, night: index }
+  })
 }

@@ -4,6 +4,18 @@ import ./samples { at, rocky, sounding_error, yacht }
 
 fn spot(east: Int, north: Int) -> Position { Position { east: east * 1000, north: north * 1000 } }
 
+// Tries the spots in just one night.
+fn search(night: Night, fleet: [Track], limit: F64, boat: Boat, spots: [Position]) -> Search {
+  trials = try_all(night, fleet, limit, boat, spots)
+  best = best_spot(trials)
+  Search {
+    boat,
+    trials,
+    suggestion: best.map(anchor => simulate(night, boat, anchor)),
+    forecast_spot: best,
+  }
+}
+
 // The north shore is a beach, and the wind veers from west to north as the tide falls.
 fn bay() -> Night {
   seabed = Seabed { spacing_m: 400.0, depths_m: [[-2.0, -2.0], [10.0, 10.0]] }
