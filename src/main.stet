@@ -1,4 +1,4 @@
-// anchorage SCENARIO [-o PICTURE.svg] [--from FRAME] [--to FRAME] [--seconds N]
+// anchorage SCENARIO [--night NAME] [-o PICTURE.svg] [--from FRAME] [--to FRAME] [--seconds N]
 import cli
 import io
 import system
@@ -6,21 +6,24 @@ import ./outcome { Outcome }
 import ./picture
 import ./reel { Reel }
 import ./report
-import ./scenario
+import ./scenario { Scenario }
 import ./spells { Spell }
 
 type Seconds = Int where 1 <= it <= 86_400
 
 // Simulates a night at anchor. Reports which boats come close, and where a newcomer could fit.
 data Options {
-  scenario: cli.File,     // the depths, weather and boats, as JSON
-  out: cli.File?,         // save an animated SVG here
-  from: Size = 0,         // the first frame to draw
-  to: Size?,              // the last frame to draw, or the same as --from for a still
+  scenario: cli.File,  // the depths, weather and boats, as JSON
+  night: Text = scenario.forecast_name,  // the night to show, if it's one of the what-ifs
+  out: cli.File?,  // save an animated SVG here
+  from: Size = 0,  // the first frame to draw
+  to: Size?,  // the last frame to draw, or the same as --from for a still
   seconds: Seconds = 60,  // how long the animation takes to play
 }
 
-Options is cli.Cli { scenario as "SCENARIO", out as "-o --out" }
+Options is cli.Cli {
+  scenario as "SCENARIO", night as "--night NAME", out as "-o --out"
+}
 
 // Each case holds the message for the user.
 type Failure = invalid(Text) | bad_option(Text) | read_failed(Text) | write_failed(Text)
@@ -31,28 +34,35 @@ fn run(options: Options) {
     any io.read(_, _) returned source { parsed == source }
   }
 
-  claim before Outcome.new(used) {
+  claim before Outcome.new(used, _) {
     any scenario.parse(_) returned given { identical(used, given) }
   }
 
   claim Outcome.new.calls.size <= 1
   claim before report.write(told) {
-    any Outcome.new(_) returned outcome { identical(told, outcome) }
+    any Outcome.new(_, _) returned outcome { identical(told, outcome) }
   }
 
   claim before picture.draw(drawn, _) {
-    any Outcome.new(_) returned outcome { identical(drawn, outcome) }
+    any Outcome.new(_, _) returned outcome { identical(drawn, outcome) }
   }
 
   source = io.read(options.scenario.path()) catch e { fail Failure.read_failed("{e}") }
   given = scenario.parse(source) catch e { fail Failure.invalid(e.message) }
-  outcome = Outcome(given)
+  outcome = Outcome(given, choose_night(options, given))
   reel = choose_reel(options, outcome.night.frames.size - 1)
   if options.out is some(out) {
     save(out.path(), picture.draw(outcome, reel), options.scenario.path())
   }
 
   io.write_stdout(report.write(outcome)) catch e { fail Failure.write_failed("{e}") }
+}
+
+fn choose_night(options: Options, given: Scenario) -> Int {
+  given.find_night(options.night) else {
+    names = given.night_names().join(", ")
+    fail Failure.bad_option("no night is named {options.night} (the scenario has {names})")
+  }
 }
 
 fn choose_reel(options: Options, last_frame: Int) -> Reel {

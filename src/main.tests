@@ -323,11 +323,13 @@ test "a grounding of 3 mm prints as -0.01 m" with scenarios {
   )
 }
 
-fn expect_model_report(given: Scenario) {
+fn expect_model_report(given: Scenario, shown: Int = 0) {
+  options: Text = if shown == 0 { "" } else { "--night {given.what_ifs[shown - 1].name}" }
   with_tool(() => {
     write_file("night.json", json.encode(given))
-    printed = run_command("night.json").stdout.lines().map(line => line.words().list().join(" "))
-    expect printed.filter(line => line != "") == model_report.lines(given)
+    printed =
+      run_command("night.json {options}").stdout.lines().map(line => line.words().list().join(" "))
+    expect printed.filter(line => line != "") == model_report.lines(given, shown)
   })
 }
 
@@ -366,13 +368,18 @@ test "those scenarios do have every kind of line" {
   expect reports.any(text => ["Auk", "Brant", "Coot"].any(name => text.count("{name} aground") > 1))
 }
 
-test "with what-ifs too, every line of the report is what a plain reading gives" (seed: u64)
-    with scenarios {
-  expect_model_report(doubtful_scenario(seed))
+test "with what-ifs too, every line of the report is what a plain reading gives" (
+  seed: u64,
+  shown: u8,
+) with scenarios {
+  given = doubtful_scenario(seed)
+  expect_model_report(given, Int(shown) % (1 + given.what_ifs.size))
 }
 
 test "the report is right for what-ifs that have every kind of line" with scenarios {
-  expect_model_report(doubtful_scenario(u64(each(0..steady_seeds))))
+  seed = each(0..steady_seeds)
+  given = doubtful_scenario(u64(seed))
+  expect_model_report(given, seed % (1 + given.what_ifs.size))
 }
 
 test "those what-ifs do have every kind of line" {
@@ -384,7 +391,7 @@ test "those what-ifs do have every kind of line" {
     "drags odd",
     "aground odd",
     "off the chart odd",
-    "odd, Odder, oddest of all",
+    "odd, Odder, oddest",
     "(forecast)",
     "(odd)",
     "(Odder)",
@@ -466,6 +473,142 @@ test "the suggested spot is the roomiest that's clear in every night" with scena
       Dragging and grounding: none
 
       {backed_or_veered_ending}
+      """,
+  )
+}
+
+test "--night ignores case, and changes only the title and the first three tables" with scenarios {
+  expect_printed(
+    backed_or_veered(),
+    "--night VEERED -o veered.svg",
+    """
+      A wind shift (Veered)
+      22:00:00 to 22:30:00, in frames 0 to 900, 2s apart
+
+      Boats:
+        boat       chain  farthest out  most pull    hold  least under keel
+        Petrel    30.0 m        28.7 m      49 kg  400 kg            5.10 m
+        Meringue  30.0 m        29.0 m      91 kg  400 kg            5.90 m
+
+      Close approaches (hulls under 5 m apart): none
+
+      Dragging and grounding: none
+
+      {backed_or_veered_ending}
+      """,
+  )
+}
+
+test "the forecast may be asked for by name, even with no what-ifs" with scenarios {
+  with_tool(() => {
+    expect run_command("night.json --night Forecast") == CommandResult { stdout: two_boats_report }
+  })
+}
+
+test "an unknown night is a wrong option, and nothing is saved" with scenarios {
+  with_tool(() => {
+    write_file("night.json", gale(`{"name": "veered", "wind_veer": 10}`))
+    message = "anchorage: no night is named backed (the scenario has forecast, veered)\n"
+    expect run_command("night.json --night backed -o night.svg")
+      == CommandResult { exit_code: 2, stderr: message }
+    expect read_file("night.svg") is none
+  })
+}
+
+test "a boat's troubles are listed with their nights, and the forecast's spot may be the only one"
+    with scenarios {
+  seabed = Seabed {
+    spacing_m: 100.0,
+    depths_m: [[7.0, 7.0, 7.0], [4.0, 4.0, 4.0], [0.0, 0.0, 0.0]],
+  }
+
+  weather: List<Reading> = [
+    at("01:00", wind: (15.0, 0.0), tide: 1.0),
+    at("01:20", wind: (24.0, 0.0), tide: 0.2),
+    at("01:30", wind: (12.0, 0.0), tide: 0.2),
+  ]
+  source = night_of(seabed, weather, """
+    "title": "A blow at low water",
+    "boats": [\{"name": "Kittiwake", {sloop.replace("400", "150")}, "anchor": {place(30.0, 180.0)}},
+      \{"name": "Wren", {sloop}, "anchor": {place(33.0, 84.0)}}],
+    "newcomer": \{"name": "Latecomer", {sloop.replace("400", "160")},
+      "spots": [{place(120.0, 85.0)}, {place(150.0, 150.0)}, {place(180.0, 70.0)}]},
+    "what_ifs": [\{"name": "windier", "wind_factor": 1.3},
+      \{"name": "lower tide", "tide_change_m": -0.7},
+      \{"name": "both", "wind_factor": 1.4, "tide_change_m": -0.7}]
+    """)
+  expect_printed(
+    source,
+    "--night windier",
+    """
+      A blow at low water (windier)
+      01:00:00 to 01:30:00, in frames 0 to 900, 2s apart
+
+      Boats:
+        boat        chain  farthest out  most pull    hold  least under keel
+        Kittiwake  30.0 m        29.3 m     150 kg  150 kg            3.26 m
+        Wren       30.0 m        29.7 m     161 kg  400 kg            0.47 m
+
+      Close approaches (hulls under 5 m apart): none
+
+      Dragging and grounding:
+        boat       what           frames               time
+        Kittiwake  drags 21.9 m  546-628  01:18:12-01:20:56
+
+      Trouble in any night:
+        boat       what           nights
+        Kittiwake  close to Wren  both
+        Kittiwake  drags          windier, both
+        Kittiwake  aground        both
+        Wren       aground        lower tide, both
+
+      Spots for Latecomer (0 clear of 3 tried, in 4 nights):
+        spot                     verdict
+        120 m east, 85 m north   drags in frame 596, at 01:19:52 (windier)
+        150 m east, 150 m north  drags in frame 596, at 01:19:52 (windier)
+        180 m east, 70 m north   aground in frame 535, at 01:17:50 (forecast)
+      No spot can be suggested.
+      On the forecast alone: 150 m east, 150 m north
+      """,
+  )
+}
+
+test "a wind that's late meets a tide that isn't" with scenarios {
+  weather: List<Reading> = [
+    at("22:00", current: (1.0, 90.0), tide: 1.0),
+    at("22:10", wind: (14.0, 270.0), current: (1.0, 90.0), tide: 1.0),
+    at("22:20", wind: (14.0, 270.0), current: (1.0, 270.0), tide: 1.0),
+    at("22:30", wind: (14.0, 90.0), current: (1.0, 270.0), tide: 1.0),
+  ]
+  source = night_of(pond, weather, """
+    "title": "Wind against tide",
+    "boats": [\{{meringue}, "anchor": {place(65.0, 100.0)}},
+      \{{petrel}, "anchor": {place(135.0, 103.0)}}],
+    "what_ifs": [\{"name": "late", "wind_late_minutes": 12},
+      \{"name": "early", "wind_late_minutes": -12},
+      \{"name": "late at neaps", "wind_late_minutes": 12, "current_factor": 0.4}]
+    """)
+  expect_printed(
+    source,
+    "--night late",
+    """
+      Wind against tide (late)
+      22:00:00 to 22:30:00, in frames 0 to 900, 2s apart
+
+      Boats:
+        boat       chain  farthest out  most pull    hold  least under keel
+        Meringue  30.0 m        28.7 m      50 kg  400 kg            5.90 m
+        Petrel    30.0 m        28.7 m      52 kg  400 kg            5.10 m
+
+      Close approaches (hulls under 5 m apart):
+        boat      neighbor   frames               time   closest
+        Meringue  Petrel    641-900  22:21:22-22:30:00  touching
+
+      Dragging and grounding: none
+
+      Trouble in any night:
+        boat      what             nights
+        Meringue  close to Petrel  late
       """,
   )
 }

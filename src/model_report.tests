@@ -212,17 +212,17 @@ fn position(east: F64, north: F64) -> Position {
 }
 
 // The scenario has to have at least one boat.
-pub fn lines(given: Scenario) -> List<Text> {
+pub fn lines(given: Scenario, showing: Int = 0) -> List<Text> {
   var nights: List<Run> = [run(given, "forecast", Night(given.seabed, given.weather))]
   for what_if in given.what_ifs {
     changed = what_if.night(given.seabed, given.weather) catch _ { panic("it's out of range") }
     nights.push(run(given, what_if.name, changed))
   }
 
-  (night, fleet) = (nights[0].night, nights[0].fleet)
+  (night, fleet) = (nights[showing].night, nights[showing].fleet)
   last = night.frames.size - 1
   var found: List<Text> = [
-    given.title,
+    if showing == 0 { given.title } else { "{given.title} ({nights[showing].name})" },
     "{clock(night, 0)} to {clock(night, last)}, in frames 0 to {last}, 2s apart",
   ]
   found += section(

@@ -1,4 +1,5 @@
-// All that happened in a night. The report and the picture are both made from this.
+// All that happened in the night that's shown, and what the others add. The report and the picture
+// are both made from this.
 import ./approaches { Approach }
 import ./logbook { Logbook }
 import ./motion { Track }
@@ -20,7 +21,10 @@ pub data Outcome {
   has_listed_spots: Bool,  // The instructor chose the spots, and they aren't a grid.
 }
 
-pub fn Outcome.new(scenario: Scenario) -> Outcome {
+// `shown` is the index of the night to show.
+pub fn Outcome.new(scenario: Scenario, shown: Int = 0) -> Outcome {
+  require 0 <= shown <= scenario.what_ifs.size
+
   // It's the instructor's night, with the instructor's limit.
   claim result.title == scenario.title and result.close_m == scenario.close_m
   claim identical(result.night, Night(scenario.seabed, scenario.weather))
@@ -98,7 +102,8 @@ pub fn Outcome.new(scenario: Scenario) -> Outcome {
 
   forecast_spot = spots.best_spot(trials)
 
-  // A night's tracks take a lot of memory, so each what-if's are dropped before the next is begun.
+  // A night's tracks take a lot of memory, so only those that are shown are kept.
+  var kept = forecast
   for index in 1..names.size {
     logbook = Logbook(scenario, index)
     summaries.push(Summary { name: names[index], troubles: logbook.troubles() })
@@ -107,9 +112,11 @@ pub fn Outcome.new(scenario: Scenario) -> Outcome {
         trials, index, logbook.night, logbook.fleet, scenario.close_m, newcomer.boat.value,
       )
     }
+
+    if index == shown { kept = logbook }
   }
 
-  Logbook { night, fleet, approaches: log } = take forecast
+  Logbook { night, fleet, approaches: log } = take kept
   search = scenario.newcomer.map(newcomer => {
     // Keeping every spot's track would take a lot of memory too, so the best is simulated again.
     boat = newcomer.boat.value
@@ -118,7 +125,7 @@ pub fn Outcome.new(scenario: Scenario) -> Outcome {
   })
 
   Outcome {
-    title: scenario.title,
+    title: if shown == 0 { scenario.title } else { "{scenario.title} ({names[shown]})" },
     close_m: scenario.close_m,
     night,
     fleet,

@@ -175,7 +175,7 @@ pub fn any_what_if(name: Str, edit rng: random.Rng) -> WhatIf {
 pub fn doubtful_scenario(seed: u64) -> Scenario {
   var rng = random.new(~seed)
   var what_ifs = List<WhatIf>()
-  for name in ["odd", "Odder", "oddest of all"].first_items(1 + rng.below(3)) {
+  for name in ["odd", "Odder", "oddest"].first_items(1 + rng.below(3)) {
     what_ifs.push(any_what_if(name, edit rng))
   }
 

@@ -8,7 +8,7 @@ import ./position { Position, Vector, millimeters }
 import ./seabed { Seabed }
 import ./what_if { WhatIf }
 
-const forecast_name = "forecast"
+pub const forecast_name = "forecast"
 
 type Gap = F64 where 0.0 < it <= 1000.0, "must be more than 0, and at most 1000"
 type WhatIfs = List<WhatIf> where it.size <= 12, "can't be more than 12"
@@ -48,6 +48,10 @@ pub fn Scenario.night_names(self) -> List<Text> {
   var names: List<Text> = [forecast_name]
   for what_if in @what_ifs { names.push(what_if.name) }
   names
+}
+
+pub fn Scenario.find_night(self, name: Str) -> Int? {
+  @night_names().find_where(known => unicode.name_key(known) == unicode.name_key(name))
 }
 
 pub fn Scenario.night(self, index: Int) -> Night {
