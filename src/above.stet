@@ -41,7 +41,9 @@ fn View.spot(self, trial: Trial) -> Html {
     "<title>{report.place_text(trial.anchor)}: {report.verdict_text(@outcome, trial)}</title>"
   mark: Html = match trial.verdict {
     :clear(_) => drawing.clear_mark()
-    :refused(_, _) if @outcome.night.depth_over(trial.anchor, 0) == 0 => return ""  // It's ashore.
+    :refused(_, _) if trial.night > 0 => drawing.doubtful_mark()
+    // It's ashore. Going by the forecast keeps the marks the same whichever night is shown.
+    :refused(_, _) if @outcome.forecast.depth_over(trial.anchor, 0) == 0 => return ""
     :refused(_, _) => drawing.refused_mark()
   }
 

@@ -15,6 +15,7 @@ pub const wind_color = "#f1f5f9"
 pub const current_color = "#38d6e8"
 pub const tide_color = "#6aa5ff"
 pub const clear_color = "#6ef3a0"
+pub const doubtful_color = "#ffe14d"
 pub const close_color = "#ff4d5e"
 pub const aground_color = "#ffb020"
 pub const dragging_color = "#e26bff"
@@ -80,6 +81,11 @@ pub fn placed(pixel: Vector, content: Html) -> Html {
 
 pub fn clear_mark() -> Html {
   "<circle r='8' fill='{clear_color}' fill-opacity='.15' stroke='{clear_color}' stroke-opacity='.6'/>"
+}
+
+// For a spot that only a what-if refuses.
+pub fn doubtful_mark() -> Html {
+  "<path d='M0 -7L7 0L0 7L-7 0Z' fill='none' stroke='{doubtful_color}' stroke-opacity='.8'/>"
 }
 
 pub fn refused_mark() -> Html {

@@ -4,9 +4,10 @@ import json
 import server/scenarios { CommandResult, check_all_or_nothing, read_file, run_command, write_file }
 import ./drawing
 import ./model_chart { Background, expect_seabed }
-import ./model_picture { expect_frame, read_dial }
+import ./model_picture { expect_frame, read_chart, read_dial, read_mark, view_from_above }
 import ./model_report
 import ./night { Reading }
+import ./position
 import ./samples { any_scenario, at, doubtful_scenario, pinnacle, wind_shift }
 import ./scenario { Newcomer, Scenario }
 import ./seabed { Seabed, Sounding }
@@ -809,6 +810,83 @@ test "a still shows its frame of the night" (seed: u64, frame: Frame) with scena
     outcome = Outcome(given)
     expect_frame(still.at(none), outcome, frame)
     expect_seabed(still.at(none), outcome, frame)
+  })
+}
+
+test "a still of a what-if shows that night, with the newcomer swinging in it" (
+  seed: u64,
+  frame: Frame,
+) with scenarios {
+  given = doubtful_scenario(seed)
+  with_tool(() => {
+    write_file("night.json", json.encode(given))
+    still = Picture(drawn("--night odd --from {frame} --to {frame}"))
+    outcome = Outcome(given, 1)
+    expect_frame(still.at(none), outcome, frame)
+    expect_seabed(still.at(none), outcome, frame)
+  })
+}
+
+// The legend's words for each spot's mark, in the first frame of one of the nights.
+fn marks_of(source: Str, shown: Int) -> List<Text> {
+  given = scenario.parse(source)
+  write_file("night.json", source)
+  still = Picture(drawn("--night {given.night_names()[shown]} --to 0"))
+  shapes = still.at(none)
+  chart = read_chart(view_from_above(shapes), Outcome(given, shown))
+  newcomer = given.newcomer else panic("no newcomer")
+  newcomer.spots.map(spot => read_mark(shapes, chart, spot.position().point()) else "no mark")
+}
+
+test "a spot that only a what-if refuses has the third mark, whichever night is shown"
+    with scenarios {
+  with_tool(() => {
+    expect marks_of(backed_or_veered(), each(0..3))
+      == ["clear spot", "clear spot", "refused by a what-if", "refused spot"]
+  })
+}
+
+test "a what-if's tide neither hides a mark nor shows one ashore" with scenarios {
+  // The spots are in 8 m, in 3 m, in 1 m and on the beach.
+  seabed = Seabed { spacing_m: 400.0, depths_m: [[-2.0, -2.0], [14.0, 14.0]] }
+  spots = [150.0, 275.0, 325.0, 375.0].map(north => place(200.0, north)).join(", ")
+  source = night_of(
+    seabed,
+    [at("22:00", wind: (15.0, 270.0)), at("22:01", wind: (15.0, 270.0))],
+    """
+      {wren_at(100.0, 100.0)}, "newcomer": \{"name": "Latecomer", {sloop}, "spots": [{spots}]},
+      "what_ifs": [\{"name": "low", "tide_change_m": -5}, \{"name": "high", "tide_change_m": 5}]
+      """,
+  )
+  with_tool(() => {
+    expect marks_of(source, each(0..3))
+      == ["clear spot", "refused by a what-if", "refused spot", "no mark"]
+  })
+}
+
+test "the veered night's picture has its name, a wind from 300° and no close approach"
+    with scenarios {
+  with_tool(() => {
+    write_file("night.json", backed_or_veered())
+    svg = drawn("--night VEERED")
+    animation = Picture(svg)
+    expect read_dial(animation.at(0.0), "wind from NW", "calm") is some(wind)
+      and wind.dot(position.toward(120.0)) > 0.9999
+    expect svg.count(">A wind shift (Veered)<") == 2 and svg.contains("0 close approaches")
+    expect not svg.contains("Petrel and Meringue") and svg.contains("at 22:26:12 (Veered)</title>")
+
+    outcome = Outcome(scenario.parse(backed_or_veered()), 2)
+    for frame in 0..=900 by 100 {
+      expect_frame(animation.at(60.0 * (F64(frame) / 900.0 + 1e-6)), outcome, frame)
+    }
+  })
+}
+
+test "a what-if's name can't add markup to the picture" with scenarios {
+  with_tool(() => {
+    write_file("night.json", backed_or_veered().replace("Veered", "<script>&"))
+    svg = drawn("--night <script>& --to 0")
+    expect svg.count("(&lt;script&gt;&amp;)") == 3 and not svg.contains("<script")
   })
 }
 

@@ -140,23 +140,51 @@ fn expect_from_above(
   expect furrows.any(furrow => furrow.line.any(pixel => (pixel - anchor).length() < 3.2))
 }
 
-// Each spot has its mark, unless it's refused and on dry land.
-fn expect_spots(above: [Shape], chart: Chart, outcome: Outcome) {
+// What the legend says of a spot's mark. Only a clear one is a circle.
+fn key_of(shapes: [Shape], mark: Shape) -> Text {
+  timeline = panel_of(shapes, only(shapes, shape => shape.words == "frame"))
+  sample = only(timeline, shape => {
+    shape.name == mark.name
+      and ["d", "r", "fill", "stroke"].all(key => shape.attribute(key) == mark.attribute(key))
+  })
+
+  key = only(alongside(timeline, sample), shape => shape.name == "text").words
+  expect (mark.name == "circle") == (key == "clear spot")
+  key
+}
+
+// The legend's words for the mark at a spot, if it has one.
+pub fn read_mark(shapes: [Shape], chart: Chart, place: Vector) -> Text? {
+  start = "{place.x.round_to(3)} m east, {place.y.round_to(3)} m north: "
+  at = try shapes.find_where(shape => shape.words.starts_with(start))
+  (tip, mark) = (shapes[at], shapes[at + 1])
+  expect_near(tip.transform.origin, chart.pixel(place))
+  expect mark.transform.origin == tip.transform.origin
+  key_of(shapes, mark)
+}
+
+// Each spot has its mark, unless the forecast refuses it and has it on dry land.
+fn expect_spots(shapes: [Shape], chart: Chart, outcome: Outcome) {
+  has_third_key = shapes.any(shape => shape.words == "refused by a what-if")
+  expect has_third_key == (outcome.search is not none and outcome.summaries.size > 1)
+
   search = outcome.search else return
   for trial in search.trials {
     place = model.point(trial.anchor)
-    tip = above.first_where(
-      shape => shape.words.starts_with(
-        "{place.x.round_to(3)} m east, {place.y.round_to(3)} m north: "
-      )
-    ) else {
-      expect trial.verdict is :refused(_, _) and model.water(outcome.night, place, 0) < 0.001
+    wanted = if trial.verdict is :clear(_) {
+      "clear spot"
+    } else if trial.night == 0 {
+      "refused spot"
+    } else {
+      "refused by a what-if"
+    }
+
+    key = read_mark(shapes, chart, place) else {
+      expect wanted == "refused spot" and model.water(outcome.forecast, place, 0) < 0.001
       continue
     }
 
-    expect_near(tip.transform.origin, chart.pixel(place))
-    expect alongside(above, tip).any(shape => shape.name == "circle")
-      == (trial.verdict is :clear(_))
+    expect key == wanted
   }
 }
 
@@ -259,7 +287,7 @@ pub fn expect_frame(shapes: [Shape], outcome: Outcome, frame: Int) {
   above = view_from_above(shapes)
   chart = read_chart(above, outcome)
   expect above.count(is_hull) == tracks.size
-  expect_spots(above, chart, outcome)
+  expect_spots(shapes, chart, outcome)
   expect_clock(shapes, outcome.night, frame)
   expect_arrow(read_dial(shapes, "wind from", "calm"), outcome.night.frames[frame].wind)
   expect_arrow(read_dial(shapes, "current to", "slack"), outcome.night.frames[frame].current)

@@ -13,6 +13,7 @@ pub data Summary { name: Text, troubles: List<List<Trouble>> }
 pub data Outcome {
   title: Text,
   close_m: F64,
+  forecast: Night,
   night: Night,
   fleet: List<Track>,
   approaches: List<Approach>,
@@ -127,6 +128,7 @@ pub fn Outcome.new(scenario: Scenario, shown: Int = 0) -> Outcome {
   Outcome {
     title: if shown == 0 { scenario.title } else { "{scenario.title} ({names[shown]})" },
     close_m: scenario.close_m,
+    forecast: scenario.night(0),
     night,
     fleet,
     approaches: log,

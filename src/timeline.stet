@@ -50,7 +50,7 @@ pub fn draw(outcome: Outcome, actors: [Actor], reel: Reel, area: Area) -> Html {
       frame => xy(axis.x(frame), 0.0),
     )
   )
-  parts.push(placed(xy(left, bottom + 16.0), legend(outcome.search is not none)))
+  parts.push(placed(xy(left, bottom + 16.0), legend(outcome)))
   area.frame(Html.join(parts))
 }
 
@@ -108,21 +108,25 @@ fn Axis.bar(self, spell: Spell, thickness: F64, color: Str, what: Str) -> Html {
     """
 }
 
-fn legend(has_spots: Bool) -> Html {
+fn legend(outcome: Outcome) -> Html {
   var entries: List<(Html, Text)> = [
     (swatch(close_color), "close approach"),
     (swatch(aground_color), "aground"),
     (swatch(dragging_color), "dragging"),
   ]
-  if has_spots {
+  if outcome.search is not none {
     entries += [(drawing.clear_mark(), "clear spot"), (drawing.refused_mark(), "refused spot")]
+    if outcome.has_what_ifs() {
+      entries.push((drawing.doubtful_mark(), "refused by a what-if"))
+    }
   }
 
+  pitch = if entries.size > 5 { 116.0 } else { 130.0 }
   var parts = List<Html>()
   for i, (mark, words) in entries {
     parts.push(
       placed(
-        xy(6.0 + 130.0 * F64(i), 0.0),
+        xy(6.0 + pitch * F64(i), 0.0),
         "{mark}<text x='13' y='4' fill='{faint}'>{words}</text>",
       )
     )
