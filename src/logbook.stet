@@ -3,8 +3,9 @@ import parallel
 import ./approaches { Approach }
 import ./motion { Track }
 import ./night { Night }
-import ./scenario { Scenario }
+import ./scenario { Scenario, WhatIfs }
 import ./spots { Trouble }
+import ./what_if { WhatIf }
 
 pub data Logbook { night: Night, fleet: List<Track>, approaches: List<Approach> }
 
@@ -25,6 +26,7 @@ pub fn Logbook.new(scenario: Scenario, index: Int) -> Logbook {
 
   // The log is about that same fleet, and uses the instructor's limit.
   claim approaches.is_exact_log(result.approaches, result.fleet, scenario.close_m)
+  claim identical(result.approaches, approaches.log(result.fleet, scenario.close_m))
 
   night = scenario.night(index)
   fleet = parallel.map(scenario.boats, anchored => {
@@ -33,6 +35,34 @@ pub fn Logbook.new(scenario: Scenario, index: Int) -> Logbook {
 
   log = approaches.log(fleet, scenario.close_m)
   Logbook { night, fleet, approaches: log }
+}
+
+// These are the same night, whatever other what-ifs each scenario has.
+pub spec fn is_same_night(one: [WhatIf], index: Int, other: [WhatIf], moved: Int) -> Bool {
+  if index == 0 or moved == 0 { return index == moved }
+
+  0 < index <= one.size and 0 < moved <= other.size and identical(one[index - 1], other[moved - 1])
+}
+
+// Adding a what-if never changes another night's log.
+pub proof fn ignores_other_nights(scenario: Scenario, index: Int, more: WhatIfs, moved: Int) {
+  require is_same_night(scenario.what_ifs, index, more, moved)
+
+  spec doubted = Scenario { ..scenario, what_ifs: more }
+
+  require Logbook(scenario, index) returns _, Logbook(doubted, moved) returns _
+
+  claim identical(Logbook(scenario, index), Logbook(doubted, moved))
+
+  prove scenario.night(index) returns _
+  prove doubted.night(moved) returns _
+  prove identical(scenario.night(index), doubted.night(moved))
+  prove identical(Logbook(scenario, index).night, Logbook(doubted, moved).night)
+  prove every i in 0..scenario.boats.size {
+    identical(Logbook(scenario, index).fleet[i], Logbook(doubted, moved).fleet[i])
+  }
+
+  prove identical(Logbook(scenario, index).fleet, Logbook(doubted, moved).fleet)
 }
 
 // The troubles that this boat could have, in the report's order. A close approach is listed under

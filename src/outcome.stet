@@ -1,10 +1,10 @@
 // All that happened in the night that's shown, and what the others add. The report and the picture
 // are both made from this.
 import ./approaches { Approach }
-import ./logbook { Logbook }
+import ./logbook { Logbook, ignores_other_nights, is_same_night }
 import ./motion { Track }
 import ./night { Night }
-import ./scenario { Scenario }
+import ./scenario { Scenario, WhatIfs }
 import ./spots { Search, Trial, Trouble }
 
 // A night's name, and each boat's troubles in it.
@@ -26,9 +26,13 @@ pub data Outcome {
 pub fn Outcome.new(scenario: Scenario, shown: Int = 0) -> Outcome {
   require 0 <= shown <= scenario.what_ifs.size
 
+  spec count = 1 + scenario.what_ifs.size
+
   // It's the instructor's night, with the instructor's limit.
-  claim result.title == scenario.title and result.close_m == scenario.close_m
-  claim identical(result.night, Night(scenario.seabed, scenario.weather))
+  claim result.close_m == scenario.close_m
+  claim if shown == 0 { result.title == scenario.title }
+  claim identical(result.forecast, Night(scenario.seabed, scenario.weather))
+  claim identical(result.night, scenario.night(shown))
 
   // Every boat is simulated all night from her own anchor. She stays within her chain's reach, and
   // her anchor stays where it is until it's pulled at its hold.
@@ -48,6 +52,23 @@ pub fn Outcome.new(scenario: Scenario, shown: Int = 0) -> Outcome {
     spots.is_quiet_night(result.night, result.fleet, scenario.close_m, track)
   }
 
+  // A suggested spot has no close approach, grounding or dragging in any of the nights.
+  claim if result.search is some(found) and found.suggestion is some(track) {
+    every index in 0..count {
+      logbook = Logbook(scenario, index)
+      spot = track.poses[0].anchor
+      spots.verdict_at(logbook.night, logbook.fleet, scenario.close_m, found.boat, spot)
+        is :clear(_)
+    }
+  }
+
+  // With any what-if, every night's troubles are listed under its name.
+  claim result.summaries.size == if count > 1 { count } else { 0 }
+  claim every index, summary in result.summaries {
+    summary.name == scenario.night_names()[index]
+      and summary.troubles == Logbook(scenario, index).troubles()
+  }
+
   // A newcomer is always tried, at each of her listed spots or else at each of the grid's.
   claim (result.search is not none) == (scenario.newcomer is not none)
   claim if scenario.newcomer is some(newcomer) and result.search is some(found) {
@@ -61,16 +82,18 @@ pub fn Outcome.new(scenario: Scenario, shown: Int = 0) -> Outcome {
         }
   }
 
-  // Every verdict is true of her night at that spot, and the roomiest clear one is suggested.
+  // Every verdict is true of her nights at that spot, and the roomiest clear one is suggested.
   claim if result.search is some(found) {
     every trial in found.trials {
-      spots.is_true_verdict(
-        result.night,
-        result.fleet,
-        scenario.close_m,
-        motion.simulate(result.night, found.boat, trial.anchor),
-        trial.verdict,
-      )
+      0 <= trial.night < count and every index in 0..count {
+        if trial.reaches(index) {
+          logbook = Logbook(scenario, index)
+          verdict = spots.verdict_at(
+            logbook.night, logbook.fleet, scenario.close_m, found.boat, trial.anchor,
+          )
+          trial.agrees_with(index, verdict)
+        }
+      }
     }
   }
 
@@ -83,6 +106,20 @@ pub fn Outcome.new(scenario: Scenario, shown: Int = 0) -> Outcome {
       spots.is_roomiest(found.trials, best)
         and identical(track, motion.simulate(result.night, found.boat, trial.anchor))
     }
+  }
+
+  // The forecast's spot is chosen in the same way, from the forecast's verdicts alone.
+  claim if result.search is some(found) {
+    spots.is_best_spot(
+      spots.try_all(
+        result.forecast,
+        Logbook(scenario, 0).fleet,
+        scenario.close_m,
+        found.boat,
+        found.trials.map(trial => trial.anchor),
+      ),
+      found.forecast_spot,
+    )
   }
 
   forecast = Logbook(scenario, 0)
@@ -101,11 +138,50 @@ pub fn Outcome.new(scenario: Scenario, shown: Int = 0) -> Outcome {
     )
   }
 
+  spec first_trials = trials
   forecast_spot = spots.best_spot(trials)
 
   // A night's tracks take a lot of memory, so only those that are shown are kept.
   var kept = forecast
   for index in 1..names.size {
+    invariant identical(kept, Logbook(scenario, if shown < index { shown } else { 0 }))
+    invariant identical(kept.night, scenario.night(if shown < index { shown } else { 0 }))
+    invariant every i in 0..index { Logbook(scenario, i) returns _ }
+    invariant summaries.size == if count > 1 { index } else { 0 }
+    invariant every i, summary in summaries {
+      summary.name == names[i] and summary.troubles == Logbook(scenario, i).troubles()
+    }
+
+    invariant trials.size == first_trials.size
+    invariant every i, trial in trials { trial.anchor == first_trials[i].anchor }
+    invariant every trial in trials { 0 <= trial.night < index }
+    invariant if scenario.newcomer is some(newcomer) {
+      every trial in trials {
+        every i in 0..index {
+          if trial.reaches(i) {
+            done = Logbook(scenario, i)
+            verdict = spots.verdict_at(
+              done.night, done.fleet, scenario.close_m, newcomer.boat.value, trial.anchor,
+            )
+            trial.agrees_with(i, verdict)
+          }
+        }
+      }
+    }
+
+    invariant if scenario.newcomer is some(newcomer) {
+      every trial in trials {
+        if trial.verdict is :clear(_) {
+          every i in 0..index {
+            done = Logbook(scenario, i)
+            spots.verdict_at(
+              done.night, done.fleet, scenario.close_m, newcomer.boat.value, trial.anchor,
+            ) returns _
+          }
+        }
+      }
+    }
+
     logbook = Logbook(scenario, index)
     summaries.push(Summary { name: names[index], troubles: logbook.troubles() })
     if scenario.newcomer is some(newcomer) {
@@ -117,11 +193,31 @@ pub fn Outcome.new(scenario: Scenario, shown: Int = 0) -> Outcome {
     if index == shown { kept = logbook }
   }
 
+  prove identical(kept, Logbook(scenario, shown))
+
   Logbook { night, fleet, approaches: log } = take kept
   search = scenario.newcomer.map(newcomer => {
     // Keeping every spot's track would take a lot of memory too, so the best is simulated again.
     boat = newcomer.boat.value
     suggestion = spots.best_spot(trials).map(spot => motion.simulate(night, boat, spot))
+    prove if spots.best_spot(trials) is some(spot) {
+      done = Logbook(scenario, shown)
+      spots.verdict_at(done.night, done.fleet, scenario.close_m, boat, spot) returns _
+    }
+
+    prove if spots.best_spot(trials) is some(spot) {
+      done = Logbook(scenario, shown)
+      spots.verdict_at(done.night, done.fleet, scenario.close_m, boat, spot) is :clear(_)
+    }
+
+    prove if spots.best_spot(trials) is some(spot) {
+      spots.verdict_at(night, fleet, scenario.close_m, boat, spot) returns _
+    }
+
+    prove if spots.best_spot(trials) is some(spot) {
+      spots.verdict_at(night, fleet, scenario.close_m, boat, spot) is :clear(_)
+    }
+
     Search { boat, trials, suggestion, forecast_spot }
   })
 
@@ -139,3 +235,41 @@ pub fn Outcome.new(scenario: Scenario, shown: Int = 0) -> Outcome {
 }
 
 pub fn Outcome.has_what_ifs(self) -> Bool { not @summaries.is_empty() }
+
+// Adding what-ifs never clears a spot, or gives it more room. `places` says where each of the
+// scenario's nights is among the new ones.
+pub proof fn more_nights_never_help(
+  scenario: Scenario,
+  more: WhatIfs,
+  places: [Int],
+  before: Search,
+  after: Search,
+  spot: Int,
+) {
+  require places.size == 1 + scenario.what_ifs.size
+  require every index, moved in places { is_same_night(scenario.what_ifs, index, more, moved) }
+
+  spec doubted = Scenario { ..scenario, what_ifs: more }
+
+  require Outcome(scenario) returns _, Outcome(doubted) returns _
+  require Outcome(scenario).search is some(found) and identical(found, before)
+  require Outcome(doubted).search is some(found) and identical(found, after)
+  require every index, moved in places {
+    Logbook(scenario, index) returns _ and Logbook(doubted, moved) returns _
+  }
+
+  require 0 <= spot < after.trials.size
+
+  claim before.trials.size == after.trials.size
+    and before.trials[spot].anchor == after.trials[spot].anchor
+  claim if after.trials[spot].verdict is :clear(left) {
+    before.trials[spot].verdict is :clear(room) and not (left > room)
+  }
+
+  prove before.trials.map(trial => trial.anchor) == after.trials.map(trial => trial.anchor)
+  prove before.trials.size == after.trials.size
+  prove before.trials[spot].anchor == after.trials[spot].anchor
+  index = before.trials[spot].night
+  prove 0 <= index < places.size
+  ignores_other_nights(scenario, index, more, places[index])
+}

@@ -11,7 +11,7 @@ import ./what_if { WhatIf }
 pub const forecast_name = "forecast"
 
 type Gap = F64 where 0.0 < it <= 1000.0, "must be more than 0, and at most 1000"
-type WhatIfs = List<WhatIf> where it.size <= 12, "can't be more than 12"
+pub type WhatIfs = List<WhatIf> where it.size <= 12, "can't be more than 12"
 
 // Meters east and north of the chart's southwest corner.
 pub data Place is Json { east: F64, north: F64 }
@@ -57,6 +57,9 @@ pub fn Scenario.find_night(self, name: Str) -> Int? {
 pub fn Scenario.night(self, index: Int) -> Night {
   claim identical(result.seabed, @seabed)
   claim if index == 0 { identical(result, Night(@seabed, @weather)) }
+  claim if index != 0 {
+    identical(result, @what_ifs[index - 1].night(@seabed, @weather))
+  }
 
   if index == 0 { return Night(@seabed, @weather) }
 

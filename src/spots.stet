@@ -198,6 +198,16 @@ pub fn verdict_at(night: Night, fleet: [Track], limit: F64, boat: Boat, spot: Po
   judge(night, fleet, limit, simulate(night, boat, spot))
 }
 
+// The night at `index` has a say, since none before it refuses the spot.
+pub spec fn Trial.reaches(self, index: Int) -> Bool { @verdict is :clear(_) or index <= @night }
+
+// The night that it names has its verdict. Any other that it reaches is clear, with no less room.
+pub spec fn Trial.agrees_with(self, index: Int, verdict: Verdict) -> Bool {
+  if index == @night { return identical(verdict, @verdict) }
+
+  verdict is :clear(here) and if @verdict is :clear(room) { not (here < room) }
+}
+
 // Tries every spot in the forecast's night.
 pub fn try_all(
   night: Night,
@@ -206,6 +216,13 @@ pub fn try_all(
   boat: Boat,
   spots: [Position],
 ) -> List<Trial> {
+  claim result.size == spots.size
+  claim every i, trial in result {
+    trial.anchor == spots[i]
+      and trial.night == 0
+      and identical(trial.verdict, verdict_at(night, fleet, limit, boat, spots[i]))
+  }
+
   parallel.map(spots, anchor => {
     Trial { anchor, verdict: verdict_at(night, fleet, limit, boat, anchor), night: 0 }
   })
