@@ -53,16 +53,6 @@ pub proof fn ignores_other_nights(scenario: Scenario, index: Int, more: WhatIfs,
   require Logbook(scenario, index) returns _, Logbook(doubted, moved) returns _
 
   claim identical(Logbook(scenario, index), Logbook(doubted, moved))
-
-  prove scenario.night(index) returns _
-  prove doubted.night(moved) returns _
-  prove identical(scenario.night(index), doubted.night(moved))
-  prove identical(Logbook(scenario, index).night, Logbook(doubted, moved).night)
-  prove every i in 0..scenario.boats.size {
-    identical(Logbook(scenario, index).fleet[i], Logbook(doubted, moved).fleet[i])
-  }
-
-  prove identical(Logbook(scenario, index).fleet, Logbook(doubted, moved).fleet)
 }
 
 // The troubles that this boat could have, in the report's order. A close approach is listed under

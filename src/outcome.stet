@@ -267,9 +267,6 @@ pub proof fn more_nights_never_help(
   }
 
   prove before.trials.map(trial => trial.anchor) == after.trials.map(trial => trial.anchor)
-  prove before.trials.size == after.trials.size
-  prove before.trials[spot].anchor == after.trials[spot].anchor
   index = before.trials[spot].night
-  prove 0 <= index < places.size
   ignores_other_nights(scenario, index, more, places[index])
 }
