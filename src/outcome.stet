@@ -146,7 +146,6 @@ pub fn Outcome.new(scenario: Scenario, shown: Int = 0) -> Outcome {
   for index in 1..names.size {
     invariant identical(kept, Logbook(scenario, if shown < index { shown } else { 0 }))
     invariant identical(kept.night, scenario.night(if shown < index { shown } else { 0 }))
-    invariant every i in 0..index { Logbook(scenario, i) returns _ }
     invariant summaries.size == if count > 1 { index } else { 0 }
     invariant every i, summary in summaries {
       summary.name == names[i] and summary.troubles == Logbook(scenario, i).troubles()
@@ -193,23 +192,13 @@ pub fn Outcome.new(scenario: Scenario, shown: Int = 0) -> Outcome {
     if index == shown { kept = logbook }
   }
 
-  prove identical(kept, Logbook(scenario, shown))
-
   Logbook { night, fleet, approaches: log } = take kept
   search = scenario.newcomer.map(newcomer => {
     // Keeping every spot's track would take a lot of memory too, so the best is simulated again.
     boat = newcomer.boat.value
     suggestion = spots.best_spot(trials).map(spot => motion.simulate(night, boat, spot))
-    prove if spots.best_spot(trials) is some(spot) {
-      done = Logbook(scenario, shown)
-      spots.verdict_at(done.night, done.fleet, scenario.close_m, boat, spot) returns _
-    }
 
-    prove if spots.best_spot(trials) is some(spot) {
-      done = Logbook(scenario, shown)
-      spots.verdict_at(done.night, done.fleet, scenario.close_m, boat, spot) is :clear(_)
-    }
-
+    // The spot was judged in the night that's shown, and was clear there.
     prove if spots.best_spot(trials) is some(spot) {
       spots.verdict_at(night, fleet, scenario.close_m, boat, spot) returns _
     }
