@@ -782,7 +782,8 @@ test "a calm's wind_from changes nothing in the report or the picture" (
   seed: u64,
   bearings: [Degrees; 3],
 ) {
-  var given = any_scenario(seed)
+  var given = doubtful_scenario(seed)
+  if each(false, true) { given.what_ifs = [] }
   calms = each("0", "1", "2", "01", "12")
   var outputs = List<Text>()
   for is_turned in [false, true] {
@@ -792,7 +793,7 @@ test "a calm's wind_from changes nothing in the report or the picture" (
       if is_turned { reading.wind_from = F64(bearings[i]) }
     }
 
-    outcome = Outcome(given)
+    outcome = Outcome(given, shown: given.what_ifs.size)
     reel = Reel { frames: Spell { first: 0, last: 150 }, length: 20s }
     outputs.push(report.write(outcome) + picture.draw(outcome, reel))
   }

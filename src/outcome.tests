@@ -1,9 +1,10 @@
-// Ties. An instructor writes round numbers, so they come up often, and a float holds few of those
-// numbers exactly.
+// Mostly ties. An instructor writes round numbers, so they come up often, and a float holds few of
+// those numbers exactly.
 import format
+import random
 import ./boat { Boat }
 import ./report
-import ./samples { at, level, yacht }
+import ./samples { any_what_if, at, doubtful_scenario, level, yacht }
 import ./scenario { AnchoredBoat, Newcomer, Place }
 import ./seabed { Seabed }
 import ./what_if { WhatIf }
@@ -214,5 +215,57 @@ test "a wind that reverses turns clockwise, from every bearing" {
       at("22:00:04", wind: (15.0, tenths((from + 1800) % 3600))),
     ])
     expect night.frames[0].wind.cross(night.frames[1].wind) < 0.0
+  }
+}
+
+test "a what-if swings the boats just as its readings would, even where wind and tide tie" (
+  wind: Quarter,
+) {
+  readings = [90.0 * F64(wind), 0.0].map(from => [
+    at("22:00", wind: (0.0, 0.0)),
+    at("22:01", wind: (15.0, from), current: (1.0, 180.0)),
+    at("22:05", wind: (15.0, from), current: (2.0, 0.0)),
+  ])
+  boats: List<AnchoredBoat> = [anchored(yacht(), Place { east: 200.0, north: 200.0 })]
+  what_if = WhatIf { name: "veered", wind_veer: [0.0, 90.0, 180.0, -90.0][wind] }
+  written = Scenario { ..steady(level(6.0)), weather: readings[0], boats }
+  asked = Scenario { ..written, weather: readings[1], what_ifs: [what_if] }
+  expect Outcome(asked, 1).fleet == Outcome(written).fleet
+}
+
+test "a what-if that's added anywhere never clears a spot, adds room or changes another log" (
+  seed: u64,
+) {
+  var rng = random.new(seed)
+  fewer = doubtful_scenario(seed)
+  var more = copy fewer
+  place = rng.below(fewer.what_ifs.size + 1)
+  more.what_ifs.insert(place, any_what_if("new", edit rng))
+
+  shown = rng.below(fewer.what_ifs.size + 1)
+  (before, after) =
+    (Outcome(fewer, shown), Outcome(more, if shown > place { shown + 1 } else { shown }))
+  expect after.title == before.title
+    and after.fleet == before.fleet
+    and after.approaches == before.approaches
+  expect after.summaries.filter(summary => summary.name != "new") == before.summaries
+
+  (some(earlier), some(later)) = (before.search, after.search) else return
+  expect later.forecast_spot == earlier.forecast_spot
+  for i, trial in later.trials {
+    if trial.verdict is :clear(left) {
+      expect earlier.trials[i].verdict is :clear(room) and left <= room
+    }
+  }
+}
+
+test "a newcomer who takes the suggested spot is in no trouble in any night" {
+  given = doubtful_scenario(u64(each(0..100)))
+  search = Outcome(given).search else return
+  spot = (search.suggestion else return).poses[0].anchor.point()
+  boats = given.boats + [anchored(search.boat, Place { east: spot.x, north: spot.y })]
+  for summary in Outcome(Scenario { ..given, boats, newcomer: none }).summaries {
+    expect summary.troubles[given.boats.size].is_empty()
+    expect not summary.troubles.any(troubles => troubles.has(:close_to(given.boats.size)))
   }
 }

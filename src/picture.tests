@@ -30,21 +30,36 @@ fn reading(clock: Str, picks: [Extreme; 5]) -> Text {
     """
 }
 
+// It leaves alone whatever a reading already has at the end of its range.
+fn what_if(picks: [Extreme; 5], weather: [[Extreme; 5]; 2]) -> Text {
+  wind = if weather.any(given => given[1] == :most) { 1.0 } else { 3.0 }
+  current = if weather.any(given => given[3] == :most) { 1.0 } else { 3.0 }
+  fall = if weather.any(given => given[0] == :least) { 0.0 } else { -5.0 }
+  rise = if weather.any(given => given[0] == :most) { 0.0 } else { 5.0 }
+  """
+    \{"name": "C", "wind_veer": {picks[0].of(-180.0, 0.0, 180.0)},
+    "wind_factor": {picks[1].of(0.0, 1.0, wind)}, "current_factor": {picks[2].of(0.0, 1.0, current)},
+    "wind_late_minutes": {picks[3].of(-360.0, 1.0, 360.0)}, "tide_change_m": {picks[4].of(fall, 0.0, rise)}}
+    """
+}
+
 test "any scenario that's accepted can be reported and drawn" (
   boats: [[Extreme; 8]; 2],
   weather: [[Extreme; 5]; 2],
   corners: [Extreme; 4],
   spacing: Extreme,
+  changes: [Extreme; 5]?,
 ) {
   depths = corners.map(corner => corner.of(-1000.0, 6.0, 1000.0))
   size = spacing.of(1.0, 200.0, 10_000.0)
   source = """
     \{"seabed": \{"spacing_m": {size}, "depths_m": [{depths[..2]}, {depths[2..]}]},
     "weather": [{reading("23:59", weather[0])}, {reading(each("23:59:01", "00:01"), weather[1])}],
+    "what_ifs": [{changes.map(picks => what_if(picks, weather)) else ""}],
     "boats": [\{{boat_fields("A", boats[0])}, "anchor": \{"east": 0, "north": 0}}],
     "newcomer": \{{boat_fields("B", boats[1])}, "spots": [\{"east": {size / 2.0}, "north": {size / 2.0}}]}}
     """
-  outcome = Outcome(scenario.parse(source))
+  outcome = Outcome(scenario.parse(source), shown: if changes is none { 0 } else { 1 })
   reel = Reel { frames: Spell { first: 0, last: outcome.night.frames.size - 1 }, length: 1s }
   output = (report.write(outcome) + draw(outcome, reel)).lower_ascii()
   expect not output.contains("nan") and not output.contains("inf")
