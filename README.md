@@ -37,6 +37,7 @@ Places are `east` and `north`, in meters from the chart's southwest corner.
 | `weather` | Two or more readings, in order and within 24 hours. Each has a `time`, `wind_knots`, `wind_from`, `current_knots`, `current_to` and `tide_m` above datum. Bearings are in degrees. At 0 knots, `wind_from` is needed but has no effect. |
 | `boats` | Each has a `name`, `anchor`, `length_m`, `beam_m`, `draft_m`, `weight_kg`, `chain_m`, `chain_kg_per_m`, `hold_kg` and `follows_wind`. |
 | `newcomer` | Optional. A boat with no `anchor`, and the `spots` to try. With no spots, a grid of a few hundred is tried. |
+| `what_ifs` | Optional. Up to 12 ways in which the forecast may be wrong. See below. |
 
 `follows_wind` runs from 0, for a deep keel that lies to the current, to 1, for a light catamaran.
 Every boat feels both: a knot of current pushes as hard as 24 knots of wind at 0, 12 at 0.5 and 6
@@ -46,13 +47,57 @@ A boat sticks on any ground that would leave her more than 10 cm short, even if 
 two frames. There are two limits. A lighter brush between frames may go unlogged, and close approaches
 are judged only in frames.
 
+## What if the forecast is wrong?
+
+Each what-if is another whole night, with the same chart, boats and times. It has a `name`, and any of
+these changes to the forecast's weather in every frame. None may take a reading out of its range.
+
+| Field | Range | Change |
+|-|-|-|
+| `wind_veer` | -180 to 180 | Turns the wind clockwise, in degrees. |
+| `wind_factor` | 0 to 3 | Multiplies its speed. |
+| `wind_late_minutes` | whole, -360 to 360 | Blows the wind of that many minutes earlier, or that of the night's first or last frame. Current and tide keep their times. |
+| `current_factor` | 0 to 3 | Multiplies the current's speed. |
+| `tide_change_m` | -5 to 5 | Is added to the tide. |
+
+[examples/wind-shift.json](examples/wind-shift.json) has two:
+
+    "what_ifs": [
+      {"name": "backed", "wind_veer": -40},
+      {"name": "veered", "wind_veer": 30}
+    ]
+
+A spot is then clear only if it's clear in every night, and its room is the least in any. The report
+ends:
+
+    Trouble in any night:
+      boat    what               nights
+      Petrel  close to Meringue  forecast, backed
+
+    Spots for Latecomer (1 clear of 3 tried, in 3 nights):
+      spot                    verdict
+      95 m east, 150 m north  clear, with 24.1 m to the nearest boat
+      130 m east, 37 m north  swings off the chart in frame 786, at 22:26:12 (veered)
+      60 m east, 125 m north  close to Petrel in frame 0, at 22:00:00 (forecast)
+    Suggested spot: 95 m east, 150 m north
+    On the forecast alone: 130 m east, 37 m north
+
+The picture and the first three tables show the forecast, unless you name another night. In the
+picture, a yellow diamond marks each spot that only a what-if refuses.
+
+    tmp/main examples/wind-shift.json --night veered -o veered.svg
+
+Each what-if simulates the boats again, and the newcomer at each spot that's still clear. Four of them
+add about a third to cove.json's time. They add more in an open anchorage, where most spots are clear.
+
 ## What's proved
 
-These hold in every frame of any night that the program finishes simulating.
+These hold in every frame of any night that the program finishes simulating, whether it's the forecast
+or a what-if.
 
-- The night is made from the scenario's chart and weather. Each boat starts at her own anchor, and
-  the scenario's `close_m` is the limit throughout. The report and the picture are both given that
-  one night.
+- Each night is made from the scenario's chart and weather, and its own what-if. Each boat starts at
+  her own anchor, and the scenario's `close_m` is the limit throughout. The report and the picture
+  are both given the same night to show.
 - A calm's `wind_from` makes no difference to the weather between it and the reading before or after.
 - No bow is farther from its anchor than its chain can reach in the depth over that anchor.
 - An anchor on the bottom stays exactly where it is unless it's dragging, and the pull is then its
@@ -61,10 +106,12 @@ These hold in every frame of any night that the program finishes simulating.
 - Each close approach is in the log exactly once, with both boats and its first and last frame, and
   nothing else is. Two boats aren't logged again until they've been 5 cm clear of the limit.
 - A newcomer is tried at every listed spot, or else at every spot of the grid. At each one that's
-  called clear, she's never aground, close to another boat, dragging or off the chart, and its room
-  is her least gap all night. A refusal gives the first frame with any such trouble, and a trouble
-  that she has in that frame.
-- A spot is suggested whenever one is clear. It's the roomiest, or the first tried in a tie.
+  called clear, she's never aground, close to another boat, dragging or off the chart in any night,
+  and its room is her least gap in any. A refusal gives the first night with any such trouble, the
+  first such frame of it, and a trouble that she has in that frame.
+- A spot is suggested whenever one is clear. It's the roomiest, or the first tried in a tie. The spot
+  "on the forecast alone" is chosen in the same way, from that one night.
+- Adding a what-if never clears a spot, gives it more room, or changes another night's log.
 - A boat's least under keel is the least of all her frames. Her groundings are just the unbroken
   runs of frames in which that water is below zero.
 - The depth at a place is the weighted mean of the four soundings around it. The water under a keel
@@ -89,10 +136,11 @@ Most of these are compared, on drawn scenarios, with slow and plain versions in 
 - That no boat passes over ground that she'd stick on. Moves through reefs are gone over in steps of
   2 cm or less. A rock that's put in her way has to stop her in that frame if she'd be more than 10 cm
   short, and to leave her alone if it's deep enough. Needles and cliffs are tried too.
-- Reading the scenario, and writing the report. Every line of the report is compared with the plain
-  version's.
+- How a what-if changes the weather, which is compared frame by frame with the forecast's.
+- Reading the scenario, finding the night that's named, picking out each boat's rows for "Trouble in
+  any night", and writing the report. Every line of the report is compared with the plain version's.
 - That the picture shows the same night. Saved stills and animations are played by a small viewer,
   and not by a browser. Each boat's place, heading, anchor and warnings are read back from above, to
-  within half a pixel each way and about half a degree. The side views, the spots, the timeline's
-  bars, the wind's graph, the clock and the arrows for wind and current are read back too. So are
-  the chart's printed depths, and, to within 6 pixels, its banks and that deeper water is darker.
+  within half a pixel each way and about half a degree. The side views, the spots' marks, the
+  timeline's bars, the wind's graph, the clock and the arrows for wind and current are read back too.
+  So are the chart's printed depths, and, to within 6 pixels, its banks and that deeper water is darker.

@@ -8,3 +8,6 @@ grep -q 'Meringue  Petrel  *6108-7200' out
 
 "$PROGRAM" "$examples/cove.json" > out
 grep -q 'Kittiwake  *drags' out
+
+"$PROGRAM" "$examples/wind-shift.json" > out
+grep -q 'On the forecast alone: 130 m east, 37 m north' out
