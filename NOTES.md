@@ -19,10 +19,19 @@ None.
 10. The picture's arrows, banks and depths are those of the night in the log.
 11. Adding a what-if never clears a spot, gives it more room, or changes another night's log.
 12. Every night keeps all the rules that the forecast's does.
+13. No boat lets out more chain than she carries.
+14. A boat with a scope swings just as she would with no scope, and with the length that's reported
+    as her `chain_m`.
 
 ## Other rules
 - A boat gives two weights. The chain's sets the sag, and the boat's sets how hard she snatches at
   it.
+- The highest tide that a boat can expect is the forecast's highest reading, even one that falls
+  between two frames. She can't know of a what-if, so she lets out the same length in every night.
+- For a scope, a depth that's halfway between two millimeters is rounded up. Scope times depth is
+  taken to a nanometer before it's rounded up to a meter.
+- A boat that carries too little for her scope lets it all out, to the last fraction of a meter, and
+  nothing warns of it. The report gives that length to one decimal, and her side view in full.
 - A close approach is two hulls with less than `close_m` of water between them, 5 m unless the
   instructor says otherwise. It's logged from the first such frame to the last, and is still the
   same approach until the gap has opened to 5 cm more than that. Groundings have no such margin, so
@@ -65,6 +74,8 @@ None.
 - The view from above follows a boat only while her anchor is on the chart. Its waterline moves in
   12 steps between low and high tide, and a bank shows only while it's dry. Each depth is printed
   where it was taken, and deeper water is darker.
+- The view from above leaves room for the chain that's let out at each anchor and each spot, and not
+  for all that's carried.
 - Anchors and spots have to be on the chart. Beyond it, the depth is that of the nearest edge.
 - The report has a line for each grounding. Dragging, a lifted anchor and leaving the chart each get
   one line per boat, from the first such frame to the last.
