@@ -74,7 +74,16 @@ pub proof fn calm_has_no_direction(calm: Reading, other: Reading, bearing: Beari
   claim identical(blend(other, turned, share), blend(other, calm, share))
 }
 
-pub data Night { seabed: Seabed, start: TimeOfDay, frames: List<Conditions> } where frames.size > 0
+pub fn highest_tide(weather: Weather) -> Tide {
+  weather.map(reading => reading.tide_m).max() else panic("there are always two readings")
+}
+
+pub data Night {
+  seabed: Seabed,
+  start: TimeOfDay,
+  frames: List<Conditions>,
+  expected_high_tide: Tide,  // The forecast's highest, even in a what-if's night.
+} where frames.size > 0
 
 pub fn Night.new(seabed: Seabed, weather: Weather) -> Night {
   claim identical(result.seabed, seabed) and result.start == weather[0].time
@@ -91,7 +100,7 @@ pub fn Night.new(seabed: Seabed, weather: Weather) -> Night {
     since_reading -= interval
   }
 
-  Night { seabed, start: weather[0].time, frames }
+  Night { seabed, start: weather[0].time, frames, expected_high_tide: highest_tide(weather) }
 }
 
 // Each frame gets the wind of so many minutes earlier. Beyond the night's ends, that's the first or

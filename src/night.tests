@@ -13,6 +13,12 @@ test "a night runs past midnight, with a frame at each end" {
     == [5000, 6000, 7000, 3000, 0]
 }
 
+test "the highest reading is the tide to expect, even between two frames or after the last" {
+  var readings: List<Reading> = ["20:00", "20:00:01", "20:00:03"].map(time => at(time, tide: -3.0))
+  readings[each(0..3)].tide_m = -0.5
+  expect Night(level(5.0), readings).expected_high_tide == -0.5
+}
+
 test "the wind turns the shorter way, or clockwise in a tie" {
   (from, to) = each((350.0, 10.0), (10.0, 350.0), (270.0, 90.0))
   night = Night(level(5.0), [at("20:00", wind: (10.0, from)), at("20:02", wind: (20.0, to))])

@@ -1,7 +1,7 @@
 // A way in which the forecast may be wrong.
 import json { Json }
 import ./boat { Name }
-import ./night { CurrentSpeed, Night, Reading, Tide, Weather, WindSpeed }
+import ./night { CurrentSpeed, Night, Reading, Tide, Weather, WindSpeed, highest_tide }
 import ./seabed { Seabed }
 
 type Veer = F64 where -180.0 <= it <= 180.0, "must be -180 to 180"
@@ -27,6 +27,9 @@ pub data OutOfRange { index: Int, field: Text }
 pub fn WhatIf.night(self, seabed: Seabed, forecast: Weather) -> Night {
   var night = Night(seabed, @readings(forecast))
   night.delay_wind(@wind_late_minutes)
+
+  // The boats anchor by the forecast, and only then find that it was wrong.
+  night.expected_high_tide = highest_tide(forecast)
   night
 }
 

@@ -50,6 +50,12 @@ test "a what-if that changes nothing is the forecast, to the last bit" (seed: u6
   expect WhatIf { name: "same" }.night(level(6.0), weather) == Night(level(6.0), weather)
 }
 
+test "a what-if's tide isn't expected" {
+  what_if = WhatIf { name: "surge", tide_change_m: each(-2.0, 2.0) }
+  night = what_if.night(level(6.0), [at("20:00", tide: 1.3), at("20:01")])
+  expect night.expected_high_tide == 1.3
+}
+
 test "a tide may be taken to either end of its range, and not a millimeter more" {
   sign = each(1.0, -1.0)
   for change in 1..=5000 {
