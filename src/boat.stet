@@ -2,8 +2,8 @@
 import json { Json }
 import unicode
 import ./chain { Chain }
-import ./night { Conditions }
-import ./position { Vector, meters, millimeters }
+import ./night { Conditions, Night }
+import ./position { Position, Vector, meters, millimeters, tidy }
 
 const gravity = 9.81
 const air_density = 1.225
@@ -15,6 +15,7 @@ type Beam = F64 where 0.1 <= it <= 100.0, "must be 0.1 to 100"
 type Draft = F64 where 0.01 <= it <= 50.0, "must be 0.01 to 50"
 type Kilograms = F64 where 1.0 <= it <= 1e9, "must be 1 to 1000000000"
 type ChainLength = F64 where 1.0 <= it <= 2000.0, "must be 1 to 2000"
+type Scope = F64 where 1.0 <= it <= 20.0, "must be 1 to 20"
 type ChainWeight = F64 where 0.01 <= it <= 1000.0, "must be 0.01 to 1000"
 type Share = F64 where 0.0 <= it <= 1.0, "must be 0 to 1"
 
@@ -28,8 +29,9 @@ pub data Boat {
   beam_m: Beam,
   draft_m: Draft,
   weight_kg: Kilograms,
-  follows_wind: Share,  // 0 lies mostly to the current, and 1 mostly to the wind.
-  chain_m: ChainLength,
+  follows_wind: Share,   // 0 lies mostly to the current, and 1 mostly to the wind.
+  chain_m: ChainLength,  // She lets it all out, unless she has a scope.
+  scope: Scope? = none,
   chain_kg_per_m: ChainWeight,
   hold_kg: Kilograms,
 } where beam_m <= length_m, "beam_m can't be more than length_m"
@@ -40,6 +42,17 @@ pub Boat is Json
 pub fn Boat.hold(self) -> F64 { @hold_kg * gravity }
 
 pub fn kilograms(newtons: F64) -> F64 { newtons / gravity }
+
+// The same boat once she's anchored here. Her `chain_m` is then the length that she let out.
+pub fn Boat.anchored_at(self, night: Night, anchor: Position) -> Boat {
+  Boat { ..self, chain_m: @length_for(night.expected_depth(anchor)), scope: none }
+}
+
+// How much chain she lets out if she expects `depth` millimeters of water.
+fn Boat.length_for(self, depth: Int) -> ChainLength {
+  scope = @scope else return @chain_m
+  tidy(scope * meters(depth)).ceil().clamp(1.0, @chain_m)
+}
 
 // Her chain in `depth` millimeters of water, or none if it doesn't reach the bottom.
 pub fn Boat.chain(self, depth: Int) -> Chain? {

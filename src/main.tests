@@ -663,6 +663,128 @@ test "an empty list of what-ifs changes nothing" with scenarios {
   })
 }
 
+// The sloop, with this much chain aboard.
+fn carrying(name: Str, chain: F64, scope: F64?) -> Text {
+  fields = "\"name\": \"{name}\", {sloop.replace("30", "{chain}")}"
+  if scope is some(ratio) { "{fields}, \"scope\": {ratio}" } else { fields }
+}
+
+// Each boat is her fields, and how far east and north she anchors.
+fn fleet_of(boats: [(Text, F64, F64)]) -> Text {
+  listed = boats.map(((fields, east, north)) => "\{{fields}, \"anchor\": {place(east, north)}}")
+  "\"boats\": [{listed.join(", ")}]"
+}
+
+fn northerly(clock: Str, tide: F64) -> Reading { at(clock, wind: (15.0, 0.0), tide: tide) }
+
+const slope = Seabed { spacing_m: 200.0, depths_m: [[2.0, 10.0], [2.0, 10.0]] }
+
+test "each boat lets out her scope at high water, or else all that she carries" with scenarios {
+  source = night_of(
+    slope,
+    [northerly("22:00", 0.5), northerly("22:30", 1.3), northerly("23:00", 0.2)],
+    fleet_of([
+      (carrying("Wren", 60.0, 4.0), 30.0, 150.0),
+      (carrying("Petrel", 60.0, 4.0), 100.0, 150.0),
+      (carrying("Halcyon", 32.5, 4.0), 170.0, 150.0),
+      (carrying("Old Salt", 45.0, none), 135.0, 150.0),
+    ]),
+  )
+  expect_report(
+    source,
+    "22:00:00 to 23:00:00, in frames 0 to 1800",
+    """
+      Boats:
+        boat       chain  farthest out  most pull    hold  least under keel
+        Wren      18.0 m        17.5 m      37 kg  400 kg            1.90 m
+        Petrel    30.0 m        28.7 m      37 kg  400 kg            4.70 m
+        Halcyon   32.5 m        30.3 m      37 kg  400 kg            7.50 m
+        Old Salt  45.0 m        43.3 m      37 kg  400 kg            6.10 m
+
+      Close approaches (hulls under 5 m apart): none
+
+      Dragging and grounding: none
+      """,
+  )
+}
+
+test "a length is rounded up to a meter, unless it's whole on paper" with scenarios {
+  source = night_of(
+    Seabed { spacing_m: 200.0, depths_m: [[11.3, 11.3], [11.3, 11.3]] },
+    [northerly("22:00", 1.2), northerly("22:20", 1.2)],
+    fleet_of([
+      (carrying("Wren", 80.0, 4.4), 40.0, 150.0),
+      (carrying("Petrel", 80.0, 4.41), 100.0, 150.0),
+      (carrying("Halcyon", 80.0, 4.0), 160.0, 150.0),
+    ]),
+  )
+  expect_report(
+    source,
+    "22:00:00 to 22:20:00, in frames 0 to 600",
+    """
+      Boats:
+        boat      chain  farthest out  most pull    hold  least under keel
+        Wren     55.0 m        51.4 m      37 kg  400 kg           11.00 m
+        Petrel   56.0 m        52.4 m      37 kg  400 kg           11.00 m
+        Halcyon  50.0 m        46.4 m      37 kg  400 kg           11.00 m
+
+      Close approaches (hulls under 5 m apart): none
+
+      Dragging and grounding: none
+      """,
+  )
+}
+
+test "she keeps what she let out, though she drags into deeper water" with scenarios {
+  source = night_of(
+    slope,
+    [
+      at("22:00", wind: (15.0, 270.0)),
+      at("22:10", wind: (27.0, 270.0)),
+      at("22:20", wind: (15.0, 270.0)),
+    ],
+    fleet_of([(carrying("Kittiwake", 60.0, 4.0).replace("400", "108"), 50.0, 100.0)]),
+  )
+  expect_report(
+    source,
+    "22:00:00 to 22:20:00, in frames 0 to 600",
+    """
+      Boats:
+        boat        chain  farthest out  most pull    hold  least under keel
+        Kittiwake  16.0 m        15.5 m     108 kg  108 kg            3.11 m
+
+      Close approaches (hulls under 5 m apart): none
+
+      Dragging and grounding:
+        boat       what           frames               time
+        Kittiwake  drags 24.9 m  265-344  22:08:50-22:11:28
+      """,
+  )
+}
+
+test "she lets out a meter where it's dry" with scenarios {
+  source = night_of(
+    Seabed { spacing_m: 200.0, depths_m: [[-2.0, -2.0], [-2.0, -2.0]] },
+    [northerly("22:00", 1.0), northerly("22:10", 1.5)],
+    fleet_of([(carrying("Wren", 30.0, 5.0), 100.0, 100.0)]),
+  )
+  expect_report(
+    source,
+    "22:00:00 to 22:10:00, in frames 0 to 300",
+    """
+      Boats:
+        boat  chain  farthest out  most pull    hold  least under keel
+        Wren  1.0 m         0.0 m       0 kg  400 kg           -2.50 m
+
+      Close approaches (hulls under 5 m apart): none
+
+      Dragging and grounding:
+        boat  what     frames               time
+        Wren  aground   0-300  22:00:00-22:10:00
+      """,
+  )
+}
+
 test "the five spots that are printed of a grid are its roomiest" with scenarios {
   given = any_scenario(1)
   newcomer = Newcomer { boat: format.Flat { value: samples.yacht() } }
@@ -675,6 +797,10 @@ test "a mistake in the scenario is named" with scenarios {
   (right, wrong, message) = each(
     (`"chain_m": 30`, `"chain_m": -3`, `"boats[0].chain_m": must be 1 to 2000`),
     (`"chain_m": 30`, `"chain_m": "NaN"`, `"boats[0].chain_m": must be 1 to 2000`),
+    (`"chain_m": 30`, `"chain_m": 30, "scope": 0.9`, `"boats[0].scope": must be 1 to 20`),
+    (`"chain_m": 30`, `"chain_m": 30, "scope": 20.01`, `"boats[0].scope": must be 1 to 20`),
+    (`"chain_m": 30`, `"chain_m": 30, "scope": "NaN"`, `"boats[0].scope": must be 1 to 20`),
+    (`"Latecomer"`, `"Latecomer", "scope": 0`, `"newcomer.scope": must be 1 to 20`),
     (`"draft_m": 1.1,`, "", `"boats[0].draft_m": is needed`),
     (`12, "wind_from": 270`, "0", `"weather[0].wind_from": is needed`),
     (`12, "wind_from": 270`, `0, "wind_from": 361`, `"weather[0].wind_from": must be 0 to 360`),

@@ -26,7 +26,7 @@ pub type Grip = holding | dragging | lifted
 // `heading` is a unit vector from stern to bow, and `pull` is in newtons.
 pub data Pose { anchor: Position, bow: Position, heading: Vector, pull: F64, grip: Grip }
 
-// A boat, and her pose in each frame.
+// A boat, and her pose in each frame. Her `chain_m` is the length that she let out.
 pub data Track { boat: Boat, poses: List<Pose> }
 
 // The point on her centerline that's this far behind the bow.
@@ -115,7 +115,12 @@ pub spec fn is_anchored(night: Night, track: Track, anchor: Position) -> Bool {
     }
 }
 
+// She drops her anchor, lets out her chain, and keeps that length all night.
 pub fn simulate(night: Night, boat: Boat, anchor: Position) -> Track {
+  ride_out(night, boat.anchored_at(night, anchor), anchor)
+}
+
+fn ride_out(night: Night, boat: Boat, anchor: Position) -> Track {
   claim identical(result.boat, boat) and result.poses.size == night.frames.size
   claim result.poses[0].anchor == anchor
 

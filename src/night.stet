@@ -137,6 +137,12 @@ pub fn Night.depth_over(self, anchor: Position, frame: Int) -> Int {
   max(millimeters(@water(anchor.point(), frame)), 0)
 }
 
+// The most water that a boat can expect over an anchor, in millimeters. It's negative on dry land.
+pub fn Night.expected_depth(self, anchor: Position) -> Int {
+  // The nudge rounds up a depth that's a tie on paper, even if its float falls just short.
+  millimeters(@seabed.depth(anchor.point()) + @expected_high_tide + 1e-10)
+}
+
 pub fn Night.clock(self, frame: Int) -> TimeOfDay { @start.plus(frame_length * frame) }
 
 pub fn Night.when(self, is_so: fn(Int) -> Bool) -> List<Spell> {
