@@ -785,6 +785,91 @@ test "she lets out a meter where it's dry" with scenarios {
   )
 }
 
+fn each_spot_its_own_chain() -> Text {
+  night_of(slope, [northerly("22:00", 1.0), northerly("22:20", 1.0)], """
+    {fleet_of([(carrying("Petrel", 30.0, none), 120.0, 150.0)])},
+    "newcomer": \{{carrying("Latecomer", 60.0, 5.0)},
+      "spots": [{place(180.0, 50.0)}, {place(25.0, 40.0)}, {place(75.0, 100.0)}]}
+    """)
+}
+
+test "the newcomer lets out the length for each spot, and the suggestion gives it" with scenarios {
+  expect_report(
+    each_spot_its_own_chain(),
+    "22:00:00 to 22:20:00, in frames 0 to 600",
+    """
+      Boats:
+        boat     chain  farthest out  most pull    hold  least under keel
+        Petrel  30.0 m        28.2 m      37 kg  400 kg            6.30 m
+
+      Close approaches (hulls under 5 m apart): none
+
+      Dragging and grounding: none
+
+      Spots for Latecomer (2 clear of 3 tried):
+        spot                    verdict
+        180 m east, 50 m north  swings off the chart in frame 0, at 22:00:00
+        25 m east, 40 m north   clear, with 130.7 m to the nearest boat
+        75 m east, 100 m north  clear, with 59.6 m to the nearest boat
+      Suggested spot: 25 m east, 40 m north, on 20.0 m of chain
+      """,
+  )
+}
+
+test "the forecast's spot has its own length" with scenarios {
+  given = scenario.parse(backed_or_veered())
+  source = night_of(Seabed { ..pond, depths_m: [[4.0, 4.0], [6.5, 6.5]] }, given.weather, """
+    "title": "A wind shift", "boats": {json.encode(given.boats)},
+    "newcomer": \{{carrying("Latecomer", 50.0, 4.2)},
+      "spots": [{place(95.0, 150.0)}, {place(130.0, 37.0)}, {place(60.0, 125.0)}]},
+    "what_ifs": [\{"name": "backed", "wind_veer": -40}, \{"name": "veered", "wind_veer": 30}]
+    """)
+  expect_printed(
+    source,
+    "",
+    """
+      A wind shift
+      22:00:00 to 22:30:00, in frames 0 to 900, 2s apart
+
+      Boats:
+        boat       chain  farthest out  most pull    hold  least under keel
+        Petrel    30.0 m        29.0 m      46 kg  400 kg            4.07 m
+        Meringue  30.0 m        29.2 m      90 kg  400 kg            4.88 m
+
+      Close approaches (hulls under 5 m apart):
+        boat    neighbor  frames               time  closest
+        Petrel  Meringue   0-503  22:00:00-22:16:46    1.1 m
+
+      Dragging and grounding: none
+
+      Trouble in any night:
+        boat    what               nights
+        Petrel  close to Meringue  forecast, backed
+
+      Spots for Latecomer (1 clear of 3 tried, in 3 nights):
+        spot                    verdict
+        95 m east, 150 m north  clear, with 24.5 m to the nearest boat
+        130 m east, 37 m north  swings off the chart in frame 787, at 22:26:14 (veered)
+        60 m east, 125 m north  close to Petrel in frame 0, at 22:00:00 (forecast)
+      Suggested spot: 95 m east, 150 m north, on 24.0 m of chain
+      On the forecast alone: 130 m east, 37 m north, on 30.0 m of chain
+      """,
+  )
+}
+
+test "a what-if's tide changes nobody's length" with scenarios {
+  source = with_what_ifs(
+    each_spot_its_own_chain().replace(`"Petrel"`, `"Petrel", "scope": 3`),
+    `{"name": "surge", "tide_change_m": 2}, {"name": "low", "tide_change_m": -1}`,
+  )
+  with_tool(() => {
+    write_file("night.json", source)
+    printed = run_command("night.json --night {each("forecast", "surge", "low")}").stdout
+    expect printed.contains("Petrel  24.0 m")
+    expect printed.count("25 m east, 40 m north, on 20.0 m of chain\n") == 2
+  })
+}
+
 test "the five spots that are printed of a grid are its roomiest" with scenarios {
   given = any_scenario(1)
   newcomer = Newcomer { boat: format.Flat { value: samples.yacht() } }

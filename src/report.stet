@@ -180,18 +180,25 @@ fn newcomer(outcome: Outcome, search: Search) -> Text {
   rows = listed.map(trial => spot_row(outcome, trial))
   var tally = "{clear.size} clear of {search.trials.size} tried"
   var advice: Text = match search.suggestion {
-    some(track) => "Suggested spot: {place_text(track.poses[0].anchor)}\n"
+    some(track) => "Suggested spot: {berth_text(outcome, search, track.poses[0].anchor)}\n"
     none => "No spot can be suggested.\n"
   }
 
   if outcome.has_what_ifs() {
     tally.add(", in {outcome.summaries.size} nights")
-    advice.add(
-      "On the forecast alone: {search.forecast_spot.map(spot => place_text(spot)) else "none"}\n"
-    )
+    alone = search.forecast_spot.map(spot => berth_text(outcome, search, spot))
+    advice.add("On the forecast alone: {alone else "none"}\n")
   }
 
   section("Spots for {search.boat.name} ({tally})", ["spot", "verdict"], 2, rows) + advice
+}
+
+// A spot for the newcomer, and the chain to let out there if that depends on the spot.
+fn berth_text(outcome: Outcome, search: Search, spot: Position) -> Text {
+  if search.boat.scope is none { return place_text(spot) }
+
+  length = search.boat.anchored_at(outcome.night, spot).chain_m
+  "{place_text(spot)}, on {length.to_fixed(1)} m of chain"
 }
 
 fn spot_row(outcome: Outcome, trial: Trial) -> Row {
