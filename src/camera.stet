@@ -19,8 +19,9 @@ pub fn Camera.new(outcome: Outcome, size: Vector) -> Camera {
   }
 
   if outcome.search is some(search) {
-    swing = xy(1.0, 1.0) * (search.boat.chain_m + search.boat.length_m)
     for trial in search.trials {
+      boat = search.boat.anchored_at(outcome.night, trial.anchor)
+      swing = xy(1.0, 1.0) * (boat.chain_m + boat.length_m)
       spot = trial.anchor.point()
       sights.extend([(spot - swing).max(Vector.zero()), (spot + swing).min(seabed.extent())])
     }

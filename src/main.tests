@@ -1094,6 +1094,18 @@ test "the veered night's picture has its name, a wind from 300° and no close ap
   })
 }
 
+test "the picture has the chain that's let out, however much more she carries" with scenarios {
+  with_tool(() => {
+    write_file("night.json", each_spot_its_own_chain())
+    svg = drawn("--to 0")
+    expect svg.contains(">20 m of chain<") and svg.contains(">30 m of chain<")
+    expect_frame(Picture(svg).at(none), Outcome(scenario.parse(each_spot_its_own_chain())), 0)
+
+    write_file("night.json", each_spot_its_own_chain().replace(`"chain_m": 60`, `"chain_m": 2000`))
+    expect drawn("--to 0") == svg
+  })
+}
+
 test "a what-if's name can't add markup to the picture" with scenarios {
   with_tool(() => {
     write_file("night.json", backed_or_veered().replace("Veered", "<script>&"))

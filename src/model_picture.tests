@@ -191,6 +191,7 @@ fn expect_spots(shapes: [Shape], chart: Chart, outcome: Outcome) {
 fn expect_from_side(side: [Shape], night: Night, track: Track, frame: Int, logged: Troubles) {
   (boat, pose) = (track.boat, track.poses[frame])
   expect side.any(shape => shape.words == boat.name)
+  expect side.any(shape => shape.words == "{boat.chain_m} m of chain")
   expect_warnings(side, logged)
 
   // The hull is drawn one unit long and one deep, from her bow at the waterline.
