@@ -3,12 +3,13 @@ import format
 import json
 import server/scenarios { CommandResult, check_all_or_nothing, read_file, run_command, write_file }
 import ./drawing
+import ./model
 import ./model_chart { Background, expect_seabed }
 import ./model_picture { expect_frame, read_chart, read_dial, read_mark, view_from_above }
 import ./model_report
 import ./night { Reading }
 import ./position
-import ./samples { any_scenario, at, doubtful_scenario, pinnacle, wind_shift }
+import ./samples { any_scenario, at, doubtful_scenario, pinnacle, scoped_scenario, wind_shift }
 import ./scenario { Newcomer, Scenario }
 import ./seabed { Seabed, Sounding }
 import ./viewer { Picture }
@@ -401,6 +402,35 @@ test "those what-ifs do have every kind of line" {
   ] {
     expect printed.contains(words)
   }
+}
+
+test "with scopes too, every line of the report is what a plain reading gives" (
+  seed: u64,
+  shown: u8,
+) with scenarios {
+  given = scoped_scenario(seed)
+  expect_model_report(given, Int(shown) % (1 + given.what_ifs.size))
+}
+
+test "the report is right for scopes that have every kind of advice" with scenarios {
+  seed = each(0..steady_seeds)
+  given = scoped_scenario(u64(seed))
+  expect_model_report(given, seed % (1 + given.what_ifs.size))
+}
+
+test "those scopes do have every kind of advice" {
+  lines = List
+    .filled_by(steady_seeds, seed => report.write(Outcome(scoped_scenario(u64(seed)))))
+    .join("")
+    .lines()
+    .map(line => copy line)
+  for start in ["Suggested spot", "On the forecast alone"] {
+    for end in ["m north", "m of chain"] {
+      expect lines.any(line => line.starts_with(start) and line.ends_with(end))
+    }
+  }
+
+  expect lines.has("On the forecast alone: none")
 }
 
 const petrel = """
@@ -1104,6 +1134,29 @@ test "the picture has the chain that's let out, however much more she carries" w
     write_file("night.json", each_spot_its_own_chain().replace(`"chain_m": 60`, `"chain_m": 2000`))
     expect drawn("--to 0") == svg
   })
+}
+
+test "with one spot, the picture is that of boats who carry just what they let out" (
+  seed: u64,
+  frame: Frame,
+) {
+  var scoped = scoped_scenario(seed)
+  if edit scoped.newcomer is some(newcomer) { newcomer.spots.truncate(1) }
+
+  var fixed = copy scoped
+  for edit anchored in fixed.boats {
+    boat = model.with_fixed_chain(scoped, anchored.boat.value, anchored.anchor.position())
+    anchored.boat = format.Flat { value: boat }
+  }
+
+  if edit fixed.newcomer is some(newcomer) {
+    boat = model.with_fixed_chain(scoped, newcomer.boat.value, newcomer.spots[0].position())
+    newcomer.boat = format.Flat { value: boat }
+  }
+
+  (one, other) = (Outcome(scoped, shown: 1), Outcome(fixed, shown: 1))
+  reel = Reel { frames: Spell { first: frame, last: frame }, length: 1s }
+  expect one.fleet == other.fleet and picture.draw(one, reel) == picture.draw(other, reel)
 }
 
 test "a what-if's name can't add markup to the picture" with scenarios {

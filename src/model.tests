@@ -4,6 +4,7 @@ import ./boat { Boat }
 import ./motion { Pose, Track }
 import ./night { Conditions, Night }
 import ./position { Position, Vector }
+import ./scenario { Scenario }
 import ./seabed { Seabed }
 import ./what_if { WhatIf }
 
@@ -29,6 +30,20 @@ pub fn depth(seabed: Seabed, place: Vector) -> F64 {
 
 pub fn water(night: Night, place: Vector, frame: Int) -> F64 {
   depth(night.seabed, place) + night.frames[frame].tide
+}
+
+// The same boat with no scope, and with just the chain that she lets out here. She pays it out a
+// meter at a time. Her scope has to be in whole hundredths.
+pub fn with_fixed_chain(given: Scenario, boat: Boat, anchor: Position) -> Boat {
+  scope = boat.scope else return boat
+  hundredths = (100.0 * scope).round().to_int_clamped()
+  var length = 1
+  for reading in given.weather {
+    deep = (1000.0 * (depth(given.seabed, point(anchor)) + reading.tide_m)).round().to_int_clamped()
+    while 100_000 * length < hundredths * deep { length += 1 }
+  }
+
+  Boat { ..boat, scope: none, chain_m: min(F64(length), boat.chain_m) }
 }
 
 // The forecast's weather in one frame, as a what-if changes it.

@@ -126,7 +126,8 @@ data Run { name: Text, night: Night, fleet: List<Track> }
 
 fn run(given: Scenario, name: Str, night: Night) -> Run {
   fleet = given.boats.map(anchored => {
-    simulate(night, anchored.boat.value, position(anchored.anchor.east, anchored.anchor.north))
+    anchor = position(anchored.anchor.east, anchored.anchor.north)
+    simulate(night, model.with_fixed_chain(given, anchored.boat.value, anchor), anchor)
   })
 
   Run { name, night, fleet }
@@ -165,11 +166,12 @@ fn any_night_lines(nights: [Run], limit: F64) -> List<Text> {
 }
 
 // `room` is none if the spot is refused.
-data Tried { place: Text, verdict: Text, room: F64? = none }
+data Tried { place: Text, chain_m: F64, verdict: Text, room: F64? = none }
 
 fn try_spot(night: Night, fleet: [Track], limit: F64, track: Track) -> Tried {
   anchor = track.poses[0].anchor
   place = "{F64(anchor.east) / 1000.0} m east, {F64(anchor.north) / 1000.0} m north"
+  chain_m = track.boat.chain_m
   var room = F64.infinity()
   for frame, pose in track.poses {
     var reasons = List<Text>()
@@ -183,11 +185,15 @@ fn try_spot(night: Night, fleet: [Track], limit: F64, track: Track) -> Tried {
     if pose.grip is :dragging | :lifted { reasons.push("drags") }
     if is_off_chart(night, track, frame) { reasons.push("swings off the chart") }
     if reasons.first() is some(reason) {
-      return Tried { place, verdict: "{reason} in frame {frame}, at {clock(night, frame)}" }
+      return Tried {
+        place,
+        chain_m,
+        verdict: "{reason} in frame {frame}, at {clock(night, frame)}",
+      }
     }
   }
 
-  Tried { place, verdict: "clear, with {gap_text(room)} to the nearest boat", room }
+  Tried { place, chain_m, verdict: "clear, with {gap_text(room)} to the nearest boat", room }
 }
 
 // `tries` has one for each night.
@@ -202,6 +208,10 @@ fn combined(tries: [Tried], nights: [Run]) -> Tried {
 
 fn roomiest_first(tried: [Tried]) -> List<Tried> {
   tried.filter(spot => spot.room is not none).sorted_by(spot => -(spot.room else 0.0))
+}
+
+fn advice(spot: Tried, has_scope: Bool) -> Text {
+  if has_scope { "{spot.place}, on {spot.chain_m.to_fixed(1)} m of chain" } else { spot.place }
 }
 
 fn position(east: F64, north: F64) -> Position {
@@ -252,9 +262,10 @@ pub fn lines(given: Scenario, showing: Int = 0) -> List<Text> {
   newcomer = given.newcomer else return found
   listed = newcomer.spots.map(spot => position(spot.east, spot.north))
   tries = (if listed.is_empty() { spots.grid(given.seabed) } else { listed }).map(spot => {
-    nights.map(one => {
-      try_spot(one.night, one.fleet, given.close_m, simulate(one.night, newcomer.boat.value, spot))
-    })
+    boat = model.with_fixed_chain(given, newcomer.boat.value, spot)
+    nights.map(
+      one => try_spot(one.night, one.fleet, given.close_m, simulate(one.night, boat, spot))
+    )
   })
 
   tried = tries.map(spot => combined(spot, nights))
@@ -266,16 +277,17 @@ pub fn lines(given: Scenario, showing: Int = 0) -> List<Text> {
     "spot verdict",
     shown.map(spot => "{spot.place} {spot.verdict}"),
   )
+  has_scope = newcomer.boat.value.scope is not none
   found.push(
     if clear.first() is some(best) {
-      "Suggested spot: {best.place}"
+      "Suggested spot: {advice(best, has_scope)}"
     } else {
       "No spot can be suggested."
     }
   )
   if nights.size > 1 {
-    alone = roomiest_first(tries.map(spot => spot[0]))
-    found.push("On the forecast alone: {alone.first()?.place else "none"}")
+    alone = roomiest_first(tries.map(spot => spot[0])).map(spot => advice(spot, has_scope))
+    found.push("On the forecast alone: {alone.first() else "none"}")
   }
 
   found

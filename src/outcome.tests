@@ -4,7 +4,7 @@ import format
 import random
 import ./boat { Boat }
 import ./report
-import ./samples { any_what_if, at, doubtful_scenario, level, yacht }
+import ./samples { any_what_if, at, doubtful_scenario, level, scoped_scenario, yacht }
 import ./scenario { AnchoredBoat, Newcomer, Place }
 import ./seabed { Seabed }
 import ./what_if { WhatIf }
@@ -237,7 +237,7 @@ test "a what-if that's added anywhere never clears a spot, adds room or changes 
   seed: u64,
 ) {
   var rng = random.new(seed)
-  fewer = doubtful_scenario(seed)
+  fewer = if each(false, true) { scoped_scenario(seed) } else { doubtful_scenario(seed) }
   var more = copy fewer
   place = rng.below(fewer.what_ifs.size + 1)
   more.what_ifs.insert(place, any_what_if("new", edit rng))
@@ -260,7 +260,8 @@ test "a what-if that's added anywhere never clears a spot, adds room or changes 
 }
 
 test "a newcomer who takes the suggested spot is in no trouble in any night" {
-  given = doubtful_scenario(u64(each(0..100)))
+  seed = u64(each(0..100))
+  given = if each(false, true) { scoped_scenario(seed) } else { doubtful_scenario(seed) }
   search = Outcome(given).search else return
   spot = (search.suggestion else return).poses[0].anchor.point()
   boats = given.boats + [anchored(search.boat, Place { east: spot.x, north: spot.y })]

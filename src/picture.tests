@@ -12,12 +12,13 @@ fn Extreme.of(self, least: F64, usual: F64, most: F64) -> F64 {
   }
 }
 
-fn boat_fields(name: Str, picks: [Extreme; 8]) -> Text {
+fn boat_fields(name: Str, picks: [Extreme; 8], scope: Extreme?) -> Text {
   length = picks[0].of(1.0, 10.0, 500.0)
   """
     "name": "{name}", "length_m": {length}, "beam_m": {min(picks[1].of(0.1, 3.0, 100.0), length)},
     "draft_m": {picks[2].of(0.01, 1.5, 50.0)}, "weight_kg": {picks[3].of(1.0, 5000.0, 1e9)},
     "follows_wind": {picks[4].of(0.0, 0.5, 1.0)}, "chain_m": {picks[5].of(1.0, 30.0, 2000.0)},
+    "scope": {scope.map(pick => "{pick.of(1.0, 4.0, 20.0)}") else "null"},
     "chain_kg_per_m": {picks[6].of(0.01, 1.4, 1000.0)}, "hold_kg": {picks[7].of(1.0, 300.0, 1e9)}
     """
 }
@@ -45,6 +46,7 @@ fn what_if(picks: [Extreme; 5], weather: [[Extreme; 5]; 2]) -> Text {
 
 test "any scenario that's accepted can be reported and drawn" (
   boats: [[Extreme; 8]; 2],
+  scopes: [Extreme?; 2],
   weather: [[Extreme; 5]; 2],
   corners: [Extreme; 4],
   spacing: Extreme,
@@ -56,8 +58,8 @@ test "any scenario that's accepted can be reported and drawn" (
     \{"seabed": \{"spacing_m": {size}, "depths_m": [{depths[..2]}, {depths[2..]}]},
     "weather": [{reading("23:59", weather[0])}, {reading(each("23:59:01", "00:01"), weather[1])}],
     "what_ifs": [{changes.map(picks => what_if(picks, weather)) else ""}],
-    "boats": [\{{boat_fields("A", boats[0])}, "anchor": \{"east": 0, "north": 0}}],
-    "newcomer": \{{boat_fields("B", boats[1])}, "spots": [\{"east": {size / 2.0}, "north": {size / 2.0}}]}}
+    "boats": [\{{boat_fields("A", boats[0], scopes[0])}, "anchor": \{"east": 0, "north": 0}}],
+    "newcomer": \{{boat_fields("B", boats[1], scopes[1])}, "spots": [\{"east": {size / 2.0}, "north": {size / 2.0}}]}}
     """
   outcome = Outcome(scenario.parse(source), shown: if changes is none { 0 } else { 1 })
   reel = Reel { frames: Spell { first: 0, last: outcome.night.frames.size - 1 }, length: 1s }

@@ -181,3 +181,24 @@ pub fn doubtful_scenario(seed: u64) -> Scenario {
 
   Scenario { ..any_scenario(seed), what_ifs }
 }
+
+// Most get a scope of 1 to 6, in whole hundredths, and may carry plenty of chain or too little.
+fn with_any_scope(boat: Boat, edit rng: random.Rng) -> Boat {
+  if rng.below(4) == 0 { return boat }
+
+  Boat { ..boat, scope: F64(100 + rng.below(501)) / 100.0, chain_m: F64(40 + rng.below(200)) / 4.0 }
+}
+
+// `doubtful_scenario`, with scopes.
+pub fn scoped_scenario(seed: u64) -> Scenario {
+  var rng = random.new(seed +% 1), given = doubtful_scenario(seed)
+  for edit anchored in given.boats {
+    anchored.boat = format.Flat { value: with_any_scope(anchored.boat.value, edit rng) }
+  }
+
+  if edit given.newcomer is some(newcomer) {
+    newcomer.boat = format.Flat { value: with_any_scope(newcomer.boat.value, edit rng) }
+  }
+
+  given
+}
