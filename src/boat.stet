@@ -45,11 +45,25 @@ pub fn kilograms(newtons: F64) -> F64 { newtons / gravity }
 
 // The same boat once she's anchored here. Her `chain_m` is then the length that she let out.
 pub fn Boat.anchored_at(self, night: Night, anchor: Position) -> Boat {
+  claim identical(result, Boat { ..self, chain_m: result.chain_m, scope: none })
+  claim result.chain_m == @length_for(night.expected_depth(anchor))
+
+  // No boat lets out more chain than she carries, and one with no scope lets it all out.
+  claim 1.0 <= result.chain_m <= @chain_m
+  claim if @scope is none { identical(result, self) }
+
   Boat { ..self, chain_m: @length_for(night.expected_depth(anchor)), scope: none }
 }
 
 // How much chain she lets out if she expects `depth` millimeters of water.
 fn Boat.length_for(self, depth: Int) -> ChainLength {
+  // It's whole and enough for her scope, or else it's all that she has. A meter less wouldn't do.
+  claim if @scope is some(ratio) and -2_000_000 <= depth <= 2_000_000 {
+    wanted = ratio * (F64(depth) / 1000.0)
+    (result == @chain_m or (result == result.floor() and result - wanted >= -1e-8))
+      and (result == 1.0 or result - 1.0 < wanted + 1e-8)
+  }
+
   scope = @scope else return @chain_m
   tidy(scope * meters(depth)).ceil().clamp(1.0, @chain_m)
 }

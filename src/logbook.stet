@@ -16,12 +16,15 @@ pub fn Logbook.new(scenario: Scenario, index: Int) -> Logbook {
   // her anchor stays where it is until it's pulled at its hold.
   claim result.fleet.size == scenario.boats.size
   claim every i, track in result.fleet {
-    identical(track.boat, scenario.boats[i].boat.value)
-      and motion.is_anchored(result.night, track, scenario.boats[i].anchor.position())
+    given = scenario.boats[i]
+    identical(track.boat, given.boat.value.anchored_at(result.night, given.anchor.position()))
+      and track.boat.chain_m <= given.boat.value.chain_m
+      and motion.is_anchored(result.night, track, given.anchor.position())
   }
 
   claim every i, track in result.fleet {
-    identical(track, motion.simulate(result.night, track.boat, scenario.boats[i].anchor.position()))
+    given = scenario.boats[i]
+    identical(track, motion.simulate(result.night, given.boat.value, given.anchor.position()))
   }
 
   // The log is about that same fleet, and uses the instructor's limit.

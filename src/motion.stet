@@ -117,7 +117,21 @@ pub spec fn is_anchored(night: Night, track: Track, anchor: Position) -> Bool {
 
 // She drops her anchor, lets out her chain, and keeps that length all night.
 pub fn simulate(night: Night, boat: Boat, anchor: Position) -> Track {
+  claim identical(result.boat, boat.anchored_at(night, anchor))
+  claim result.boat.chain_m <= boat.chain_m
+  claim is_anchored(night, result, anchor)
+
   ride_out(night, boat.anchored_at(night, anchor), anchor)
+}
+
+// A boat swings just as she would with no scope, and with the length that she let out as her
+// `chain_m`.
+pub proof fn swings_as_on_fixed_chain(night: Night, boat: Boat, anchor: Position) {
+  require simulate(night, boat, anchor) returns _
+
+  spec track = simulate(night, boat, anchor)
+  spec fixed = Boat { ..boat, scope: none, chain_m: track.boat.chain_m }
+  claim identical(simulate(night, fixed, anchor), track)
 }
 
 fn ride_out(night: Night, boat: Boat, anchor: Position) -> Track {

@@ -75,6 +75,9 @@ pub proof fn calm_has_no_direction(calm: Reading, other: Reading, bearing: Beari
 }
 
 pub fn highest_tide(weather: Weather) -> Tide {
+  claim every reading in weather { reading.tide_m <= result }
+  claim any reading in weather { reading.tide_m == result }
+
   weather.map(reading => reading.tide_m).max() else panic("there are always two readings")
 }
 
@@ -87,6 +90,7 @@ pub data Night {
 
 pub fn Night.new(seabed: Seabed, weather: Weather) -> Night {
   claim identical(result.seabed, seabed) and result.start == weather[0].time
+  claim identical(result.expected_high_tide, highest_tide(weather))
 
   var frames = List<Conditions>(), since_reading = 0s
   for i in 1..weather.size {
@@ -139,6 +143,10 @@ pub fn Night.depth_over(self, anchor: Position, frame: Int) -> Int {
 
 // The most water that a boat can expect over an anchor, in millimeters. It's negative on dry land.
 pub fn Night.expected_depth(self, anchor: Position) -> Int {
+  spec place = Vector { x: F64(anchor.east) / 1000.0, y: F64(anchor.north) / 1000.0 }
+  spec water = @seabed.depth(place) + @expected_high_tide
+  claim if water.abs() <= 1e6 { (F64(result) - 1000.0 * water).abs() <= 0.502 }
+
   // The nudge rounds up a depth that's a tie on paper, even if its float falls just short.
   millimeters(@seabed.depth(anchor.point()) + @expected_high_tide + 1e-10)
 }

@@ -3,7 +3,7 @@ import format
 import json { Json }
 import unicode
 import ./boat { Boat, Name }
-import ./night { Night, Weather }
+import ./night { Night, Weather, highest_tide }
 import ./position { Position, Vector, millimeters }
 import ./seabed { Seabed }
 import ./what_if { WhatIf }
@@ -56,6 +56,7 @@ pub fn Scenario.find_night(self, name: Str) -> Int? {
 
 pub fn Scenario.night(self, index: Int) -> Night {
   claim identical(result.seabed, @seabed)
+  claim identical(result.expected_high_tide, highest_tide(@weather))
   claim if index == 0 { identical(result, Night(@seabed, @weather)) }
   claim if index != 0 {
     identical(result, @what_ifs[index - 1].night(@seabed, @weather))
@@ -64,6 +65,24 @@ pub fn Scenario.night(self, index: Int) -> Night {
   if index == 0 { return Night(@seabed, @weather) }
 
   @what_ifs[index - 1].night(@seabed, @weather) catch _ { panic("parse refuses such a what-if") }
+}
+
+// A boat lets out the same length at a place, whichever night it turns out to be.
+pub proof fn same_length_in_every_night(
+  scenario: Scenario,
+  index: Int,
+  boat: Boat,
+  anchor: Position,
+) {
+  require 0 <= index <= scenario.what_ifs.size
+  require scenario.night(index) returns _, scenario.night(0) returns _
+  require boat.anchored_at(scenario.night(index), anchor) returns _
+  require boat.anchored_at(scenario.night(0), anchor) returns _
+
+  claim identical(
+    boat.anchored_at(scenario.night(index), anchor),
+    boat.anchored_at(scenario.night(0), anchor),
+  )
 }
 
 pub fn parse(source: [u8]) -> Scenario {
