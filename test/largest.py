@@ -56,6 +56,11 @@ newcomer = {**cove["newcomer"], "spots": [{"east": 800, "north": 800}]}
 report = run({**crowded, "newcomer": newcomer, "what_ifs": dozen}, "--night", "night 11")
 assert "(1 clear of 1 tried, in 13 nights)" in report
 
+longest = {"scope": 20, "chain_m": 2000}
+scoped = [{**boat, **longest} for boat in boats]
+report = run({**crowded, "boats": scoped, "newcomer": {**cove["newcomer"], **longest}})
+assert "2000.0 m" not in report and " m of chain" in report
+
 
 # Processor time hardly depends on what else the machine is doing.
 def seconds(scenario):
