@@ -35,7 +35,7 @@ Places are `east` and `north`, in meters from the chart's southwest corner.
 | `close_m` | Hulls with less water than this between them are close. It's 5 if left out. |
 | `seabed` | `depths_m` is a grid of depths below chart datum, `spacing_m` apart, with north at the top. Land is negative. |
 | `weather` | Two or more readings, in order and within 24 hours. Each has a `time`, `wind_knots`, `wind_from`, `current_knots`, `current_to` and `tide_m` above datum. Bearings are in degrees. At 0 knots, `wind_from` is needed but has no effect. |
-| `boats` | Each has a `name`, `anchor`, `length_m`, `beam_m`, `draft_m`, `weight_kg`, `chain_m`, `chain_kg_per_m`, `hold_kg` and `follows_wind`. |
+| `boats` | Each has a `name`, `anchor`, `length_m`, `beam_m`, `draft_m`, `weight_kg`, `chain_m`, `chain_kg_per_m`, `hold_kg` and `follows_wind`, and may have a `scope`. |
 | `newcomer` | Optional. A boat with no `anchor`, and the `spots` to try. With no spots, a grid of a few hundred is tried. |
 | `what_ifs` | Optional. Up to 12 ways in which the forecast may be wrong. See below. |
 
@@ -46,6 +46,21 @@ at 1. [NOTES.md](NOTES.md) has the model's other rules.
 A boat sticks on any ground that would leave her more than 10 cm short, even if she'd cross it between
 two frames. There are two limits. A lighter brush between frames may go unlogged, and close approaches
 are judged only in frames.
+
+## Letting out chain by scope
+
+Any boat, or the newcomer, may have a `scope` from 1 to 20. Her `chain_m` is then the chain that she
+carries. With no scope, she lets it all out.
+
+She lets out her scope times the depth where she drops her anchor, at the forecast's highest tide.
+The depth is taken to the millimeter, and the length is rounded up to a whole meter. It's at least 1 m,
+and never more than she carries. She keeps it all night, even if she drags, and it's the same in every
+what-if. The "chain" column and the side views give that length.
+
+The newcomer lets out the length for whichever spot is being tried. Give cove.json's Latecomer
+`"chain_m": 60, "scope": 4`, and the report ends:
+
+    Suggested spot: 159 m east, 137 m north, on 19.0 m of chain
 
 ## What if the forecast is wrong?
 
@@ -99,6 +114,11 @@ or a what-if.
   her own anchor, and the scenario's `close_m` is the limit throughout. The report and the picture
   are both given the same night to show.
 - A calm's `wind_from` makes no difference to the weather between it and the reading before or after.
+- No boat lets out more chain than she carries, or less than 1 m. With no scope, she lets it all out.
+- With a scope, she lets out the fewest whole meters that make it, or else all that she carries. That
+  goes by the depth at her anchor and the forecast's highest reading, and is the same in every night.
+  It's proved to a hundredth of a micron, so the exact ties are only tested.
+- She swings just as she would with no scope, and with that length as her `chain_m`.
 - No bow is farther from its anchor than its chain can reach in the depth over that anchor.
 - An anchor on the bottom stays exactly where it is unless it's dragging, and the pull is then its
   stated hold. No pull is ever more. After the first frame, it drags just when a pull of that hold
@@ -136,6 +156,9 @@ Most of these are compared, on drawn scenarios, with slow and plain versions in 
 - That no boat passes over ground that she'd stick on. Moves through reefs are gone over in steps of
   2 cm or less. A rock that's put in her way has to stop her in that frame if she'd be more than 10 cm
   short, and to leave her alone if it's deep enough. Needles and cliffs are tried too.
+- That a length which is whole on paper isn't rounded up, for every scope in tenths and depths to 15 m,
+  and that a depth halfway between two millimeters is.
+- That the report and the side views give the length that she let out.
 - How a what-if changes the weather, which is compared frame by frame with the forecast's.
 - Reading the scenario, finding the night that's named, picking out each boat's rows for "Trouble in
   any night", and writing the report. Every line of the report is compared with the plain version's.
