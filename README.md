@@ -107,39 +107,56 @@ add about a third to cove.json's time. They add more in an open anchorage, where
 
 ## What's proved
 
-These hold in every frame of any night that the program finishes simulating, whether it's the forecast
-or a what-if.
+These hold in every frame, in the forecast's night and in each what-if's.
+
+The nights:
 
 - Each night is made from the scenario's chart and weather, and its own what-if. Each boat starts at
   her own anchor, and the scenario's `close_m` is the limit throughout. The report and the picture
   are both given the same night to show.
 - A calm's `wind_from` makes no difference to the weather between it and the reading before or after.
+- Adding a what-if never clears a spot, gives it more room, or changes another night's log.
+
+Chains and anchors:
+
 - No boat lets out more chain than she carries, or less than 1 m. With no scope, she lets it all out.
-- With a scope, she lets out the fewest whole meters that make it, or else all that she carries. That
-  goes by the depth at her anchor and the forecast's highest reading, and is the same in every night.
-  It's proved to a hundredth of a micron, so the exact ties are only tested.
-- She swings just as she would with no scope, and with that length as her `chain_m`.
+- With a scope, she lets out the fewest whole meters that give that scope, or else all that she
+  carries. That goes by the depth at her anchor at the forecast's highest tide, so it's the same in
+  every night. How an exact tie is rounded is only tested.
+- A boat with a scope swings just as she would with no scope, and with the length that she let out as
+  her `chain_m`. That's the exact length, which the report rounds to one decimal.
 - No bow is farther from its anchor than its chain can reach in the depth over that anchor.
-- An anchor on the bottom stays exactly where it is unless it's dragging, and the pull is then its
-  stated hold. No pull is ever more. After the first frame, it drags just when a pull of that hold
-  couldn't stop the boat. It's lifted just when the chain doesn't reach the bottom where it lay.
+- An anchor is lifted just when the chain doesn't reach the bottom where it lay. On the bottom, it
+  moves only when it's logged as dragging. The pull is then its stated hold, and is never more.
+- An anchor drags just when a pull of its hold couldn't stop the boat. That's proved for one move by
+  itself. That it holds through a whole night is only tested.
+
+Close approaches and groundings:
+
 - Each close approach is in the log exactly once, with both boats and its first and last frame, and
   nothing else is. Two boats aren't logged again until they've been 5 cm clear of the limit.
-- A newcomer is tried at every listed spot, or else at every spot of the grid. At each one that's
-  called clear, she's never aground, close to another boat, dragging or off the chart in any night,
-  and its room is her least gap in any. A refusal gives the first night with any such trouble, the
-  first such frame of it, and a trouble that she has in that frame.
-- A spot is suggested whenever one is clear. It's the roomiest, or the first tried in a tie. The spot
-  "on the forecast alone" is chosen in the same way, from that one night.
-- Adding a what-if never clears a spot, gives it more room, or changes another night's log.
 - A boat's least under keel is the least of all her frames. Her groundings are just the unbroken
   runs of frames in which that water is below zero.
 - The depth at a place is the weighted mean of the four soundings around it. The water under a keel
-  is such a depth, plus that frame's tide, less her draft, to a nanometer.
+  is such a depth, plus that frame's tide, less her draft.
 
-The proofs say nothing of what happens between two frames. They stop at the measurements that they
-rest on, and before anything is put into words or drawn. They don't rule out a panic: some indexes
-and number ranges are checked only as it runs.
+The newcomer:
+
+- She's tried at every listed spot, or else at every spot of the grid.
+- At a spot that's called clear, she's never aground, close to another boat, dragging or off the
+  chart in any night. Its room is her least gap to another boat in any night.
+- A refusal names the first night and frame in which she has any such trouble, and a trouble that
+  she has then.
+- A spot is suggested whenever one is clear. It's the roomiest, or the first tried in a tie. The spot
+  "on the forecast alone" is chosen in the same way, from that one night.
+
+The proofs have four limits:
+
+- They take the program's own measurements as true, such as the gap between two hulls, the shallowest
+  point under a keel and the pull on a chain. Those are only tested.
+- They say nothing of what happens between two frames.
+- They don't cover reading the scenario, printing the report or drawing the picture.
+- They don't rule out a crash, since some indexes and number ranges are checked only as it runs.
 
 ## What's only tested
 
