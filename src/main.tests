@@ -262,6 +262,91 @@ test "calms before and after a wind don't bring two boats together" with scenari
   )
 }
 
+fn petrel_at(east: F64, north: F64) -> Text { wren_at(east, north).replace("Wren", "Petrel") }
+
+test "a calm start doesn't put her on a shore that nothing pushes her toward" with scenarios {
+  source = night_of(
+    Seabed { spacing_m: 100.0, depths_m: [[8.0, 8.0], [-2.0, -2.0]] },
+    [at("22:00", tide: 1.0), at("23:00", tide: 0.6), at("04:00", wind: (15.0, 180.0), tide: -1.0)],
+    petrel_at(50.0, 50.0),
+  )
+  expect_report(
+    source,
+    "22:00:00 to 04:00:00, in frames 0 to 10800",
+    """
+      Boats:
+        boat     chain  farthest out  most pull    hold  least under keel
+        Petrel  30.0 m        29.8 m      37 kg  400 kg            3.48 m
+
+      Close approaches (hulls under 5 m apart): none
+
+      Dragging and grounding: none
+      """,
+  )
+}
+
+// Petrel anchors 70 m north of Wren, who is a meter longer.
+fn petrel_and_wren(weather: List<Reading>, petrel_hold: Int = 400) -> Text {
+  night_of(Seabed { spacing_m: 200.0, depths_m: [[5.0, 5.0], [5.0, 5.0]] }, weather, fleet_of([
+    (carrying("Petrel", 30.0, none).replace("400", "{petrel_hold}"), 100.0, 130.0),
+    (carrying("Wren", 30.0, none).replace("10", "11"), 100.0, 60.0),
+  ]))
+}
+
+test "two boats start alike where wind and current just cancel" with scenarios {
+  wind = (12.0, 90.0)
+  current = (1.0, 90.0)
+  expect_report(
+    petrel_and_wren([at("22:00", wind, current), at("23:00", wind, current)]),
+    "22:00:00 to 23:00:00, in frames 0 to 1800",
+    """
+      Boats:
+        boat     chain  farthest out  most pull    hold  least under keel
+        Petrel  30.0 m        25.0 m       0 kg  400 kg            3.50 m
+        Wren    30.0 m        25.0 m       0 kg  400 kg            3.50 m
+
+      Close approaches (hulls under 5 m apart): none
+
+      Dragging and grounding: none
+      """,
+  )
+}
+
+test "after a calm start, each what-if goes by its own first push" with scenarios {
+  source = night_of(
+    Seabed { spacing_m: 100.0, depths_m: [[-3.0, 6.0, 6.0], [-3.0, 6.0, 6.0], [-3.0, -3.0, -3.0]] },
+    [at("22:00"), at("22:20"), at("22:40", wind: (15.0, 270.0))],
+    """
+      {petrel_at(150.0, 160.0)},
+      "newcomer": \{"name": "Latecomer", {sloop.replace("3,", "3.5,")},
+        "spots": [{place(143.0, 75.0)}, {place(70.0, 140.0)}]},
+      "what_ifs": [\{"name": "easterly", "wind_veer": 180}]
+      """,
+  )
+  expect_report(
+    source,
+    "22:00:00 to 22:40:00, in frames 0 to 1200",
+    """
+      Boats:
+        boat     chain  farthest out  most pull    hold  least under keel
+        Petrel  30.0 m        28.8 m      37 kg  400 kg            4.50 m
+
+      Close approaches (hulls under 5 m apart): none
+
+      Dragging and grounding: none
+
+      Trouble in any night: none
+
+      Spots for Latecomer (1 clear of 2 tried, in 2 nights):
+        spot                    verdict
+        143 m east, 75 m north  clear, with 81.7 m to the nearest boat
+        70 m east, 140 m north  aground in frame 0, at 22:00:00 (easterly)
+      Suggested spot: 143 m east, 75 m north
+      On the forecast alone: 143 m east, 75 m north
+      """,
+  )
+}
+
 // The rock is at 16 m east, 20 m north, with 0.5 m over it. She has 24 m of chain.
 fn expect_wind_shift_report(boats: Str, body: Str) {
   seabed = pinnacle(2.0, 40, 6.0, rock: (8, 10), top: 0.5)
