@@ -58,6 +58,14 @@ pub fn changed(forecast: Night, what_if: WhatIf, frame: Int) -> Conditions {
   }
 }
 
+// Which way the weather pushes a boat that's at rest, if it does. By README.md, a knot of current
+// pushes as hard as 24 knots of wind, or 12, or 6.
+pub fn push(boat: Boat, conditions: Conditions) -> Vector? {
+  (wind, current) = (conditions.wind, conditions.current * (24.0 / F64(4).pow(boat.follows_wind)))
+  total = wind * wind.length() + current * current.length()
+  if total.length() <= 1e-9 * wind.length_squared() { none } else { total.normalize() }
+}
+
 // The least water that a lead line finds under her keel, in even steps from bow to stern.
 pub fn sounded(night: Night, boat: Boat, pose: Pose, frame: Int, steps: Int) -> F64 {
   var least = F64.infinity()

@@ -37,6 +37,44 @@ test "in a flat calm nothing moves" {
   expect track.poses.all(pose => pose.bow == track.end().bow and pose.pull < 0.1)
 }
 
+// A push goes as the square of a speed, so its excess is twice the wind's.
+test "wind and current that cancel to a billionth neither place her nor turn her" {
+  (excess, is_push) = each((0.0, false), (4e-10, false), (-4e-10, false), (6e-10, true))
+  night = steady(level(6.0), wind: (12.0 * (1.0 + excess), 90.0), current: (1.0, 90.0))
+  facing = toward(if is_push { 90.0 } else { 0.0 })
+  expect simulate(night, yacht(), middle).poses.all(pose => (pose.heading - facing).length() < 1e-6)
+}
+
+test "after a lull of any length, she starts lying back from her own first push" (seed: u64) {
+  var rng = random.new(seed), weather = rough_weather(edit rng)
+  boat = any_boat("Tern", edit rng)
+
+  // The lull is a flat calm, or a wind and a current that cancel for this boat alone.
+  knots = each(0.0, 1.0) * rng.float()
+  bearing = 360.0 * rng.float()
+  wind = (knots * 24.0 / F64(4).pow(boat.follows_wind), bearing)
+  for edit reading in weather[..each(1..=3)] {
+    reading = at("{reading.time}", wind, (knots, bearing), reading.tide_m)
+  }
+
+  var night = Night(each(level(4.0), rocky(20.0, edit rng)), weather)
+  night.delay_wind(each(0, 2))
+  anchor = Position { east: rng.below(160_000), north: rng.below(160_000) }
+  for given in [boat, any_boat("Auk", edit rng)] {
+    start = simulate(night, given, anchor).poses[0]
+    pushes = night.frames.filter_map(conditions => model.push(given, conditions))
+    astern = pushes.first() else Vector { x: 0.0, y: -1.0 }
+    expect (start.heading + astern).length() < 1e-6
+    expect (start.bow.point() - anchor.point() - astern * start.span()).length() < 0.003
+    expect_no_leap(night, given, Pose { ..start, bow: anchor }, start, 0)
+    if model.push(given, night.frames[0]) is not none { continue }
+
+    slack = model.span(given, model.water(night, anchor.point(), 0), 0.0)
+    expect start.pull == 0.0 and start.span() <= slack + 0.003
+    expect start.span() >= slack - 0.003 or model.clearance(night, given, start, 0) < 0.0
+  }
+}
+
 test "a load of 149 kg drags an anchor that holds 147, and not one that holds 151" {
   night = steady(level(6.0), wind: (30.0, 270.0))
   held = simulate(night, Boat { ..yacht(), hold_kg: 151.0 }, middle)
