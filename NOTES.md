@@ -44,7 +44,10 @@ None.
   still required, and still 0 to 360.
 - Each boat starts the night lying back on her chain in the first frame's weather, or at the first
   shoal on the way. That way begins with her bow over her anchor, so she starts there if she's
-  already aground. In a flat calm she faces north.
+  already aground.
+- With no push in the first frame, she starts facing the first push that she herself feels in that
+  night, and lies back from it with no pull on her chain. With no push all night, she faces north.
+  Wind and current that cancel, to a billionth of either, are no push.
 - Chain is measured from the waterline at the bow. Its sag is solved for a level bottom, and it
   slides over that without friction.
 - The hold is compared with the chain's horizontal pull, and doesn't fall with a short scope. A

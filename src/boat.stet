@@ -100,3 +100,10 @@ pub fn Resistance.load(self, conditions: Conditions, velocity: Vector) -> Load {
   water = @water * current.length()
   Load { force: wind * air + current * water, damping: 2.0 * (air + water) }
 }
+
+// The force on a boat that's at rest. It's none in a calm, and if wind and current cancel to a
+// billionth, since rounding could point what's left any way.
+pub fn Resistance.push(self, conditions: Conditions) -> Vector? {
+  force = @load(conditions, Vector.zero()).force
+  if force.length() <= 1e-9 * @air * conditions.wind.length_squared() { none } else { force }
+}

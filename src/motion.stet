@@ -177,8 +177,9 @@ fn tethered_bow(night: Night, boat: Boat, pose: Pose, frame: Int) -> Position {
 fn settle(night: Night, boat: Boat, anchor: Position) -> Pose {
   claim result.anchor == anchor and obeys_hold(night, boat, anchor, result, 0)
 
-  force = boat.resistance().load(night.frames[0], Vector.zero()).force
-  heading = (-force).normalize() else toward(0.0)
+  resistance = boat.resistance()
+  force = resistance.push(night.frames[0]) else Vector.zero()
+  heading = first_heading(night, resistance)
   start = Pose { anchor, bow: anchor, heading, pull: 0.0, grip: :holding }
   chain = boat.chain(night.depth_over(anchor, 0)) else return Pose { ..start, grip: :lifted }
   if clearance(night, boat, start, 0) < 0.0 { return start }
@@ -202,6 +203,15 @@ fn settle(night: Night, boat: Boat, anchor: Position) -> Pose {
 
   grip: Grip = if force.length() > boat.hold() { :dragging } else { :holding }
   Pose { ..start.fallen_back(span), pull, grip }
+}
+
+// Nothing says how she lay before the night, so she faces its first push, or north if it has none.
+fn first_heading(night: Night, resistance: Resistance) -> Vector {
+  for conditions in night.frames {
+    if resistance.push(conditions) is some(force) { return (-force).normalize_or_zero() }
+  }
+
+  toward(0.0)
 }
 
 fn Pose.fallen_back(self, span: F64) -> Pose {
@@ -454,7 +464,7 @@ fn swing(
   conditions: Conditions,
   seconds: F64,
 ) -> Vector {
-  force = resistance.load(conditions, Vector.zero()).force
+  force = resistance.push(conditions) else return heading
   drift = (force.length() / resistance.water).sqrt() * seconds
   turned(heading, turn(heading, -force) * drift / (drift + length))
 }
