@@ -347,6 +347,39 @@ test "after a calm start, each what-if goes by its own first push" with scenario
   )
 }
 
+test "a tide that turns right round gives the same spot, however north is written" with scenarios {
+  source = night_of(
+    Seabed { spacing_m: 100.0, depths_m: List.filled(3, List.filled(3, 5.0)) },
+    [at("22:00", current: (1.0, each(0.0, 360.0))), at("23:00", current: (1.0, 180.0))],
+    """
+      "boats": [\{"name": "Wren", "length_m": 4, "beam_m": 2, "draft_m": 0.5, "weight_kg": 300,
+        "follows_wind": 0.5, "chain_m": 8, "chain_kg_per_m": 1.4, "hold_kg": 400,
+        "anchor": {place(100.0, 100.0)}}],
+      "newcomer": \{"name": "Latecomer", {sloop},
+        "spots": [{place(88.0, 100.0)}, {place(112.0, 100.0)}]}
+      """,
+  )
+  expect_report(
+    source,
+    "22:00:00 to 23:00:00, in frames 0 to 1800",
+    """
+      Boats:
+        boat  chain  farthest out  most pull    hold  least under keel
+        Wren  8.0 m         5.5 m       4 kg  400 kg            4.50 m
+
+      Close approaches (hulls under 5 m apart): none
+
+      Dragging and grounding: none
+
+      Spots for Latecomer (2 clear of 2 tried):
+        spot                     verdict
+        88 m east, 100 m north   clear, with 8.7 m to the nearest boat
+        112 m east, 100 m north  clear, with 9.5 m to the nearest boat
+      Suggested spot: 112 m east, 100 m north
+      """,
+  )
+}
+
 // The rock is at 16 m east, 20 m north, with 0.5 m over it. She has 24 m of chain.
 fn expect_wind_shift_report(boats: Str, body: Str) {
   seabed = pinnacle(2.0, 40, 6.0, rock: (8, 10), top: 0.5)
