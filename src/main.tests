@@ -1,6 +1,7 @@
 // These tests run the real main on a simulated machine.
 import format
 import json
+import random
 import server/scenarios { CommandResult, check_all_or_nothing, read_file, run_command, write_file }
 import ./drawing
 import ./model
@@ -1158,6 +1159,28 @@ test "a calm's wind_from changes nothing in the report or the picture" (
   }
 
   expect outputs[0] == outputs[1]
+}
+
+test "writing north as 0 or as 360 gives the same night, report and picture" (seed: u64) {
+  var rng = random.new(seed), given = doubtful_scenario(seed)
+  for edit reading in given.weather {
+    reading.wind_from = [0.0, 0.0, 180.0, reading.wind_from][rng.below(4)]
+    reading.current_to = [0.0, 0.0, 180.0, reading.current_to][rng.below(4)]
+    if rng.below(3) == 0 { reading.wind_knots = 0.0 }
+  }
+
+  var respelled = copy given
+  for edit reading in respelled.weather {
+    if reading.wind_from == 0.0 and rng.below(4) > 0 { reading.wind_from = 360.0 }
+    if reading.current_to == 0.0 and rng.below(4) > 0 { reading.current_to = 360.0 }
+  }
+
+  shown = each(0, 1)
+  (one, other) = (Outcome(given, shown), Outcome(respelled, shown))
+  reel = Reel { frames: Spell { first: 0, last: 150 }, length: 20s }
+  expect one.night.frames == other.night.frames
+  expect report.write(one) == report.write(other)
+  expect picture.draw(one, reel) == picture.draw(other, reel)
 }
 
 type Frame = Int where 0 <= it <= 150

@@ -75,6 +75,23 @@ test "after a lull of any length, she starts lying back from her own first push"
   }
 }
 
+test "pushed from dead astern on any bearing, she turns clockwise, and otherwise the shorter way" {
+  (beyond, is_clockwise) =
+    each((-1.1e-6, true), (-0.9e-6, true), (0.0, true), (0.9e-6, true), (1.1e-6, false))
+  (wind, current) = each((8.0, 0.0), (0.0, 0.5), (8.0, -0.5))
+  var night = Night(level(6.0), [at("20:00:00"), at("20:00:10")])
+  for tenths in 0..3600 {
+    bearing = F64(tenths) / 10.0
+    for frame, edit conditions in night.frames {
+      flow = toward(if frame == 0 { bearing } else { bearing + 180.0 + beyond })
+      conditions = Conditions { wind: flow * wind, current: flow * current, tide: 0.0 }
+    }
+
+    poses = simulate(night, yacht(), middle).poses
+    expect poses[1..].all(pose => (pose.heading.cross(poses[0].heading) > 0.0) == is_clockwise)
+  }
+}
+
 test "a load of 149 kg drags an anchor that holds 147, and not one that holds 151" {
   night = steady(level(6.0), wind: (30.0, 270.0))
   held = simulate(night, Boat { ..yacht(), hold_kg: 151.0 }, middle)

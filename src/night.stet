@@ -74,6 +74,24 @@ pub proof fn calm_has_no_direction(calm: Reading, other: Reading, bearing: Beari
   claim identical(blend(other, turned, share), blend(other, calm, share))
 }
 
+// North is the same whether it's written as 0 or as 360, to the last bit.
+pub proof fn north_is_0_or_360(reading: Reading, other: Reading, is_wind: Bool, share: F64) {
+  spec low = if is_wind {
+    Reading { ..reading, wind_from: 0.0 }
+  } else {
+    Reading { ..reading, current_to: 0.0 }
+  }
+
+  spec high = if is_wind {
+    Reading { ..reading, wind_from: 360.0 }
+  } else {
+    Reading { ..reading, current_to: 360.0 }
+  }
+
+  claim identical(blend(low, other, share), blend(high, other, share))
+  claim identical(blend(other, low, share), blend(other, high, share))
+}
+
 pub fn highest_tide(weather: Weather) -> Tide {
   claim every reading in weather { reading.tide_m <= result }
   claim any reading in weather { reading.tide_m == result }

@@ -53,3 +53,6 @@ pub fn WhatIf.readings(self, forecast: Weather) -> List<Reading> {
 fn veered(bearing: F64, veer: F64) -> F64 {
   if veer == 0.0 { bearing } else { (bearing + veer).floor_mod(360.0) }
 }
+
+// However north is written, a what-if turns it to the very same bearing.
+claim every veer: Veer { identical(veered(360.0, veer), veered(0.0, veer)) }
