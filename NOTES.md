@@ -22,6 +22,7 @@ None.
 13. No boat lets out more chain than she carries.
 14. A boat with a scope swings just as she would with no scope, and with the length that's reported
     as her `chain_m`.
+15. Writing north as 0 or as 360 gives the same report and picture.
 
 ## Other rules
 - A boat gives two weights. The chain's sets the sag, and the boat's sets how hard she snatches at
@@ -48,6 +49,8 @@ None.
 - With no push in the first frame, she starts facing the first push that she herself feels in that
   night, and lies back from it with no pull on her chain. With no push all night, she faces north.
   Wind and current that cancel, to a billionth of either, are no push.
+- She turns toward a push the shorter way, or clockwise if it's from dead astern to a millionth of a
+  degree.
 - Chain is measured from the waterline at the bow. Its sag is solved for a level bottom, and it
   slides over that without friction.
 - The hold is compared with the chain's horizontal pull, and doesn't fall with a short scope. A

@@ -466,5 +466,9 @@ fn swing(
 ) -> Vector {
   force = resistance.push(conditions) else return heading
   drift = (force.length() / resistance.water).sqrt() * seconds
-  turned(heading, turn(heading, -force) * drift / (drift + length))
+
+  // Pushed from dead astern, she could go either way. She goes clockwise, or rounding would choose.
+  shorter = turn(heading, -force)
+  degrees = if shorter <= 1e-6 - 180.0 { shorter + 360.0 } else { shorter }
+  turned(heading, degrees * drift / (drift + length))
 }

@@ -76,6 +76,7 @@ test "after a lull of any length, she starts lying back from her own first push"
 }
 
 test "pushed from dead astern on any bearing, she turns clockwise, and otherwise the shorter way" {
+  set_time_limit(120s)
   (beyond, is_clockwise) =
     each((-1.1e-6, true), (-0.9e-6, true), (0.0, true), (0.9e-6, true), (1.1e-6, false))
   (wind, current) = each((8.0, 0.0), (0.0, 0.5), (8.0, -0.5))

@@ -44,11 +44,16 @@ fn time_between(earlier: Reading, later: Reading) -> Duration {
 // The wind and the current are velocities, in meters per second.
 pub data Conditions { wind: Vector, current: Vector, tide: F64 }
 
-fn Reading.current(self) -> Vector { toward(@current_to) * (@current_knots * knot) }
+// North may be written as 360, which wouldn't round quite as 0 does.
+pub fn north_as_zero(bearing: F64) -> F64 {
+  if bearing == 360.0 { 0.0 } else { bearing }
+}
+
+fn Reading.current(self) -> Vector { toward(north_as_zero(@current_to)) * (@current_knots * knot) }
 
 // A calm has no direction.
 fn Reading.wind_bearing(self) -> F64? {
-  if @wind_knots == 0.0 { none } else { @wind_from }
+  if @wind_knots == 0.0 { none } else { north_as_zero(@wind_from) }
 }
 
 // The wind keeps blowing as it turns the shorter way, but a current that reverses goes slack.

@@ -1,7 +1,9 @@
 // A way in which the forecast may be wrong.
 import json { Json }
 import ./boat { Name }
-import ./night { CurrentSpeed, Night, Reading, Tide, Weather, WindSpeed, highest_tide }
+import ./night {
+  CurrentSpeed, Night, Reading, Tide, Weather, WindSpeed, highest_tide, north_as_zero,
+}
 import ./seabed { Seabed }
 
 type Veer = F64 where -180.0 <= it <= 180.0, "must be -180 to 180"
@@ -49,10 +51,7 @@ pub fn WhatIf.readings(self, forecast: Weather) -> List<Reading> {
   changed
 }
 
-// A bearing of 360 stays as it's written, since it doesn't round quite as 0 does.
-fn veered(bearing: F64, veer: F64) -> F64 {
-  if veer == 0.0 { bearing } else { (bearing + veer).floor_mod(360.0) }
-}
+fn veered(bearing: F64, veer: F64) -> F64 { (north_as_zero(bearing) + veer).floor_mod(360.0) }
 
 // However north is written, a what-if turns it to the very same bearing.
 claim every veer: Veer { identical(veered(360.0, veer), veered(0.0, veer)) }
