@@ -381,6 +381,31 @@ test "a tide that turns right round gives the same spot, however north is writte
   )
 }
 
+test "a dragging anchor stops on the far wall of a gully" with scenarios {
+  var depths: List<List<Sounding>> = List.filled(2, List.filled(14, 4.0))
+  for edit row in depths { row[2] = 35.0 }
+  source = night_of(
+    Seabed { spacing_m: 5.0, depths_m: depths },
+    [at("22:00", wind: (25.0, 270.0)), at("22:00:20", wind: (25.0, 270.0))],
+    petrel_at(2.0, 2.0).replace("400", "90"),
+  )
+  expect_report(
+    source,
+    "22:00:00 to 22:00:20, in frames 0 to 10",
+    """
+      Boats:
+        boat     chain  farthest out  most pull   hold  least under keel
+        Petrel  30.0 m        29.6 m      90 kg  90 kg            2.50 m
+
+      Close approaches (hulls under 5 m apart): none
+
+      Dragging and grounding:
+        boat    what          frames               time
+        Petrel  drags 10.5 m    0-10  22:00:00-22:00:20
+      """,
+  )
+}
+
 // The rock is at 16 m east, 20 m north, with 0.5 m over it. She has 24 m of chain.
 fn expect_wind_shift_report(boats: Str, body: Str) {
   seabed = pinnacle(2.0, 40, 6.0, rock: (8, 10), top: 0.5)
