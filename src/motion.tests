@@ -255,11 +255,29 @@ fn expect_anchor_rules(night: Night, boat: Boat, before: Pose, pose: Pose, frame
       expect (slid + span).is_near(stretch, 0.005) and span <= eased + 0.003
       deepest = deepest_between(night, before.anchor, pose.anchor, frame)
       expect span >= model.span(boat, deepest + 0.001, boat.hold_kg) - 0.003
+      expect_no_overshoot(night, boat, before, pose, frame)
     }
   }
 
   if model.clearance(night, boat, before, frame) < -0.0991 {
     expect pose.bow == before.bow and (pose.heading - before.heading).length() < 1e-12
+  }
+}
+
+// Once it has dragged far enough to ease the pull, it passes no place where her chain reaches it.
+// This looks at every centimeter, and allows for its way being 3 mm to one side.
+fn expect_no_overshoot(night: Night, boat: Boat, before: Pose, pose: Pose, frame: Int) {
+  (lay, bow) = (model.point(before.anchor), model.point(pose.bow))
+  stop = (bow - model.point(pose.anchor)).length()
+  var span = model.span(boat, model.water(night, lay, frame) + 0.001, boat.hold_kg) - 0.003
+  while span > stop + 0.003 {
+    passed = bow + (lay - bow).normalize_or_zero() * span
+    expect [(-1.0, -1.0), (-1.0, 1.0), (1.0, -1.0), (1.0, 1.0)].any(((x, y)) => {
+      water = model.water(night, passed + Vector { x, y } * 0.003, frame)
+      span.hypot(max(water, 0.0)) > boat.chain_m - 0.003
+    })
+
+    span -= 0.01
   }
 }
 
@@ -315,6 +333,33 @@ test "among rocks and holes, an anchor drags just at its hold, and a boat sticks
 
 test "an anchor slides straight down a slope or across it, in one step or in very many" {
   expect_anchor_rules_in_rough_night(each(60, 1_416_569_029_071_206_111, 5_853_063_372_849_820_936))
+}
+
+test "across gullies of any width and depth, an anchor stops where her chain first reaches it" (
+  seed: u64,
+) {
+  var rng = random.new(seed)
+  var depths: List<List<Sounding>> = List.filled(41, List.filled(41, 5.0))
+  for _ in 0..8 {
+    (line, depth) = (rng.below(41), 6.0 * F64(20).pow(rng.float()))
+    runs_east = rng.below(2) == 0
+    for i in 0..41 {
+      if runs_east { depths[line][i] = depth } else { depths[i][line] = depth }
+    }
+  }
+
+  spacing = each(1, 2, 5)
+  night = Night(Seabed { spacing_m: F64(spacing), depths_m: depths }, rough_weather(edit rng))
+  for _ in 0..4 {
+    boat = Boat { ..any_boat("Tern", edit rng), hold_kg: 20.0 }
+    anchor = Position { east: spacing * rng.below(40_000), north: spacing * rng.below(40_000) }
+    poses = simulate(night, boat, anchor).poses
+    for frame in 1..poses.size {
+      if poses[frame].grip is :dragging {
+        expect_no_overshoot(night, boat, poses[frame - 1], poses[frame], frame)
+      }
+    }
+  }
 }
 
 test "swinging or dragging through a reef, no boat passes over ground that she'd stick on" (
