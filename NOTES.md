@@ -23,6 +23,8 @@ None.
 14. A boat with a scope swings just as she would with no scope, and with the length that's reported
     as her `chain_m`.
 15. Writing north as 0 or as 360 gives the same report and picture.
+16. A dragging anchor never slides on past a place where her chain reaches it. That slide begins where
+    it has dragged far enough to ease the pull to its hold.
 
 ## Other rules
 - A boat gives two weights. The chain's sets the sag, and the boat's sets how hard she snatches at
@@ -55,7 +57,8 @@ None.
   slides over that without friction.
 - The hold is compared with the chain's horizontal pull, and doesn't fall with a short scope. A
   dragging anchor holds again as soon as the pull eases. If it drags into deeper water, it slides on
-  toward her until the chain reaches it, and doesn't haul her back.
+  toward her, and doesn't haul her back. It stops at the first place where the chain reaches it, or
+  under her bow if there's none.
 - Places and depths are kept to a millimeter, and that rounding never drags an anchor. The flood may
   drag the anchor of a boat that's pinned on a bank, by leaving her chain too short.
 - Gaps, the water under a keel and the chart's edges are measured to a nanometer, so that numbers

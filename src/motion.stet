@@ -438,7 +438,7 @@ fn rounding_allowance(night: Night, boat: Boat, pose: Pose, frame: Int, give: F6
 }
 
 // An anchor that has dragged into deeper water may be beyond her chain's reach there. It can't hold
-// any more than it already has, so it slides on toward her.
+// any more than it already has, so it slides on toward her, to the first place that's in reach.
 fn slide_into_reach(
   night: Night,
   boat: Boat,
@@ -446,14 +446,32 @@ fn slide_into_reach(
   bow: Position,
   frame: Int,
 ) -> Position {
-  var depth = night.depth_over(from, frame)
-  loop {
-    // Each try starts again at `from`, so that its roundings don't add up and turn it aside.
-    anchor = tether(from, bow, millimeters(boat.chain_m), depth)
-    found = night.depth_over(anchor, frame)
-    if found <= depth { return anchor }
-    depth = found
+  chain = millimeters(boat.chain_m)
+  if tether(from, bow, chain, night.depth_over(from, frame)) == from { return from }
+
+  var span = millimeters((from.point() - bow.point()).length())
+  while span > 0 {
+    anchor = tether(from, bow, span, 0)
+    var stride = span - reach(chain, night.depth_over(anchor, frame))
+    if stride <= 0 { return anchor }
+
+    // That stride suits a level bottom. It's cut short if any ground on the way could be in reach
+    // sooner.
+    while stride > 1 {
+      least = night.least_depth_between(anchor, tether(from, bow, span - stride, 0), frame)
+      if reach(chain, least) <= span - stride { break }
+      stride /= 2
+    }
+
+    span -= stride
   }
+
+  bow
+}
+
+// How far from her bow a straight chain meets the bottom, if it does. All are in millimeters.
+fn reach(chain: Int, depth: Int) -> Int {
+  if depth < chain { (chain * chain - depth * depth).isqrt() } else { 0 }
 }
 
 // Turns her bow toward the load. It takes about as long as drifting her own length would.

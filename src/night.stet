@@ -164,6 +164,11 @@ pub fn Night.depth_over(self, anchor: Position, frame: Int) -> Int {
   max(millimeters(@water(anchor.point(), frame)), 0)
 }
 
+// The least of those heights on the straight way between two places.
+pub fn Night.least_depth_between(self, from: Position, to: Position, frame: Int) -> Int {
+  max(millimeters(@seabed.least_along(from.point(), to.point()) + @frames[frame].tide), 0)
+}
+
 // The most water that a boat can expect over an anchor, in millimeters. It's negative on dry land.
 pub fn Night.expected_depth(self, anchor: Position) -> Int {
   spec place = Vector { x: F64(anchor.east) / 1000.0, y: F64(anchor.north) / 1000.0 }

@@ -122,6 +122,10 @@ pub fn Seabed.shallowest(self, start: Vector, direction: Vector, length: F64) ->
   least
 }
 
+pub fn Seabed.least_along(self, from: Vector, to: Vector) -> F64 {
+  @shallowest(from, (to - from).normalize_or_zero(), (to - from).length()).depth
+}
+
 fn Seabed.sound(self, start: Vector, direction: Vector, along: F64) -> Shoal {
   Shoal { along, depth: @depth(start + direction * along) }
 }

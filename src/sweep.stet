@@ -32,13 +32,12 @@ pub fn Sweep.least_depth(self, seabed: Seabed) -> F64 {
   steps = (bend / 8.0 / curve_tolerance).sqrt().ceil().to_int_clamped(1)
 
   var last = @from
-  var least =
-    min(least_along(seabed, last.bow, last.stern()), least_along(seabed, last.bow, @to.bow))
+  var least = min(seabed.least_along(last.bow, last.stern()), seabed.least_along(last.bow, @to.bow))
   for i in 1..=steps {
     next = if i == steps { @to } else { @at(F64(i) / F64(steps)) }
     step = Sweep { from: last, to: next }
-    least = min(least, least_along(seabed, next.bow, next.stern()))
-    least = min(least, least_along(seabed, last.stern(), next.stern()))
+    least = min(least, seabed.least_along(next.bow, next.stern()))
+    least = min(least, seabed.least_along(last.stern(), next.stern()))
     least = min(least, step.least_sounding(seabed, place => step.crosses(place)))
     last = next
   }
@@ -65,8 +64,4 @@ fn Sweep.crosses(self, place: Vector) -> Bool {
 
   share = side_before / (side_before - side_after)
   0.0 <= mix(first.dot(@from.heading), last.dot(@to.heading), share) <= @from.length
-}
-
-fn least_along(seabed: Seabed, from: Vector, to: Vector) -> F64 {
-  seabed.shallowest(from, (to - from).normalize_or_zero(), (to - from).length()).depth
 }
