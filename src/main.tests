@@ -6,7 +6,9 @@ import server/scenarios { CommandResult, check_all_or_nothing, read_file, run_co
 import ./drawing
 import ./model
 import ./model_chart { Background, expect_seabed }
-import ./model_picture { expect_frame, read_chart, read_dial, read_mark, view_from_above }
+import ./model_picture {
+  expect_frame, expect_whole, read_chart, read_dial, read_mark, view_from_above,
+}
 import ./model_report
 import ./night { Reading }
 import ./position
@@ -1414,6 +1416,35 @@ test "a boat on a rock is marked aground in both views, from the first logged fr
 
     svg = drawn("--from 515 --to 515")
     expect svg.count("AGROUND") == 2 and svg.contains("aground: frames 515-1800")
+  })
+}
+
+test "a boat at the top edge of the view from above keeps her name and her warning" with scenarios {
+  wind = (30.0, 180.0)
+  with_tool(() => {
+    write_file("night.json", petrel_and_wren([at("22:00", wind), at("22:01", wind)], 140))
+    expect run_command("night.json").stdout == """
+      A Night at Anchor
+      22:00:00 to 22:01:00, in frames 0 to 30, 2s apart
+
+      Boats:
+        boat     chain  farthest out  most pull    hold  least under keel
+        Petrel  30.0 m        29.5 m     140 kg  140 kg            3.50 m
+        Wren    30.0 m        29.5 m     180 kg  400 kg            3.50 m
+
+      Close approaches (hulls under 5 m apart): none
+
+      Dragging and grounding:
+        boat    what          frames               time
+        Petrel  drags 11.1 m    0-30  22:00:00-22:01:00
+
+      """
+
+    still = Picture(drawn("--from 30 --to 30"))
+    above = view_from_above(still.at(none))
+    labels = above.filter(shape => shape.words == "Petrel" or shape.words == "DRAGGING")
+    expect labels.size == 2
+    for label in labels { expect_whole(above, label) }
   })
 }
 

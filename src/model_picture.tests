@@ -29,6 +29,16 @@ fn expect_in_sight(panel: [Shape], pixel: Vector) {
     and 0.0 <= within.y <= background.number("height")
 }
 
+// A label is centered, in bold type of 12 pixels, with an outline of 1.5. Unless its length is set,
+// it may be as wide as any common font makes it, and beyond the Latin letters that's very wide.
+pub fn expect_whole(panel: [Shape], label: Shape) {
+  widest = label.words.char_list().sum(c => if Int(c) < 0x180 { 13.5 } else { 120.0 })
+  width = label.attribute("textLength").to_float() else widest
+  baseline = label.transform.place(xy(0.0, label.number("y")))
+  expect_in_sight(panel, baseline - xy(width / 2.0 + 1.5, 12.5))
+  expect_in_sight(panel, baseline + xy(width / 2.0 + 1.5, 4.5))
+}
+
 // What the log says of one boat in one frame. `approaches` is how many she's part of.
 data Troubles { approaches: Int = 0, is_aground: Bool = false, is_dragging: Bool = false }
 
