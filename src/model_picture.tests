@@ -127,6 +127,9 @@ fn expect_from_above(
   expect hull.transform.right.length().is_near(boat.beam_m * chart.scale, 1e-6)
   if outcome.night.seabed.covers(pose.anchor.point()) {
     expect_in_sight(above, hull.transform.origin)
+    for shape in alongside(above, label) {
+      if shape.name == "text" { expect_whole(above, shape) }
+    }
   }
 
   halos = alongside(above, hull).filter(shape => shape.fill == close_color)

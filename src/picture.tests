@@ -1,5 +1,14 @@
-import ./scenario
+import format
+import random
+import unicode
+import ./boat { Boat }
+import ./model_picture { expect_whole, view_from_above }
+import ./position { toward }
+import ./samples { any_boat, at, level, yacht }
+import ./scenario { AnchoredBoat, Newcomer, Place, Scenario }
+import ./seabed { Seabed }
 import ./spells { Spell }
+import ./viewer { Picture }
 
 // Each number in a scenario is at one end of its range, or ordinary.
 type Extreme = least | usual | most
@@ -65,4 +74,70 @@ test "any scenario that's accepted can be reported and drawn" (
   reel = Reel { frames: Spell { first: 0, last: outcome.night.frames.size - 1 }, length: 1s }
   output = (report.write(outcome) + draw(outcome, reel)).lower_ascii()
   expect not output.contains("nan") and not output.contains("inf")
+}
+
+fn anchored(boat: Boat, anchor: Place) -> AnchoredBoat {
+  AnchoredBoat { boat: format.Flat { value: boat }, anchor }
+}
+
+// The names and warnings that show from above at the end of a night, which all have to be whole.
+fn last_labels(given: Scenario, is_still: Bool) -> List<Text> {
+  outcome = Outcome(given)
+  last = outcome.night.frames.size - 1
+  frames = Spell { first: if is_still { last } else { 0 }, last }
+  picture = Picture(draw(outcome, Reel { frames, length: 1s }))
+  view = view_from_above(picture.at(1.0))
+  labels = view.filter(shape => shape.name == "text" and shape.stroke == paper)
+  for label in labels { expect_whole(view, label) }
+  labels.map(label => "{label.words}")
+}
+
+type Role = newcomer | dragging | aground
+
+test "at every edge of the view from above, any name and any warning is whole" (seed: u64) {
+  set_time_limit(120s)
+  var rng = random.new(seed)
+  for bearing in [0.0, 90.0, 180.0, 270.0] {
+    letters = [1, 8, 30, 31, 300][rng.below(5)]
+    name = ["W", "Œ", "e\u{301}", "Ш", "海", "⛵", "\u{fdfd}"][rng.below(7)].repeat(letters)
+    role = Role.all[rng.below(3)]
+    boat = Boat { ..any_boat(name, edit rng), hold_kg: if role is :dragging { 1.0 } else { 1e6 } }
+
+    // She's blown away from Auk, as near to the chart's edge as a newcomer may be.
+    offset = toward(bearing) * (200.0 - boat.chain_m - boat.length_m)
+    place = Place { east: 200.0 - offset.x, north: 200.0 - offset.y }
+    wind = (30.0, bearing)
+    var given = Scenario {
+      seabed: level(3.0),
+      weather: [at("22:00", wind), at("22:00:04", wind)],
+      boats: [anchored(yacht("Auk"), Place { east: 200.0, north: 200.0 })],
+      newcomer: none,
+    }
+
+    if role is :aground { given.weather[1].tide_m = -3.0 }
+    if role is :newcomer {
+      given.newcomer = Newcomer { boat: format.Flat { value: boat }, spots: [place] }
+    } else {
+      given.boats.push(anchored(boat, place))
+    }
+
+    labels = last_labels(given, is_still: rng.below(2) == 0)
+    expect labels.has(if letters <= 30 { name } else { "{unicode.first_graphemes(name, 29)}…" })
+    expect labels.count(words => words == "DRAGGING") == if role is :dragging { 1 } else { 0 }
+    expect labels.count(words => words == "AGROUND") == if role is :aground { 2 } else { 0 }
+  }
+}
+
+test "a boat that anchors on the chart's very edge is named, though a millimeter rounds her off it" {
+  given = Scenario {
+    seabed: Seabed { ..level(3.0), spacing_m: 399.9996 },
+    weather: [at("22:00"), at("22:00:04")],
+    boats: [
+      anchored(yacht("Auk"), Place { east: 0.0, north: 0.0 }),
+      anchored(yacht("Brant"), Place { east: 399.9996, north: 0.0 }),
+    ],
+    newcomer: none,
+  }
+
+  expect last_labels(given, is_still: true) == ["Auk", "Brant"]
 }
