@@ -25,6 +25,7 @@ None.
 15. Writing north as 0 or as 360 gives the same report and picture.
 16. A dragging anchor never slides on past a place where her chain reaches it. That slide begins where
     it has dragged far enough to ease the pull to its hold.
+17. While a boat's anchor is on the chart, her name and warnings are whole inside the view from above.
 
 ## Other rules
 - A boat gives two weights. The chain's sets the sag, and the boat's sets how hard she snatches at
@@ -84,7 +85,10 @@ None.
   12 steps between low and high tide, and a bank shows only while it's dry. Each depth is printed
   where it was taken, and deeper water is darker.
 - The view from above leaves room for the chain that's let out at each anchor and each spot, and not
-  for all that's carried.
+  for all that's carried. It also leaves room for each boat's name and warnings, wherever she might
+  swing.
+- From above, a name of over 30 characters is cut to 29 and "…". One with any character beyond the
+  Latin letters (U+017F) is squeezed or stretched to a set width, so that it fits in any font.
 - Anchors and spots have to be on the chart. Beyond it, the depth is that of the nearest edge.
 - The report has a line for each grounding. Dragging, a lifted anchor and leaving the chart each get
   one line per boat, from the first such frame to the last.

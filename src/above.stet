@@ -1,9 +1,8 @@
 // The anchorage from above.
 import markup
 import ./camera { Camera }
-import ./drawing {
-  Actor, Area, aground_color, close_color, dragging_color, ink, paper, placed, round_step, xy,
-}
+import ./drawing { Actor, Area, close_color, dragging_color, ink, paper, placed, round_step, xy }
+import ./label
 import ./outcome { Outcome }
 import ./position { Position, Vector }
 import ./reel { Reel, points }
@@ -19,7 +18,7 @@ const hull_shape = "M0 0C.42 .16 .5 .4 .5 .6C.5 .8 .42 .93 .3 .98Q0 1.02 -.3 .98
 type View { outcome: read Outcome, reel: Reel, camera: Camera }
 
 pub fn draw(outcome: Outcome, actors: [Actor], reel: Reel, area: Area) -> Html {
-  view = View { outcome, reel, camera: Camera(outcome, xy(area.width, area.height)) }
+  view = View { outcome, reel, camera: Camera(outcome, actors, xy(area.width, area.height)) }
   var layers: List<Html> = [chart.draw(outcome.night, view.camera, reel)]
   if outcome.search is some(search) {
     for trial in search.trials { layers.push(view.spot(trial)) }
@@ -110,17 +109,7 @@ fn View.boat(self, actor: Actor) -> Html {
 fn View.label(self, actor: Actor) -> Html {
   track = actor.track
   half = track.boat.length_m / 2.0
-  offset = (half * @camera.scale).round()
-  aground =
-    @reel.shown_in("<text y='{offset + 14.0}' fill='{aground_color}'>AGROUND</text>", actor.aground)
-  dragging = @reel.shown_in(
-    "<text y='{-offset - 18.0}' fill='{dragging_color}'>DRAGGING</text>",
-    actor.dragging,
-  )
-  words: Html = """
-    <g text-anchor='middle' font-weight='bold' stroke='{paper}' stroke-width='3' paint-order='stroke'>
-    <text y='{-offset - 4.0}' fill='{actor.color}'>{track.boat.name}</text>{aground}{dragging}</g>
-    """
+  words = label.draw(actor, @reel, offset: (half * @camera.scale).round())
   @reel.moved(words, frame => @camera.pixel(track.poses[frame].aft(half)))
 }
 

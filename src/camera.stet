@@ -1,41 +1,77 @@
 // Which part of the anchorage is seen from above, and at what scale.
-import ./drawing { xy }
+import ./drawing { Actor, xy }
+import ./label
 import ./outcome { Outcome }
 import ./position { Vector }
 
 // `size` is in pixels, and `scale` in pixels per meter.
 pub data Camera { center: Vector, scale: F64, size: Vector }
 
-// Takes in every spot that's tried, and every boat's swing for as long as her anchor is on the
-// chart.
-pub fn Camera.new(outcome: Outcome, size: Vector) -> Camera {
+// A box on the chart that has to be in view, with `margin` pixels around it.
+data Sight { low: Vector, high: Vector, margin: Vector = Vector.zero() }
+
+// Takes in every spot that's tried, and every boat's swing and label for as long as her anchor is
+// on the chart.
+pub fn Camera.new(outcome: Outcome, actors: [Actor], size: Vector) -> Camera {
   seabed = outcome.night.seabed
-  var sights = List<Vector>()
-  for track in outcome.fleet {
-    swing = xy(1.0, 1.0) * (track.boat.chain_m + track.boat.length_m)
-    var anchors = track.poses.map(pose => pose.anchor.point()).filter(point => seabed.covers(point))
-    anchors.dedup()
-    for anchor in anchors { sights.extend([anchor - swing, anchor + swing]) }
+  var sights = List<Sight>()
+  for actor in actors {
+    // She anchored on the chart, even if rounding to a millimeter has put her just off it.
+    anchors = actor.track.poses.map(pose => pose.anchor.point())
+    (low, high) = bounds(anchors.filter(point => point == anchors[0] or seabed.covers(point)))
+    swing = xy(1.0, 1.0) * (actor.track.boat.chain_m + actor.track.boat.length_m)
+    sights.push(Sight { low: low - swing, high: high + swing, margin: label.margin(actor) })
   }
 
   if outcome.search is some(search) {
+    var corners = List<Vector>()
     for trial in search.trials {
       boat = search.boat.anchored_at(outcome.night, trial.anchor)
       swing = xy(1.0, 1.0) * (boat.chain_m + boat.length_m)
       spot = trial.anchor.point()
-      sights.extend([(spot - swing).max(Vector.zero()), (spot + swing).min(seabed.extent())])
+      corners.extend([(spot - swing).max(Vector.zero()), (spot + swing).min(seabed.extent())])
+    }
+
+    (low, high) = bounds(corners)
+    sights.push(Sight { low, high })
+  }
+
+  if sights.is_empty() {
+    sights = [Sight { low: Vector.zero(), high: seabed.extent() }]
+  }
+
+  framing(sights, size)
+}
+
+// The closest view that has all of the sights. Any two of them may be the ones at opposite edges.
+fn framing(sights: [Sight], size: Vector) -> Camera {
+  var meters_per_pixel = 0.0
+  for one in sights {
+    for other in sights {
+      needed = (one.high - other.low) / (size - one.margin - other.margin)
+      meters_per_pixel = max(meters_per_pixel, max(needed.x, needed.y))
     }
   }
 
-  if sights.is_empty() { sights = [Vector.zero(), seabed.extent()] }
-  var low = sights[0], high = sights[0]
+  var corners = List<Vector>()
   for sight in sights {
-    low = low.min(sight)
-    high = high.max(sight)
+    margin = sight.margin * meters_per_pixel
+    corners.extend([sight.low - margin, sight.high + margin])
   }
 
-  scales = size / (high - low)
-  Camera { center: (low + high) / 2.0, scale: min(scales.x, scales.y), size }
+  (low, high) = bounds(corners)
+  Camera { center: (low + high) / 2.0, scale: 1.0 / meters_per_pixel, size }
+}
+
+// The southwest and northeast corners of the box around one or more points.
+fn bounds(points: [Vector]) -> (Vector, Vector) {
+  var low = points[0], high = points[0]
+  for point in points {
+    low = low.min(point)
+    high = high.max(point)
+  }
+
+  (low, high)
 }
 
 pub fn Camera.pixel(self, point: Vector) -> Vector {
