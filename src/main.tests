@@ -7,7 +7,7 @@ import ./drawing
 import ./model
 import ./model_chart { Background, expect_seabed }
 import ./model_picture {
-  expect_frame, expect_whole, read_chart, read_dial, read_mark, view_from_above,
+  expect_frame, expect_whole, only, read_chart, read_dial, read_mark, view_from_above,
 }
 import ./model_report
 import ./night { Reading }
@@ -1445,6 +1445,42 @@ test "a boat at the top edge of the view from above keeps her name and her warni
     labels = above.filter(shape => shape.words == "Petrel" or shape.words == "DRAGGING")
     expect labels.size == 2
     for label in labels { expect_whole(above, label) }
+  })
+}
+
+test "over a bottom that falls away, 20 m of chain is drawn 20 m long, and sags" with scenarios {
+  source = night_of(
+    Seabed { spacing_m: 20.0, depths_m: List.filled(2, [1.0, 2.0, 4.0, 20.0, 30.0, 30.0, 30.0]) },
+    [at("22:00", wind: (4.0, 270.0)), at("22:10", wind: (4.0, 270.0))],
+    petrel_at(40.0, 10.0).replace("30", "20"),
+  )
+  with_tool(() => {
+    still = still_of(source, 10)
+    expect run_command("night.json").stdout == """
+      A Night at Anchor
+      22:00:00 to 22:10:00, in frames 0 to 300, 2s apart
+
+      Boats:
+        boat     chain  farthest out  most pull    hold  least under keel
+        Petrel  20.0 m        17.9 m       3 kg  400 kg           16.84 m
+
+      Close approaches (hulls under 5 m apart): none
+
+      Dragging and grounding: none
+
+      """
+
+    shapes = still.at(none)
+    hull = only(shapes, shape => shape.attribute("d").starts_with("M0 0Q"))
+    chain = only(shapes, shape => {
+      shape.panel == hull.panel and shape.name == "polyline" and shape.fill == "none"
+    }).line
+
+    scale = hull.transform.right.x / 10.0
+    expect (model.line_length(chain) / scale).is_near(20.0, 0.2)
+
+    straight = (hull.transform.origin - chain[0]).normalize_or_zero()
+    expect chain.all(link => straight.cross(link - chain[0]) >= -0.1)
   })
 }
 

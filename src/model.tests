@@ -12,6 +12,12 @@ pub fn point(place: Position) -> Vector {
   Vector { x: F64(place.east) * 0.001, y: F64(place.north) * 0.001 }
 }
 
+pub fn line_length(line: [Vector]) -> F64 {
+  var total = 0.0
+  for i in 1..line.size { total += (line[i] - line[i - 1]).length() }
+  total
+}
+
 // Each sounding counts in full at its own place, and fades evenly to nothing at the next one.
 pub fn depth(seabed: Seabed, place: Vector) -> F64 {
   rows = seabed.depths_m

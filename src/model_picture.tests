@@ -12,7 +12,7 @@ import ./viewer { Shape }
 const pixel_error = 0.36
 const degree_error = 0.56
 
-fn only(shapes: [Shape], is_wanted: fn(Shape) -> Bool) -> Shape {
+pub fn only(shapes: [Shape], is_wanted: fn(Shape) -> Bool) -> Shape {
   found = shapes.filter(shape => is_wanted(shape))
   expect found.size == 1
   found[0]
