@@ -80,6 +80,10 @@ None.
 - The view from the side shows the shallowest point under her centerline at its true depth, unless
   that's deeper than her chain is long. The rest of the bottom is drawn through a few points, so it
   may leave out other small rocks.
+- From the side, the chain is never drawn more than 2% longer than she let out, unless the straight
+  line from anchor to bow is itself longer. It may hang clear of a bottom that falls away, and passes
+  through the drawn bottom only where it's too short to go over. Slack that would lie in a heap isn't
+  drawn. None of this changes how she moves.
 - An arrow points the way that the air or the water goes. A calm has none, and nor has slack water.
 - The view from above follows a boat only while her anchor is on the chart. Its waterline moves in
   12 steps between low and high tide, and a bank shows only while it's dry. Each depth is printed

@@ -2,6 +2,7 @@
 // follows the chain from the anchor, and then her hull, whichever way that points.
 import markup
 import ./boat { Boat, kilograms }
+import ./drape
 import ./drawing { Actor, Area, aground_color, dragging_color, faint, ink, paper, placed, xy }
 import ./motion { Pose }
 import ./night { Night }
@@ -53,7 +54,7 @@ fn bow_at(night: Night, boat: Boat, pose: Pose, frame: Int) -> Vector {
 }
 
 // The chain from the anchor to the bow. Its sag is solved for a level bottom, and then laid over
-// the real one.
+// the real one, as far as its length allows.
 fn chain_at(night: Night, boat: Boat, pose: Pose, frame: Int) -> List<Vector> {
   bow = bow_at(night, boat, pose, frame)
   chain = boat.chain(night.depth_over(pose.anchor, frame))
@@ -73,7 +74,7 @@ fn chain_at(night: Night, boat: Boat, pose: Pose, frame: Int) -> List<Vector> {
     links.push(xy(along, max(mix(touchdown.y, bow.y, rise), floor_at(night, pose, along).y)))
   }
 
-  links + [bow]
+  drape.fit(links + [bow], floor_between(night, pose, 0.0, bow.x), boat.chain_m)
 }
 
 // The view takes in her anchor, her keel, and the bottom under her as far down as her chain
