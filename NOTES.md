@@ -1,7 +1,9 @@
 # Notes
 
 ## Open questions
-None.
+- Rule 16 is taken to cover only the slide that follows a drag into water too deep for the chain. Is
+  that what's meant? Before it, an anchor that's pulled harder than its hold passes places that a
+  dead straight chain would reach, as rule 4 asks, even on a level bottom.
 
 ## Rules that must always hold
 1. No boat gets farther from her anchor than her chain allows at that depth, which is the depth over

@@ -34,7 +34,7 @@ Places are `east` and `north`, in meters from the chart's southwest corner.
 | `title` | Optional. |
 | `close_m` | Hulls with less water than this between them are close. It's 5 if left out. |
 | `seabed` | `depths_m` is a grid of depths below chart datum, `spacing_m` apart, with north at the top. Land is negative. |
-| `weather` | Two or more readings, in order and within 24 hours. Each has a `time`, `wind_knots`, `wind_from`, `current_knots`, `current_to` and `tide_m` above datum. Bearings are in degrees. At 0 knots, `wind_from` is needed but has no effect. |
+| `weather` | Two or more readings, in order and within 24 hours. Each has a `time`, `wind_knots`, `wind_from`, `current_knots`, `current_to` and `tide_m` above datum. Bearings are in degrees, and north is 0 or 360. At 0 knots, `wind_from` is needed but has no effect. |
 | `boats` | Each has a `name`, `anchor`, `length_m`, `beam_m`, `draft_m`, `weight_kg`, `chain_m`, `chain_kg_per_m`, `hold_kg` and `follows_wind`, and may have a `scope`. |
 | `newcomer` | Optional. A boat with no `anchor`, and the `spots` to try. With no spots, a grid of a few hundred is tried. |
 | `what_ifs` | Optional. Up to 12 ways in which the forecast may be wrong. See below. |
@@ -46,6 +46,14 @@ at 1. [NOTES.md](NOTES.md) has the model's other rules.
 A boat sticks on any ground that would leave her more than 10 cm short, even if she'd cross it between
 two frames. There are two limits. A lighter brush between frames may go unlogged, and close approaches
 are judged only in frames.
+
+Two of the rules are guesses, and a real boat could do otherwise:
+
+- The scenario can't say where a boat lay before the night. With no push in the first frame, she starts
+  facing the first push that she feels in that night, and lies back from it with no pull on her chain.
+  With no push all night, she faces north. Wind and current that just cancel are no push.
+- When the push comes from dead astern, as when the tide turns right round in a calm, she could swing
+  either way. Here she turns clockwise.
 
 ## Letting out chain by scope
 
@@ -115,6 +123,8 @@ The nights:
   her own anchor, and the scenario's `close_m` is the limit throughout. The report and the picture
   are both given the same night to show.
 - A calm's `wind_from` makes no difference to the weather between it and the reading before or after.
+  Nor does writing north as 360 in place of 0, even if a what-if veers it. That the whole report and
+  picture are then the same is only tested.
 - Adding a what-if never clears a spot, gives it more room, or changes another night's log.
 
 Chains and anchors:
@@ -170,6 +180,10 @@ Most of these are compared, on drawn scenarios, with slow and plain versions in 
   anchor slides. The sag is compared with a chain of 1,000 separate links. Among rocks and holes,
   each frame's bow and anchor are checked against the pull, and a boat has to stick at 10 cm and stay
   put. The forces of air and water are rules of thumb.
+- Where a boat starts after a lull of any length, and that she turns clockwise from dead astern, which
+  is tried for every tenth of a degree.
+- That an anchor which drags out of her chain's reach stops at the first place that's in reach again.
+  Its way is gone over in steps of 1 cm, among rocks, holes and gullies.
 - That no boat passes over ground that she'd stick on. Moves through reefs are gone over in steps of
   2 cm or less. A rock that's put in her way has to stop her in that frame if she'd be more than 10 cm
   short, and to leave her alone if it's deep enough. Needles and cliffs are tried too.
@@ -184,3 +198,7 @@ Most of these are compared, on drawn scenarios, with slow and plain versions in 
   within half a pixel each way and about half a degree. The side views, the spots' marks, the
   timeline's bars, the wind's graph, the clock and the arrows for wind and current are read back too.
   So are the chart's printed depths, and, to within 6 pixels, its banks and that deeper water is darker.
+- That names and warnings are whole in the view from above, at all four edges. Their size is taken from
+  the widest letters of common fonts, and isn't measured in a browser.
+- That the chain in a side view is never drawn over 2% too long, unless it's straight, and goes over the
+  drawn bottom if it's long enough to.
