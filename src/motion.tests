@@ -3,21 +3,17 @@ import ./boat { kilograms }
 import ./model { sounded }
 import ./night { Reading }
 import ./samples {
-  Berth, among_rocks, any_boat, at, level, pinnacle, rocky, rough_weather, sounding_error,
+  Berth, among_rocks, any_boat, at, level, pinnacle, rocky, rough_weather, sounding_error, steady,
   wind_shift, yacht,
 }
 import ./seabed { Seabed, Sounding }
 
 const middle = Position { east: 200_000, north: 200_000 }
 
-fn steady(seabed: Seabed, wind: (F64, F64), current: (F64, F64) = (0.0, 0.0)) -> Night {
-  Night(seabed, [at("20:00", wind, current), at("20:10", wind, current)])
-}
-
 fn Track.end(self) -> Pose { @poses[@poses.size - 1] }
 
 test "in a steady wind she lies still, downwind and facing her anchor" {
-  track = simulate(steady(level(6.0), wind: (30.0, 270.0)), yacht(), middle)
+  track = simulate(Night(level(6.0), steady(10m, wind: (30.0, 270.0))), yacht(), middle)
   expect track.poses.all(pose => (pose.bow.east - track.end().bow.east).abs() <= 5)
   expect track.end().bow.north == middle.north and 229_000 < track.end().bow.east < 229_394
   expect track.end().heading.x.is_near(-1.0, 1e-9)
@@ -27,20 +23,20 @@ test "in a steady wind she lies still, downwind and facing her anchor" {
 }
 
 test "with the wind against the tide, two boats lie opposite ways" {
-  night = steady(level(6.0), wind: (12.0, 270.0), current: (1.0, 270.0))
+  night = Night(level(6.0), steady(10m, wind: (12.0, 270.0), current: (1.0, 270.0)))
   expect simulate(night, Boat { ..yacht(), follows_wind: 0.9 }, middle).end().bow.east > 224_000
   expect simulate(night, Boat { ..yacht(), follows_wind: 0.1 }, middle).end().bow.east < 176_000
 }
 
 test "in a flat calm nothing moves" {
-  track = simulate(steady(level(6.0), wind: (0.0, 0.0)), yacht(), middle)
+  track = simulate(Night(level(6.0), steady(10m)), yacht(), middle)
   expect track.poses.all(pose => pose.bow == track.end().bow and pose.pull < 0.1)
 }
 
 // A push goes as the square of a speed, so its excess is twice the wind's.
 test "wind and current that cancel to a billionth neither place her nor turn her" {
   (excess, is_push) = each((0.0, false), (4e-10, false), (-4e-10, false), (6e-10, true))
-  night = steady(level(6.0), wind: (12.0 * (1.0 + excess), 90.0), current: (1.0, 90.0))
+  night = Night(level(6.0), steady(10m, wind: (12.0 * (1.0 + excess), 90.0), current: (1.0, 90.0)))
   facing = toward(if is_push { 90.0 } else { 0.0 })
   expect simulate(night, yacht(), middle).poses.all(pose => (pose.heading - facing).length() < 1e-6)
 }
@@ -94,7 +90,7 @@ test "pushed from dead astern on any bearing, she turns clockwise, and otherwise
 }
 
 test "a load of 149 kg drags an anchor that holds 147, and not one that holds 151" {
-  night = steady(level(6.0), wind: (30.0, 270.0))
+  night = Night(level(6.0), steady(10m, wind: (30.0, 270.0)))
   held = simulate(night, Boat { ..yacht(), hold_kg: 151.0 }, middle)
   expect held.poses.all(pose => pose.anchor == middle and pose.grip is :holding)
 
@@ -113,7 +109,7 @@ test "a rising tide lifts the anchor of a short chain" {
 }
 
 test "adrift, she gathers way until the water holds her back as hard as the wind pushes" {
-  night = steady(level(40.0), wind: (13.0, 270.0))
+  night = Night(level(40.0), steady(10m, wind: (13.0, 270.0)))
   light = simulate(night, Boat { ..yacht(), weight_kg: 1.0 }, middle)
   heavy = simulate(night, yacht(), middle)
   expect heavy.poses[5].bow.east < light.poses[5].bow.east
@@ -154,7 +150,7 @@ test "driven 10 cm into a beach, she stays there when the wind turns" {
 test "a rock between her bow and her middle is found" {
   var depths: List<List<Sounding>> = List.filled(2, List.filled(12, 5.0))
   for edit row in depths { row[3] = 1.0 }
-  night = steady(Seabed { spacing_m: 1.0, depths_m: depths }, wind: (0.0, 0.0))
+  night = Night(Seabed { spacing_m: 1.0, depths_m: depths }, steady(10m))
   corner = Position { east: 0, north: 0 }
   pose = Pose { anchor: corner, bow: corner, heading: toward(270.0), pull: 0.0, grip: :holding }
   expect clearance(night, yacht(), pose, 0).is_near(-0.5, 1e-9)
@@ -164,7 +160,7 @@ test "with exactly her draft over a rock, she floats" {
   draft = F64(each(1..=30)) / 10.0
   var depths: List<List<Sounding>> = List.filled(3, List.filled(3, 8.0))
   depths[1][1] = draft
-  night = steady(Seabed { spacing_m: 20.0, depths_m: depths }, wind: (0.0, 0.0))
+  night = Night(Seabed { spacing_m: 20.0, depths_m: depths }, steady(10m))
   heading = toward(each(0.0, 90.0, 180.0, 270.0))
   bow = Position.nearest(Vector { x: 20.0, y: 20.0 } + heading * 2.9)
   pose = Pose { anchor: bow, bow, heading, pull: 0.0, grip: :holding }
@@ -217,7 +213,7 @@ test "an anchor that drags off a ledge goes to the boat, and doesn't haul her ba
     for column in 0..=10 { row[column] = 5.0 }
   }
 
-  night = steady(Seabed { spacing_m: 1.0, depths_m: depths }, wind: (30.0, 270.0))
+  night = Night(Seabed { spacing_m: 1.0, depths_m: depths }, steady(10m, wind: (30.0, 270.0)))
   poses = simulate(night, Boat { ..yacht(), hold_kg: 50.0 }, Position { east: 0, north: 0 }).poses
   expect poses[0].grip is :dragging and poses[300].grip is :lifted
   for frame in 1..=300 { expect poses[frame].bow.east >= poses[frame - 1].bow.east }
@@ -456,8 +452,8 @@ test "adrift at any speed, she's aground in the frame when she meets a wall, how
   for edit row in depths { row[wall] = top }
   flood = (knots, 90.0)
   start = Position { east: 0, north: 0 }
-  night = steady(Seabed { spacing_m: 1.0, depths_m: depths }, wind: (0.0, 0.0), flood)
-  free = simulate(steady(level(depth), wind: (0.0, 0.0), flood), yacht(), start).poses
+  night = Night(Seabed { spacing_m: 1.0, depths_m: depths }, steady(10m, current: flood))
+  free = simulate(Night(level(depth), steady(10m, current: flood)), yacht(), start).poses
 
   // Her stern leads, and is 10 cm short at this place on the wall's near side.
   foot = F64(wall) - (1.4 - top) / (depth - top)
@@ -543,7 +539,7 @@ test "a dinghy on a very long chain doesn't fall back through a pinnacle" {
   ridge = each(100..106)
   var depths: List<List<Sounding>> = List.filled(2, List.filled(200, 20.0))
   for edit row in depths { row[ridge] = 0.0 }
-  night = steady(Seabed { spacing_m: 1.0, depths_m: depths }, wind: (15.0, 270.0))
+  night = Night(Seabed { spacing_m: 1.0, depths_m: depths }, steady(10m, wind: (15.0, 270.0)))
   dinghy = Boat { ..yacht(), length_m: 1.0, beam_m: 0.5, draft_m: 0.3, chain_m: 2000.0 }
   track = simulate(night, dinghy, Position { east: 0, north: 0 })
   expect track.is_aground(night, 0) and track.poses[0].bow.east < 1000 * ridge

@@ -1,11 +1,10 @@
-import format
 import random
 import unicode
 import ./boat { Boat }
 import ./model_picture { expect_whole, view_from_above }
 import ./position { toward }
-import ./samples { any_boat, at, level, yacht }
-import ./scenario { AnchoredBoat, Newcomer, Place, Scenario }
+import ./samples { anchorage, anchored, any_boat, level, place, steady, trying, yacht }
+import ./scenario { Scenario }
 import ./seabed { Seabed }
 import ./spells { Spell }
 import ./viewer { Picture }
@@ -76,10 +75,6 @@ test "any scenario that's accepted can be reported and drawn" (
   expect not output.contains("nan") and not output.contains("inf")
 }
 
-fn anchored(boat: Boat, anchor: Place) -> AnchoredBoat {
-  AnchoredBoat { boat: format.Flat { value: boat }, anchor }
-}
-
 // The names and warnings that show from above at the end of a night, which all have to be whole.
 fn last_labels(given: Scenario, is_still: Bool) -> List<Text> {
   outcome = Outcome(given)
@@ -105,20 +100,16 @@ test "at every edge of the view from above, any name and any warning is whole" (
 
     // She's blown away from Auk, as near to the chart's edge as a newcomer may be.
     offset = toward(bearing) * (200.0 - boat.chain_m - boat.length_m)
-    place = Place { east: 200.0 - offset.x, north: 200.0 - offset.y }
-    wind = (30.0, bearing)
-    var given = Scenario {
-      seabed: level(3.0),
-      weather: [at("22:00", wind), at("22:00:04", wind)],
-      boats: [anchored(yacht("Auk"), Place { east: 200.0, north: 200.0 })],
-      newcomer: none,
-    }
+    spot = place(200.0 - offset.x, 200.0 - offset.y)
+    var given = anchorage(level(3.0), steady(4s, wind: (30.0, bearing)), [
+      anchored(yacht("Auk"), place(200.0, 200.0)),
+    ])
 
     if role is :aground { given.weather[1].tide_m = -3.0 }
     if role is :newcomer {
-      given.newcomer = Newcomer { boat: format.Flat { value: boat }, spots: [place] }
+      given.newcomer = trying(boat, [spot])
     } else {
-      given.boats.push(anchored(boat, place))
+      given.boats.push(anchored(boat, spot))
     }
 
     labels = last_labels(given, is_still: rng.below(2) == 0)
@@ -129,15 +120,10 @@ test "at every edge of the view from above, any name and any warning is whole" (
 }
 
 test "a boat that anchors on the chart's very edge is named, though a millimeter rounds her off it" {
-  given = Scenario {
-    seabed: Seabed { ..level(3.0), spacing_m: 399.9996 },
-    weather: [at("22:00"), at("22:00:04")],
-    boats: [
-      anchored(yacht("Auk"), Place { east: 0.0, north: 0.0 }),
-      anchored(yacht("Brant"), Place { east: 399.9996, north: 0.0 }),
-    ],
-    newcomer: none,
-  }
+  given = anchorage(Seabed { ..level(3.0), spacing_m: 399.9996 }, steady(4s), [
+    anchored(yacht("Auk"), place(0.0, 0.0)),
+    anchored(yacht("Brant"), place(399.9996, 0.0)),
+  ])
 
   expect last_labels(given, is_still: true) == ["Auk", "Brant"]
 }

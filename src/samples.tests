@@ -38,6 +38,17 @@ pub fn at(
   }
 }
 
+// Weather that doesn't change, from 22:00 on.
+pub fn steady(
+  length: Duration,
+  wind: (F64, F64) = (0.0, 0.0),
+  current: (F64, F64) = (0.0, 0.0),
+  tide: F64 = 0.0,
+) -> List<Reading> {
+  first = at("22:00", wind, current, tide)
+  [first, Reading { ..first, time: first.time.plus(length) }]
+}
+
 // The wind veers 120° in two minutes.
 pub fn wind_shift() -> List<Reading> {
   [
@@ -60,6 +71,27 @@ pub fn yacht(name: Str = "Tern") -> Boat {
     chain_kg_per_m: 1.4,
     hold_kg: 500.0,
   }
+}
+
+pub fn place(east: F64, north: F64) -> Place { Place { east, north } }
+
+pub fn anchored(boat: Boat, anchor: Place) -> AnchoredBoat {
+  AnchoredBoat { boat: format.Flat { value: boat }, anchor }
+}
+
+// With no spots, she tries the grid.
+pub fn trying(boat: Boat, spots: List<Place> = []) -> Newcomer {
+  Newcomer { boat: format.Flat { value: boat }, spots }
+}
+
+pub fn anchorage(
+  seabed: Seabed,
+  weather: List<Reading>,
+  boats: List<AnchoredBoat> = [],
+  newcomer: Newcomer? = none,
+  what_ifs: List<WhatIf> = [],
+) -> Scenario {
+  Scenario { seabed, weather, boats, newcomer, what_ifs }
 }
 
 // Nine soundings each way, from 1 m above datum to 9 m below it. About a quarter are rocks.
@@ -145,12 +177,12 @@ pub fn any_scenario(seed: u64) -> Scenario {
 
   var boats = List<AnchoredBoat>(), spots = List<Place>()
   for name in ["Auk", "Brant", "Coot", "Dunlin"].first_items(1 + rng.below(4)) {
-    boat = format.Flat { value: any_boat(name, edit rng) }
-    boats.push(AnchoredBoat { boat, anchor: any_place(edit rng) })
+    boat = any_boat(name, edit rng)
+    boats.push(anchored(boat, any_place(edit rng)))
   }
 
   for _ in 0..rng.below(6) { spots.push(any_place(edit rng)) }
-  newcomer = Newcomer { boat: format.Flat { value: any_boat("Eider", edit rng) }, spots }
+  newcomer = trying(any_boat("Eider", edit rng), spots)
   Scenario {
     close_m: F64(1 + rng.below(40)) / 2.0,
     seabed,
@@ -192,8 +224,8 @@ fn with_any_scope(boat: Boat, edit rng: random.Rng) -> Boat {
 // `doubtful_scenario`, with scopes.
 pub fn scoped_scenario(seed: u64) -> Scenario {
   var rng = random.new(seed +% 1), given = doubtful_scenario(seed)
-  for edit anchored in given.boats {
-    anchored.boat = format.Flat { value: with_any_scope(anchored.boat.value, edit rng) }
+  for edit listed in given.boats {
+    listed.boat = format.Flat { value: with_any_scope(listed.boat.value, edit rng) }
   }
 
   if edit given.newcomer is some(newcomer) {
