@@ -7,7 +7,7 @@ import ./drawing
 import ./model
 import ./model_chart { Background, expect_seabed }
 import ./model_picture {
-  expect_frame, expect_whole, only, read_chart, read_dial, read_mark, view_from_above,
+  expect_frame, expect_whole, only, read_chart, read_dial, read_mark, side_hull, view_from_above,
 }
 import ./model_report
 import ./night { Reading }
@@ -1471,7 +1471,7 @@ test "over a bottom that falls away, 20 m of chain is drawn 20 m long, and sags"
       """
 
     shapes = still.at(none)
-    hull = only(shapes, shape => shape.attribute("d").starts_with("M0 0Q"))
+    hull = side_hull(shapes)
     chain = only(shapes, shape => {
       shape.panel == hull.panel and shape.name == "polyline" and shape.fill == "none"
     }).line

@@ -201,14 +201,19 @@ fn expect_spots(shapes: [Shape], chart: Chart, outcome: Outcome) {
   }
 }
 
+// The one hull that's seen from the side. It's drawn one unit long and one deep, from her bow at
+// the waterline.
+pub fn side_hull(shapes: [Shape]) -> Shape {
+  only(shapes, shape => shape.attribute("d").starts_with("M0 0Q"))
+}
+
 fn expect_from_side(side: [Shape], night: Night, track: Track, frame: Int, logged: Troubles) {
   (boat, pose) = (track.boat, track.poses[frame])
   expect side.any(shape => shape.words == boat.name)
   expect side.any(shape => shape.words == "{boat.chain_m} m of chain")
   expect_warnings(side, logged)
 
-  // The hull is drawn one unit long and one deep, from her bow at the waterline.
-  hull = only(side, shape => shape.attribute("d").starts_with("M0 0Q"))
+  hull = side_hull(side)
   bow = hull.transform.origin
   scale = hull.transform.right.x / boat.length_m
   expect hull.transform.down.y.is_near(boat.draft_m * scale, 1e-6)

@@ -3,8 +3,8 @@ import ./boat { kilograms }
 import ./model { sounded }
 import ./night { Reading }
 import ./samples {
-  Berth, among_rocks, any_boat, at, level, pinnacle, rocky, rough_weather, sounding_error, steady,
-  wind_shift, yacht,
+  Berth, among_rocks, any_boat, at, bank_and_channel, ledge, level, pinnacle, pitted, ridge, rocky,
+  rough_weather, sounding_error, steady, wind_shift, yacht,
 }
 import ./seabed { Seabed, Sounding }
 
@@ -148,9 +148,7 @@ test "driven 10 cm into a beach, she stays there when the wind turns" {
 }
 
 test "a rock between her bow and her middle is found" {
-  var depths: List<List<Sounding>> = List.filled(2, List.filled(12, 5.0))
-  for edit row in depths { row[3] = 1.0 }
-  night = Night(Seabed { spacing_m: 1.0, depths_m: depths }, steady(10m))
+  night = Night(ridge(12, 5.0, east: 3, top: 1.0), steady(10m))
   corner = Position { east: 0, north: 0 }
   pose = Pose { anchor: corner, bow: corner, heading: toward(270.0), pull: 0.0, grip: :holding }
   expect clearance(night, yacht(), pose, 0).is_near(-0.5, 1e-9)
@@ -158,9 +156,7 @@ test "a rock between her bow and her middle is found" {
 
 test "with exactly her draft over a rock, she floats" {
   draft = F64(each(1..=30)) / 10.0
-  var depths: List<List<Sounding>> = List.filled(3, List.filled(3, 8.0))
-  depths[1][1] = draft
-  night = Night(Seabed { spacing_m: 20.0, depths_m: depths }, steady(10m))
+  night = Night(pinnacle(20.0, 2, 8.0, rock: (1, 1), top: draft), steady(10m))
   heading = toward(each(0.0, 90.0, 180.0, 270.0))
   bow = Position.nearest(Vector { x: 20.0, y: 20.0 } + heading * 2.9)
   pose = Pose { anchor: bow, bow, heading, pull: 0.0, grip: :holding }
@@ -208,12 +204,7 @@ test "on a level bottom the solver needs no tether, and an anchor only moves at 
 }
 
 test "an anchor that drags off a ledge goes to the boat, and doesn't haul her back" {
-  var depths: List<List<Sounding>> = List.filled(2, List.filled(100, 50.0))
-  for edit row in depths {
-    for column in 0..=10 { row[column] = 5.0 }
-  }
-
-  night = Night(Seabed { spacing_m: 1.0, depths_m: depths }, steady(10m, wind: (30.0, 270.0)))
+  night = Night(ledge(100, 5.0, edge: 10, beyond: 50.0), steady(10m, wind: (30.0, 270.0)))
   poses = simulate(night, Boat { ..yacht(), hold_kg: 50.0 }, Position { east: 0, north: 0 }).poses
   expect poses[0].grip is :dragging and poses[300].grip is :lifted
   for frame in 1..=300 { expect poses[frame].bow.east >= poses[frame - 1].bow.east }
@@ -298,11 +289,7 @@ fn deepest_between(night: Night, from: Position, to: Position, frame: Int) -> F6
 
 fn expect_anchor_rules_in_rough_night(seed: u64) {
   var rng = random.new(seed)
-  var seabed = rocky(20.0, edit rng)
-  for _ in 0..rng.below(30) {
-    seabed.depths_m[rng.below(9)][rng.below(9)] = 50.0 * rng.float()
-  }
-
+  seabed = pitted(20.0, 0.0, 50.0, edit rng)
   expect_rules_for_four_boats(seabed, edit rng)
 }
 
@@ -448,11 +435,9 @@ test "striking a rock doesn't drag the anchor of a chain that's dead straight" {
 test "adrift at any speed, she's aground in the frame when she meets a wall, however steep" {
   (knots, depth) = (each(2.0, 20.0), each(40.0, 1000.0))
   (wall, top) = (each(150, 171, 190), each(1.0, -1000.0))
-  var depths: List<List<Sounding>> = List.filled(2, List.filled(200, depth))
-  for edit row in depths { row[wall] = top }
   flood = (knots, 90.0)
   start = Position { east: 0, north: 0 }
-  night = Night(Seabed { spacing_m: 1.0, depths_m: depths }, steady(10m, current: flood))
+  night = Night(ridge(200, depth, east: wall, top: top), steady(10m, current: flood))
   free = simulate(Night(level(depth), steady(10m, current: flood)), yacht(), start).poses
 
   // Her stern leads, and is 10 cm short at this place on the wall's near side.
@@ -466,10 +451,8 @@ test "adrift at any speed, she's aground in the frame when she meets a wall, how
 // The anchor is on a bank at chart datum, and she lies off it in `depth`. In a breeze that pulls
 // 37 kg, the tide falls to `low` and stands there.
 fn stranded(anchor_north: Int, depth: F64, low: F64, wind_from: F64) -> (Night, Track) {
-  bank: List<List<Sounding>> = List.filled(4, List.filled(9, 0.0))
-  channel: List<List<Sounding>> = List.filled(5, List.filled(9, depth))
   wind = (15.0, wind_from)
-  night = Night(Seabed { spacing_m: 10.0, depths_m: bank + channel }, [
+  night = Night(bank_and_channel(0.0, depth, rows: 5), [
     at("22:00", wind, tide: 2.0),
     at("22:10", wind, tide: low),
     at("22:11", wind, tide: low),
@@ -488,14 +471,9 @@ test "a boat that the ebb has stranded doesn't drag, however little water is ove
 
 test "the flood drags the anchor of a stuck boat, and only until it stops rising" {
   // She's put with her stern on a cliff, so the tide never frees her.
-  var depths: List<List<Sounding>> = List.filled(2, List.filled(40, 6.0))
-  for edit row in depths {
-    for column in 18..40 { row[column] = -10.0 }
-  }
-
   high = 2.5 + F64(each(0..10)) / 100.0
   wind = (15.0, 270.0)
-  night = Night(Seabed { spacing_m: 1.0, depths_m: depths }, [
+  night = Night(ledge(40, 6.0, edge: 17, beyond: -10.0), [
     at("20:00", wind),
     at("20:10", wind, tide: high),
     at("20:11", wind, tide: high),
@@ -512,19 +490,10 @@ test "the flood drags the anchor of a stuck boat, and only until it stops rising
   expect pose.anchor.east > 1000
 }
 
-// The water is 6 m deep as far as 39 m east, and a quay stands 3 m above datum a meter beyond.
-fn quay() -> Seabed {
-  var depths: List<List<Sounding>> = List.filled(90, List.filled(60, 6.0))
-  for edit row in depths {
-    for column in 40..60 { row[column] = -3.0 }
-  }
-
-  Seabed { spacing_m: 1.0, depths_m: depths }
-}
-
 test "a boat that's blown onto a quay stops at its foot, and the flood doesn't drag her anchor" {
+  quay = ledge(60, 6.0, edge: 39, beyond: -3.0, rows: 90)
   wind = (15.0, 270.0)
-  night = Night(quay(), [
+  night = Night(quay, [
     at("22:00", wind: (15.0, each(0.0, 270.0))),
     at("22:02", wind),
     at("22:30", wind, tide: 3.0),
@@ -536,11 +505,9 @@ test "a boat that's blown onto a quay stops at its foot, and the flood doesn't d
 }
 
 test "a dinghy on a very long chain doesn't fall back through a pinnacle" {
-  ridge = each(100..106)
-  var depths: List<List<Sounding>> = List.filled(2, List.filled(200, 20.0))
-  for edit row in depths { row[ridge] = 0.0 }
-  night = Night(Seabed { spacing_m: 1.0, depths_m: depths }, steady(10m, wind: (15.0, 270.0)))
+  east = each(100..106)
+  night = Night(ridge(200, 20.0, east: east, top: 0.0), steady(10m, wind: (15.0, 270.0)))
   dinghy = Boat { ..yacht(), length_m: 1.0, beam_m: 0.5, draft_m: 0.3, chain_m: 2000.0 }
   track = simulate(night, dinghy, Position { east: 0, north: 0 })
-  expect track.is_aground(night, 0) and track.poses[0].bow.east < 1000 * ridge
+  expect track.is_aground(night, 0) and track.poses[0].bow.east < 1000 * east
 }

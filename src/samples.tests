@@ -21,6 +21,27 @@ pub fn pinnacle(spacing: F64, cells: Int, depth: F64, rock: (Int, Int), top: F64
   Seabed { spacing_m: spacing, depths_m: depths }
 }
 
+// Soundings a meter apart, all level but for a ridge that runs north, `east` meters from the
+// corner.
+pub fn ridge(columns: Int, depth: F64, east: Int, top: F64) -> Seabed {
+  var row: List<Sounding> = List.filled(columns, depth)
+  row[east] = top
+  Seabed { spacing_m: 1.0, depths_m: [row, row] }
+}
+
+// Soundings a meter apart, of one depth as far as `edge` meters east, and of another beyond that.
+pub fn ledge(columns: Int, depth: F64, edge: Int, beyond: F64, rows: Int = 2) -> Seabed {
+  row: List<Sounding> = List.filled_by(columns, east => if east <= edge { depth } else { beyond })
+  Seabed { spacing_m: 1.0, depths_m: List.filled(rows, row) }
+}
+
+// Four rows of bank along the north, and `rows` of channel south of it. Soundings are 10 m apart.
+pub fn bank_and_channel(bank: F64, channel: F64, rows: Int) -> Seabed {
+  north: List<List<Sounding>> = List.filled(4, List.filled(9, bank))
+  south: List<List<Sounding>> = List.filled(rows, List.filled(9, channel))
+  Seabed { spacing_m: 10.0, depths_m: north + south }
+}
+
 // The wind and the current are each a speed in knots and a bearing.
 pub fn at(
   clock: Str,
@@ -104,6 +125,16 @@ pub fn rocky(spacing: F64, edit rng: random.Rng) -> Seabed {
   }
 
   Seabed { spacing_m: spacing, depths_m: depths }
+}
+
+// A rocky chart, with up to 29 of its soundings changed to any depth in a range.
+pub fn pitted(spacing: F64, least: F64, most: F64, edit rng: random.Rng) -> Seabed {
+  var seabed = rocky(spacing, edit rng)
+  for _ in 0..rng.below(30) {
+    seabed.depths_m[rng.below(9)][rng.below(9)] = mix(least, most, rng.float())
+  }
+
+  seabed
 }
 
 pub data Berth { night: Night, boat: Boat, pose: Pose }

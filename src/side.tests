@@ -1,9 +1,13 @@
 import random
 import ./model { line_length }
+import ./model_picture { side_hull }
 import ./motion { Track }
 import ./position { Position, toward }
-import ./samples { Berth, among_rocks, any_boat, at, level, rocky, rough_weather, yacht }
-import ./seabed { Seabed, Sounding }
+import ./samples {
+  Berth, among_rocks, any_boat, at, bank_and_channel, level, pitted, ridge, rough_weather, steady,
+  yacht,
+}
+import ./seabed { Seabed }
 import ./spells { Spell }
 import ./viewer { Picture }
 
@@ -15,7 +19,7 @@ test "the drawn chain is as long as the real one, and joins the anchor to the bo
   depth: Depth,
 ) {
   wind = (F64(knots), 45.0)
-  night = Night(level(F64(depth - 1)), [at("20:00", wind, tide: 1.0), at("20:01", wind, tide: 1.0)])
+  night = Night(level(F64(depth - 1)), steady(1m, wind, tide: 1.0))
   pose = motion.simulate(night, yacht(), Position { east: 200_000, north: 200_000 }).poses[0]
   links = chain_at(night, yacht(), pose, 0)
   expect links.size == floor_steps + sag_steps + 1
@@ -69,11 +73,7 @@ test "among rocks and holes, the chain is never too long, and goes over the bott
   seed: u64,
 ) {
   var rng = random.new(seed)
-  var seabed = rocky(each(5.0, 20.0), edit rng)
-  for _ in 0..rng.below(30) {
-    seabed.depths_m[rng.below(9)][rng.below(9)] = mix(-5.0, 40.0, rng.float())
-  }
-
+  seabed = pitted(each(5.0, 20.0), -5.0, 40.0, edit rng)
   var weather = rough_weather(edit rng)
   weather[rng.below(3)].wind_knots = 0.0
   weather[rng.below(3)].current_knots = 0.0
@@ -92,7 +92,7 @@ test "down any slope and in any wind, all of the chain is drawn, and it sags all
 ) {
   wind = (F64(knots) * each(0.001, 1.0), 270.0)
   seabed = Seabed { spacing_m: 30.0, depths_m: List.filled(2, [2.0, F64(depth)]) }
-  night = Night(seabed, [at("20:00", wind), at("20:01", wind)])
+  night = Night(seabed, steady(1m, wind))
   pose = motion.simulate(night, yacht(), Position { east: 0, north: 0 }).poses[0]
   links = chain_at(night, yacht(), pose, 0)
   expect line_length(links).is_near(30.0, 0.3)
@@ -145,9 +145,7 @@ fn least_drawn_depth(night: Night, boat: Boat, pose: Pose) -> F64 {
 }
 
 test "a narrow rock that she's aground on is drawn under her" {
-  var depths: List<List<Sounding>> = List.filled(2, List.filled(20, 8.0))
-  for edit row in depths { row[8] = 1.0 }
-  night = Night(Seabed { spacing_m: 1.0, depths_m: depths }, [at("20:00"), at("20:01")])
+  night = Night(ridge(20, 8.0, east: 8, top: 1.0), steady(1m))
   pose = Pose {
     anchor: Position { east: 0, north: 0 },
     bow: Position { east: 5000, north: 0 },
@@ -167,18 +165,13 @@ test "the water drawn under her keel is the water that's reported" (seed: u64, s
 }
 
 test "a boat that lies off a drying bank still has her keel in sight at low water" {
-  bank: List<List<Sounding>> = List.filled(4, List.filled(9, -1.5))
-  channel: List<List<Sounding>> = List.filled(6, List.filled(9, 4.0))
   wind = (15.0, 0.0)
-  night = Night(Seabed { spacing_m: 10.0, depths_m: bank + channel }, [
-    at("22:00", wind, tide: 6.0),
-    at("22:10", wind),
-  ])
+  night =
+    Night(bank_and_channel(-1.5, 4.0, rows: 6), [at("22:00", wind, tide: 6.0), at("22:10", wind)])
   track = motion.simulate(night, yacht(), Position { east: 40_000, north: 62_000 })
   low_water = Reel { frames: Spell { first: 300, last: 300 }, length: 1s }
   area = Area { x: 0.0, y: 0.0, width: 568.0, height: 250.0 }
   still = Picture(draw(night, Actor { track, color: ink }, low_water, area).xml())
-  hull = still.at(none).first_where(shape => shape.attribute("d").starts_with("M0 0Q"))
-    else panic("no hull is drawn")
+  hull = side_hull(still.at(none))
   expect hull.transform.place(xy(0.5, 1.0)).y < area.height
 }
