@@ -3,6 +3,7 @@ import format
 import json
 import random
 import server/scenarios { CommandResult, check_all_or_nothing, read_file, run_command, write_file }
+import ./boat { Boat }
 import ./drawing
 import ./model
 import ./model_chart { Background, expect_seabed }
@@ -12,15 +13,37 @@ import ./model_picture {
 import ./model_report
 import ./night { Reading }
 import ./position
-import ./samples { any_scenario, at, doubtful_scenario, pinnacle, scoped_scenario, wind_shift }
-import ./scenario { Newcomer, Scenario }
+import ./samples {
+  anchorage, anchored, any_scenario, at, doubtful_scenario, level, pinnacle, place, scoped_scenario,
+  sloop, steady, trying, wind_shift, yacht,
+}
+import ./scenario { AnchoredBoat, Newcomer, Scenario }
 import ./seabed { Seabed, Sounding }
 import ./viewer { Picture }
+import ./what_if { WhatIf }
 
-const two_boats: Str = embed "../examples/two-boats.json"
+const two_boats_file: Str = embed "../examples/two-boats.json"
 
-fn with_tool(scene: fn()) {
-  scenarios.run(main, autostart: false, files: [("night.json", two_boats)], scene)
+fn two_boats() -> Scenario { scenario.parse(two_boats_file) }
+
+// The same, but over in a minute.
+fn two_boats_briefly() -> Scenario {
+  var given = two_boats()
+  given.weather[1].time = given.weather[0].time.plus(1m)
+  given
+}
+
+// Runs the scene on a machine where night.json holds this text.
+fn with_file(source: Str, scene: fn()) {
+  scenarios.run(main, autostart: false, files: [("night.json", source)], scene)
+}
+
+fn with_scenario(given: Scenario, scene: fn()) { with_file(json.encode(given), scene) }
+
+fn expect_report(given: Scenario, wanted: Str, options: Str = "") {
+  with_scenario(given, () => {
+    expect run_command("night.json {options}") == CommandResult { stdout: "{wanted}\n" }
+  })
 }
 
 const two_boats_report = """
@@ -48,18 +71,16 @@ const two_boats_report = """
   """
 
 test "the report names both boats of a close approach, and its frames" with scenarios {
-  with_tool(() => {
+  with_file(two_boats_file, () => {
     expect run_command("night.json") == CommandResult { stdout: two_boats_report }
   })
 }
 
 test "the report tells of dragging, drifting and grounding" with scenarios {
-  with_tool(() => {
-    adrift = two_boats.replace(
-      `30, "chain_kg_per_m": 2.2, "hold_kg": 700`,
-      `2, "chain_kg_per_m": 2.2, "hold_kg": 700`,
-    )
-    write_file("night.json", adrift.replace(`"draft_m": 1.9`, `"draft_m": 9`))
+  var given = two_boats()
+  given.boats[0].boat.value.chain_m = 2.0
+  given.boats[1].boat.value.draft_m = 9.0
+  with_scenario(given, () => {
     printed = run_command("night.json").stdout.words().list().join(" ")
     expect printed.contains("Meringue drags ") and printed.contains("Meringue off the chart ")
     expect printed.contains("Meringue anchor off the bottom 0-7200 22:00:00-02:00:00")
@@ -68,74 +89,34 @@ test "the report tells of dragging, drifting and grounding" with scenarios {
 }
 
 test "with no spots listed, a grid is tried and its roomiest five are printed" with scenarios {
-  with_tool(() => {
-    (start, _) = two_boats.replace("02:00", "22:01").cut_text(`"spots"`)
-    write_file("night.json", start + `"spots": []}}`)
+  var given = two_boats_briefly()
+  if edit given.newcomer is some(newcomer) { newcomer.spots = [] }
+  with_scenario(given, () => {
     printed = run_command("night.json").stdout
     expect printed.contains("of 300 tried") and printed.count("clear, with") == 5
   })
 }
 
 test "no spot is suggested when none is clear" with scenarios {
-  with_tool(() => {
-    write_file("night.json", two_boats.replace(`"draft_m": 1.7`, `"draft_m": 9`))
+  var given = two_boats()
+  if edit given.newcomer is some(newcomer) { newcomer.boat.value.draft_m = 9.0 }
+  with_scenario(given, () => {
     expect run_command("night.json").stdout
       .ends_with("aground in frame 0, at 22:00:00\nNo spot can be suggested.\n")
   })
 }
 
-// Soundings 20 m apart and 8 m deep, but for the rows at 40 and 20 m north. The wind is steady, and
-// the tide falls from 0.7 m to nothing in an hour.
-fn ebb(rows: Str, wind_from: Int, boats: Str) -> Text {
-  steady = `"wind_knots": 15, "current_knots": 0, "current_to": 0`
-  """
-    \{"seabed": \{"spacing_m": 20,
-      "depths_m": [[8, 8, 8, 8, 8], [8, 8, 8, 8, 8], {rows}, [8, 8, 8, 8, 8]]},
-    "weather": [\{"time": "22:00", {steady}, "wind_from": {wind_from}, "tide_m": 0.7},
-      \{"time": "23:00", {steady}, "wind_from": {wind_from}, "tide_m": 0}],
-    {boats}}
-    """
+// Water 8 m deep and 80 m square, with a rock at 40 m east, 20 m north.
+fn rock(top: F64) -> Seabed { pinnacle(20.0, 4, 8.0, rock: (2, 1), top: top) }
+
+// In a steady wind, the tide falls from 0.7 m to nothing in an hour.
+fn falling_tide(wind_from: F64 = 0.0) -> List<Reading> {
+  wind = (15.0, wind_from)
+  [at("22:00", wind, tide: 0.7), at("23:00", wind)]
 }
 
-// The rock is at 40 m east, 20 m north, and the wind is northerly.
-fn ebb_over_rock(depth: F64, boats: Str) -> Text {
-  ebb("[8, 8, 8, 8, 8], [8, 8, {depth}, 8, 8]", 0, boats)
-}
-
-const sloop = """
-  "length_m": 10, "beam_m": 3, "draft_m": 1.5, "weight_kg": 5000, "follows_wind": 0.5,
-  "chain_m": 30, "chain_kg_per_m": 1.4, "hold_kg": 400
-  """
-
-fn place(east: F64, north: F64) -> Text { "\{\"east\": {east}, \"north\": {north}}" }
-
-fn wren_at(east: F64, north: F64) -> Text {
-  """
-    "boats": [\{"name": "Wren", {sloop}, "anchor": {place(east, north)}}]
-    """
-}
-
-fn latecomer_at(spots: [(F64, F64)]) -> Text {
-  places = spots.map(((east, north)) => place(east, north)).join(", ")
-  """
-    "boats": [], "newcomer": \{"name": "Latecomer", {sloop}, "spots": [{places}]}
-    """
-}
-
-fn night_of(seabed: Seabed, weather: List<Reading>, boats: Str) -> Text {
-  "\{\"seabed\": {json.encode(seabed)}, \"weather\": {json.encode(weather)}, {boats}}"
-}
-
-fn expect_ebb_report(source: Str, body: Str) {
-  expect_report(source, "22:00:00 to 23:00:00, in frames 0 to 1800", body)
-}
-
-fn expect_report(source: Str, times: Str, body: Str) {
-  heading = "A Night at Anchor\n{times}, 2s apart"
-  with_tool(() => {
-    write_file("night.json", source)
-    expect run_command("night.json") == CommandResult { stdout: "{heading}\n\n{body}\n" }
-  })
+fn wren_on_a_rock() -> Scenario {
+  anchorage(rock(1.0), falling_tide(), [anchored(sloop("Wren"), place(40.0, 51.0))])
 }
 
 const empty_anchorage = """
@@ -147,7 +128,12 @@ const empty_anchorage = """
   """
 
 test "a spot isn't suggested where she'd sit on a rock" with scenarios {
-  expect_ebb_report(ebb_over_rock(1.0, latecomer_at([(40.0, 51.0)])), """
+  newcomer = trying(sloop("Latecomer"), [place(40.0, 51.0)])
+  given = anchorage(rock(1.0), falling_tide(), [], newcomer)
+  expect_report(given, """
+    A Night at Anchor
+    22:00:00 to 23:00:00, in frames 0 to 1800, 2s apart
+
     {empty_anchorage}
 
     Spots for Latecomer (0 clear of 1 tried):
@@ -158,7 +144,10 @@ test "a spot isn't suggested where she'd sit on a rock" with scenarios {
 }
 
 test "a boat over a rock is logged aground once the tide leaves her short" with scenarios {
-  expect_ebb_report(ebb_over_rock(1.0, wren_at(40.0, 51.0)), """
+  expect_report(wren_on_a_rock(), """
+    A Night at Anchor
+    22:00:00 to 23:00:00, in frames 0 to 1800, 2s apart
+
     Boats:
       boat   chain  farthest out  most pull    hold  least under keel
       Wren  30.0 m        28.0 m      37 kg  400 kg           -0.50 m
@@ -172,8 +161,17 @@ test "a boat over a rock is logged aground once the tide leaves her short" with 
 }
 
 test "a rock refuses a spot whichever part of her centerline is over it" with scenarios {
-  newcomer = latecomer_at([(40.0, 50.0), (40.0, 52.0), (40.0, 56.0), (43.0, 51.0)])
-  expect_ebb_report(ebb_over_rock(1.0, newcomer), """
+  newcomer = trying(sloop("Latecomer"), [
+    place(40.0, 50.0),
+    place(40.0, 52.0),
+    place(40.0, 56.0),
+    place(43.0, 51.0),
+  ])
+  given = anchorage(rock(1.0), falling_tide(), [], newcomer)
+  expect_report(given, """
+    A Night at Anchor
+    22:00:00 to 23:00:00, in frames 0 to 1800, 2s apart
+
     {empty_anchorage}
 
     Spots for Latecomer (1 clear of 4 tried):
@@ -187,8 +185,12 @@ test "a rock refuses a spot whichever part of her centerline is over it" with sc
 }
 
 test "a rock that's deep enough, or beside her centerline, doesn't ground her" with scenarios {
-  (rock, east, least) = each((1.6, 40.0, "0.10"), (1.0, 43.0, "0.55"))
-  expect_ebb_report(ebb_over_rock(rock, wren_at(east, 51.0)), """
+  (top, east, least) = each((1.6, 40.0, "0.10"), (1.0, 43.0, "0.55"))
+  given = anchorage(rock(top), falling_tide(), [anchored(sloop("Wren"), place(east, 51.0))])
+  expect_report(given, """
+    A Night at Anchor
+    22:00:00 to 23:00:00, in frames 0 to 1800, 2s apart
+
     Boats:
       boat   chain  farthest out  most pull    hold  least under keel
       Wren  30.0 m        28.1 m      37 kg  400 kg            {least} m
@@ -200,8 +202,15 @@ test "a rock that's deep enough, or beside her centerline, doesn't ground her" w
 }
 
 test "a bar between two islets grounds her, though no sounding is on it" with scenarios {
-  islets = "[8, -5.3, 8, 8, 8], [8, 8, -5.3, 8, 8]"
-  expect_ebb_report(ebb(islets, 45, latecomer_at([(51.5, 51.5)])), """
+  // The second islet is a cell to the northwest of the first.
+  var islets = rock(-5.3)
+  islets.depths_m[2][1] = -5.3
+  newcomer = trying(sloop("Latecomer"), [place(51.5, 51.5)])
+  given = anchorage(islets, falling_tide(wind_from: 45.0), [], newcomer)
+  expect_report(given, """
+    A Night at Anchor
+    22:00:00 to 23:00:00, in frames 0 to 1800, 2s apart
+
     {empty_anchorage}
 
     Spots for Latecomer (0 clear of 1 tried):
@@ -214,209 +223,192 @@ test "a bar between two islets grounds her, though no sounding is on it" with sc
 test "a southwesterly that dies away and comes back doesn't blow her south" with scenarios {
   water: List<List<Sounding>> = List.filled(3, List.filled(5, 6.0))
   beach: List<List<Sounding>> = [List.filled(5, -1.0)]
-  source = night_of(
+  given = anchorage(
     Seabed { spacing_m: 40.0, depths_m: water + beach },
     [at("21:00", wind: (12.0, 225.0)), at("23:00"), at("01:00", wind: (12.0, 225.0))],
-    latecomer_at([(80.0, 40.0)]),
+    newcomer: trying(sloop("Latecomer"), [place(80.0, 40.0)]),
   )
-  expect_report(
-    source,
-    "21:00:00 to 01:00:00, in frames 0 to 7200",
-    """
-      {empty_anchorage}
+  expect_report(given, """
+    A Night at Anchor
+    21:00:00 to 01:00:00, in frames 0 to 7200, 2s apart
 
-      Spots for Latecomer (1 clear of 1 tried):
-        spot                   verdict
-        80 m east, 40 m north  clear
-      Suggested spot: 80 m east, 40 m north
-      """,
-  )
+    {empty_anchorage}
+
+    Spots for Latecomer (1 clear of 1 tried):
+      spot                   verdict
+      80 m east, 40 m north  clear
+    Suggested spot: 80 m east, 40 m north
+    """)
 }
 
 test "calms before and after a wind don't bring two boats together" with scenarios {
-  wren = sloop.replace("0.5", "0.9").replace("30", "20")
-  source = night_of(
-    Seabed { spacing_m: 200.0, depths_m: [[5.0, 5.0], [5.0, 5.0]] },
-    [
-      at("21:00", wind: (14.0, 270.0)),
-      at("22:00"),
-      at("22:30"),
-      at("23:30", wind: (16.0, 150.0)),
-      at("00:30"),
-    ],
-    """
-      "boats": [\{"name": "Wren", {wren}, "anchor": {place(80.0, 100.0)}},
-        \{"name": "Petrel", {sloop.replace("30", "40")}, "anchor": {place(100.0, 88.0)}}]
-      """,
-  )
-  expect_report(
-    source,
-    "21:00:00 to 00:30:00, in frames 0 to 6300",
-    """
-      Boats:
-        boat     chain  farthest out  most pull    hold  least under keel
-        Wren    20.0 m        19.2 m      59 kg  400 kg            3.50 m
-        Petrel  40.0 m        39.1 m      42 kg  400 kg            3.50 m
+  weather: List<Reading> = [
+    at("21:00", wind: (14.0, 270.0)),
+    at("22:00"),
+    at("22:30"),
+    at("23:30", wind: (16.0, 150.0)),
+    at("00:30"),
+  ]
+  given = anchorage(level(5.0, width: 200.0), weather, [
+    anchored(Boat { ..sloop("Wren"), follows_wind: 0.9, chain_m: 20.0 }, place(80.0, 100.0)),
+    anchored(Boat { ..sloop("Petrel"), chain_m: 40.0 }, place(100.0, 88.0)),
+  ])
+  expect_report(given, """
+    A Night at Anchor
+    21:00:00 to 00:30:00, in frames 0 to 6300, 2s apart
 
-      Close approaches (hulls under 5 m apart): none
+    Boats:
+      boat     chain  farthest out  most pull    hold  least under keel
+      Wren    20.0 m        19.2 m      59 kg  400 kg            3.50 m
+      Petrel  40.0 m        39.1 m      42 kg  400 kg            3.50 m
 
-      Dragging and grounding: none
-      """,
-  )
+    Close approaches (hulls under 5 m apart): none
+
+    Dragging and grounding: none
+    """)
 }
-
-fn petrel_at(east: F64, north: F64) -> Text { wren_at(east, north).replace("Wren", "Petrel") }
 
 test "a calm start doesn't put her on a shore that nothing pushes her toward" with scenarios {
-  source = night_of(
+  given = anchorage(
     Seabed { spacing_m: 100.0, depths_m: [[8.0, 8.0], [-2.0, -2.0]] },
     [at("22:00", tide: 1.0), at("23:00", tide: 0.6), at("04:00", wind: (15.0, 180.0), tide: -1.0)],
-    petrel_at(50.0, 50.0),
+    [anchored(sloop("Petrel"), place(50.0, 50.0))],
   )
-  expect_report(
-    source,
-    "22:00:00 to 04:00:00, in frames 0 to 10800",
-    """
-      Boats:
-        boat     chain  farthest out  most pull    hold  least under keel
-        Petrel  30.0 m        29.8 m      37 kg  400 kg            3.48 m
+  expect_report(given, """
+    A Night at Anchor
+    22:00:00 to 04:00:00, in frames 0 to 10800, 2s apart
 
-      Close approaches (hulls under 5 m apart): none
+    Boats:
+      boat     chain  farthest out  most pull    hold  least under keel
+      Petrel  30.0 m        29.8 m      37 kg  400 kg            3.48 m
 
-      Dragging and grounding: none
-      """,
-  )
-}
+    Close approaches (hulls under 5 m apart): none
 
-// Petrel anchors 70 m north of Wren, who is a meter longer.
-fn petrel_and_wren(weather: List<Reading>, petrel_hold: Int = 400) -> Text {
-  night_of(Seabed { spacing_m: 200.0, depths_m: [[5.0, 5.0], [5.0, 5.0]] }, weather, fleet_of([
-    (carrying("Petrel", 30.0, none).replace("400", "{petrel_hold}"), 100.0, 130.0),
-    (carrying("Wren", 30.0, none).replace("10", "11"), 100.0, 60.0),
-  ]))
+    Dragging and grounding: none
+    """)
 }
 
 test "two boats start alike where wind and current just cancel" with scenarios {
-  wind = (12.0, 90.0)
-  current = (1.0, 90.0)
-  expect_report(
-    petrel_and_wren([at("22:00", wind, current), at("23:00", wind, current)]),
-    "22:00:00 to 23:00:00, in frames 0 to 1800",
-    """
-      Boats:
-        boat     chain  farthest out  most pull    hold  least under keel
-        Petrel  30.0 m        25.0 m       0 kg  400 kg            3.50 m
-        Wren    30.0 m        25.0 m       0 kg  400 kg            3.50 m
+  weather = steady(1h, wind: (12.0, 90.0), current: (1.0, 90.0))
+  given = anchorage(level(5.0, width: 200.0), weather, [
+    anchored(sloop("Petrel"), place(100.0, 130.0)),
+    anchored(Boat { ..sloop("Wren"), length_m: 11.0 }, place(100.0, 60.0)),
+  ])
+  expect_report(given, """
+    A Night at Anchor
+    22:00:00 to 23:00:00, in frames 0 to 1800, 2s apart
 
-      Close approaches (hulls under 5 m apart): none
+    Boats:
+      boat     chain  farthest out  most pull    hold  least under keel
+      Petrel  30.0 m        25.0 m       0 kg  400 kg            3.50 m
+      Wren    30.0 m        25.0 m       0 kg  400 kg            3.50 m
 
-      Dragging and grounding: none
-      """,
-  )
+    Close approaches (hulls under 5 m apart): none
+
+    Dragging and grounding: none
+    """)
 }
 
 test "after a calm start, each what-if goes by its own first push" with scenarios {
-  source = night_of(
+  given = anchorage(
     Seabed { spacing_m: 100.0, depths_m: [[-3.0, 6.0, 6.0], [-3.0, 6.0, 6.0], [-3.0, -3.0, -3.0]] },
     [at("22:00"), at("22:20"), at("22:40", wind: (15.0, 270.0))],
-    """
-      {petrel_at(150.0, 160.0)},
-      "newcomer": \{"name": "Latecomer", {sloop.replace("3,", "3.5,")},
-        "spots": [{place(143.0, 75.0)}, {place(70.0, 140.0)}]},
-      "what_ifs": [\{"name": "easterly", "wind_veer": 180}]
-      """,
+    [anchored(sloop("Petrel"), place(150.0, 160.0))],
+    trying(Boat { ..sloop("Latecomer"), beam_m: 3.5 }, [place(143.0, 75.0), place(70.0, 140.0)]),
+    [WhatIf { name: "easterly", wind_veer: 180.0 }],
   )
-  expect_report(
-    source,
-    "22:00:00 to 22:40:00, in frames 0 to 1200",
-    """
-      Boats:
-        boat     chain  farthest out  most pull    hold  least under keel
-        Petrel  30.0 m        28.8 m      37 kg  400 kg            4.50 m
+  expect_report(given, """
+    A Night at Anchor
+    22:00:00 to 22:40:00, in frames 0 to 1200, 2s apart
 
-      Close approaches (hulls under 5 m apart): none
+    Boats:
+      boat     chain  farthest out  most pull    hold  least under keel
+      Petrel  30.0 m        28.8 m      37 kg  400 kg            4.50 m
 
-      Dragging and grounding: none
+    Close approaches (hulls under 5 m apart): none
 
-      Trouble in any night: none
+    Dragging and grounding: none
 
-      Spots for Latecomer (1 clear of 2 tried, in 2 nights):
-        spot                    verdict
-        143 m east, 75 m north  clear, with 81.7 m to the nearest boat
-        70 m east, 140 m north  aground in frame 0, at 22:00:00 (easterly)
-      Suggested spot: 143 m east, 75 m north
-      On the forecast alone: 143 m east, 75 m north
-      """,
-  )
+    Trouble in any night: none
+
+    Spots for Latecomer (1 clear of 2 tried, in 2 nights):
+      spot                    verdict
+      143 m east, 75 m north  clear, with 81.7 m to the nearest boat
+      70 m east, 140 m north  aground in frame 0, at 22:00:00 (easterly)
+    Suggested spot: 143 m east, 75 m north
+    On the forecast alone: 143 m east, 75 m north
+    """)
 }
 
 test "a tide that turns right round gives the same spot, however north is written" with scenarios {
-  source = night_of(
+  dinghy = Boat {
+    ..sloop("Wren"),
+    length_m: 4.0,
+    beam_m: 2.0,
+    draft_m: 0.5,
+    weight_kg: 300.0,
+    chain_m: 8.0,
+  }
+
+  given = anchorage(
     Seabed { spacing_m: 100.0, depths_m: List.filled(3, List.filled(3, 5.0)) },
     [at("22:00", current: (1.0, each(0.0, 360.0))), at("23:00", current: (1.0, 180.0))],
-    """
-      "boats": [\{"name": "Wren", "length_m": 4, "beam_m": 2, "draft_m": 0.5, "weight_kg": 300,
-        "follows_wind": 0.5, "chain_m": 8, "chain_kg_per_m": 1.4, "hold_kg": 400,
-        "anchor": {place(100.0, 100.0)}}],
-      "newcomer": \{"name": "Latecomer", {sloop},
-        "spots": [{place(88.0, 100.0)}, {place(112.0, 100.0)}]}
-      """,
+    [anchored(dinghy, place(100.0, 100.0))],
+    trying(sloop("Latecomer"), [place(88.0, 100.0), place(112.0, 100.0)]),
   )
-  expect_report(
-    source,
-    "22:00:00 to 23:00:00, in frames 0 to 1800",
-    """
-      Boats:
-        boat  chain  farthest out  most pull    hold  least under keel
-        Wren  8.0 m         5.5 m       4 kg  400 kg            4.50 m
+  expect_report(given, """
+    A Night at Anchor
+    22:00:00 to 23:00:00, in frames 0 to 1800, 2s apart
 
-      Close approaches (hulls under 5 m apart): none
+    Boats:
+      boat  chain  farthest out  most pull    hold  least under keel
+      Wren  8.0 m         5.5 m       4 kg  400 kg            4.50 m
 
-      Dragging and grounding: none
+    Close approaches (hulls under 5 m apart): none
 
-      Spots for Latecomer (2 clear of 2 tried):
-        spot                     verdict
-        88 m east, 100 m north   clear, with 8.7 m to the nearest boat
-        112 m east, 100 m north  clear, with 9.5 m to the nearest boat
-      Suggested spot: 112 m east, 100 m north
-      """,
-  )
+    Dragging and grounding: none
+
+    Spots for Latecomer (2 clear of 2 tried):
+      spot                     verdict
+      88 m east, 100 m north   clear, with 8.7 m to the nearest boat
+      112 m east, 100 m north  clear, with 9.5 m to the nearest boat
+    Suggested spot: 112 m east, 100 m north
+    """)
 }
 
 test "a dragging anchor stops on the far wall of a gully" with scenarios {
-  var depths: List<List<Sounding>> = List.filled(2, List.filled(14, 4.0))
-  for edit row in depths { row[2] = 35.0 }
-  source = night_of(
-    Seabed { spacing_m: 5.0, depths_m: depths },
-    [at("22:00", wind: (25.0, 270.0)), at("22:00:20", wind: (25.0, 270.0))],
-    petrel_at(2.0, 2.0).replace("400", "90"),
-  )
-  expect_report(
-    source,
-    "22:00:00 to 22:00:20, in frames 0 to 10",
-    """
-      Boats:
-        boat     chain  farthest out  most pull   hold  least under keel
-        Petrel  30.0 m        29.6 m      90 kg  90 kg            2.50 m
+  row: List<Sounding> = List.filled_by(14, column => if column == 2 { 35.0 } else { 4.0 })
+  gully = Seabed { spacing_m: 5.0, depths_m: [row, row] }
+  given = anchorage(gully, steady(20s, wind: (25.0, 270.0)), [
+    anchored(Boat { ..sloop("Petrel"), hold_kg: 90.0 }, place(2.0, 2.0)),
+  ])
+  expect_report(given, """
+    A Night at Anchor
+    22:00:00 to 22:00:20, in frames 0 to 10, 2s apart
 
-      Close approaches (hulls under 5 m apart): none
+    Boats:
+      boat     chain  farthest out  most pull   hold  least under keel
+      Petrel  30.0 m        29.6 m      90 kg  90 kg            2.50 m
 
-      Dragging and grounding:
-        boat    what          frames               time
-        Petrel  drags 10.5 m    0-10  22:00:00-22:00:20
-      """,
-  )
+    Close approaches (hulls under 5 m apart): none
+
+    Dragging and grounding:
+      boat    what          frames               time
+      Petrel  drags 10.5 m    0-10  22:00:00-22:00:20
+    """)
 }
 
-// The rock is at 16 m east, 20 m north, with 0.5 m over it. She has 24 m of chain.
-fn expect_wind_shift_report(boats: Str, body: Str) {
-  seabed = pinnacle(2.0, 40, 6.0, rock: (8, 10), top: 0.5)
-  source = night_of(seabed, wind_shift(), boats.replace("30", "24"))
-  expect_report(source, "22:00:00 to 22:20:00, in frames 0 to 600", body)
-}
+// A pinnacle at 16 m east, 20 m north, with 0.5 m over it.
+fn needle() -> Seabed { pinnacle(2.0, 40, 6.0, rock: (8, 10), top: 0.5) }
 
 test "a spot isn't suggested where she'd swing through a pinnacle" with scenarios {
-  expect_wind_shift_report(latecomer_at([(40.0, 40.0), (60.0, 44.0)]), """
+  boat = Boat { ..sloop("Latecomer"), chain_m: 24.0 }
+  given =
+    anchorage(needle(), wind_shift(), [], trying(boat, [place(40.0, 40.0), place(60.0, 44.0)]))
+  expect_report(given, """
+    A Night at Anchor
+    22:00:00 to 22:20:00, in frames 0 to 600, 2s apart
+
     {empty_anchorage}
 
     Spots for Latecomer (1 clear of 2 tried):
@@ -428,7 +420,12 @@ test "a spot isn't suggested where she'd swing through a pinnacle" with scenario
 }
 
 test "a boat that swings onto a pinnacle between two frames sticks on it" with scenarios {
-  expect_wind_shift_report(wren_at(40.0, 40.0), """
+  boat = Boat { ..sloop("Wren"), chain_m: 24.0 }
+  given = anchorage(needle(), wind_shift(), [anchored(boat, place(40.0, 40.0))])
+  expect_report(given, """
+    A Night at Anchor
+    22:00:00 to 22:20:00, in frames 0 to 600, 2s apart
+
     Boats:
       boat   chain  farthest out  most pull    hold  least under keel
       Wren  24.0 m        23.2 m     202 kg  400 kg           -0.10 m
@@ -442,39 +439,32 @@ test "a boat that swings onto a pinnacle between two frames sticks on it" with s
 }
 
 test "a grounding of 3 mm prints as -0.01 m" with scenarios {
-  boats = [("Wren", "1.503", 50.0), ("Petrel", "1.5", 100.0), ("Tern", "1.497", 150.0)].map(
-    ((name, draft, east)) => """
-      \{"name": "{name}", {sloop.replace("1.5", draft)}, "anchor": {place(east, 100.0)}}
-      """
-  )
-  source = night_of(
-    Seabed { spacing_m: 200.0, depths_m: [[1.5, 1.5], [1.5, 1.5]] },
-    [at("22:00", wind: (15.0, 0.0)), at("23:00", wind: (15.0, 0.0))],
-    "\"boats\": [{boats.join(", ")}]",
-  )
-  expect_report(
-    source,
-    "22:00:00 to 23:00:00, in frames 0 to 1800",
-    """
-      Boats:
-        boat     chain  farthest out  most pull    hold  least under keel
-        Wren    30.0 m        29.9 m     137 kg  400 kg           -0.01 m
-        Petrel  30.0 m        29.8 m      37 kg  400 kg            0.00 m
-        Tern    30.0 m        29.8 m      37 kg  400 kg            0.00 m
+  given = anchorage(level(1.5, width: 200.0), steady(1h, wind: (15.0, 0.0)), [
+    anchored(Boat { ..sloop("Wren"), draft_m: 1.503 }, place(50.0, 100.0)),
+    anchored(Boat { ..sloop("Petrel"), draft_m: 1.5 }, place(100.0, 100.0)),
+    anchored(Boat { ..sloop("Tern"), draft_m: 1.497 }, place(150.0, 100.0)),
+  ])
+  expect_report(given, """
+    A Night at Anchor
+    22:00:00 to 23:00:00, in frames 0 to 1800, 2s apart
 
-      Close approaches (hulls under 5 m apart): none
+    Boats:
+      boat     chain  farthest out  most pull    hold  least under keel
+      Wren    30.0 m        29.9 m     137 kg  400 kg           -0.01 m
+      Petrel  30.0 m        29.8 m      37 kg  400 kg            0.00 m
+      Tern    30.0 m        29.8 m      37 kg  400 kg            0.00 m
 
-      Dragging and grounding:
-        boat  what     frames               time
-        Wren  aground  0-1800  22:00:00-23:00:00
-      """,
-  )
+    Close approaches (hulls under 5 m apart): none
+
+    Dragging and grounding:
+      boat  what     frames               time
+      Wren  aground  0-1800  22:00:00-23:00:00
+    """)
 }
 
 fn expect_model_report(given: Scenario, shown: Int = 0) {
   options: Text = if shown == 0 { "" } else { "--night {given.what_ifs[shown - 1].name}" }
-  with_tool(() => {
-    write_file("night.json", json.encode(given))
+  with_scenario(given, () => {
     printed =
       run_command("night.json {options}").stdout.lines().map(line => line.words().list().join(" "))
     expect printed.filter(line => line != "") == model_report.lines(given, shown)
@@ -579,32 +569,35 @@ test "those scopes do have every kind of advice" {
   expect lines.has("On the forecast alone: none")
 }
 
-const petrel = """
-  "name": "Petrel", "length_m": 11, "beam_m": 3, "draft_m": 1.9, "weight_kg": 11000,
-  "follows_wind": 0.1, "chain_m": 30, "chain_kg_per_m": 1.4, "hold_kg": 400
-  """
+// She lies mostly to the current.
+fn petrel() -> Boat {
+  Boat { ..sloop("Petrel"), length_m: 11.0, draft_m: 1.9, weight_kg: 11_000.0, follows_wind: 0.1 }
+}
 
-const meringue = """
-  "name": "Meringue", "length_m": 12, "beam_m": 6, "draft_m": 1.1, "weight_kg": 5000,
-  "follows_wind": 0.9, "chain_m": 30, "chain_kg_per_m": 1.4, "hold_kg": 400
-  """
+// She lies mostly to the wind.
+fn meringue() -> Boat {
+  Boat { ..sloop("Meringue"), length_m: 12.0, beam_m: 6.0, draft_m: 1.1, follows_wind: 0.9 }
+}
 
-const pond = Seabed { spacing_m: 200.0, depths_m: [[6.0, 6.0], [6.0, 6.0]] }
-
-fn backed_or_veered() -> Text {
+fn backed_or_veered() -> Scenario {
   current = (0.6, 180.0)
-  weather: List<Reading> = [
-    at("22:00", wind: (14.0, 270.0), current, tide: 1.0),
-    at("22:10", wind: (14.0, 270.0), current, tide: 1.0),
-    at("22:30", wind: (16.0, 320.0), current, tide: 1.0),
-  ]
-  night_of(pond, weather, """
-    "title": "A wind shift",
-    "boats": [\{{petrel}, "anchor": {place(70.0, 140.0)}}, \{{meringue}, "anchor": {place(50.0, 124.0)}}],
-    "newcomer": \{"name": "Latecomer", {sloop},
-      "spots": [{place(100.0, 110.0)}, {place(95.0, 150.0)}, {place(130.0, 37.0)}, {place(60.0, 125.0)}]},
-    "what_ifs": [\{"name": "backed", "wind_veer": -40}, \{"name": "Veered", "wind_veer": 30}]
-    """)
+  anchorage(
+    level(6.0, width: 200.0),
+    [
+      at("22:00", wind: (14.0, 270.0), current, tide: 1.0),
+      at("22:10", wind: (14.0, 270.0), current, tide: 1.0),
+      at("22:30", wind: (16.0, 320.0), current, tide: 1.0),
+    ],
+    [anchored(petrel(), place(70.0, 140.0)), anchored(meringue(), place(50.0, 124.0))],
+    trying(sloop("Latecomer"), [
+      place(100.0, 110.0),
+      place(95.0, 150.0),
+      place(130.0, 37.0),
+      place(60.0, 125.0),
+    ]),
+    [WhatIf { name: "backed", wind_veer: -40.0 }, WhatIf { name: "Veered", wind_veer: 30.0 }],
+    title: "A wind shift",
+  )
 }
 
 // This much is the same whichever night is shown.
@@ -623,41 +616,29 @@ const backed_or_veered_ending = """
   On the forecast alone: 130 m east, 37 m north
   """
 
-fn expect_printed(source: Str, options: Str, wanted: Str) {
-  with_tool(() => {
-    write_file("night.json", source)
-    expect run_command("night.json {options}") == CommandResult { stdout: "{wanted}\n" }
-  })
-}
-
 test "the suggested spot is the roomiest that's clear in every night" with scenarios {
-  expect_printed(
-    backed_or_veered(),
-    "",
-    """
-      A wind shift
-      22:00:00 to 22:30:00, in frames 0 to 900, 2s apart
+  expect_report(backed_or_veered(), """
+    A wind shift
+    22:00:00 to 22:30:00, in frames 0 to 900, 2s apart
 
-      Boats:
-        boat       chain  farthest out  most pull    hold  least under keel
-        Petrel    30.0 m        28.6 m      46 kg  400 kg            5.10 m
-        Meringue  30.0 m        29.0 m      90 kg  400 kg            5.90 m
+    Boats:
+      boat       chain  farthest out  most pull    hold  least under keel
+      Petrel    30.0 m        28.6 m      46 kg  400 kg            5.10 m
+      Meringue  30.0 m        29.0 m      90 kg  400 kg            5.90 m
 
-      Close approaches (hulls under 5 m apart):
-        boat    neighbor  frames               time  closest
-        Petrel  Meringue   0-499  22:00:00-22:16:38    1.1 m
+    Close approaches (hulls under 5 m apart):
+      boat    neighbor  frames               time  closest
+      Petrel  Meringue   0-499  22:00:00-22:16:38    1.1 m
 
-      Dragging and grounding: none
+    Dragging and grounding: none
 
-      {backed_or_veered_ending}
-      """,
-  )
+    {backed_or_veered_ending}
+    """)
 }
 
 test "--night ignores case, and changes only the title and the first three tables" with scenarios {
-  expect_printed(
+  expect_report(
     backed_or_veered(),
-    "--night VEERED -o veered.svg",
     """
       A wind shift (Veered)
       22:00:00 to 22:30:00, in frames 0 to 900, 2s apart
@@ -673,18 +654,18 @@ test "--night ignores case, and changes only the title and the first three table
 
       {backed_or_veered_ending}
       """,
+    options: "--night VEERED -o veered.svg",
   )
 }
 
 test "the forecast may be asked for by name, even with no what-ifs" with scenarios {
-  with_tool(() => {
+  with_file(two_boats_file, () => {
     expect run_command("night.json --night Forecast") == CommandResult { stdout: two_boats_report }
   })
 }
 
 test "an unknown night is a wrong option, and nothing is saved" with scenarios {
-  with_tool(() => {
-    write_file("night.json", gale(`{"name": "veered", "wind_veer": 10}`))
+  with_scenario(gale([WhatIf { name: "veered", wind_veer: 10.0 }]), () => {
     message = "anchorage: no night is named backed (the scenario has forecast, veered)\n"
     expect run_command("night.json --night backed -o night.svg")
       == CommandResult { exit_code: 2, stderr: message }
@@ -694,29 +675,31 @@ test "an unknown night is a wrong option, and nothing is saved" with scenarios {
 
 test "a boat's troubles are listed with their nights, and the forecast's spot may be the only one"
     with scenarios {
-  seabed = Seabed {
-    spacing_m: 100.0,
-    depths_m: [[7.0, 7.0, 7.0], [4.0, 4.0, 4.0], [0.0, 0.0, 0.0]],
-  }
-
-  weather: List<Reading> = [
-    at("01:00", wind: (15.0, 0.0), tide: 1.0),
-    at("01:20", wind: (24.0, 0.0), tide: 0.2),
-    at("01:30", wind: (12.0, 0.0), tide: 0.2),
-  ]
-  source = night_of(seabed, weather, """
-    "title": "A blow at low water",
-    "boats": [\{"name": "Kittiwake", {sloop.replace("400", "150")}, "anchor": {place(30.0, 180.0)}},
-      \{"name": "Wren", {sloop}, "anchor": {place(33.0, 84.0)}}],
-    "newcomer": \{"name": "Latecomer", {sloop.replace("400", "160")},
-      "spots": [{place(120.0, 85.0)}, {place(150.0, 150.0)}, {place(180.0, 70.0)}]},
-    "what_ifs": [\{"name": "windier", "wind_factor": 1.3},
-      \{"name": "lower tide", "tide_change_m": -0.7},
-      \{"name": "both", "wind_factor": 1.4, "tide_change_m": -0.7}]
-    """)
-  expect_printed(
-    source,
-    "--night windier",
+  given = anchorage(
+    Seabed { spacing_m: 100.0, depths_m: [[7.0, 7.0, 7.0], [4.0, 4.0, 4.0], [0.0, 0.0, 0.0]] },
+    [
+      at("01:00", wind: (15.0, 0.0), tide: 1.0),
+      at("01:20", wind: (24.0, 0.0), tide: 0.2),
+      at("01:30", wind: (12.0, 0.0), tide: 0.2),
+    ],
+    [
+      anchored(Boat { ..sloop("Kittiwake"), hold_kg: 150.0 }, place(30.0, 180.0)),
+      anchored(sloop("Wren"), place(33.0, 84.0)),
+    ],
+    trying(Boat { ..sloop("Latecomer"), hold_kg: 160.0 }, [
+      place(120.0, 85.0),
+      place(150.0, 150.0),
+      place(180.0, 70.0),
+    ]),
+    [
+      WhatIf { name: "windier", wind_factor: 1.3 },
+      WhatIf { name: "lower tide", tide_change_m: -0.7 },
+      WhatIf { name: "both", wind_factor: 1.4, tide_change_m: -0.7 },
+    ],
+    title: "A blow at low water",
+  )
+  expect_report(
+    given,
     """
       A blow at low water (windier)
       01:00:00 to 01:30:00, in frames 0 to 900, 2s apart
@@ -747,27 +730,29 @@ test "a boat's troubles are listed with their nights, and the forecast's spot ma
       No spot can be suggested.
       On the forecast alone: 150 m east, 150 m north
       """,
+    options: "--night windier",
   )
 }
 
 test "a wind that's late meets a tide that isn't" with scenarios {
-  weather: List<Reading> = [
-    at("22:00", current: (1.0, 90.0), tide: 1.0),
-    at("22:10", wind: (14.0, 270.0), current: (1.0, 90.0), tide: 1.0),
-    at("22:20", wind: (14.0, 270.0), current: (1.0, 270.0), tide: 1.0),
-    at("22:30", wind: (14.0, 90.0), current: (1.0, 270.0), tide: 1.0),
-  ]
-  source = night_of(pond, weather, """
-    "title": "Wind against tide",
-    "boats": [\{{meringue}, "anchor": {place(65.0, 100.0)}},
-      \{{petrel}, "anchor": {place(135.0, 103.0)}}],
-    "what_ifs": [\{"name": "late", "wind_late_minutes": 12},
-      \{"name": "early", "wind_late_minutes": -12},
-      \{"name": "late at neaps", "wind_late_minutes": 12, "current_factor": 0.4}]
-    """)
-  expect_printed(
-    source,
-    "--night late",
+  given = anchorage(
+    level(6.0, width: 200.0),
+    [
+      at("22:00", current: (1.0, 90.0), tide: 1.0),
+      at("22:10", wind: (14.0, 270.0), current: (1.0, 90.0), tide: 1.0),
+      at("22:20", wind: (14.0, 270.0), current: (1.0, 270.0), tide: 1.0),
+      at("22:30", wind: (14.0, 90.0), current: (1.0, 270.0), tide: 1.0),
+    ],
+    [anchored(meringue(), place(65.0, 100.0)), anchored(petrel(), place(135.0, 103.0))],
+    what_ifs: [
+      WhatIf { name: "late", wind_late_minutes: 12 },
+      WhatIf { name: "early", wind_late_minutes: -12 },
+      WhatIf { name: "late at neaps", wind_late_minutes: 12, current_factor: 0.4 },
+    ],
+    title: "Wind against tide",
+  )
+  expect_report(
+    given,
     """
       Wind against tide (late)
       22:00:00 to 22:30:00, in frames 0 to 900, 2s apart
@@ -787,68 +772,55 @@ test "a wind that's late meets a tide that isn't" with scenarios {
         boat      what             nights
         Meringue  close to Petrel  late
       """,
+    options: "--night late",
   )
 }
 
 test "a grid's five roomiest go by their least room in any night" with scenarios {
-  seabed = Seabed { spacing_m: 40.0, depths_m: [[5.0, 5.0, 5.0], [5.0, 5.0, 5.0], [5.0, 5.0, 0.0]] }
-  wren = sloop.replace("30", "18").replace("10", "7.5")
-  source = night_of(seabed, [at("22:00", wind: (12.0, 10.0)), at("22:04", wind: (15.0, 20.0))], """
-    "title": "A small pool",
-    "boats": [\{"name": "Wren", {wren}, "anchor": {place(22.0, 70.0)}}],
-    "newcomer": \{"name": "Latecomer", {sloop.replace("30", "20")}},
-    "what_ifs": [\{"name": "backed", "wind_veer": -30},
-      \{"name": "veered and low", "wind_veer": 25, "tide_change_m": -1}]
-    """)
-  expect_printed(
-    source,
-    "",
-    """
-      A small pool
-      22:00:00 to 22:04:00, in frames 0 to 120, 2s apart
-
-      Boats:
-        boat   chain  farthest out  most pull    hold  least under keel
-        Wren  18.0 m        16.8 m      21 kg  400 kg            3.50 m
-
-      Close approaches (hulls under 5 m apart): none
-
-      Dragging and grounding: none
-
-      Trouble in any night: none
-
-      Spots for Latecomer (147 clear of 400 tried, in 3 nights):
-        spot                   verdict
-        70 m east, 42 m north  clear, with 50.8 m to the nearest boat
-        66 m east, 38 m north  clear, with 49.6 m to the nearest boat
-        62 m east, 34 m north  clear, with 48.9 m to the nearest boat
-        58 m east, 30 m north  clear, with 48.9 m to the nearest boat
-        70 m east, 46 m north  clear, with 48.6 m to the nearest boat
-      Suggested spot: 70 m east, 42 m north
-      On the forecast alone: 78 m east, 38 m north
-      """,
+  given = anchorage(
+    Seabed { spacing_m: 40.0, depths_m: [[5.0, 5.0, 5.0], [5.0, 5.0, 5.0], [5.0, 5.0, 0.0]] },
+    [at("22:00", wind: (12.0, 10.0)), at("22:04", wind: (15.0, 20.0))],
+    [anchored(Boat { ..sloop("Wren"), length_m: 7.5, chain_m: 18.0 }, place(22.0, 70.0))],
+    trying(Boat { ..sloop("Latecomer"), chain_m: 20.0 }),
+    [
+      WhatIf { name: "backed", wind_veer: -30.0 },
+      WhatIf { name: "veered and low", wind_veer: 25.0, tide_change_m: -1.0 },
+    ],
+    title: "A small pool",
   )
+  expect_report(given, """
+    A small pool
+    22:00:00 to 22:04:00, in frames 0 to 120, 2s apart
+
+    Boats:
+      boat   chain  farthest out  most pull    hold  least under keel
+      Wren  18.0 m        16.8 m      21 kg  400 kg            3.50 m
+
+    Close approaches (hulls under 5 m apart): none
+
+    Dragging and grounding: none
+
+    Trouble in any night: none
+
+    Spots for Latecomer (147 clear of 400 tried, in 3 nights):
+      spot                   verdict
+      70 m east, 42 m north  clear, with 50.8 m to the nearest boat
+      66 m east, 38 m north  clear, with 49.6 m to the nearest boat
+      62 m east, 34 m north  clear, with 48.9 m to the nearest boat
+      58 m east, 30 m north  clear, with 48.9 m to the nearest boat
+      70 m east, 46 m north  clear, with 48.6 m to the nearest boat
+    Suggested spot: 70 m east, 42 m north
+    On the forecast alone: 78 m east, 38 m north
+    """)
 }
 
 test "an empty list of what-ifs changes nothing" with scenarios {
-  with_tool(() => {
+  with_file(two_boats_file, () => {
     plain = drawn("--to 0")
-    write_file("night.json", with_what_ifs(two_boats, ""))
+    write_file("night.json", with_what_ifs_written(two_boats(), ""))
     expect run_command("night.json") == CommandResult { stdout: two_boats_report }
     expect drawn("--to 0") == plain
   })
-}
-
-// The sloop, with this much chain aboard.
-fn carrying(name: Str, chain: F64, scope: F64?) -> Text {
-  fields = "\"name\": \"{name}\", {sloop.replace("30", "{chain}")}"
-  if scope is some(ratio) { "{fields}, \"scope\": {ratio}" } else { fields }
-}
-
-// Each boat is her fields, and how far east and north she anchors.
-fn fleet_of(boats: [(Text, F64, F64)]) -> Text {
-  listed = boats.map(((fields, east, north)) => "\{{fields}, \"anchor\": {place(east, north)}}")
-  "\"boats\": [{listed.join(", ")}]"
 }
 
 fn northerly(clock: Str, tide: F64) -> Reading { at(clock, wind: (15.0, 0.0), tide: tide) }
@@ -856,190 +828,189 @@ fn northerly(clock: Str, tide: F64) -> Reading { at(clock, wind: (15.0, 0.0), ti
 const slope = Seabed { spacing_m: 200.0, depths_m: [[2.0, 10.0], [2.0, 10.0]] }
 
 test "each boat lets out her scope at high water, or else all that she carries" with scenarios {
-  source = night_of(
-    slope,
-    [northerly("22:00", 0.5), northerly("22:30", 1.3), northerly("23:00", 0.2)],
-    fleet_of([
-      (carrying("Wren", 60.0, 4.0), 30.0, 150.0),
-      (carrying("Petrel", 60.0, 4.0), 100.0, 150.0),
-      (carrying("Halcyon", 32.5, 4.0), 170.0, 150.0),
-      (carrying("Old Salt", 45.0, none), 135.0, 150.0),
-    ]),
-  )
-  expect_report(
-    source,
-    "22:00:00 to 23:00:00, in frames 0 to 1800",
-    """
-      Boats:
-        boat       chain  farthest out  most pull    hold  least under keel
-        Wren      18.0 m        17.5 m      37 kg  400 kg            1.90 m
-        Petrel    30.0 m        28.7 m      37 kg  400 kg            4.70 m
-        Halcyon   32.5 m        30.3 m      37 kg  400 kg            7.50 m
-        Old Salt  45.0 m        43.3 m      37 kg  400 kg            6.10 m
+  weather: List<Reading> = [
+    northerly("22:00", 0.5),
+    northerly("22:30", 1.3),
+    northerly("23:00", 0.2),
+  ]
+  given = anchorage(slope, weather, [
+    anchored(Boat { ..sloop("Wren"), chain_m: 60.0, scope: 4.0 }, place(30.0, 150.0)),
+    anchored(Boat { ..sloop("Petrel"), chain_m: 60.0, scope: 4.0 }, place(100.0, 150.0)),
+    anchored(Boat { ..sloop("Halcyon"), chain_m: 32.5, scope: 4.0 }, place(170.0, 150.0)),
+    anchored(Boat { ..sloop("Old Salt"), chain_m: 45.0 }, place(135.0, 150.0)),
+  ])
+  expect_report(given, """
+    A Night at Anchor
+    22:00:00 to 23:00:00, in frames 0 to 1800, 2s apart
 
-      Close approaches (hulls under 5 m apart): none
+    Boats:
+      boat       chain  farthest out  most pull    hold  least under keel
+      Wren      18.0 m        17.5 m      37 kg  400 kg            1.90 m
+      Petrel    30.0 m        28.7 m      37 kg  400 kg            4.70 m
+      Halcyon   32.5 m        30.3 m      37 kg  400 kg            7.50 m
+      Old Salt  45.0 m        43.3 m      37 kg  400 kg            6.10 m
 
-      Dragging and grounding: none
-      """,
-  )
+    Close approaches (hulls under 5 m apart): none
+
+    Dragging and grounding: none
+    """)
 }
 
 test "a length is rounded up to a meter, unless it's whole on paper" with scenarios {
-  source = night_of(
-    Seabed { spacing_m: 200.0, depths_m: [[11.3, 11.3], [11.3, 11.3]] },
-    [northerly("22:00", 1.2), northerly("22:20", 1.2)],
-    fleet_of([
-      (carrying("Wren", 80.0, 4.4), 40.0, 150.0),
-      (carrying("Petrel", 80.0, 4.41), 100.0, 150.0),
-      (carrying("Halcyon", 80.0, 4.0), 160.0, 150.0),
-    ]),
-  )
-  expect_report(
-    source,
-    "22:00:00 to 22:20:00, in frames 0 to 600",
-    """
-      Boats:
-        boat      chain  farthest out  most pull    hold  least under keel
-        Wren     55.0 m        51.4 m      37 kg  400 kg           11.00 m
-        Petrel   56.0 m        52.4 m      37 kg  400 kg           11.00 m
-        Halcyon  50.0 m        46.4 m      37 kg  400 kg           11.00 m
+  given = anchorage(level(11.3, width: 200.0), steady(20m, wind: (15.0, 0.0), tide: 1.2), [
+    anchored(Boat { ..sloop("Wren"), chain_m: 80.0, scope: 4.4 }, place(40.0, 150.0)),
+    anchored(Boat { ..sloop("Petrel"), chain_m: 80.0, scope: 4.41 }, place(100.0, 150.0)),
+    anchored(Boat { ..sloop("Halcyon"), chain_m: 80.0, scope: 4.0 }, place(160.0, 150.0)),
+  ])
+  expect_report(given, """
+    A Night at Anchor
+    22:00:00 to 22:20:00, in frames 0 to 600, 2s apart
 
-      Close approaches (hulls under 5 m apart): none
+    Boats:
+      boat      chain  farthest out  most pull    hold  least under keel
+      Wren     55.0 m        51.4 m      37 kg  400 kg           11.00 m
+      Petrel   56.0 m        52.4 m      37 kg  400 kg           11.00 m
+      Halcyon  50.0 m        46.4 m      37 kg  400 kg           11.00 m
 
-      Dragging and grounding: none
-      """,
-  )
+    Close approaches (hulls under 5 m apart): none
+
+    Dragging and grounding: none
+    """)
 }
 
 test "she keeps what she let out, though she drags into deeper water" with scenarios {
-  source = night_of(
-    slope,
-    [
-      at("22:00", wind: (15.0, 270.0)),
-      at("22:10", wind: (27.0, 270.0)),
-      at("22:20", wind: (15.0, 270.0)),
-    ],
-    fleet_of([(carrying("Kittiwake", 60.0, 4.0).replace("400", "108"), 50.0, 100.0)]),
-  )
-  expect_report(
-    source,
-    "22:00:00 to 22:20:00, in frames 0 to 600",
-    """
-      Boats:
-        boat        chain  farthest out  most pull    hold  least under keel
-        Kittiwake  16.0 m        15.5 m     108 kg  108 kg            3.11 m
+  weather: List<Reading> = [
+    at("22:00", wind: (15.0, 270.0)),
+    at("22:10", wind: (27.0, 270.0)),
+    at("22:20", wind: (15.0, 270.0)),
+  ]
+  boat = Boat { ..sloop("Kittiwake"), chain_m: 60.0, scope: 4.0, hold_kg: 108.0 }
+  given = anchorage(slope, weather, [anchored(boat, place(50.0, 100.0))])
+  expect_report(given, """
+    A Night at Anchor
+    22:00:00 to 22:20:00, in frames 0 to 600, 2s apart
 
-      Close approaches (hulls under 5 m apart): none
+    Boats:
+      boat        chain  farthest out  most pull    hold  least under keel
+      Kittiwake  16.0 m        15.5 m     108 kg  108 kg            3.11 m
 
-      Dragging and grounding:
-        boat       what           frames               time
-        Kittiwake  drags 24.9 m  265-344  22:08:50-22:11:28
-      """,
-  )
+    Close approaches (hulls under 5 m apart): none
+
+    Dragging and grounding:
+      boat       what           frames               time
+      Kittiwake  drags 24.9 m  265-344  22:08:50-22:11:28
+    """)
 }
 
 test "she lets out a meter where it's dry" with scenarios {
-  source = night_of(
-    Seabed { spacing_m: 200.0, depths_m: [[-2.0, -2.0], [-2.0, -2.0]] },
+  given = anchorage(
+    level(-2.0, width: 200.0),
     [northerly("22:00", 1.0), northerly("22:10", 1.5)],
-    fleet_of([(carrying("Wren", 30.0, 5.0), 100.0, 100.0)]),
+    [anchored(Boat { ..sloop("Wren"), scope: 5.0 }, place(100.0, 100.0))],
   )
-  expect_report(
-    source,
-    "22:00:00 to 22:10:00, in frames 0 to 300",
-    """
-      Boats:
-        boat  chain  farthest out  most pull    hold  least under keel
-        Wren  1.0 m         0.0 m       0 kg  400 kg           -2.50 m
+  expect_report(given, """
+    A Night at Anchor
+    22:00:00 to 22:10:00, in frames 0 to 300, 2s apart
 
-      Close approaches (hulls under 5 m apart): none
+    Boats:
+      boat  chain  farthest out  most pull    hold  least under keel
+      Wren  1.0 m         0.0 m       0 kg  400 kg           -2.50 m
 
-      Dragging and grounding:
-        boat  what     frames               time
-        Wren  aground   0-300  22:00:00-22:10:00
-      """,
-  )
+    Close approaches (hulls under 5 m apart): none
+
+    Dragging and grounding:
+      boat  what     frames               time
+      Wren  aground   0-300  22:00:00-22:10:00
+    """)
 }
 
-fn each_spot_its_own_chain() -> Text {
-  night_of(slope, [northerly("22:00", 1.0), northerly("22:20", 1.0)], """
-    {fleet_of([(carrying("Petrel", 30.0, none), 120.0, 150.0)])},
-    "newcomer": \{{carrying("Latecomer", 60.0, 5.0)},
-      "spots": [{place(180.0, 50.0)}, {place(25.0, 40.0)}, {place(75.0, 100.0)}]}
-    """)
+fn each_spot_its_own_chain() -> Scenario {
+  anchorage(
+    slope,
+    steady(20m, wind: (15.0, 0.0), tide: 1.0),
+    [anchored(sloop("Petrel"), place(120.0, 150.0))],
+    trying(Boat { ..sloop("Latecomer"), chain_m: 60.0, scope: 5.0 }, [
+      place(180.0, 50.0),
+      place(25.0, 40.0),
+      place(75.0, 100.0),
+    ]),
+  )
 }
 
 test "the newcomer lets out the length for each spot, and the suggestion gives it" with scenarios {
-  expect_report(
-    each_spot_its_own_chain(),
-    "22:00:00 to 22:20:00, in frames 0 to 600",
-    """
-      Boats:
-        boat     chain  farthest out  most pull    hold  least under keel
-        Petrel  30.0 m        28.2 m      37 kg  400 kg            6.30 m
+  expect_report(each_spot_its_own_chain(), """
+    A Night at Anchor
+    22:00:00 to 22:20:00, in frames 0 to 600, 2s apart
 
-      Close approaches (hulls under 5 m apart): none
+    Boats:
+      boat     chain  farthest out  most pull    hold  least under keel
+      Petrel  30.0 m        28.2 m      37 kg  400 kg            6.30 m
 
-      Dragging and grounding: none
+    Close approaches (hulls under 5 m apart): none
 
-      Spots for Latecomer (2 clear of 3 tried):
-        spot                    verdict
-        180 m east, 50 m north  swings off the chart in frame 0, at 22:00:00
-        25 m east, 40 m north   clear, with 130.7 m to the nearest boat
-        75 m east, 100 m north  clear, with 59.6 m to the nearest boat
-      Suggested spot: 25 m east, 40 m north, on 20.0 m of chain
-      """,
-  )
+    Dragging and grounding: none
+
+    Spots for Latecomer (2 clear of 3 tried):
+      spot                    verdict
+      180 m east, 50 m north  swings off the chart in frame 0, at 22:00:00
+      25 m east, 40 m north   clear, with 130.7 m to the nearest boat
+      75 m east, 100 m north  clear, with 59.6 m to the nearest boat
+    Suggested spot: 25 m east, 40 m north, on 20.0 m of chain
+    """)
 }
 
 test "the forecast's spot has its own length" with scenarios {
-  given = scenario.parse(backed_or_veered())
-  source = night_of(Seabed { ..pond, depths_m: [[4.0, 4.0], [6.5, 6.5]] }, given.weather, """
-    "title": "A wind shift", "boats": {json.encode(given.boats)},
-    "newcomer": \{{carrying("Latecomer", 50.0, 4.2)},
-      "spots": [{place(95.0, 150.0)}, {place(130.0, 37.0)}, {place(60.0, 125.0)}]},
-    "what_ifs": [\{"name": "backed", "wind_veer": -40}, \{"name": "veered", "wind_veer": 30}]
+  given = Scenario {
+    ..backed_or_veered(),
+    seabed: Seabed { spacing_m: 200.0, depths_m: [[4.0, 4.0], [6.5, 6.5]] },
+    newcomer: trying(Boat { ..sloop("Latecomer"), chain_m: 50.0, scope: 4.2 }, [
+      place(95.0, 150.0),
+      place(130.0, 37.0),
+      place(60.0, 125.0),
+    ]),
+    what_ifs: [
+      WhatIf { name: "backed", wind_veer: -40.0 },
+      WhatIf { name: "veered", wind_veer: 30.0 },
+    ],
+  }
+
+  expect_report(given, """
+    A wind shift
+    22:00:00 to 22:30:00, in frames 0 to 900, 2s apart
+
+    Boats:
+      boat       chain  farthest out  most pull    hold  least under keel
+      Petrel    30.0 m        29.0 m      46 kg  400 kg            4.07 m
+      Meringue  30.0 m        29.2 m      90 kg  400 kg            4.88 m
+
+    Close approaches (hulls under 5 m apart):
+      boat    neighbor  frames               time  closest
+      Petrel  Meringue   0-503  22:00:00-22:16:46    1.1 m
+
+    Dragging and grounding: none
+
+    Trouble in any night:
+      boat    what               nights
+      Petrel  close to Meringue  forecast, backed
+
+    Spots for Latecomer (1 clear of 3 tried, in 3 nights):
+      spot                    verdict
+      95 m east, 150 m north  clear, with 24.5 m to the nearest boat
+      130 m east, 37 m north  swings off the chart in frame 787, at 22:26:14 (veered)
+      60 m east, 125 m north  close to Petrel in frame 0, at 22:00:00 (forecast)
+    Suggested spot: 95 m east, 150 m north, on 24.0 m of chain
+    On the forecast alone: 130 m east, 37 m north, on 30.0 m of chain
     """)
-  expect_printed(
-    source,
-    "",
-    """
-      A wind shift
-      22:00:00 to 22:30:00, in frames 0 to 900, 2s apart
-
-      Boats:
-        boat       chain  farthest out  most pull    hold  least under keel
-        Petrel    30.0 m        29.0 m      46 kg  400 kg            4.07 m
-        Meringue  30.0 m        29.2 m      90 kg  400 kg            4.88 m
-
-      Close approaches (hulls under 5 m apart):
-        boat    neighbor  frames               time  closest
-        Petrel  Meringue   0-503  22:00:00-22:16:46    1.1 m
-
-      Dragging and grounding: none
-
-      Trouble in any night:
-        boat    what               nights
-        Petrel  close to Meringue  forecast, backed
-
-      Spots for Latecomer (1 clear of 3 tried, in 3 nights):
-        spot                    verdict
-        95 m east, 150 m north  clear, with 24.5 m to the nearest boat
-        130 m east, 37 m north  swings off the chart in frame 787, at 22:26:14 (veered)
-        60 m east, 125 m north  close to Petrel in frame 0, at 22:00:00 (forecast)
-      Suggested spot: 95 m east, 150 m north, on 24.0 m of chain
-      On the forecast alone: 130 m east, 37 m north, on 30.0 m of chain
-      """,
-  )
 }
 
 test "a what-if's tide changes nobody's length" with scenarios {
-  source = with_what_ifs(
-    each_spot_its_own_chain().replace(`"Petrel"`, `"Petrel", "scope": 3`),
-    `{"name": "surge", "tide_change_m": 2}, {"name": "low", "tide_change_m": -1}`,
-  )
-  with_tool(() => {
-    write_file("night.json", source)
+  var given = each_spot_its_own_chain()
+  given.boats[0].boat.value.scope = 3.0
+  given.what_ifs = [
+    WhatIf { name: "surge", tide_change_m: 2.0 },
+    WhatIf { name: "low", tide_change_m: -1.0 },
+  ]
+  with_scenario(given, () => {
     printed = run_command("night.json --night {each("forecast", "surge", "low")}").stdout
     expect printed.contains("Petrel  24.0 m")
     expect printed.count("25 m east, 40 m north, on 20.0 m of chain\n") == 2
@@ -1048,10 +1019,26 @@ test "a what-if's tide changes nobody's length" with scenarios {
 
 test "the five spots that are printed of a grid are its roomiest" with scenarios {
   given = any_scenario(1)
-  newcomer = Newcomer { boat: format.Flat { value: samples.yacht() } }
+  newcomer = trying(yacht())
   brief = Scenario { ..given, weather: [given.weather[0], at("23:58:20")], newcomer }
   expect model_report.lines(brief).count(line => line.contains("clear, with")) == 5
   expect_model_report(brief)
+}
+
+// The other tests' files are written by `json.encode`, which leaves nothing out.
+test "a field that's left out has its default" {
+  needed = """
+    "seabed": {json.encode(level(6.0))}, "weather": {json.encode(steady(1m))}, "boats": []
+    """
+  least = scenario.parse("\{{needed}}")
+  expect least.title == "A Night at Anchor" and least.close_m == 5.0
+  expect least.newcomer is none and least.what_ifs.is_empty()
+
+  more = scenario.parse("""
+    \{{needed}, "newcomer": {json.encode(sloop("Latecomer"))}, "what_ifs": [\{"name": "same"}]}
+    """)
+  expect more.newcomer == trying(sloop("Latecomer"), spots: [])
+  expect more.what_ifs == [WhatIf { name: "same" }]
 }
 
 test "a mistake in the scenario is named" with scenarios {
@@ -1063,16 +1050,20 @@ test "a mistake in the scenario is named" with scenarios {
     (`"chain_m": 30`, `"chain_m": 30, "scope": "NaN"`, `"boats[0].scope": must be 1 to 20`),
     (`"Latecomer"`, `"Latecomer", "scope": 0`, `"newcomer.scope": must be 1 to 20`),
     (`"draft_m": 1.1,`, "", `"boats[0].draft_m": is needed`),
-    (`12, "wind_from": 270`, "0", `"weather[0].wind_from": is needed`),
-    (`12, "wind_from": 270`, `0, "wind_from": 361`, `"weather[0].wind_from": must be 0 to 360`),
-    ("6.5", "16.5", `"boats[0]": beam_m can't be more than length_m`),
+    (`"wind_knots": 12, "wind_from": 270`, `"wind_knots": 0`, `"weather[0].wind_from": is needed`),
+    (
+      `"wind_knots": 12, "wind_from": 270`,
+      `"wind_knots": 0, "wind_from": 361`,
+      `"weather[0].wind_from": must be 0 to 360`,
+    ),
+    (`"beam_m": 6.5`, `"beam_m": 16.5`, `"boats[0]": beam_m can't be more than length_m`),
     ("02:00", "25:00", `"weather[1].time": must be a time of day, such as 09:30`),
     ("Petrel", " ", `"boats[1].name": must be one line that isn't blank`),
     ("Petrel", `Pet\nrel`, `"boats[1].name": must be one line that isn't blank`),
     ("Latecomer", "Petrel", "two boats are named Petrel"),
     (
-      "190",
-      "-1",
+      `"east": 190`,
+      `"east": -1`,
       "the spot at -1 m east, 50 m north is off the chart, which covers 0 to 200 m east and 0 to 100 m north",
     ),
     ("Petrel", "meringue", "two boats are named meringue"),
@@ -1082,29 +1073,31 @@ test "a mistake in the scenario is named" with scenarios {
       "the anchor of Petrel is off the chart, which covers 0 to 200 m east and 0 to 100 m north",
     ),
   )
-  with_tool(() => {
-    write_file("night.json", two_boats.replace(right, wrong))
-    expect run_command("night.json")
-      == CommandResult { exit_code: 1, stderr: "anchorage: {message}\n" }
-  })
-}
-
-fn with_what_ifs(source: Str, what_ifs: Str) -> Text {
-  "{source.trim().trim_suffix("}")}, \"what_ifs\": [{what_ifs}]}"
+  expect_refusal(two_boats_file.replace(right, wrong), message)
 }
 
 // The wind rises from 15 to 70 knots, in a current of 8 and then on a tide of -16 m.
-fn gale(what_ifs: Str) -> Text {
-  weather: List<Reading> = [
-    at("22:00", wind: (15.0, 0.0), current: (8.0, 0.0)),
-    at("22:10", wind: (70.0, 0.0), tide: -16.0),
-  ]
-  with_what_ifs(night_of(samples.level(25.0), weather, wren_at(100.0, 100.0)), what_ifs)
+fn gale(what_ifs: List<WhatIf> = []) -> Scenario {
+  anchorage(
+    level(25.0),
+    [
+      at("22:00", wind: (15.0, 0.0), current: (8.0, 0.0)),
+      at("22:10", wind: (70.0, 0.0), tide: -16.0),
+    ],
+    [anchored(sloop("Wren"), place(100.0, 100.0))],
+    what_ifs: what_ifs,
+  )
+}
+
+// The scenario's file, with its what-ifs written by hand, so that they can be wrong.
+fn with_what_ifs_written(given: Scenario, what_ifs: Str) -> Text {
+  source = json.encode(given)
+  start = source.strip_suffix(`"what_ifs":[]}`) else panic("it already has what-ifs")
+  "{start}\"what_ifs\": [{what_ifs}]}"
 }
 
 fn expect_refusal(source: Str, message: Str) {
-  with_tool(() => {
-    write_file("night.json", source)
+  with_file(source, () => {
     expect run_command("night.json")
       == CommandResult { exit_code: 1, stderr: "anchorage: {message}\n" }
   })
@@ -1118,7 +1111,7 @@ test "a what-if's name follows the rules for a boat's" with scenarios {
     (`{"name": "a\nb"}`, `"what_ifs[0].name": must be one line that isn't blank`),
     (`{"wind_veer": 10}`, `"what_ifs[0].name": is needed`),
   )
-  expect_refusal(gale(what_ifs), message)
+  expect_refusal(with_what_ifs_written(gale(), what_ifs), message)
 }
 
 test "a what-if with a bad field is refused by name" with scenarios {
@@ -1133,29 +1126,36 @@ test "a what-if with a bad field is refused by name" with scenarios {
     ("tide_change_m", "5.01", "must be -5 to 5"),
     ("tide_change_m", "-5.01", "must be -5 to 5"),
   )
+  what_ifs = `{"name": "good"}, {"` + "{field}\": {value}" + `, "name": "odd"}`
   expect_refusal(
-    gale(`{"name": "good"}, {"` + "{field}\": {value}" + `, "name": "odd"}`),
+    with_what_ifs_written(gale(), what_ifs),
     "\"what_ifs[1].{field}\": {reason} (in the what-if odd)",
   )
 }
 
 test "a what-if that would take a reading out of its range is refused by name" with scenarios {
-  (change, reading) = each(
-    (`"wind_factor": 3`, "weather[1].wind_knots"),
-    (`"wind_factor": 3, "wind_late_minutes": 60`, "weather[1].wind_knots"),
-    (`"current_factor": 2.51`, "weather[0].current_knots"),
-    (`"tide_change_m": -4.01`, "weather[1].tide_m"),
+  (hurricane, reading) = each(
+    (WhatIf { name: "hurricane", wind_factor: 3.0 }, "weather[1].wind_knots"),
+    (
+      WhatIf { name: "hurricane", wind_factor: 3.0, wind_late_minutes: 60 },
+      "weather[1].wind_knots",
+    ),
+    (WhatIf { name: "hurricane", current_factor: 2.51 }, "weather[0].current_knots"),
+    (WhatIf { name: "hurricane", tide_change_m: -4.01 }, "weather[1].tide_m"),
   )
   expect_refusal(
-    gale(`{"name": "veered", "wind_veer": 10}, {"name": "hurricane", ` + change + "}"),
+    json.encode(gale([WhatIf { name: "veered", wind_veer: 10.0 }, hurricane])),
     "the what-if hurricane would take {reading} out of its range",
   )
 }
 
 test "there may be 12 what-ifs, and one may have a boat's name" with scenarios {
   dozen = `{"name": "Wren"}` + List.filled_by(11, i => ", \{\"name\": \"{i}\"}").join("")
-  expect scenario.parse(gale(dozen)).what_ifs.size == 12
-  expect_refusal(gale(dozen + `, {"name": "one more"}`), `"what_ifs": can't be more than 12`)
+  expect scenario.parse(with_what_ifs_written(gale(), dozen)).what_ifs.size == 12
+  expect_refusal(
+    with_what_ifs_written(gale(), dozen + `, {"name": "one more"}`),
+    `"what_ifs": can't be more than 12`,
+  )
 }
 
 fn drawn(options: Str) -> Text {
@@ -1214,9 +1214,8 @@ type Frame = Int where 0 <= it <= 150
 
 test "a still shows its frame of the night" (seed: u64, frame: Frame) with scenarios {
   given = any_scenario(seed)
-  with_tool(() => {
-    write_file("night.json", json.encode(given))
-    still = Picture(drawn("--from {frame} --to {frame}"))
+  with_scenario(given, () => {
+    still = still_at(frame)
     outcome = Outcome(given)
     expect_frame(still.at(none), outcome, frame)
     expect_seabed(still.at(none), outcome, frame)
@@ -1228,8 +1227,7 @@ test "a still of a what-if shows that night, with the newcomer swinging in it" (
   frame: Frame,
 ) with scenarios {
   given = doubtful_scenario(seed)
-  with_tool(() => {
-    write_file("night.json", json.encode(given))
+  with_scenario(given, () => {
     still = Picture(drawn("--night odd --from {frame} --to {frame}"))
     outcome = Outcome(given, 1)
     expect_frame(still.at(none), outcome, frame)
@@ -1237,47 +1235,44 @@ test "a still of a what-if shows that night, with the newcomer swinging in it" (
   })
 }
 
-// The legend's words for each spot's mark, in the first frame of one of the nights.
-fn marks_of(source: Str, shown: Int) -> List<Text> {
-  given = scenario.parse(source)
-  write_file("night.json", source)
-  still = Picture(drawn("--night {given.night_names()[shown]} --to 0"))
-  shapes = still.at(none)
-  chart = read_chart(view_from_above(shapes), Outcome(given, shown))
+// `wanted` has the legend's words for each spot's mark, in the first frame of one of the nights.
+fn expect_marks(given: Scenario, shown: Int, wanted: List<Text>) {
   newcomer = given.newcomer else panic("no newcomer")
-  newcomer.spots.map(spot => read_mark(shapes, chart, spot.position().point()) else "no mark")
+  with_scenario(given, () => {
+    still = Picture(drawn("--night {given.night_names()[shown]} --to 0"))
+    shapes = still.at(none)
+    chart = read_chart(view_from_above(shapes), Outcome(given, shown))
+    marks =
+      newcomer.spots.map(spot => read_mark(shapes, chart, spot.position().point()) else "no mark")
+    expect marks == wanted
+  })
 }
 
 test "a spot that only a what-if refuses has the third mark, whichever night is shown"
     with scenarios {
-  with_tool(() => {
-    expect marks_of(backed_or_veered(), each(0..3))
-      == ["clear spot", "clear spot", "refused by a what-if", "refused spot"]
-  })
+  expect_marks(backed_or_veered(), each(0..3), [
+    "clear spot",
+    "clear spot",
+    "refused by a what-if",
+    "refused spot",
+  ])
 }
 
 test "a what-if's tide neither hides a mark nor shows one ashore" with scenarios {
   // The spots are in 8 m, in 3 m, in 1 m and on the beach.
-  seabed = Seabed { spacing_m: 400.0, depths_m: [[-2.0, -2.0], [14.0, 14.0]] }
-  spots = [150.0, 275.0, 325.0, 375.0].map(north => place(200.0, north)).join(", ")
-  source = night_of(
-    seabed,
-    [at("22:00", wind: (15.0, 270.0)), at("22:01", wind: (15.0, 270.0))],
-    """
-      {wren_at(100.0, 100.0)}, "newcomer": \{"name": "Latecomer", {sloop}, "spots": [{spots}]},
-      "what_ifs": [\{"name": "low", "tide_change_m": -5}, \{"name": "high", "tide_change_m": 5}]
-      """,
+  given = anchorage(
+    Seabed { spacing_m: 400.0, depths_m: [[-2.0, -2.0], [14.0, 14.0]] },
+    steady(1m, wind: (15.0, 270.0)),
+    [anchored(sloop("Wren"), place(100.0, 100.0))],
+    trying(sloop("Latecomer"), [150.0, 275.0, 325.0, 375.0].map(north => place(200.0, north))),
+    [WhatIf { name: "low", tide_change_m: -5.0 }, WhatIf { name: "high", tide_change_m: 5.0 }],
   )
-  with_tool(() => {
-    expect marks_of(source, each(0..3))
-      == ["clear spot", "refused by a what-if", "refused spot", "no mark"]
-  })
+  expect_marks(given, each(0..3), ["clear spot", "refused by a what-if", "refused spot", "no mark"])
 }
 
 test "the veered night's picture has its name, a wind from 300° and no close approach"
     with scenarios {
-  with_tool(() => {
-    write_file("night.json", backed_or_veered())
+  with_scenario(backed_or_veered(), () => {
     svg = drawn("--night VEERED")
     animation = Picture(svg)
     expect read_dial(animation.at(0.0), "wind from NW", "calm") is some(wind)
@@ -1285,7 +1280,7 @@ test "the veered night's picture has its name, a wind from 300° and no close ap
     expect svg.count(">A wind shift (Veered)<") == 2 and svg.contains("0 close approaches")
     expect not svg.contains("Petrel and Meringue") and svg.contains("at 22:26:12 (Veered)</title>")
 
-    outcome = Outcome(scenario.parse(backed_or_veered()), 2)
+    outcome = Outcome(backed_or_veered(), 2)
     for frame in 0..=900 by 100 {
       expect_frame(animation.at(60.0 * (F64(frame) / 900.0 + 1e-6)), outcome, frame)
     }
@@ -1293,13 +1288,15 @@ test "the veered night's picture has its name, a wind from 300° and no close ap
 }
 
 test "the picture has the chain that's let out, however much more she carries" with scenarios {
-  with_tool(() => {
-    write_file("night.json", each_spot_its_own_chain())
+  given = each_spot_its_own_chain()
+  var carrying_more = copy given
+  if edit carrying_more.newcomer is some(newcomer) { newcomer.boat.value.chain_m = 2000.0 }
+  with_scenario(given, () => {
     svg = drawn("--to 0")
     expect svg.contains(">20 m of chain<") and svg.contains(">30 m of chain<")
-    expect_frame(Picture(svg).at(none), Outcome(scenario.parse(each_spot_its_own_chain())), 0)
+    expect_frame(Picture(svg).at(none), Outcome(given), 0)
 
-    write_file("night.json", each_spot_its_own_chain().replace(`"chain_m": 60`, `"chain_m": 2000`))
+    write_file("night.json", json.encode(carrying_more))
     expect drawn("--to 0") == svg
   })
 }
@@ -1312,9 +1309,9 @@ test "with one spot, the picture is that of boats who carry just what they let o
   if edit scoped.newcomer is some(newcomer) { newcomer.spots.truncate(1) }
 
   var fixed = copy scoped
-  for edit anchored in fixed.boats {
-    boat = model.with_fixed_chain(scoped, anchored.boat.value, anchored.anchor.position())
-    anchored.boat = format.Flat { value: boat }
+  for edit listed in fixed.boats {
+    boat = model.with_fixed_chain(scoped, listed.boat.value, listed.anchor.position())
+    listed.boat = format.Flat { value: boat }
   }
 
   if edit fixed.newcomer is some(newcomer) {
@@ -1328,8 +1325,9 @@ test "with one spot, the picture is that of boats who carry just what they let o
 }
 
 test "a what-if's name can't add markup to the picture" with scenarios {
-  with_tool(() => {
-    write_file("night.json", backed_or_veered().replace("Veered", "<script>&"))
+  var given = backed_or_veered()
+  given.what_ifs[1].name = "<script>&"
+  with_scenario(given, () => {
     svg = drawn("--night <script>& --to 0")
     expect svg.count("(&lt;script&gt;&amp;)") == 3 and not svg.contains("<script")
   })
@@ -1337,10 +1335,9 @@ test "a what-if's name can't add markup to the picture" with scenarios {
 
 // Plays the frames from `first` to `last` in 20 seconds, and looks at every `stride`th. The seabed
 // is slow to read, so that's only done in those that are a multiple of 30 from the first.
-fn expect_animation(source: Str, first: Int, last: Int, stride: Int = 1) {
-  outcome = Outcome(scenario.parse(source))
-  with_tool(() => {
-    write_file("night.json", source)
+fn expect_animation(given: Scenario, first: Int, last: Int, stride: Int = 1) {
+  outcome = Outcome(given)
+  with_scenario(given, () => {
     animation = Picture(drawn("--from {first} --to {last} --seconds 20"))
     expect_frame(animation.at(none), outcome, first)
     for frame in first..=last by stride {
@@ -1356,7 +1353,7 @@ fn expect_animation(source: Str, first: Int, last: Int, stride: Int = 1) {
 test "an animation shows each frame of the night in its turn" (seed: u64, ends: [Frame; 2])
     with scenarios {
   (first, last) = if ends[0] < ends[1] { (ends[0], ends[1]) } else { (0, 150) }
-  expect_animation(json.encode(any_scenario(seed)), first, last)
+  expect_animation(any_scenario(seed), first, last)
 }
 
 test "with a big tide over deep holes, every boat stays in sight" (seed: u64) with scenarios {
@@ -1367,7 +1364,7 @@ test "with a big tide over deep holes, every boat stays in sight" (seed: u64) wi
     depths_m: given.seabed.depths_m.map(row => row.map(depth => deepened(depth))),
   }
 
-  expect_animation(json.encode(given), 0, 150, stride: 30)
+  expect_animation(given, 0, 150, stride: 30)
 }
 
 fn deepened(depth: F64) -> Sounding { 3.0 * depth }
@@ -1382,15 +1379,15 @@ test "the arrows follow a wind that dies away, and a current that reverses on an
     at("22:01", current: (1.5, F64((bearing + 180) % 360))),
     at("22:02", wind: (10.0, 0.0), current),
   ]
-  expect_animation(json.encode(Scenario { ..any_scenario(seed), weather }), 0, 60, stride: 5)
+  expect_animation(Scenario { ..any_scenario(seed), weather }, 0, 60, stride: 5)
 }
 
 test "a long night's animation keeps time to its end" with scenarios {
-  expect_animation(two_boats, 0, 7200, stride: 48)
+  expect_animation(two_boats(), 0, 7200, stride: 48)
 }
 
 test "both boats have a halo from the first logged frame, and not before" with scenarios {
-  with_tool(() => {
+  with_file(two_boats_file, () => {
     halo = "fill='{drawing.close_color}' fill-opacity"
     expect drawn("--from 6107 --to 6107").count(halo) == 0
     expect drawn("--from 6108 --to 6108").count(halo) == 2
@@ -1399,7 +1396,7 @@ test "both boats have a halo from the first logged frame, and not before" with s
 
 test "the timeline has the log's frames, and the instruments have the frame's weather"
     with scenarios {
-  with_tool(() => {
+  with_file(two_boats_file, () => {
     svg = drawn("--from 7200")
     expect svg.count("Meringue and Petrel: frames 6108-7200") == 2
     for words in ["wind from W", "10 kn", "current to W", "1.0 kn", "0.5 m", "02", ":00"] {
@@ -1410,8 +1407,7 @@ test "the timeline has the log's frames, and the instruments have the frame's we
 
 test "a boat on a rock is marked aground in both views, from the first logged frame"
     with scenarios {
-  with_tool(() => {
-    write_file("night.json", ebb_over_rock(1.0, wren_at(40.0, 51.0)))
+  with_scenario(wren_on_a_rock(), () => {
     expect drawn("--from 514 --to 514").count("AGROUND") == 0
 
     svg = drawn("--from 515 --to 515")
@@ -1420,9 +1416,11 @@ test "a boat on a rock is marked aground in both views, from the first logged fr
 }
 
 test "a boat at the top edge of the view from above keeps her name and her warning" with scenarios {
-  wind = (30.0, 180.0)
-  with_tool(() => {
-    write_file("night.json", petrel_and_wren([at("22:00", wind), at("22:01", wind)], 140))
+  given = anchorage(level(5.0, width: 200.0), steady(1m, wind: (30.0, 180.0)), [
+    anchored(Boat { ..sloop("Petrel"), hold_kg: 140.0 }, place(100.0, 130.0)),
+    anchored(Boat { ..sloop("Wren"), length_m: 11.0 }, place(100.0, 60.0)),
+  ])
+  with_scenario(given, () => {
     expect run_command("night.json").stdout == """
       A Night at Anchor
       22:00:00 to 22:01:00, in frames 0 to 30, 2s apart
@@ -1440,7 +1438,7 @@ test "a boat at the top edge of the view from above keeps her name and her warni
 
       """
 
-    still = Picture(drawn("--from 30 --to 30"))
+    still = still_at(30)
     above = view_from_above(still.at(none))
     labels = above.filter(shape => shape.words == "Petrel" or shape.words == "DRAGGING")
     expect labels.size == 2
@@ -1449,13 +1447,13 @@ test "a boat at the top edge of the view from above keeps her name and her warni
 }
 
 test "over a bottom that falls away, 20 m of chain is drawn 20 m long, and sags" with scenarios {
-  source = night_of(
+  given = anchorage(
     Seabed { spacing_m: 20.0, depths_m: List.filled(2, [1.0, 2.0, 4.0, 20.0, 30.0, 30.0, 30.0]) },
-    [at("22:00", wind: (4.0, 270.0)), at("22:10", wind: (4.0, 270.0))],
-    petrel_at(40.0, 10.0).replace("30", "20"),
+    steady(10m, wind: (4.0, 270.0)),
+    [anchored(Boat { ..sloop("Petrel"), chain_m: 20.0 }, place(40.0, 10.0))],
   )
-  with_tool(() => {
-    still = still_of(source, 10)
+  with_scenario(given, () => {
+    still = still_at(10)
     expect run_command("night.json").stdout == """
       A Night at Anchor
       22:00:00 to 22:10:00, in frames 0 to 300, 2s apart
@@ -1485,7 +1483,7 @@ test "over a bottom that falls away, 20 m of chain is drawn 20 m long, and sags"
 }
 
 // In a west wind and a current that sets north, the ebb uncovers a bank at 40 m east, 20 m north.
-fn drying_bank() -> Text {
+fn drying_bank() -> Scenario {
   seabed = Seabed {
     spacing_m: 20.0,
     depths_m: [
@@ -1499,16 +1497,16 @@ fn drying_bank() -> Text {
   wind = (12.0, 270.0)
   current = (0.5, 0.0)
   weather: List<Reading> = [at("22:00", wind, current, tide: 2.0), at("23:00", wind, current)]
-  night_of(seabed, weather, wren_at(25.0, 42.0).replace("30", "25"))
+  anchorage(seabed, weather, [anchored(Boat { ..sloop("Wren"), chain_m: 25.0 }, place(25.0, 42.0))])
 }
 
-fn still_of(source: Str, frame: Int) -> Picture {
-  write_file("night.json", source)
-  Picture(drawn("--from {frame} --to {frame}"))
-}
+fn still_at(frame: Int) -> Picture { Picture(drawn("--from {frame} --to {frame}")) }
 
 test "she lies clear of the drying bank" with scenarios {
-  expect_ebb_report(drying_bank(), """
+  expect_report(drying_bank(), """
+    A Night at Anchor
+    22:00:00 to 23:00:00, in frames 0 to 1800, 2s apart
+
     Boats:
       boat   chain  farthest out  most pull    hold  least under keel
       Wren  25.0 m        23.4 m      25 kg  400 kg            5.03 m
@@ -1520,8 +1518,8 @@ test "she lies clear of the drying bank" with scenarios {
 }
 
 test "a west wind's arrow points east, and a north-going current's points north" with scenarios {
-  with_tool(() => {
-    still = still_of(drying_bank(), each(0, 1800))
+  with_scenario(drying_bank(), () => {
+    still = still_at(each(0, 1800))
     expect read_dial(still.at(none), "wind from W", "calm") is some(wind) and wind.x > 0.9999
     expect read_dial(still.at(none), "current to N", "slack") is some(current)
       and current.y > 0.9999
@@ -1529,10 +1527,10 @@ test "a west wind's arrow points east, and a north-going current's points north"
 }
 
 test "a bank is under water at high tide, and sand at low" with scenarios {
-  outcome = Outcome(scenario.parse(drying_bank()))
-  with_tool(() => {
+  outcome = Outcome(drying_bank())
+  with_scenario(drying_bank(), () => {
     frame = each(0, 1800)
-    still = still_of(drying_bank(), frame)
+    still = still_at(frame)
     surface = Background(still.at(none), outcome).at(drawing.xy(40.0, 20.0))
     expect if frame == 0 { surface is :water(_) } else { surface is :bank }
     expect_seabed(still.at(none), outcome, frame)
@@ -1540,9 +1538,9 @@ test "a bank is under water at high tide, and sand at low" with scenarios {
 }
 
 test "6.0 is printed north of 3.0, in darker water" with scenarios {
-  outcome = Outcome(scenario.parse(drying_bank()))
-  with_tool(() => {
-    still = still_of(drying_bank(), each(0, 1800))
+  outcome = Outcome(drying_bank())
+  with_scenario(drying_bank(), () => {
+    still = still_at(each(0, 1800))
     background = Background(still.at(none), outcome)
     (north, south) = (drawing.xy(20.0, 40.0), drawing.xy(20.0, 20.0))
     for (place, words) in [(north, "6.0"), (south, "3.0")] {
@@ -1561,21 +1559,22 @@ test "an animation uncovers that bank as the tide falls" with scenarios {
 }
 
 test "at slack water, the current has no arrow" with scenarios {
-  with_tool(() => {
-    expect read_dial(still_of(two_boats, 3600).at(none), "current to", "slack") is none
+  with_file(two_boats_file, () => {
+    expect read_dial(still_at(3600).at(none), "current to", "slack") is none
   })
 }
 
 test "several frames are animated, and one is a still" with scenarios {
-  with_tool(() => {
+  with_file(two_boats_file, () => {
     expect drawn("--from 6000 --to 6200 --seconds 7").contains("dur='7s'")
     expect not drawn("--to 0").contains("<animate")
   })
 }
 
 test "a name can't add markup to the picture" with scenarios {
-  with_tool(() => {
-    write_file("night.json", two_boats.replace("Petrel", "<script>&"))
+  var given = two_boats()
+  given.boats[1].boat.value.name = "<script>&"
+  with_scenario(given, () => {
     svg = drawn("--to 0")
     expect svg.contains("&lt;script&gt;&amp;") and not svg.contains("<script")
   })
@@ -1583,21 +1582,18 @@ test "a name can't add markup to the picture" with scenarios {
 
 test "bad options leave the files alone" with scenarios {
   options = each("-o night.json", "-o night.svg --to 7201", "-o night.svg --from 5 --to 4")
-  with_tool(() => {
+  with_file(two_boats_file, () => {
     expect run_command("night.json {options}").exit_code == 2
-    expect read_file("night.json") == two_boats and read_file("night.svg") is none
+    expect read_file("night.json") == two_boats_file and read_file("night.svg") is none
   })
 }
 
 test "whatever fails, the picture is saved whole or not at all" with scenarios {
-  with_tool(() => {
-    write_file("night.json", two_boats.replace("02:00", "22:01"))
-    check_all_or_nothing("night.json -o night.svg")
-  })
+  with_scenario(two_boats_briefly(), () => { check_all_or_nothing("night.json -o night.svg") })
 }
 
 test "a missing file, and help" with scenarios {
-  with_tool(() => {
+  with_file(two_boats_file, () => {
     expect run_command("x")
       == CommandResult { exit_code: 2, stderr: "anchorage: \"x\": no such file or folder\n" }
     expect run_command("--help").stdout.contains("usage")
@@ -1605,15 +1601,15 @@ test "a missing file, and help" with scenarios {
 }
 
 test "a damaged scenario is read or refused, and doesn't panic" (position: u16, new_byte: u8?) {
-  var input = copy two_boats.bytes
+  var input = copy two_boats_file.bytes
   index = Int(position) % input.size
   if new_byte is some(byte) { input[index] = byte } else { input.truncate(index) }
   _ = scenario.parse(input) catch e { expect not e.message.is_empty() }
 }
 
 test "a damaged what-if is read or refused, and doesn't panic" (position: u8, new_byte: u8?) {
-  var input =
-    gale(`{"name": "a", "wind_veer": -10, "wind_factor": 2, "wind_late_minutes": 5}`).into_bytes()
+  what_if = `{"name": "a", "wind_veer": -10, "wind_factor": 2, "wind_late_minutes": 5}`
+  var input = with_what_ifs_written(gale(), what_if).into_bytes()
   index = input.size - 1 - Int(position) % 90
   if new_byte is some(byte) { input[index] = byte } else { input.truncate(index) }
   _ = scenario.parse(input) catch e { expect not e.message.is_empty() }

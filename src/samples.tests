@@ -10,8 +10,8 @@ import ./scenario { AnchoredBoat, Newcomer, Place, Scenario }
 import ./seabed { Seabed, Sounding }
 import ./what_if { WhatIf }
 
-pub fn level(depth: F64) -> Seabed {
-  Seabed { spacing_m: 400.0, depths_m: [[depth, depth], [depth, depth]] }
+pub fn level(depth: F64, width: F64 = 400.0) -> Seabed {
+  Seabed { spacing_m: width, depths_m: [[depth, depth], [depth, depth]] }
 }
 
 // A level chart, `cells` each way, with one shallower sounding that's so many cells east and north.
@@ -94,6 +94,9 @@ pub fn yacht(name: Str = "Tern") -> Boat {
   }
 }
 
+// The boat that most worked examples use.
+pub fn sloop(name: Str) -> Boat { Boat { ..yacht(name), hold_kg: 400.0 } }
+
 pub fn place(east: F64, north: F64) -> Place { Place { east, north } }
 
 pub fn anchored(boat: Boat, anchor: Place) -> AnchoredBoat {
@@ -111,8 +114,9 @@ pub fn anchorage(
   boats: List<AnchoredBoat> = [],
   newcomer: Newcomer? = none,
   what_ifs: List<WhatIf> = [],
+  title: Str = "A Night at Anchor",
 ) -> Scenario {
-  Scenario { seabed, weather, boats, newcomer, what_ifs }
+  Scenario { title, seabed, weather, boats, newcomer, what_ifs }
 }
 
 // Nine soundings each way, from 1 m above datum to 9 m below it. About a quarter are rocks.
