@@ -462,111 +462,109 @@ test "a grounding of 3 mm prints as -0.01 m" with scenarios {
     """)
 }
 
+// A report's lines, without the blank ones or the padding of their columns.
+fn unpadded(printed: Str) -> List<Text> {
+  printed.lines().map(line => line.words().list().join(" ")).filter(line => line != "")
+}
+
 fn expect_model_report(given: Scenario, shown: Int = 0) {
   options: Text = if shown == 0 { "" } else { "--night {given.what_ifs[shown - 1].name}" }
   with_scenario(given, () => {
-    printed =
-      run_command("night.json {options}").stdout.lines().map(line => line.words().list().join(" "))
-    expect printed.filter(line => line != "") == model_report.lines(given, shown)
+    expect unpadded(run_command("night.json {options}").stdout) == model_report.lines(given, shown)
   })
 }
 
-test "every line of the report is what a plain reading of the night gives" (seed: u64)
+// Each kind of drawn scenario adds something to the one before.
+type Kind = plain | with_what_ifs | with_scopes
+
+fn Kind.scenario(self, seed: u64) -> Scenario {
+  match self {
+    :plain => any_scenario(seed)
+    :with_what_ifs => doubtful_scenario(seed)
+    :with_scopes => scoped_scenario(seed)
+  }
+}
+
+test "every line of the report is what a plain reading of the night gives" (seed: u64, shown: u8)
     with scenarios {
-  expect_model_report(any_scenario(seed))
+  given = each(Kind.all).scenario(seed)
+  expect_model_report(given, Int(shown) % (1 + given.what_ifs.size))
 }
 
 // A quick run draws only a few seeds, so these are always tried.
 const steady_seeds = 30
 
 test "the report is right for scenarios that have every kind of line" with scenarios {
-  expect_model_report(any_scenario(u64(each(0..steady_seeds))))
+  seed = each(0..steady_seeds)
+  given = each(Kind.all).scenario(u64(seed))
+  expect_model_report(given, seed % (1 + given.what_ifs.size))
+}
+
+// Words that some line has. Any after a * are the end of that line.
+fn Kind.wanted_words(self) -> List<Str> {
+  match self {
+    :plain => [
+      "touching",
+      "Auk drags",
+      "Auk aground",
+      "Auk anchor off the bottom",
+      "Auk off the chart",
+      "north aground",
+      "north close to Brant",
+      "north drags",
+      "north swings off",
+      "(2 clear",
+      "No spot",
+    ]
+    :with_what_ifs => [
+      "Auk close to Brant forecast, odd",
+      "drags odd",
+      "aground odd",
+      "off the chart odd",
+      "odd, Odder, oddest",
+      "(forecast)",
+      "(odd)",
+      "(Odder)",
+      "Suggested spot",
+      "alone: none",
+    ]
+    :with_scopes => [
+      "Suggested spot*m north",
+      "Suggested spot*m of chain",
+      "On the forecast alone*m north",
+      "On the forecast alone*m of chain",
+      "On the forecast alone*: none",
+    ]
+  }
 }
 
 test "those scenarios do have every kind of line" {
+  kind = each(Kind.all)
   reports =
-    List.filled_by(steady_seeds, seed => model_report.lines(any_scenario(u64(seed))).join("\n"))
-  for words in [
-    "touching",
-    "Auk drags",
-    "Auk aground",
-    "Auk anchor off the bottom",
-    "Auk off the chart",
-    "north aground",
-    "north close to Brant",
-    "north drags",
-    "north swings off",
-    "(2 clear",
-    "No spot",
-  ] {
-    expect reports.any(text => text.contains(words))
+    List.filled_by(steady_seeds, seed => unpadded(report.write(Outcome(kind.scenario(u64(seed))))))
+  for wanted in kind.wanted_words() {
+    (words, end) = wanted.cut('*')
+    expect reports.any(
+      lines => lines.any(line => line.contains(words) and line.ends_with(end else ""))
+    )
   }
 
   // One has floated off, and grounded again.
-  expect reports.any(text => ["Auk", "Brant", "Coot"].any(name => text.count("{name} aground") > 1))
-}
-
-test "with what-ifs too, every line of the report is what a plain reading gives" (
-  seed: u64,
-  shown: u8,
-) with scenarios {
-  given = doubtful_scenario(seed)
-  expect_model_report(given, Int(shown) % (1 + given.what_ifs.size))
-}
-
-test "the report is right for what-ifs that have every kind of line" with scenarios {
-  seed = each(0..steady_seeds)
-  given = doubtful_scenario(u64(seed))
-  expect_model_report(given, seed % (1 + given.what_ifs.size))
-}
-
-test "those what-ifs do have every kind of line" {
-  reports =
-    List.filled_by(steady_seeds, seed => report.write(Outcome(doubtful_scenario(u64(seed)))))
-  printed = reports.join("").words().list().join(" ")
-  for words in [
-    "Auk close to Brant forecast, odd",
-    "drags odd",
-    "aground odd",
-    "off the chart odd",
-    "odd, Odder, oddest",
-    "(forecast)",
-    "(odd)",
-    "(Odder)",
-    "Suggested spot",
-    "alone: none",
-  ] {
-    expect printed.contains(words)
+  if kind is :plain {
+    expect reports.any(
+      lines => ["Auk", "Brant", "Coot"].any(
+        name => lines.count(line => line.starts_with("{name} aground")) > 1
+      )
+    )
   }
 }
 
-test "with scopes too, every line of the report is what a plain reading gives" (
-  seed: u64,
-  shown: u8,
-) with scenarios {
-  given = scoped_scenario(seed)
-  expect_model_report(given, Int(shown) % (1 + given.what_ifs.size))
-}
-
-test "the report is right for scopes that have every kind of advice" with scenarios {
-  seed = each(0..steady_seeds)
-  given = scoped_scenario(u64(seed))
-  expect_model_report(given, seed % (1 + given.what_ifs.size))
-}
-
-test "those scopes do have every kind of advice" {
-  lines = List
-    .filled_by(steady_seeds, seed => report.write(Outcome(scoped_scenario(u64(seed)))))
-    .join("")
-    .lines()
-    .map(line => copy line)
-  for start in ["Suggested spot", "On the forecast alone"] {
-    for end in ["m north", "m of chain"] {
-      expect lines.any(line => line.starts_with(start) and line.ends_with(end))
-    }
-  }
-
-  expect lines.has("On the forecast alone: none")
+test "the five spots that are printed of a grid are its roomiest" with scenarios {
+  given = any_scenario(1)
+  newcomer = trying(yacht())
+  brief = Scenario { ..given, weather: [given.weather[0], at("23:58:20")], newcomer }
+  expect model_report.lines(brief).count(line => line.contains("clear, with")) == 5
+  expect_model_report(brief)
 }
 
 // She lies mostly to the current.
@@ -1015,14 +1013,6 @@ test "a what-if's tide changes nobody's length" with scenarios {
     expect printed.contains("Petrel  24.0 m")
     expect printed.count("25 m east, 40 m north, on 20.0 m of chain\n") == 2
   })
-}
-
-test "the five spots that are printed of a grid are its roomiest" with scenarios {
-  given = any_scenario(1)
-  newcomer = trying(yacht())
-  brief = Scenario { ..given, weather: [given.weather[0], at("23:58:20")], newcomer }
-  expect model_report.lines(brief).count(line => line.contains("clear, with")) == 5
-  expect_model_report(brief)
 }
 
 // The other tests' files are written by `json.encode`, which leaves nothing out.
