@@ -212,6 +212,33 @@ test "she lies clear of the drying bank" with scenarios {
     """)
 }
 
+test "each of two groundings gets a line, in a night that passes midnight" with scenarios {
+  wind = (15.0, 0.0)
+  weather: List<Reading> = [
+    at("23:30", wind, tide: 1.0),
+    at("23:50", wind, tide: 0.3),
+    at("00:10", wind, tide: 1.0),
+    at("00:30", wind, tide: 0.3),
+  ]
+  given =
+    anchorage(level(1.0, width: 200.0), weather, [anchored(sloop("Wren"), place(100.0, 150.0))])
+  expect_report(given, """
+    A Night at Anchor
+    23:30:00 to 00:30:00, in frames 0 to 1800, 2s apart
+
+    Boats:
+      boat   chain  farthest out  most pull    hold  least under keel
+      Wren  30.0 m        29.9 m      37 kg  400 kg           -0.20 m
+
+    Close approaches (hulls under 5 m apart): none
+
+    Dragging and grounding:
+      boat  what        frames               time
+      Wren  aground    429-771  23:44:18-23:55:42
+      Wren  aground  1629-1800  00:24:18-00:30:00
+    """)
+}
+
 test "a dragging anchor stops on the far wall of a gully" with scenarios {
   row: List<Sounding> = List.filled_by(14, column => if column == 2 { 35.0 } else { 4.0 })
   gully = Seabed { spacing_m: 5.0, depths_m: [row, row] }
@@ -231,5 +258,27 @@ test "a dragging anchor stops on the far wall of a gully" with scenarios {
     Dragging and grounding:
       boat    what          frames               time
       Petrel  drags 10.5 m    0-10  22:00:00-22:00:20
+    """)
+}
+
+test "a lifted anchor counts as dragging, and she drifts off the chart" with scenarios {
+  given = anchorage(level(12.0, width: 200.0), steady(5m, wind: (13.0, 0.0)), [
+    anchored(Boat { ..sloop("Wren"), chain_m: 10.0 }, place(100.0, 60.0)),
+  ])
+  expect_report(given, """
+    A Night at Anchor
+    22:00:00 to 22:05:00, in frames 0 to 150, 2s apart
+
+    Boats:
+      boat   chain  farthest out  most pull    hold  least under keel
+      Wren  10.0 m         0.0 m       0 kg  400 kg           10.50 m
+
+    Close approaches (hulls under 5 m apart): none
+
+    Dragging and grounding:
+      boat  what                   frames               time
+      Wren  drags 151.1 m           0-150  22:00:00-22:05:00
+      Wren  anchor off the bottom   0-150  22:00:00-22:05:00
+      Wren  off the chart          52-150  22:01:44-22:05:00
     """)
 }

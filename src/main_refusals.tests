@@ -48,6 +48,27 @@ test "a mistake in the scenario is named" with scenarios {
   expect_refusal(two_boats_file.replace(right, wrong), message)
 }
 
+fn wren_for_ten_minutes(north: F64) -> Scenario {
+  anchorage(level(5.0, width: 200.0), steady(10m, wind: (15.0, 0.0)), [
+    anchored(sloop("Wren"), place(100.0, north)),
+  ])
+}
+
+test "an anchor that's a millimeter off the chart is refused" with scenarios {
+  expect_refusal(
+    json.encode(wren_for_ten_minutes(north: 200.001)),
+    "the anchor of Wren is off the chart, which covers 0 to 200 m east and 0 to 200 m north",
+  )
+}
+
+test "a frame after the last is a wrong option, and the message gives the last" with scenarios {
+  message = "anchorage: --from and --to must be in order, and within frames 0 to 300\n"
+  with_scenario(wren_for_ten_minutes(north: 100.0), () => {
+    expect run_command("night.json -o night.svg --from 0 --to 301")
+      == CommandResult { exit_code: 2, stderr: message }
+  })
+}
+
 // The other tests' files are written by `json.encode`, which leaves nothing out.
 test "a field that's left out has its default" {
   needed = """
