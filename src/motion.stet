@@ -3,7 +3,8 @@
 import ./boat { Boat, Resistance }
 import ./night { Conditions, Night, frame_length }
 import ./position {
-  Position, Vector, is_within_reach, millimeters, mix, tether, tidy, toward, turn, turned,
+  Position, Vector, is_within_reach, millimeters, mix, taut_span, tether, tidy, toward, turn,
+  turned,
 }
 import ./seabed { Shoal }
 import ./spells { Spell }
@@ -447,19 +448,21 @@ fn slide_into_reach(
   frame: Int,
 ) -> Position {
   chain = millimeters(boat.chain_m)
-  if tether(from, bow, chain, night.depth_over(from, frame)) == from { return from }
+  if tether(bow, from, chain, night.depth_over(from, frame)) == bow { return from }
 
+  // The anchor comes along the straight line to her bow, and `span` is how far it still is from
+  // her.
   var span = millimeters((from.point() - bow.point()).length())
   while span > 0 {
-    anchor = tether(from, bow, span, 0)
-    var stride = span - reach(chain, night.depth_over(anchor, frame))
+    anchor = bow.step_toward(from, span)
+    var stride = span - taut_span(chain, night.depth_over(anchor, frame))
     if stride <= 0 { return anchor }
 
     // That stride suits a level bottom. It's cut short if any ground on the way could be in reach
     // sooner.
     while stride > 1 {
-      least = night.least_depth_between(anchor, tether(from, bow, span - stride, 0), frame)
-      if reach(chain, least) <= span - stride { break }
+      least = night.least_depth_between(anchor, bow.step_toward(from, span - stride), frame)
+      if taut_span(chain, least) <= span - stride { break }
       stride /= 2
     }
 
@@ -467,11 +470,6 @@ fn slide_into_reach(
   }
 
   bow
-}
-
-// How far from her bow a straight chain meets the bottom, if it does. All are in millimeters.
-fn reach(chain: Int, depth: Int) -> Int {
-  if depth < chain { (chain * chain - depth * depth).isqrt() } else { 0 }
 }
 
 // Turns her bow toward the load. It takes about as long as drifting her own length would.

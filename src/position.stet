@@ -57,22 +57,41 @@ pub fn tether(wanted: Position, anchor: Position, chain: Int, depth: Int) -> Pos
   claim is_within_reach(result, anchor, chain, depth)
   claim if is_within_reach(wanted, anchor, chain, depth) { result == wanted }
 
-  east = wanted.east - anchor.east
-  north = wanted.north - anchor.north
-  distance_squared = east * east + north * north
-  reach_squared = chain * chain - depth * depth
-  if distance_squared <= reach_squared { return wanted }
-  if reach_squared <= 0 { return anchor }
+  if anchor.distance_squared(wanted) <= chain * chain - depth * depth { return wanted }
 
-  // Every rounding here is toward the anchor.
-  reach = reach_squared.isqrt()
-  distance = distance_squared.isqrt() + 1
-  kept_east = east * reach / distance
-  kept_north = north * reach / distance
-  proof division_shrinks(east * reach, distance)
-  proof division_shrinks(north * reach, distance)
-  proof scaled_fits(east, north, kept_east, kept_north, reach, distance)
-  Position { east: anchor.east + kept_east, north: anchor.north + kept_north }
+  anchor.step_toward(wanted, taut_span(chain, depth))
+}
+
+// How far a dead straight chain puts the bow from the anchor, rounded down. It's 0 if the chain is
+// too short for the depth. All are in millimeters.
+pub fn taut_span(chain: Int, depth: Int) -> Int {
+  squared = chain * chain - depth * depth
+  if squared > 0 { squared.isqrt() } else { 0 }
+}
+
+// The place that's `length` millimeters from here on the straight way to `target`, or the target
+// itself if that's nearer.
+pub fn Position.step_toward(self, target: Position, length: Int) -> Position {
+  claim square(result.east - @east) + square(result.north - @north) <= square(length)
+
+  if @distance_squared(target) <= length * length { return target }
+
+  // Every rounding here shortens the step.
+  east = target.east - @east
+  north = target.north - @north
+  distance = @distance_squared(target).isqrt() + 1
+  kept_east = east * length / distance
+  kept_north = north * length / distance
+  proof division_shrinks(east * length, distance)
+  proof division_shrinks(north * length, distance)
+  proof scaled_fits(east, north, kept_east, kept_north, length, distance)
+  Position { east: @east + kept_east, north: @north + kept_north }
+}
+
+fn Position.distance_squared(self, other: Position) -> Int {
+  east = other.east - @east
+  north = other.north - @north
+  east * east + north * north
 }
 
 spec fn square(n: Int) -> Int { n * n }
