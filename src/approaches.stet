@@ -1,7 +1,7 @@
 // The log of close approaches.
 import ./hull { Hull }
-import ./motion { Track }
 import ./spells { Spell }
+import ./track { Track }
 
 // An approach isn't over until the gap is this many meters more than the limit. Places are kept to
 // a millimeter, so a gap that's slowly crossing the limit wavers across it, by up to a centimeter.

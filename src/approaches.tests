@@ -1,10 +1,11 @@
 import random
 import ./boat { Boat }
 import ./model
-import ./motion { Pose, simulate }
+import ./motion { simulate }
 import ./night { Night }
 import ./position { Position, Vector, mix, toward }
 import ./samples { at, level, yacht }
+import ./track { Pose }
 
 // A boat of 3 m beam that faces north, and is this many meters east in each frame.
 fn sidling(easts: [Int]) -> Track {

@@ -1,10 +1,10 @@
 // What the parts of the picture share: their colors, boxes and cast of boats.
 import markup
-import ./motion { Track }
 import ./outcome { Outcome }
 import ./position { Vector }
 import ./spells { Spell }
 import ./reel
+import ./track { Track }
 
 pub const paper = "#0b1220"
 pub const panel = "#131e33"

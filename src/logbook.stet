@@ -1,10 +1,11 @@
 // What the anchored boats do in one of a scenario's nights.
 import parallel
 import ./approaches { Approach }
-import ./motion { Track }
+import ./motion
 import ./night { Night }
 import ./scenario { Scenario, WhatIfs }
 import ./spots { Trouble }
+import ./track { Track }
 import ./what_if { WhatIf }
 
 pub data Logbook { night: Night, fleet: List<Track>, approaches: List<Approach> }

@@ -1,11 +1,11 @@
 // Slow, plain versions of the measurements, written from NOTES.md. They call none of the code that
 // they check, so that one slip can't change both.
 import ./boat { Boat }
-import ./motion { Pose, Track }
 import ./night { Conditions, Night }
 import ./position { Position, Vector }
 import ./scenario { Scenario }
 import ./seabed { Seabed }
+import ./track { Pose, Track }
 import ./what_if { WhatIf }
 
 pub fn point(place: Position) -> Vector {

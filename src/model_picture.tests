@@ -2,10 +2,10 @@
 // Scales are taken from the picture too, and not from the code that drew it.
 import ./drawing { aground_color, close_color, dragging_color, xy }
 import ./model
-import ./motion { Track }
 import ./night { Night }
 import ./outcome { Outcome }
 import ./position { Vector }
+import ./track { Track }
 import ./viewer { Shape }
 
 // An animation may stray a quarter of a pixel, and each of two pixels is rounded to a tenth.

@@ -2,11 +2,12 @@
 // the weather, the boats' motion and the grid's spots come from the program. The rest is measured
 // by the model.
 import ./model
-import ./motion { Track, simulate }
+import ./motion { simulate }
 import ./night { Night }
 import ./position { Position, Vector }
 import ./scenario { Scenario }
 import ./spots
+import ./track { Track }
 
 // The first and the last frame of each unbroken run in which something is so.
 fn runs(night: Night, is_so: fn(Int) -> Bool) -> List<(Int, Int)> {

@@ -3,12 +3,10 @@
 import ./boat { Boat, Resistance }
 import ./night { Conditions, Night, frame_length }
 import ./position {
-  Position, Vector, is_within_reach, millimeters, mix, taut_span, tether, tidy, toward, turn,
-  turned,
+  Position, Vector, is_within_reach, millimeters, mix, taut_span, tether, toward, turn, turned,
 }
-import ./seabed { Shoal }
-import ./spells { Spell }
 import ./sweep { Centerline, Sweep }
+import ./track { Grip, Pose, Track, clearance, water_under_keel }
 
 // The keel sinks this many meters into the bottom before she's stuck fast.
 const mud_depth = 0.1
@@ -20,73 +18,6 @@ const share_tolerance = 1e-4
 const strike_tolerance = 1e-7
 
 const frame_seconds = frame_length.float_seconds()
-
-// An anchor is lifted when the water is deeper than its chain is long.
-pub type Grip = holding | dragging | lifted
-
-// `heading` is a unit vector from stern to bow, and `pull` is in newtons.
-pub data Pose { anchor: Position, bow: Position, heading: Vector, pull: F64, grip: Grip }
-
-// A boat, and her pose in each frame. Her `chain_m` is the length that she let out.
-pub data Track { boat: Boat, poses: List<Pose> }
-
-// The point on her centerline that's this far behind the bow.
-pub fn Pose.aft(self, distance: F64) -> Vector { @bow.point() - @heading * distance }
-
-pub fn Pose.span(self) -> F64 { (@bow.point() - @anchor.point()).length() }
-
-// The shallowest point under her centerline, and how far that is behind the bow.
-pub fn shoal_under(night: Night, boat: Boat, pose: Pose) -> Shoal {
-  night.seabed.shallowest(pose.bow.point(), -pose.heading, boat.length_m)
-}
-
-// The least water under her keel, anywhere from bow to stern.
-pub fn clearance(night: Night, boat: Boat, pose: Pose, frame: Int) -> F64 {
-  spec shoal = night.seabed.shallowest(pose.bow.point(), -pose.heading, boat.length_m)
-  claim identical(result, tidy(shoal.depth + night.frames[frame].tide - boat.draft_m))
-
-  water_under_keel(boat, shoal_under(night, boat, pose).depth, night.frames[frame].tide)
-}
-
-fn water_under_keel(boat: Boat, depth: F64, tide: F64) -> F64 { tidy(depth + tide - boat.draft_m) }
-
-pub fn Track.is_aground(self, night: Night, frame: Int) -> Bool {
-  clearance(night, @boat, @poses[frame], frame) < 0.0
-}
-
-// The least water under her keel in any frame of the night.
-pub fn Track.least_clearance(self, night: Night) -> F64 {
-  claim every frame in 0..night.frames.size {
-    not (clearance(night, @boat, @poses[frame], frame) < result)
-  }
-
-  claim if result < F64.infinity() {
-    any frame in 0..night.frames.size { clearance(night, @boat, @poses[frame], frame) == result }
-  }
-
-  night.range(frame => clearance(night, @boat, @poses[frame], frame)).0
-}
-
-// Each time that she's aground, from the frame when she touches to the last before she floats.
-pub fn Track.groundings(self, night: Night) -> List<Spell> {
-  claim every frame in 0..night.frames.size {
-    result.count(spell => spell.has(frame))
-      == if clearance(night, @boat, @poses[frame], frame) < 0.0 { 1 } else { 0 }
-  }
-
-  claim every spell in result {
-    0 <= spell.first <= spell.last < night.frames.size
-      and (spell.first == 0 or not @is_aground(night, spell.first - 1))
-      and (spell.last == night.frames.size - 1 or not @is_aground(night, spell.last + 1))
-  }
-
-  night.when(frame => @is_aground(night, frame))
-}
-
-pub fn Track.is_off_chart(self, night: Night, frame: Int) -> Bool {
-  pose = @poses[frame]
-  not (night.seabed.covers(pose.bow.point()) and night.seabed.covers(pose.aft(@boat.length_m)))
-}
 
 pub spec fn is_tethered(night: Night, boat: Boat, pose: Pose, frame: Int) -> Bool {
   depth = night.depth_over(pose.anchor, frame)
@@ -193,17 +124,17 @@ fn settle(night: Night, boat: Boat, anchor: Position) -> Pose {
   stride = span / F64(steps)
   for step in 0..steps {
     afloat = stride * F64(step)
-    if clearance(night, boat, start.fallen_back(afloat + stride), 0) >= 0.0 { continue }
+    if clearance(night, boat, fallen_back(start, afloat + stride), 0) >= 0.0 { continue }
 
     share = share_before_stuck(1.0, share_tolerance, part => {
-      clearance(night, boat, start.fallen_back(afloat + stride * part), 0)
+      clearance(night, boat, fallen_back(start, afloat + stride * part), 0)
     })
 
-    return start.fallen_back(afloat + stride * share)
+    return fallen_back(start, afloat + stride * share)
   }
 
   grip: Grip = if force.length() > boat.hold() { :dragging } else { :holding }
-  Pose { ..start.fallen_back(span), pull, grip }
+  Pose { ..fallen_back(start, span), pull, grip }
 }
 
 // Nothing says how she lay before the night, so she faces its first push, or north if it has none.
@@ -215,8 +146,8 @@ fn first_heading(night: Night, resistance: Resistance) -> Vector {
   toward(0.0)
 }
 
-fn Pose.fallen_back(self, span: F64) -> Pose {
-  Pose { ..self, bow: Position.nearest(@anchor.point() - @heading * span) }
+fn fallen_back(start: Pose, span: F64) -> Pose {
+  Pose { ..start, bow: Position.nearest(start.anchor.point() - start.heading * span) }
 }
 
 // From 1 if she's afloat to 0 if she's stuck fast. She sinks ever more slowly, so the last
@@ -328,21 +259,21 @@ fn is_near_shoal(night: Night, boat: Boat, from: Pose, to: Pose, frame: Int) -> 
 // afloat.
 fn find_strike(night: Night, boat: Boat, from: Pose, to: Pose, frame: Int) -> Pose? {
   end = Pose { ..to, bow: tethered_bow(night, boat, to, frame) }
-  share = share_before_strike(night, boat, from, frame, part => from.partway(end, part))
+  share = share_before_strike(night, boat, from, frame, part => partway(from, end, part))
   if share == 1.0 { return none }
 
   // Her bow moves by whole millimeters, which on a steep rock can leave her short of being stuck.
   // A slight turn into it takes up the rest.
-  short = from.partway(end, share)
+  short = partway(from, end, share)
   if is_stuck(night, boat, short, frame) { return short }
   for degrees in [1.0, -1.0] {
-    turning = share_before_strike(night, boat, from, frame, part => short.turned(degrees * part))
-    wedged = short.turned(degrees * turning)
+    turning = share_before_strike(night, boat, from, frame, part => pivoted(short, degrees * part))
+    wedged = pivoted(short, degrees * turning)
     if is_stuck(night, boat, wedged, frame) { return wedged }
   }
 
   // That's no help if she meets it head on, so she goes the next millimeter.
-  over = from.partway(end, share + strike_tolerance)
+  over = partway(from, end, share + strike_tolerance)
   if is_stuck(night, boat, over, frame) { over } else { short }
 }
 
@@ -364,17 +295,19 @@ fn share_before_strike(
   })
 }
 
-fn Pose.turned(self, degrees: F64) -> Pose { Pose { ..self, heading: turned(@heading, degrees) } }
+fn pivoted(pose: Pose, degrees: F64) -> Pose {
+  Pose { ..pose, heading: turned(pose.heading, degrees) }
+}
 
 // Her bow is rounded toward her anchor, so that the rounding can't strain her chain.
-fn Pose.partway(self, to: Pose, share: F64) -> Pose {
-  east = mix(F64(@bow.east - @anchor.east), F64(to.bow.east - @anchor.east), share)
-  north = mix(F64(@bow.north - @anchor.north), F64(to.bow.north - @anchor.north), share)
+fn partway(from: Pose, to: Pose, share: F64) -> Pose {
+  east = mix(F64(from.bow.east - from.anchor.east), F64(to.bow.east - from.anchor.east), share)
+  north = mix(F64(from.bow.north - from.anchor.north), F64(to.bow.north - from.anchor.north), share)
   Pose {
-    ..@turned(turn(@heading, to.heading) * share),
+    ..pivoted(from, turn(from.heading, to.heading) * share),
     bow: Position {
-      east: @anchor.east + east.to_int_clamped(),
-      north: @anchor.north + north.to_int_clamped(),
+      east: from.anchor.east + east.to_int_clamped(),
+      north: from.anchor.north + north.to_int_clamped(),
     },
   }
 }

@@ -2,10 +2,11 @@
 // are both made from this.
 import ./approaches { Approach }
 import ./logbook { Logbook, ignores_other_nights, is_same_night }
-import ./motion { Track }
+import ./motion
 import ./night { Night }
 import ./scenario { Scenario, WhatIfs }
 import ./spots { Search, Trial, Trouble }
+import ./track { Track }
 
 // A night's name, and each boat's troubles in it.
 pub data Summary { name: Text, troubles: List<List<Trouble>> }

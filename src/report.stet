@@ -3,12 +3,12 @@ import unicode { Align }
 import ./approaches
 import ./boat { kilograms }
 import ./logbook { possible_troubles }
-import ./motion { Track }
 import ./night { Night, frame_length }
 import ./outcome { Outcome }
 import ./position { Position, meters }
 import ./spells { Spell }
 import ./spots { Search, Trial, Trouble }
+import ./track { Track }
 
 // Of a grid's spots, only the roomiest few are printed.
 const roomiest_listed = 5

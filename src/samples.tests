@@ -3,11 +3,11 @@ import format
 import random
 import time { TimeOfDay }
 import ./boat { Boat }
-import ./motion { Pose }
 import ./night { Night, Reading }
 import ./position { Position, Vector, mix, toward }
 import ./scenario { AnchoredBoat, Newcomer, Place, Scenario }
 import ./seabed { Seabed, Sounding }
+import ./track { Pose }
 import ./what_if { WhatIf }
 
 pub fn level(depth: F64, width: F64 = 400.0) -> Seabed {

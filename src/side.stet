@@ -4,10 +4,10 @@ import markup
 import ./boat { Boat, kilograms }
 import ./drape
 import ./drawing { Actor, Area, aground_color, dragging_color, faint, ink, paper, placed, xy }
-import ./motion { Pose }
 import ./night { Night }
 import ./position { Vector, mix }
 import ./reel { Reel, points }
+import ./track { Pose, clearance, shoal_under }
 
 const floor_steps = 8
 const sag_steps = 12
@@ -36,7 +36,7 @@ fn floor_between(night: Night, pose: Pose, from: F64, to: F64) -> List<Vector> {
 // is missed, and under her stern, so that no bank astern is drawn rising through her keel.
 fn floor_line(night: Night, boat: Boat, pose: Pose, edge: F64) -> List<Vector> {
   bow = pose.span()
-  shoal = motion.shoal_under(night, boat, pose)
+  shoal = shoal_under(night, boat, pose)
   var floor = floor_between(night, pose, 0.0, bow) + floor_between(night, pose, bow, edge)
   floor.push(xy(bow + shoal.along, -shoal.depth))
   floor.push(floor_at(night, pose, bow + boat.length_m))
@@ -50,7 +50,7 @@ fn anchor_at(night: Night, boat: Boat, pose: Pose, frame: Int) -> Vector {
 
 // Her bow at the waterline. She's left standing on her keel as the tide falls away.
 fn bow_at(night: Night, boat: Boat, pose: Pose, frame: Int) -> Vector {
-  xy(pose.span(), night.frames[frame].tide - min(motion.clearance(night, boat, pose, frame), 0.0))
+  xy(pose.span(), night.frames[frame].tide - min(clearance(night, boat, pose, frame), 0.0))
 }
 
 // The chain from the anchor to the bow. Its sag is solved for a level bottom, and then laid over
@@ -81,8 +81,7 @@ fn chain_at(night: Night, boat: Boat, pose: Pose, frame: Int) -> List<Vector> {
 // reaches.
 fn lowest_in_sight(night: Night, boat: Boat, pose: Pose, frame: Int) -> F64 {
   tide = night.frames[frame].tide
-  under_her =
-    max(-motion.shoal_under(night, boat, pose).depth, tide - max(boat.chain_m, boat.draft_m))
+  under_her = max(-shoal_under(night, boat, pose).depth, tide - max(boat.chain_m, boat.draft_m))
   min(anchor_at(night, boat, pose, frame).y, under_her)
 }
 

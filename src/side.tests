@@ -1,7 +1,7 @@
 import random
 import ./model { line_length }
 import ./model_picture { side_hull }
-import ./motion { Track }
+import ./motion
 import ./position { Position, toward }
 import ./samples {
   Berth, among_rocks, any_boat, at, bank_and_channel, level, pitted, ridge, rough_weather, steady,
@@ -9,6 +9,7 @@ import ./samples {
 }
 import ./seabed { Seabed }
 import ./spells { Spell }
+import ./track { Track }
 import ./viewer { Picture }
 
 type Knots = Int where 1 <= it <= 50
@@ -161,7 +162,7 @@ test "the water drawn under her keel is the water that's reported" (seed: u64, s
   Berth { night, boat, pose } = among_rocks(seed)
   anchored = Pose { ..pose, anchor: Position { ..pose.bow, east: pose.bow.east + Int(span_mm) } }
   drawn = least_drawn_depth(night, boat, anchored) + night.frames[0].tide - boat.draft_m
-  expect drawn.is_near(motion.clearance(night, boat, anchored, 0), 1e-5)
+  expect drawn.is_near(clearance(night, boat, anchored, 0), 1e-5)
 }
 
 test "a boat that lies off a drying bank still has her keel in sight at low water" {

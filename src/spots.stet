@@ -2,11 +2,12 @@
 import parallel
 import ./approaches { gap, is_close, least_gap }
 import ./boat { Boat }
-import ./motion { Track, simulate }
+import ./motion { simulate }
 import ./night { Night }
 import ./position { Position, Vector }
 import ./seabed { Seabed }
 import ./spells { Spell }
+import ./track { Track }
 
 // About this many spots are tried when the instructor lists none.
 const grid_size = 400.0

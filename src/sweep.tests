@@ -1,8 +1,8 @@
 import random
 import ./model
-import ./motion { Pose }
 import ./position { Position, toward }
 import ./samples { Berth, among_rocks, pinnacle }
+import ./track { Pose }
 
 fn expect_least_depth(seed: u64) {
   Berth { night, boat, pose } = among_rocks(seed)
