@@ -5,6 +5,7 @@ import ./motion
 import ./night { Night }
 import ./scenario { Scenario, WhatIfs }
 import ./spots { Trouble }
+import ./tackle
 import ./track { Track }
 import ./what_if { WhatIf }
 
@@ -20,7 +21,7 @@ pub fn Logbook.new(scenario: Scenario, index: Int) -> Logbook {
     given = scenario.boats[i]
     identical(track.boat, given.boat.value.anchored_at(result.night, given.anchor.position()))
       and track.boat.chain_m <= given.boat.value.chain_m
-      and motion.is_anchored(result.night, track, given.anchor.position())
+      and tackle.is_anchored(result.night, track, given.anchor.position())
   }
 
   claim every i, track in result.fleet {

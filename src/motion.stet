@@ -2,10 +2,9 @@
 // swings behind it like a weathervane. Boats don't push each other, so each is simulated alone.
 import ./boat { Boat, Resistance }
 import ./night { Conditions, Night, frame_length }
-import ./position {
-  Position, Vector, is_within_reach, millimeters, mix, taut_span, tether, toward, turn, turned,
-}
+import ./position { Position, Vector, mix, toward, turn, turned }
 import ./sweep { Centerline, Sweep }
+import ./tackle { is_anchored, is_tethered, obeys_hold, slide_into_reach, tethered_bow }
 import ./track { Grip, Pose, Track, clearance, water_under_keel }
 
 // The keel sinks this many meters into the bottom before she's stuck fast.
@@ -18,34 +17,6 @@ const share_tolerance = 1e-4
 const strike_tolerance = 1e-7
 
 const frame_seconds = frame_length.float_seconds()
-
-pub spec fn is_tethered(night: Night, boat: Boat, pose: Pose, frame: Int) -> Bool {
-  depth = night.depth_over(pose.anchor, frame)
-  is_within_reach(pose.bow, pose.anchor, millimeters(boat.chain_m), depth)
-}
-
-// What her anchor does in a frame that it began at `lay`. On the bottom, it moves only if it's
-// logged as dragging, with the chain pulling at its full hold. No pull is ever more than that.
-pub spec fn obeys_hold(night: Night, boat: Boat, lay: Position, pose: Pose, frame: Int) -> Bool {
-  is_on_bottom = night.depth_over(lay, frame) < millimeters(boat.chain_m)
-  hold = boat.hold_kg * 9.81
-  match pose.grip {
-    :holding => is_on_bottom and pose.anchor == lay and not (pose.pull > hold)
-    :dragging => is_on_bottom and pose.pull == hold
-    :lifted => not is_on_bottom and pose.anchor == pose.bow and pose.pull == 0.0
-  }
-}
-
-// She anchored at `anchor`, and her chain and her anchor keep their rules in every frame.
-pub spec fn is_anchored(night: Night, track: Track, anchor: Position) -> Bool {
-  poses = track.poses
-  poses.size == night.frames.size
-    and poses[0].anchor == anchor
-    and every frame, pose in poses { is_tethered(night, track.boat, pose, frame) }
-    and every frame, pose in poses {
-      obeys_hold(night, track.boat, poses[max(frame - 1, 0)].anchor, pose, frame)
-    }
-}
 
 // She drops her anchor, lets out her chain, and keeps that length all night.
 pub fn simulate(night: Night, boat: Boat, anchor: Position) -> Track {
@@ -99,10 +70,6 @@ fn ride_out(night: Night, boat: Boat, anchor: Position) -> Track {
   }
 
   Track { boat, poses }
-}
-
-fn tethered_bow(night: Night, boat: Boat, pose: Pose, frame: Int) -> Position {
-  tether(pose.bow, pose.anchor, millimeters(boat.chain_m), night.depth_over(pose.anchor, frame))
 }
 
 // She begins the night having fallen back on her chain, or as far as the first shoal on the way.
@@ -369,40 +336,6 @@ fn rounding_allowance(night: Night, boat: Boat, pose: Pose, frame: Int, give: F6
   if allowance <= 0.0 { return 0.0 }
 
   if tethered_bow(night, boat, pose, frame) == pose.bow { allowance } else { 0.0 }
-}
-
-// An anchor that has dragged into deeper water may be beyond her chain's reach there. It can't hold
-// any more than it already has, so it slides on toward her, to the first place that's in reach.
-fn slide_into_reach(
-  night: Night,
-  boat: Boat,
-  from: Position,
-  bow: Position,
-  frame: Int,
-) -> Position {
-  chain = millimeters(boat.chain_m)
-  if tether(bow, from, chain, night.depth_over(from, frame)) == bow { return from }
-
-  // The anchor comes along the straight line to her bow, and `span` is how far it still is from
-  // her.
-  var span = millimeters((from.point() - bow.point()).length())
-  while span > 0 {
-    anchor = bow.step_toward(from, span)
-    var stride = span - taut_span(chain, night.depth_over(anchor, frame))
-    if stride <= 0 { return anchor }
-
-    // That stride suits a level bottom. It's cut short if any ground on the way could be in reach
-    // sooner.
-    while stride > 1 {
-      least = night.least_depth_between(anchor, bow.step_toward(from, span - stride), frame)
-      if taut_span(chain, least) <= span - stride { break }
-      stride /= 2
-    }
-
-    span -= stride
-  }
-
-  bow
 }
 
 // Turns her bow toward the load. It takes about as long as drifting her own length would.

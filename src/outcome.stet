@@ -6,6 +6,7 @@ import ./motion
 import ./night { Night }
 import ./scenario { Scenario, WhatIfs }
 import ./spots { Search, Trial, Trouble }
+import ./tackle
 import ./track { Track }
 
 // A night's name, and each boat's troubles in it.
@@ -42,7 +43,7 @@ pub fn Outcome.new(scenario: Scenario, shown: Int = 0) -> Outcome {
     given = scenario.boats[i]
     identical(track.boat, given.boat.value.anchored_at(result.night, given.anchor.position()))
       and track.boat.chain_m <= given.boat.value.chain_m
-      and motion.is_anchored(result.night, track, given.anchor.position())
+      and tackle.is_anchored(result.night, track, given.anchor.position())
   }
 
   claim every i, track in result.fleet {
