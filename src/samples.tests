@@ -10,6 +10,9 @@ import ./seabed { Seabed, Sounding }
 import ./track { Pose }
 import ./what_if { WhatIf }
 
+// The middle of a chart that's 400 m square.
+pub const middle = Position { east: 200_000, north: 200_000 }
+
 pub fn level(depth: F64, width: F64 = 400.0) -> Seabed {
   Seabed { spacing_m: width, depths_m: [[depth, depth], [depth, depth]] }
 }
