@@ -5,9 +5,10 @@ import ./ground {
   find_strike, freedom_at, is_near_shoal, mud_depth, share_before_stuck, share_tolerance,
 }
 import ./night { Conditions, Night, frame_length }
-import ./position { Position, Vector, toward, turn, turned }
+import ./position { Position, Vector, turn, turned }
+import ./start { settle }
 import ./tackle { is_anchored, is_tethered, obeys_hold, slide_into_reach, tethered_bow }
-import ./track { Grip, Pose, Track, clearance }
+import ./track { Pose, Track, clearance }
 
 const frame_seconds = frame_length.float_seconds()
 
@@ -63,51 +64,6 @@ fn ride_out(night: Night, boat: Boat, anchor: Position) -> Track {
   }
 
   Track { boat, poses }
-}
-
-// She begins the night having fallen back on her chain, or as far as the first shoal on the way.
-fn settle(night: Night, boat: Boat, anchor: Position) -> Pose {
-  claim result.anchor == anchor and obeys_hold(night, boat, anchor, result, 0)
-
-  resistance = boat.resistance()
-  force = resistance.push(night.frames[0]) else Vector.zero()
-  heading = first_heading(night, resistance)
-  start = Pose { anchor, bow: anchor, heading, pull: 0.0, grip: :holding }
-  chain = boat.chain(night.depth_over(anchor, 0)) else return Pose { ..start, grip: :lifted }
-  if clearance(night, boat, start, 0) < 0.0 { return start }
-
-  pull = min(force.length(), boat.hold())
-  span = chain.span(pull)
-
-  // No stride is longer than she is, so no rock is stepped over.
-  steps = (span / boat.length_m).ceil().to_int_clamped(1000)
-  stride = span / F64(steps)
-  for step in 0..steps {
-    afloat = stride * F64(step)
-    if clearance(night, boat, fallen_back(start, afloat + stride), 0) >= 0.0 { continue }
-
-    share = share_before_stuck(1.0, share_tolerance, part => {
-      clearance(night, boat, fallen_back(start, afloat + stride * part), 0)
-    })
-
-    return fallen_back(start, afloat + stride * share)
-  }
-
-  grip: Grip = if force.length() > boat.hold() { :dragging } else { :holding }
-  Pose { ..fallen_back(start, span), pull, grip }
-}
-
-// Nothing says how she lay before the night, so she faces its first push, or north if it has none.
-fn first_heading(night: Night, resistance: Resistance) -> Vector {
-  for conditions in night.frames {
-    if resistance.push(conditions) is some(force) { return (-force).normalize_or_zero() }
-  }
-
-  toward(0.0)
-}
-
-fn fallen_back(start: Pose, span: F64) -> Pose {
-  Pose { ..start, bow: Position.nearest(start.anchor.point() - start.heading * span) }
 }
 
 // How the air and the water alone would move her in a frame. `response` is the speed that one
