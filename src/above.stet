@@ -19,7 +19,7 @@ type View { outcome: read Outcome, reel: Reel, camera: Camera }
 
 pub fn draw(outcome: Outcome, actors: [Actor], reel: Reel, area: Area) -> Html {
   view = View { outcome, reel, camera: Camera(outcome, actors, xy(area.width, area.height)) }
-  var layers: List<Html> = [chart.draw(outcome.night, view.camera, reel)]
+  var layers: List<Html> = [chart.draw(outcome.logbook.night, view.camera, reel)]
   if outcome.search is some(search) {
     for trial in search.trials { layers.push(view.spot(trial)) }
   }
@@ -62,7 +62,7 @@ fn View.trails(self, actor: Actor) -> Html {
 
 fn View.trail(self, position_at: fn(Int) -> Position) -> Text {
   var pixels = List<Vector>()
-  for frame in 0..@outcome.night.frames.size {
+  for frame in 0..@outcome.logbook.night.frames.size {
     pixel = @camera.pixel(position_at(frame).point())
     if pixels.last() is some(last) and (pixel - last).length() < 3.0 { continue }
     pixels.push(pixel)
@@ -87,7 +87,7 @@ fn View.boat(self, actor: Actor) -> Html {
   length = track.boat.length_m * @camera.scale
 
   // Each halo is half the limit wide, so two of them meet just when the boats are close.
-  margin = @outcome.close_m * @camera.scale / 2.0
+  margin = @outcome.logbook.close_m * @camera.scale / 2.0
   radius = beam / 2.0 + margin
   halo = @reel.shown_in(
     """

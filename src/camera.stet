@@ -13,7 +13,7 @@ data Sight { low: Vector, high: Vector, margin: Vector = Vector.zero() }
 // Takes in every spot that's tried, and every boat's swing and label for as long as her anchor is
 // on the chart.
 pub fn Camera.new(outcome: Outcome, actors: [Actor], size: Vector) -> Camera {
-  seabed = outcome.night.seabed
+  seabed = outcome.logbook.night.seabed
   var sights = List<Sight>()
   for actor in actors {
     // She anchored on the chart, even if rounding to a millimeter has put her just off it.
@@ -26,7 +26,7 @@ pub fn Camera.new(outcome: Outcome, actors: [Actor], size: Vector) -> Camera {
   if outcome.search is some(search) {
     var corners = List<Vector>()
     for trial in search.trials {
-      boat = search.boat.anchored_at(outcome.night, trial.anchor)
+      boat = search.boat.anchored_at(outcome.logbook.night, trial.anchor)
       swing = xy(1.0, 1.0) * (boat.chain_m + boat.length_m)
       spot = trial.anchor.point()
       corners.extend([(spot - swing).max(Vector.zero()), (spot + swing).min(seabed.extent())])

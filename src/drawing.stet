@@ -53,10 +53,10 @@ pub data Actor {
 
 // The fleet in its order, and then the newcomer at her suggested spot.
 pub fn cast(outcome: Outcome) -> List<Actor> {
-  night = outcome.night
+  night = outcome.logbook.night
   var actors = List<Actor>()
-  for i, track in outcome.fleet {
-    logged = outcome.approaches.filter(entry => entry.one == i or entry.other == i)
+  for i, track in outcome.logbook.fleet {
+    logged = outcome.logbook.approaches.filter(entry => entry.one == i or entry.other == i)
     actors.push(Actor {
       track,
       color: boat_colors[i % boat_colors.size],

@@ -9,10 +9,13 @@ import ./tackle
 import ./track { Track }
 import ./what_if { WhatIf }
 
-pub data Logbook { night: Night, fleet: List<Track>, approaches: List<Approach> }
+// Hulls with less than `close_m` of water between them are close.
+pub data Logbook { night: Night, fleet: List<Track>, close_m: F64, approaches: List<Approach> }
 
 pub fn Logbook.new(scenario: Scenario, index: Int) -> Logbook {
+  // It's the instructor's night, with the instructor's limit.
   claim identical(result.night, scenario.night(index))
+  claim identical(result.close_m, scenario.close_m)
 
   // Every boat is simulated all night from her own anchor. She stays within her chain's reach, and
   // her anchor stays where it is until it's pulled at its hold.
@@ -39,7 +42,7 @@ pub fn Logbook.new(scenario: Scenario, index: Int) -> Logbook {
   })
 
   log = approaches.log(fleet, scenario.close_m)
-  Logbook { night, fleet, approaches: log }
+  Logbook { night, fleet, close_m: scenario.close_m, approaches: log }
 }
 
 // These are the same night, whatever other what-ifs each scenario has.

@@ -50,7 +50,7 @@ fn run(options: Options) {
   source = io.read(options.scenario.path()) catch e { fail Failure.read_failed("{e}") }
   given = scenario.parse(source) catch e { fail Failure.invalid(e.message) }
   outcome = Outcome(given, choose_night(options, given))
-  reel = choose_reel(options, outcome.night.frames.size - 1)
+  reel = choose_reel(options, outcome.logbook.night.frames.size - 1)
   if options.out is some(out) {
     save(out.path(), picture.draw(outcome, reel), options.scenario.path())
   }

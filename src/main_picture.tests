@@ -339,7 +339,8 @@ test "with one spot, the picture is that of boats who carry just what they let o
 
   (one, other) = (Outcome(scoped, shown: 1), Outcome(fixed, shown: 1))
   reel = Reel { frames: Spell { first: frame, last: frame }, length: 1s }
-  expect one.fleet == other.fleet and picture.draw(one, reel) == picture.draw(other, reel)
+  expect one.logbook.fleet == other.logbook.fleet
+    and picture.draw(one, reel) == picture.draw(other, reel)
 }
 
 test "a name can't add markup to the picture" with scenarios {

@@ -211,7 +211,7 @@ test "writing north as 0 or as 360 gives the same night, report and picture" (se
   shown = each(0, 1)
   (one, other) = (Outcome(given, shown), Outcome(respelled, shown))
   reel = Reel { frames: Spell { first: 0, last: 150 }, length: 20s }
-  expect one.night.frames == other.night.frames
+  expect one.logbook.night.frames == other.logbook.night.frames
   expect report.write(one) == report.write(other)
   expect picture.draw(one, reel) == picture.draw(other, reel)
 }

@@ -103,7 +103,7 @@ fn Background.sight(self, seabed: Seabed, place: Vector) -> Sight {
 
 // The outcome has to have at least one boat, and its soundings have to be over 12 pixels apart.
 pub fn expect_seabed(shapes: [Shape], outcome: Outcome, frame: Int) {
-  night = outcome.night
+  night = outcome.logbook.night
   background = Background(shapes, outcome)
   sights = background.places(night.seabed).map(place => background.sight(night.seabed, place))
   tides = night.frames.map(conditions => conditions.tide)

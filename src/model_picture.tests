@@ -43,13 +43,13 @@ pub fn expect_whole(panel: [Shape], label: Shape) {
 data Troubles { approaches: Int = 0, is_aground: Bool = false, is_dragging: Bool = false }
 
 fn troubles(outcome: Outcome, index: Int, frame: Int) -> Troubles {
-  track = outcome.fleet.get(index) else return Troubles {}
+  track = outcome.logbook.fleet.get(index) else return Troubles {}
   Troubles {
-    approaches: outcome.approaches.count(entry => {
+    approaches: outcome.logbook.approaches.count(entry => {
       (entry.one == index or entry.other == index)
         and entry.frames.first <= frame <= entry.frames.last
     }),
-    is_aground: model.clearance(outcome.night, track.boat, track.poses[frame], frame) < 0.0,
+    is_aground: model.clearance(outcome.logbook.night, track.boat, track.poses[frame], frame) < 0.0,
     is_dragging: track.poses[frame].grip is :dragging | :lifted,
   }
 }
@@ -91,10 +91,10 @@ pub fn read_chart(above: [Shape], outcome: Outcome) -> Chart {
     .map(corner => shade.transform.place(corner))
   chart = Chart {
     corner: outline[0],
-    scale: hull.transform.down.length() / outcome.fleet[0].boat.length_m,
+    scale: hull.transform.down.length() / outcome.logbook.fleet[0].boat.length_m,
   }
 
-  expect_near(outline[2], chart.pixel(outcome.night.seabed.extent()), 0.11)
+  expect_near(outline[2], chart.pixel(outcome.logbook.night.seabed.extent()), 0.11)
 
   bar = only(above, shape => shape.attribute("d").starts_with("M0 -5V0H"))
   meters = viewer.numbers(only(alongside(above, bar), shape => shape.name == "text").words)[0]
@@ -125,7 +125,7 @@ fn expect_from_above(
     >= degree_error.to_radians().cos()
   expect stern.length().is_near(boat.length_m * chart.scale, 1e-6)
   expect hull.transform.right.length().is_near(boat.beam_m * chart.scale, 1e-6)
-  if outcome.night.seabed.covers(pose.anchor.point()) {
+  if outcome.logbook.night.seabed.covers(pose.anchor.point()) {
     expect_in_sight(above, hull.transform.origin)
     for shape in alongside(above, label) {
       if shape.name == "text" { expect_whole(above, shape) }
@@ -135,8 +135,9 @@ fn expect_from_above(
   halos = alongside(above, hull).filter(shape => shape.fill == close_color)
   expect halos.size == min(logged.approaches, 1)
   for halo in halos {
-    expect halo.number("width").is_near((boat.beam_m + outcome.close_m) * chart.scale, 1e-6)
-    expect halo.number("height").is_near((boat.length_m + outcome.close_m) * chart.scale, 1e-6)
+    expect halo.number("width").is_near((boat.beam_m + outcome.logbook.close_m) * chart.scale, 1e-6)
+    expect halo.number("height")
+      .is_near((boat.length_m + outcome.logbook.close_m) * chart.scale, 1e-6)
   }
 
   tackle = above.filter(shape => shape.stroke == label.fill)
@@ -300,16 +301,19 @@ fn expect_arrow(arrow: Vector?, flow: Vector) {
 
 // The outcome has to have at least one boat, and no more than have colors of their own.
 pub fn expect_frame(shapes: [Shape], outcome: Outcome, frame: Int) {
-  var tracks = copy outcome.fleet
+  var tracks = copy outcome.logbook.fleet
   if outcome.search is some(search) and search.suggestion is some(track) { tracks.push(track) }
 
   above = view_from_above(shapes)
   chart = read_chart(above, outcome)
   expect above.count(is_hull) == tracks.size
   expect_spots(shapes, chart, outcome)
-  expect_clock(shapes, outcome.night, frame)
-  expect_arrow(read_dial(shapes, "wind from", "calm"), outcome.night.frames[frame].wind)
-  expect_arrow(read_dial(shapes, "current to", "slack"), outcome.night.frames[frame].current)
+  expect_clock(shapes, outcome.logbook.night, frame)
+  expect_arrow(read_dial(shapes, "wind from", "calm"), outcome.logbook.night.frames[frame].wind)
+  expect_arrow(
+    read_dial(shapes, "current to", "slack"),
+    outcome.logbook.night.frames[frame].current,
+  )
 
   timeline = panel_of(shapes, only(shapes, shape => shape.words == "frame"))
   captions = shapes.filter(shape => shape.words.ends_with("m of chain"))
@@ -317,7 +321,7 @@ pub fn expect_frame(shapes: [Shape], outcome: Outcome, frame: Int) {
   for i, track in tracks {
     logged = troubles(outcome, i, frame)
     expect_from_above(above, chart, outcome, track, frame, logged)
-    expect_from_side(panel_of(shapes, captions[i]), outcome.night, track, frame, logged)
-    if i < outcome.fleet.size { expect_lane(timeline, track, frame, logged) }
+    expect_from_side(panel_of(shapes, captions[i]), outcome.logbook.night, track, frame, logged)
+    if i < outcome.logbook.fleet.size { expect_lane(timeline, track, frame, logged) }
   }
 }

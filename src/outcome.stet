@@ -1,24 +1,18 @@
 // All that happened in the night that's shown, and what the others add. The report and the picture
 // are both made from this.
-import ./approaches { Approach }
 import ./logbook { Logbook, ignores_other_nights, is_same_night }
 import ./motion
 import ./night { Night }
 import ./scenario { Scenario, WhatIfs }
 import ./spots { Search, Trial, Trouble }
-import ./tackle
-import ./track { Track }
 
 // A night's name, and each boat's troubles in it.
 pub data Summary { name: Text, troubles: List<List<Trouble>> }
 
 pub data Outcome {
   title: Text,
-  close_m: F64,
   forecast: Night,
-  night: Night,
-  fleet: List<Track>,
-  approaches: List<Approach>,
+  logbook: Logbook,          // Of the night that's shown.
   summaries: List<Summary>,  // One for each night, or none if there are no what-ifs.
   search: Search?,
   has_listed_spots: Bool,  // The instructor chose the spots, and they aren't a grid.
@@ -30,32 +24,9 @@ pub fn Outcome.new(scenario: Scenario, shown: Int = 0) -> Outcome {
 
   spec count = 1 + scenario.what_ifs.size
 
-  // It's the instructor's night, with the instructor's limit.
-  claim result.close_m == scenario.close_m
   claim if shown == 0 { result.title == scenario.title }
   claim identical(result.forecast, Night(scenario.seabed, scenario.weather))
-  claim identical(result.night, scenario.night(shown))
-
-  // Every boat is simulated all night from her own anchor. She stays within her chain's reach, and
-  // her anchor stays where it is until it's pulled at its hold.
-  claim result.fleet.size == scenario.boats.size
-  claim every i, track in result.fleet {
-    given = scenario.boats[i]
-    identical(track.boat, given.boat.value.anchored_at(result.night, given.anchor.position()))
-      and track.boat.chain_m <= given.boat.value.chain_m
-      and tackle.is_anchored(result.night, track, given.anchor.position())
-  }
-
-  claim every i, track in result.fleet {
-    given = scenario.boats[i]
-    identical(track, motion.simulate(result.night, given.boat.value, given.anchor.position()))
-  }
-
-  // The log and the suggestion are about that same fleet, and use the instructor's limit.
-  claim approaches.is_exact_log(result.approaches, result.fleet, scenario.close_m)
-  claim if result.search is some(found) and found.suggestion is some(track) {
-    spots.is_quiet_night(result.night, result.fleet, scenario.close_m, track)
-  }
+  claim identical(result.logbook, Logbook(scenario, shown))
 
   // A suggested spot has no close approach, grounding or dragging in any of the nights.
   claim if result.search is some(found) and found.suggestion is some(track) {
@@ -109,7 +80,7 @@ pub fn Outcome.new(scenario: Scenario, shown: Int = 0) -> Outcome {
   claim if result.search is some(found) and found.suggestion is some(track) {
     any best, trial in found.trials {
       spots.is_roomiest(found.trials, best)
-        and identical(track, motion.simulate(result.night, found.boat, trial.anchor))
+        and identical(track, motion.simulate(result.logbook.night, found.boat, trial.anchor))
     }
   }
 
@@ -150,7 +121,6 @@ pub fn Outcome.new(scenario: Scenario, shown: Int = 0) -> Outcome {
   var kept = forecast
   for index in 1..names.size {
     invariant identical(kept, Logbook(scenario, if shown < index { shown } else { 0 }))
-    invariant identical(kept.night, scenario.night(if shown < index { shown } else { 0 }))
     invariant summaries.size == if count > 1 { index } else { 0 }
     invariant every i, summary in summaries {
       summary.name == names[i] and summary.troubles == Logbook(scenario, i).troubles()
@@ -197,31 +167,18 @@ pub fn Outcome.new(scenario: Scenario, shown: Int = 0) -> Outcome {
     if index == shown { kept = logbook }
   }
 
-  Logbook { night, fleet, approaches: log } = take kept
   search = scenario.newcomer.map(newcomer => {
     // Keeping every spot's track would take a lot of memory too, so the best is simulated again.
     boat = newcomer.boat.value
-    suggestion = spots.best_spot(trials).map(spot => motion.simulate(night, boat, spot))
-
-    // The spot was judged in the night that's shown, and was clear there.
-    prove if spots.best_spot(trials) is some(spot) {
-      spots.verdict_at(night, fleet, scenario.close_m, boat, spot) returns _
-    }
-
-    prove if spots.best_spot(trials) is some(spot) {
-      spots.verdict_at(night, fleet, scenario.close_m, boat, spot) is :clear(_)
-    }
+    suggestion = spots.best_spot(trials).map(spot => motion.simulate(kept.night, boat, spot))
 
     Search { boat, trials, suggestion, forecast_spot }
   })
 
   Outcome {
     title: if shown == 0 { scenario.title } else { "{scenario.title} ({names[shown]})" },
-    close_m: scenario.close_m,
     forecast: scenario.night(0),
-    night,
-    fleet,
-    approaches: log,
+    logbook: kept,
     summaries,
     search,
     has_listed_spots: scenario.newcomer is some(newcomer) and not newcomer.spots.is_empty(),

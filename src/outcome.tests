@@ -36,9 +36,7 @@ test "a what-if that's added anywhere never clears a spot, adds room or changes 
   shown = rng.below(fewer.what_ifs.size + 1)
   (before, after) =
     (Outcome(fewer, shown), Outcome(more, if shown > added { shown + 1 } else { shown }))
-  expect after.title == before.title
-    and after.fleet == before.fleet
-    and after.approaches == before.approaches
+  expect after.title == before.title and after.logbook == before.logbook
   expect after.summaries.filter(summary => summary.name != "new") == before.summaries
 
   (some(earlier), some(later)) = (before.search, after.search) else return

@@ -17,15 +17,16 @@ const above_area = Area { x: margin, y: 72.0, width: 832.0, height: 576.0 }
 const side_left = above_area.x + above_area.width + gap
 
 pub fn draw(outcome: Outcome, reel: Reel) -> Text {
+  night = outcome.logbook.night
   actors = drawing.cast(outcome)
   timeline_area = Area {
     ..above_area,
     y: above_area.bottom() + gap,
-    height: timeline.height(outcome.fleet.size),
+    height: timeline.height(outcome.logbook.fleet.size),
   }
 
   areas = side_areas(actors.size, timeline_area.bottom())
-  sides = parallel.filled_by(actors.size, i => side.draw(outcome.night, actors[i], reel, areas[i]))
+  sides = parallel.filled_by(actors.size, i => side.draw(night, actors[i], reel, areas[i]))
   height = max(timeline_area.bottom(), areas.last()?.bottom() else 0.0) + margin
   svg: Html = """
     <svg xmlns='http://www.w3.org/2000/svg' viewBox='0 0 {width} {height}' style='background: #0b1220'
@@ -33,7 +34,7 @@ pub fn draw(outcome: Outcome, reel: Reel) -> Text {
     <title>{outcome.title}</title>
     <rect width='{width}' height='{height}' fill='{paper}'/>
     {heading(outcome)}
-    {placed(xy(side_left, 38.0), instruments.draw(outcome.night, reel))}
+    {placed(xy(side_left, 38.0), instruments.draw(night, reel))}
     {above.draw(outcome, actors, reel, above_area)}
     {sides}
     {timeline.draw(outcome, actors, reel, timeline_area)}
@@ -59,8 +60,8 @@ fn side_areas(count: Int, bottom: F64) -> List<Area> {
 
 fn heading(outcome: Outcome) -> Html {
   var facts: List<Text> = [
-    outcome.fleet.size.with_noun("boat", "boats"),
-    outcome.approaches.size.with_noun("close approach", "close approaches"),
+    outcome.logbook.fleet.size.with_noun("boat", "boats"),
+    outcome.logbook.approaches.size.with_noun("close approach", "close approaches"),
   ]
   if outcome.search is some(search) {
     facts.push(match search.suggestion {

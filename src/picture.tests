@@ -70,7 +70,11 @@ test "any scenario that's accepted can be reported and drawn" (
     "newcomer": \{{boat_fields("B", boats[1], scopes[1])}, "spots": [\{"east": {size / 2.0}, "north": {size / 2.0}}]}}
     """
   outcome = Outcome(scenario.parse(source), shown: if changes is none { 0 } else { 1 })
-  reel = Reel { frames: Spell { first: 0, last: outcome.night.frames.size - 1 }, length: 1s }
+  reel = Reel {
+    frames: Spell { first: 0, last: outcome.logbook.night.frames.size - 1 },
+    length: 1s,
+  }
+
   output = (report.write(outcome) + draw(outcome, reel)).lower_ascii()
   expect not output.contains("nan") and not output.contains("inf")
 }
@@ -78,7 +82,7 @@ test "any scenario that's accepted can be reported and drawn" (
 // The names and warnings that show from above at the end of a night, which all have to be whole.
 fn last_labels(given: Scenario, is_still: Bool) -> List<Text> {
   outcome = Outcome(given)
-  last = outcome.night.frames.size - 1
+  last = outcome.logbook.night.frames.size - 1
   frames = Spell { first: if is_still { last } else { 0 }, last }
   picture = Picture(draw(outcome, Reel { frames, length: 1s }))
   view = view_from_above(picture.at(1.0))

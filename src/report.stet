@@ -2,7 +2,7 @@
 import unicode { Align }
 import ./approaches
 import ./boat { kilograms }
-import ./logbook { possible_troubles }
+import ./logbook { Logbook, possible_troubles }
 import ./night { Night, frame_length }
 import ./outcome { Outcome }
 import ./position { Position, meters }
@@ -18,9 +18,9 @@ type Row = List<Text>
 pub fn write(outcome: Outcome) -> Text {
   var sections: List<Text> = [
     heading(outcome),
-    boats(outcome),
-    close_approaches(outcome),
-    troubles(outcome),
+    boats(outcome.logbook),
+    close_approaches(outcome.logbook),
+    troubles(outcome.logbook),
   ]
   if outcome.has_what_ifs() { sections.push(troubles_in_any_night(outcome)) }
   if outcome.search is some(search) { sections.push(newcomer(outcome, search)) }
@@ -28,7 +28,7 @@ pub fn write(outcome: Outcome) -> Text {
 }
 
 fn heading(outcome: Outcome) -> Text {
-  night = outcome.night
+  night = outcome.logbook.night
   last = night.frames.size - 1
   """
     {outcome.title}
@@ -63,9 +63,9 @@ fn spell_cells(night: Night, spell: Spell) -> Row {
   ["{spell.first}-{spell.last}", "{night.clock(spell.first)}-{night.clock(spell.last)}"]
 }
 
-fn boats(outcome: Outcome) -> Text {
+fn boats(logbook: Logbook) -> Text {
   header: Row = ["boat", "chain", "farthest out", "most pull", "hold", "least under keel"]
-  section("Boats", header, 1, outcome.fleet.map(track => boat_row(outcome.night, track)))
+  section("Boats", header, 1, logbook.fleet.map(track => boat_row(logbook.night, track)))
 }
 
 fn boat_row(night: Night, track: Track) -> Row {
@@ -81,26 +81,26 @@ fn boat_row(night: Night, track: Track) -> Row {
   ]
 }
 
-fn close_approaches(outcome: Outcome) -> Text {
-  rows = outcome.approaches.map(entry => {
-    one = outcome.fleet[entry.one]
-    other = outcome.fleet[entry.other]
+fn close_approaches(logbook: Logbook) -> Text {
+  rows = logbook.approaches.map(entry => {
+    one = logbook.fleet[entry.one]
+    other = logbook.fleet[entry.other]
     var row: Row = [one.boat.name, other.boat.name]
-    row += spell_cells(outcome.night, entry.frames)
+    row += spell_cells(logbook.night, entry.frames)
     row.push(gap_text(approaches.least_gap(one, other, entry.frames)))
     row
   })
 
-  title = "Close approaches (hulls under {outcome.close_m} m apart)"
+  title = "Close approaches (hulls under {logbook.close_m} m apart)"
   section(title, ["boat", "neighbor", "frames", "time", "closest"], 2, rows)
 }
 
-fn troubles(outcome: Outcome) -> Text {
+fn troubles(logbook: Logbook) -> Text {
   var rows = List<Row>()
-  for track in outcome.fleet {
-    for (what, spell) in troubles_of(outcome.night, track) {
+  for track in logbook.fleet {
+    for (what, spell) in troubles_of(logbook.night, track) {
       start: Row = [track.boat.name, what]
-      rows.push(start + spell_cells(outcome.night, spell))
+      rows.push(start + spell_cells(logbook.night, spell))
     }
   }
 
@@ -141,25 +141,25 @@ fn overall(spells: [Spell]) -> Spell? {
 
 fn troubles_in_any_night(outcome: Outcome) -> Text {
   var rows = List<Row>()
-  for boat, track in outcome.fleet {
-    for trouble in possible_troubles(boat, outcome.fleet.size) {
+  for boat, track in outcome.logbook.fleet {
+    for trouble in possible_troubles(boat, outcome.logbook.fleet.size) {
       var nights = List<Str>()
       for summary in outcome.summaries {
         if summary.troubles[boat].has(trouble) { nights.push(summary.name) }
       }
 
       if nights.is_empty() { continue }
-      rows.push([track.boat.name, trouble_text(outcome, trouble), nights.join(", ")])
+      rows.push([track.boat.name, trouble_text(outcome.logbook, trouble), nights.join(", ")])
     }
   }
 
   section("Trouble in any night", ["boat", "what", "nights"], 3, rows)
 }
 
-fn trouble_text(outcome: Outcome, trouble: Trouble) -> Text {
+fn trouble_text(logbook: Logbook, trouble: Trouble) -> Text {
   match trouble {
     :aground => "aground"
-    :close_to(neighbor) => "close to {outcome.fleet[neighbor].boat.name}"
+    :close_to(neighbor) => "close to {logbook.fleet[neighbor].boat.name}"
     :drags => "drags"
     :off_chart => "off the chart"
   }
@@ -197,7 +197,7 @@ fn newcomer(outcome: Outcome, search: Search) -> Text {
 fn berth_text(outcome: Outcome, search: Search, spot: Position) -> Text {
   if search.boat.scope is none { return place_text(spot) }
 
-  length = search.boat.anchored_at(outcome.night, spot).chain_m
+  length = search.boat.anchored_at(outcome.logbook.night, spot).chain_m
   "{place_text(spot)}, on {length.to_fixed(1)} m of chain"
 }
 
@@ -213,10 +213,10 @@ pub fn verdict_text(outcome: Outcome, trial: Trial) -> Text {
       what: Text = if trouble is :off_chart {
         "swings off the chart"
       } else {
-        trouble_text(outcome, trouble)
+        trouble_text(outcome.logbook, trouble)
       }
 
-      refusal = "{what} in frame {frame}, at {outcome.night.clock(frame)}"
+      refusal = "{what} in frame {frame}, at {outcome.logbook.night.clock(frame)}"
       if outcome.has_what_ifs() {
         "{refusal} ({outcome.summaries[trial.night].name})"
       } else {

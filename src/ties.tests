@@ -22,7 +22,7 @@ test "hulls that are just 5 m apart aren't close" {
     anchored(yacht("Auk"), place(56.1, 100.0)),
     anchored(yacht("Brant"), place(64.1, 100.0)),
   ]
-  expect Outcome(anchorage(level(6.0), steady(1m, northerly), boats)).approaches.is_empty()
+  expect Outcome(anchorage(level(6.0), steady(1m, northerly), boats)).logbook.approaches.is_empty()
 }
 
 test "of two spots with 27 m of room, the first is suggested" {
@@ -76,7 +76,7 @@ test "a what-if swings the boats just as its readings would, even where wind and
   what_if = WhatIf { name: "veered", wind_veer: [0.0, 90.0, 180.0, -90.0][wind] }
   written = anchorage(level(6.0), readings[0], boats)
   asked = Scenario { ..written, weather: readings[1], what_ifs: [what_if] }
-  expect Outcome(asked, 1).fleet == Outcome(written).fleet
+  expect Outcome(asked, 1).logbook.fleet == Outcome(written).logbook.fleet
 }
 
 // These tests draw their numbers in whole tenths, so the right answer comes from exact arithmetic.
@@ -94,7 +94,7 @@ test "she's aground just when her draft is more than the depth and the tide" (
   weather = steady(1m, northerly, tide: tenths(tide))
   boats: List<AnchoredBoat> = [anchored(boat, place(100.0, 100.0))]
   outcome = Outcome(anchorage(level(tenths(draft - tide)), weather, boats))
-  expect outcome.fleet[0].groundings(outcome.night).is_empty() == (excess <= 0)
+  expect outcome.logbook.fleet[0].groundings(outcome.logbook.night).is_empty() == (excess <= 0)
   expect report.write(outcome).contains(" 0.00 m") == (excess <= 0)
 }
 
@@ -134,7 +134,7 @@ test "two boats abreast are close just when the gap is under the limit" (
     close_m: tenths(limit),
   })
 
-  expect outcome.approaches.is_empty() == (excess >= 0)
+  expect outcome.logbook.approaches.is_empty() == (excess >= 0)
 }
 
 test "of a spot on each side of a boat, the second is suggested just when it has more room" (

@@ -5,6 +5,7 @@ import ./drawing {
   Actor, Area, aground_color, close_color, current_color, dragging_color, faint, ink, placed,
   tide_color, wind_color, xy,
 }
+import ./logbook { Logbook }
 import ./night { Night, frame_length }
 import ./outcome { Outcome }
 import ./reel { Reel }
@@ -26,9 +27,10 @@ fn Axis.x(self, frame: Int) -> F64 {
 }
 
 pub fn draw(outcome: Outcome, actors: [Actor], reel: Reel, area: Area) -> Html {
-  frames = outcome.night.frames
-  axis = Axis { night: outcome.night, width: area.width - left - 28.0 }
-  bottom = lanes_top + lane_height * F64(outcome.fleet.size)
+  logbook = outcome.logbook
+  frames = logbook.night.frames
+  axis = Axis { night: logbook.night, width: area.width - left - 28.0 }
+  bottom = lanes_top + lane_height * F64(logbook.fleet.size)
   graphs = [
     axis.graph("wind", wind_color, frame => frames[frame].wind.length()),
     axis.graph("current", current_color, frame => frames[frame].current.length()),
@@ -40,8 +42,8 @@ pub fn draw(outcome: Outcome, actors: [Actor], reel: Reel, area: Area) -> Html {
     parts.push(placed(xy(0.0, graphs_top + graph_height * F64(i + 1)), graph))
   }
 
-  for i in 0..outcome.fleet.size {
-    parts.push(placed(xy(0.0, lanes_top + lane_height * F64(i)), axis.lane(outcome, i, actors[i])))
+  for i in 0..logbook.fleet.size {
+    parts.push(placed(xy(0.0, lanes_top + lane_height * F64(i)), axis.lane(logbook, i, actors[i])))
   }
 
   parts.push(
@@ -85,12 +87,12 @@ fn Axis.graph(self, name: Str, color: Str, value_at: fn(Int) -> F64) -> Html {
   "{label(name, color, -4.0)}<path d='M{left} 0 {curve}V0' fill='{color}' opacity='.5'/>"
 }
 
-fn Axis.lane(self, outcome: Outcome, index: Int, actor: Actor) -> Html {
+fn Axis.lane(self, logbook: Logbook, index: Int, actor: Actor) -> Html {
   var bars = actor.aground.map(spell => @bar(spell, 11.0, aground_color, "aground"))
   bars += actor.dragging.map(spell => @bar(spell, 13.0, dragging_color, "dragging"))
-  for entry in outcome.approaches {
+  for entry in logbook.approaches {
     if entry.one != index and entry.other != index { continue }
-    pair = "{outcome.fleet[entry.one].boat.name} and {outcome.fleet[entry.other].boat.name}"
+    pair = "{logbook.fleet[entry.one].boat.name} and {logbook.fleet[entry.other].boat.name}"
     bars.push(@bar(entry.frames, 7.0, close_color, pair))
   }
 
