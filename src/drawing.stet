@@ -2,9 +2,10 @@
 import markup
 import ./outcome { Outcome }
 import ./position { Vector }
-import ./spells { Spell }
 import ./reel
+import ./spells { Spell }
 import ./track { Track }
+import ./troubles { Trouble, close_spells }
 
 pub const paper = "#0b1220"
 pub const panel = "#131e33"
@@ -53,16 +54,15 @@ pub data Actor {
 
 // The fleet in its order, and then the newcomer at her suggested spot.
 pub fn cast(outcome: Outcome) -> List<Actor> {
-  night = outcome.logbook.night
+  logbook = outcome.logbook
   var actors = List<Actor>()
-  for i, track in outcome.logbook.fleet {
-    logged = outcome.logbook.approaches.filter(entry => entry.one == i or entry.other == i)
+  for i, track in logbook.fleet {
     actors.push(Actor {
       track,
       color: boat_colors[i % boat_colors.size],
-      close: night.when(frame => logged.any(entry => entry.frames.has(frame))),
-      aground: track.groundings(night),
-      dragging: night.when(frame => track.poses[frame].grip is not :holding),
+      close: close_spells(logbook, i),
+      aground: Trouble.aground.spells(logbook, i),
+      dragging: Trouble.drags.spells(logbook, i),
     })
   }
 

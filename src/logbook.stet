@@ -4,7 +4,6 @@ import ./approaches { Approach }
 import ./motion
 import ./night { Night }
 import ./scenario { Scenario, WhatIfs }
-import ./spots { Trouble }
 import ./tackle
 import ./track { Track }
 import ./what_if { WhatIf }
@@ -45,6 +44,11 @@ pub fn Logbook.new(scenario: Scenario, index: Int) -> Logbook {
   Logbook { night, fleet, close_m: scenario.close_m, approaches: log }
 }
 
+// The close approaches that one of the fleet is part of.
+pub fn Logbook.approaches_of(self, boat: Int) -> List<Approach> {
+  @approaches.filter(entry => entry.one == boat or entry.other == boat)
+}
+
 // These are the same night, whatever other what-ifs each scenario has.
 pub spec fn is_same_night(one: [WhatIf], index: Int, other: [WhatIf], moved: Int) -> Bool {
   if index == 0 or moved == 0 { return index == moved }
@@ -61,29 +65,4 @@ pub proof fn ignores_other_nights(scenario: Scenario, index: Int, more: WhatIfs,
   require Logbook(scenario, index) returns _, Logbook(doubted, moved) returns _
 
   claim identical(Logbook(scenario, index), Logbook(doubted, moved))
-}
-
-// The troubles that this boat could have, in the report's order. A close approach is listed under
-// the earlier of its two boats.
-pub fn possible_troubles(boat: Int, fleet_size: Int) -> List<Trouble> {
-  var troubles = List<Trouble>()
-  for neighbor in boat + 1..fleet_size { troubles.push(:close_to(neighbor)) }
-  troubles + [:drags, :aground, :off_chart]
-}
-
-// Each boat's troubles, in the fleet's order.
-pub fn Logbook.troubles(self) -> List<List<Trouble>> {
-  parallel.filled_by(@fleet.size, boat => {
-    possible_troubles(boat, @fleet.size).filter(trouble => @has(boat, trouble))
-  })
-}
-
-fn Logbook.has(self, boat: Int, trouble: Trouble) -> Bool {
-  track = @fleet[boat]
-  match trouble {
-    :close_to(neighbor) => @approaches.any(entry => entry.one == boat and entry.other == neighbor)
-    :drags => track.poses.any(pose => pose.grip is not :holding)
-    :aground => not track.groundings(@night).is_empty()
-    :off_chart => not @night.when(frame => track.is_off_chart(@night, frame)).is_empty()
-  }
 }

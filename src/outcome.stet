@@ -4,7 +4,8 @@ import ./logbook { Logbook, ignores_other_nights, is_same_night }
 import ./motion
 import ./night { Night }
 import ./scenario { Scenario, WhatIfs }
-import ./spots { Search, Trial, Trouble }
+import ./spots { Search, Trial }
+import ./troubles { Trouble, fleet_troubles }
 
 // A night's name, and each boat's troubles in it.
 pub data Summary { name: Text, troubles: List<List<Trouble>> }
@@ -33,8 +34,7 @@ pub fn Outcome.new(scenario: Scenario, shown: Int = 0) -> Outcome {
     every index in 0..count {
       logbook = Logbook(scenario, index)
       spot = track.poses[0].anchor
-      spots.verdict_at(logbook.night, logbook.fleet, scenario.close_m, found.boat, spot)
-        is :clear(_)
+      spots.verdict_at(logbook, found.boat, spot) is :clear(_)
     }
   }
 
@@ -42,7 +42,7 @@ pub fn Outcome.new(scenario: Scenario, shown: Int = 0) -> Outcome {
   claim result.summaries.size == if count > 1 { count } else { 0 }
   claim every index, summary in result.summaries {
     summary.name == scenario.night_names()[index]
-      and summary.troubles == Logbook(scenario, index).troubles()
+      and summary.troubles == fleet_troubles(Logbook(scenario, index))
   }
 
   // A newcomer is always tried, at each of her listed spots or else at each of the grid's.
@@ -64,9 +64,7 @@ pub fn Outcome.new(scenario: Scenario, shown: Int = 0) -> Outcome {
       0 <= trial.night < count and every index in 0..count {
         if trial.reaches(index) {
           logbook = Logbook(scenario, index)
-          verdict = spots.verdict_at(
-            logbook.night, logbook.fleet, scenario.close_m, found.boat, trial.anchor,
-          )
+          verdict = spots.verdict_at(logbook, found.boat, trial.anchor)
           trial.agrees_with(index, verdict)
         }
       }
@@ -87,13 +85,7 @@ pub fn Outcome.new(scenario: Scenario, shown: Int = 0) -> Outcome {
   // The forecast's spot is chosen in the same way, from the forecast's verdicts alone.
   claim if result.search is some(found) {
     spots.is_best_spot(
-      spots.try_all(
-        result.forecast,
-        Logbook(scenario, 0).fleet,
-        scenario.close_m,
-        found.boat,
-        found.trials.map(trial => trial.anchor),
-      ),
+      spots.try_all(Logbook(scenario, 0), found.boat, found.trials.map(trial => trial.anchor)),
       found.forecast_spot,
     )
   }
@@ -102,16 +94,14 @@ pub fn Outcome.new(scenario: Scenario, shown: Int = 0) -> Outcome {
   names = scenario.night_names()
   var summaries = List<Summary>()
   if names.size > 1 {
-    summaries.push(Summary { name: names[0], troubles: forecast.troubles() })
+    summaries.push(Summary { name: names[0], troubles: fleet_troubles(forecast) })
   }
 
   var trials = List<Trial>()
   if scenario.newcomer is some(newcomer) {
     listed = newcomer.spots.map(spot => spot.position())
     candidates = if listed.is_empty() { spots.grid(scenario.seabed) } else { listed }
-    trials = spots.try_all(
-      forecast.night, forecast.fleet, scenario.close_m, newcomer.boat.value, candidates,
-    )
+    trials = spots.try_all(forecast, newcomer.boat.value, candidates)
   }
 
   spec first_trials = trials
@@ -123,7 +113,7 @@ pub fn Outcome.new(scenario: Scenario, shown: Int = 0) -> Outcome {
     invariant identical(kept, Logbook(scenario, if shown < index { shown } else { 0 }))
     invariant summaries.size == if count > 1 { index } else { 0 }
     invariant every i, summary in summaries {
-      summary.name == names[i] and summary.troubles == Logbook(scenario, i).troubles()
+      summary.name == names[i] and summary.troubles == fleet_troubles(Logbook(scenario, i))
     }
 
     invariant trials.size == first_trials.size
@@ -134,9 +124,7 @@ pub fn Outcome.new(scenario: Scenario, shown: Int = 0) -> Outcome {
         every i in 0..index {
           if trial.reaches(i) {
             done = Logbook(scenario, i)
-            verdict = spots.verdict_at(
-              done.night, done.fleet, scenario.close_m, newcomer.boat.value, trial.anchor,
-            )
+            verdict = spots.verdict_at(done, newcomer.boat.value, trial.anchor)
             trial.agrees_with(i, verdict)
           }
         }
@@ -148,20 +136,16 @@ pub fn Outcome.new(scenario: Scenario, shown: Int = 0) -> Outcome {
         if trial.verdict is :clear(_) {
           every i in 0..index {
             done = Logbook(scenario, i)
-            spots.verdict_at(
-              done.night, done.fleet, scenario.close_m, newcomer.boat.value, trial.anchor,
-            ) returns _
+            spots.verdict_at(done, newcomer.boat.value, trial.anchor) returns _
           }
         }
       }
     }
 
     logbook = Logbook(scenario, index)
-    summaries.push(Summary { name: names[index], troubles: logbook.troubles() })
+    summaries.push(Summary { name: names[index], troubles: fleet_troubles(logbook) })
     if scenario.newcomer is some(newcomer) {
-      trials = spots.retry(
-        trials, index, logbook.night, logbook.fleet, scenario.close_m, newcomer.boat.value,
-      )
+      trials = spots.retry(trials, index, logbook, newcomer.boat.value)
     }
 
     if index == shown { kept = logbook }

@@ -2,13 +2,14 @@
 import unicode { Align }
 import ./approaches
 import ./boat { kilograms }
-import ./logbook { Logbook, possible_troubles }
+import ./logbook { Logbook }
 import ./night { Night, frame_length }
 import ./outcome { Outcome }
 import ./position { Position, meters }
 import ./spells { Spell }
-import ./spots { Search, Trial, Trouble }
+import ./spots { Search, Trial }
 import ./track { Track }
+import ./troubles { Trouble, possible_troubles }
 
 // Of a grid's spots, only the roomiest few are printed.
 const roomiest_listed = 5
@@ -20,7 +21,7 @@ pub fn write(outcome: Outcome) -> Text {
     heading(outcome),
     boats(outcome.logbook),
     close_approaches(outcome.logbook),
-    troubles(outcome.logbook),
+    dragging_and_grounding(outcome.logbook),
   ]
   if outcome.has_what_ifs() { sections.push(troubles_in_any_night(outcome)) }
   if outcome.search is some(search) { sections.push(newcomer(outcome, search)) }
@@ -95,10 +96,10 @@ fn close_approaches(logbook: Logbook) -> Text {
   section(title, ["boat", "neighbor", "frames", "time", "closest"], 2, rows)
 }
 
-fn troubles(logbook: Logbook) -> Text {
+fn dragging_and_grounding(logbook: Logbook) -> Text {
   var rows = List<Row>()
-  for track in logbook.fleet {
-    for (what, spell) in troubles_of(logbook.night, track) {
+  for boat, track in logbook.fleet {
+    for (what, spell) in trouble_lines(logbook, boat) {
       start: Row = [track.boat.name, what]
       rows.push(start + spell_cells(logbook.night, spell))
     }
@@ -107,12 +108,12 @@ fn troubles(logbook: Logbook) -> Text {
   section("Dragging and grounding", ["boat", "what", "frames", "time"], 2, rows)
 }
 
-fn troubles_of(night: Night, track: Track) -> List<(Text, Spell)> {
-  poses = track.poses
+fn trouble_lines(logbook: Logbook, boat: Int) -> List<(Text, Spell)> {
+  poses = logbook.fleet[boat].poses
   var found = List<(Text, Spell)>()
 
   // An anchor often slips and catches many times over, which makes one line and not hundreds.
-  if overall(night.when(frame => poses[frame].grip is not :holding)) is some(spell) {
+  if overall(Trouble.drags.spells(logbook, boat)) is some(spell) {
     var moved = 0.0
     for frame in 1..poses.size {
       moved += (poses[frame].anchor.point() - poses[frame - 1].anchor.point()).length()
@@ -121,15 +122,15 @@ fn troubles_of(night: Night, track: Track) -> List<(Text, Spell)> {
     found.push(("drags {moved.to_fixed(1)} m", spell))
   }
 
-  if overall(night.when(frame => poses[frame].grip is :lifted)) is some(spell) {
+  if overall(logbook.night.when(frame => poses[frame].grip is :lifted)) is some(spell) {
     found.push(("anchor off the bottom", spell))
   }
 
-  if overall(night.when(frame => track.is_off_chart(night, frame))) is some(spell) {
+  if overall(Trouble.off_chart.spells(logbook, boat)) is some(spell) {
     found.push(("off the chart", spell))
   }
 
-  for spell in track.groundings(night) { found.push(("aground", spell)) }
+  for spell in Trouble.aground.spells(logbook, boat) { found.push(("aground", spell)) }
 
   found.sort_by(((_, spell)) => spell.first)
   found

@@ -2,18 +2,17 @@
 import parallel
 import ./approaches { gap, is_close, least_gap }
 import ./boat { Boat }
+import ./logbook { Logbook }
 import ./motion { simulate }
 import ./night { Night }
 import ./position { Position, Vector }
 import ./seabed { Seabed }
 import ./spells { Spell }
 import ./track { Track }
+import ./troubles { Trouble, newcomer_trouble }
 
 // About this many spots are tried when the instructor lists none.
 const grid_size = 400.0
-
-// A neighbor is a place in the fleet.
-pub type Trouble = aground | close_to(neighbor: Int) | drags | off_chart
 
 pub type Verdict =
   | clear(room: F64)  // The least gap to any neighbor all night, which is infinite if there's none.
@@ -45,45 +44,24 @@ pub fn grid(seabed: Seabed) -> List<Position> {
   found
 }
 
-fn trouble_at(night: Night, fleet: [Track], limit: F64, track: Track, frame: Int) -> Trouble? {
-  if track.is_aground(night, frame) { return :aground }
-  if fleet.find_where(neighbor => is_close(neighbor, track, frame, limit)) is some(neighbor) {
-    return :close_to(neighbor)
-  }
-
-  if track.poses[frame].grip is not :holding { return :drags }
-
-  // Nobody knows the depth there, so nobody can say that she'd float.
-  if track.is_off_chart(night, frame) { return :off_chart }
-
-  none
-}
-
-spec fn is_quiet(night: Night, fleet: [Track], limit: F64, track: Track, frame: Int) -> Bool {
-  not track.is_aground(night, frame)
-    and every neighbor in fleet { not is_close(neighbor, track, frame, limit) }
+spec fn is_quiet(logbook: Logbook, track: Track, frame: Int) -> Bool {
+  not track.is_aground(logbook.night, frame)
+    and every neighbor in logbook.fleet { not is_close(neighbor, track, frame, logbook.close_m) }
     and track.poses[frame].grip is :holding
-    and not track.is_off_chart(night, frame)
+    and not track.is_off_chart(logbook.night, frame)
 }
 
-pub spec fn is_quiet_night(night: Night, fleet: [Track], limit: F64, track: Track) -> Bool {
-  every frame in 0..night.frames.size { is_quiet(night, fleet, limit, track, frame) }
+pub spec fn is_quiet_night(logbook: Logbook, track: Track) -> Bool {
+  every frame in 0..logbook.night.frames.size { is_quiet(logbook, track, frame) }
 }
 
-spec fn is_in(
-  trouble: Trouble,
-  night: Night,
-  fleet: [Track],
-  limit: F64,
-  track: Track,
-  frame: Int,
-) -> Bool {
+spec fn is_in(trouble: Trouble, logbook: Logbook, track: Track, frame: Int) -> Bool {
   match trouble {
-    :aground => track.is_aground(night, frame)
-    :close_to(neighbor) =>
-      0 <= neighbor < fleet.size and is_close(fleet[neighbor], track, frame, limit)
+    :aground => track.is_aground(logbook.night, frame)
+    :close_to(neighbor) => 0 <= neighbor < logbook.fleet.size
+      and is_close(logbook.fleet[neighbor], track, frame, logbook.close_m)
     :drags => track.poses[frame].grip is not :holding
-    :off_chart => track.is_off_chart(night, frame)
+    :off_chart => track.is_off_chart(logbook.night, frame)
   }
 }
 
@@ -101,38 +79,30 @@ spec fn is_room(night: Night, fleet: [Track], track: Track, room: F64) -> Bool {
 
 // A clear spot is quiet all night. A refused one is quiet until the frame that's named, and then
 // has the trouble that's named.
-pub spec fn is_true_verdict(
-  night: Night,
-  fleet: [Track],
-  limit: F64,
-  track: Track,
-  verdict: Verdict,
-) -> Bool {
+pub spec fn is_true_verdict(logbook: Logbook, track: Track, verdict: Verdict) -> Bool {
   match verdict {
     :clear(room) =>
-      is_quiet_night(night, fleet, limit, track) and is_room(night, fleet, track, room)
-    :refused(frame, trouble) => 0 <= frame < night.frames.size
-      and every earlier in 0..frame { is_quiet(night, fleet, limit, track, earlier) }
-      and is_in(trouble, night, fleet, limit, track, frame)
+      is_quiet_night(logbook, track) and is_room(logbook.night, logbook.fleet, track, room)
+    :refused(frame, trouble) => 0 <= frame < logbook.night.frames.size
+      and every earlier in 0..frame { is_quiet(logbook, track, earlier) }
+      and is_in(trouble, logbook, track, frame)
   }
 }
 
-fn judge(night: Night, fleet: [Track], limit: F64, track: Track) -> Verdict {
-  require track.poses.size == night.frames.size
+fn judge(logbook: Logbook, track: Track) -> Verdict {
+  require track.poses.size == logbook.night.frames.size
 
-  claim (result is :clear(_)) == is_quiet_night(night, fleet, limit, track)
-  claim is_true_verdict(night, fleet, limit, track, result)
+  claim (result is :clear(_)) == is_quiet_night(logbook, track)
+  claim is_true_verdict(logbook, track, result)
 
-  for frame in 0..night.frames.size {
-    if trouble_at(night, fleet, limit, track, frame) is some(trouble) {
-      return :refused(frame, trouble)
-    }
+  for frame in 0..logbook.night.frames.size {
+    if newcomer_trouble(logbook, track, frame) is some(trouble) { return :refused(frame, trouble) }
   }
 
-  all_night = Spell { first: 0, last: night.frames.size - 1 }
+  all_night = Spell { first: 0, last: logbook.night.frames.size - 1 }
   var room = F64.infinity()
-  for i, neighbor in fleet {
-    invariant is_room(night, fleet[..i], track, room)
+  for i, neighbor in logbook.fleet {
+    invariant is_room(logbook.night, logbook.fleet[..i], track, room)
 
     room = min(room, least_gap(neighbor, track, all_night))
   }
@@ -192,11 +162,11 @@ pub fn best_spot(trials: [Trial]) -> Position? {
 }
 
 // What becomes of her at one spot in one night.
-pub fn verdict_at(night: Night, fleet: [Track], limit: F64, boat: Boat, spot: Position) -> Verdict {
-  claim (result is :clear(_)) == is_quiet_night(night, fleet, limit, simulate(night, boat, spot))
-  claim is_true_verdict(night, fleet, limit, simulate(night, boat, spot), result)
+pub fn verdict_at(logbook: Logbook, boat: Boat, spot: Position) -> Verdict {
+  claim (result is :clear(_)) == is_quiet_night(logbook, simulate(logbook.night, boat, spot))
+  claim is_true_verdict(logbook, simulate(logbook.night, boat, spot), result)
 
-  judge(night, fleet, limit, simulate(night, boat, spot))
+  judge(logbook, simulate(logbook.night, boat, spot))
 }
 
 // The night at `index` has a say, since none before it refuses the spot.
@@ -210,38 +180,25 @@ pub spec fn Trial.agrees_with(self, index: Int, verdict: Verdict) -> Bool {
 }
 
 // Tries every spot in the forecast's night.
-pub fn try_all(
-  night: Night,
-  fleet: [Track],
-  limit: F64,
-  boat: Boat,
-  spots: [Position],
-) -> List<Trial> {
+pub fn try_all(logbook: Logbook, boat: Boat, spots: [Position]) -> List<Trial> {
   claim result.size == spots.size
   claim every i, trial in result {
     trial.anchor == spots[i]
       and trial.night == 0
-      and identical(trial.verdict, verdict_at(night, fleet, limit, boat, spots[i]))
+      and identical(trial.verdict, verdict_at(logbook, boat, spots[i]))
   }
 
   parallel.map(spots, anchor => {
-    Trial { anchor, verdict: verdict_at(night, fleet, limit, boat, anchor), night: 0 }
+    Trial { anchor, verdict: verdict_at(logbook, boat, anchor), night: 0 }
   })
 }
 
 // Tries the spots that are still clear in a later night. Most are refused by then, so this is far
 // quicker than the first.
-pub fn retry(
-  trials: [Trial],
-  index: Int,
-  night: Night,
-  fleet: [Track],
-  limit: F64,
-  boat: Boat,
-) -> List<Trial> {
+pub fn retry(trials: [Trial], index: Int, logbook: Logbook, boat: Boat) -> List<Trial> {
   parallel.map(trials, trial => {
     :clear(room) = trial.verdict else return trial
-    verdict = verdict_at(night, fleet, limit, boat, trial.anchor)
+    verdict = verdict_at(logbook, boat, trial.anchor)
     if verdict is :clear(here) and not (here < room) { return trial }
 
     Trial { ..trial, verdict, night: index }

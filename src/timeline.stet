@@ -90,8 +90,7 @@ fn Axis.graph(self, name: Str, color: Str, value_at: fn(Int) -> F64) -> Html {
 fn Axis.lane(self, logbook: Logbook, index: Int, actor: Actor) -> Html {
   var bars = actor.aground.map(spell => @bar(spell, 11.0, aground_color, "aground"))
   bars += actor.dragging.map(spell => @bar(spell, 13.0, dragging_color, "dragging"))
-  for entry in logbook.approaches {
-    if entry.one != index and entry.other != index { continue }
+  for entry in logbook.approaches_of(index) {
     pair = "{logbook.fleet[entry.one].boat.name} and {logbook.fleet[entry.other].boat.name}"
     bars.push(@bar(entry.frames, 7.0, close_color, pair))
   }

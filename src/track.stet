@@ -69,6 +69,9 @@ pub fn Track.groundings(self, night: Night) -> List<Spell> {
   night.when(frame => @is_aground(night, frame))
 }
 
+// A lifted anchor counts as dragging.
+pub fn Track.is_dragging(self, frame: Int) -> Bool { @poses[frame].grip is not :holding }
+
 pub fn Track.is_off_chart(self, night: Night, frame: Int) -> Bool {
   pose = @poses[frame]
   not (night.seabed.covers(pose.bow.point()) and night.seabed.covers(pose.aft(@boat.length_m)))
