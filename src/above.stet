@@ -7,7 +7,7 @@ import ./outcome { Outcome }
 import ./position { Position, Vector }
 import ./reel { Reel, points }
 import ./report
-import ./spots { Trial }
+import ./search { Trial }
 import ./chart
 
 const anchor_shape = "M0 -4V5M-2.5 -2H2.5M-5 1Q-4 5 0 5Q4 5 5 1M0 -4a1.3 1.3 0 1 1 .01 0"

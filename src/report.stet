@@ -6,8 +6,8 @@ import ./logbook { Logbook }
 import ./night { Night, frame_length }
 import ./outcome { Outcome }
 import ./position { Position, meters }
+import ./search { Search, Trial, ranked }
 import ./spells { Spell }
-import ./spots { Search, Trial }
 import ./track { Track }
 import ./troubles { Trouble, possible_troubles }
 
@@ -171,8 +171,8 @@ pub fn place_text(place: Position) -> Text {
 }
 
 fn newcomer(outcome: Outcome, search: Search) -> Text {
-  clear = spots.ranked(search.trials)
-  listed = if outcome.has_listed_spots {
+  clear = ranked(search.trials)
+  listed = if search.has_listed_spots {
     search.trials[..]
   } else {
     clear.first_items(roomiest_listed)

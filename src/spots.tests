@@ -3,6 +3,7 @@ import ./model { sounded }
 import ./outcome { Outcome }
 import ./samples { anchorage, anchored, at, place, rocky, sounding_error, trying, yacht }
 import ./scenario { AnchoredBoat, Newcomer, Place, Scenario }
+import ./search { Search, ranked }
 
 // The north shore is a beach, and the wind veers from west to north as the tide falls.
 fn bay(boats: List<AnchoredBoat>, newcomer: Newcomer?) -> Scenario {
