@@ -1,4 +1,5 @@
 // Which part of the anchorage is seen from above, and at what scale.
+import ./boat { Boat }
 import ./drawing { Actor, xy }
 import ./label
 import ./outcome { Outcome }
@@ -19,15 +20,14 @@ pub fn Camera.new(outcome: Outcome, actors: [Actor], size: Vector) -> Camera {
     // She anchored on the chart, even if rounding to a millimeter has put her just off it.
     anchors = actor.track.poses.map(pose => pose.anchor.point())
     (low, high) = bounds(anchors.filter(point => point == anchors[0] or seabed.covers(point)))
-    swing = xy(1.0, 1.0) * (actor.track.boat.chain_m + actor.track.boat.length_m)
+    swing = widest_swing(actor.track.boat)
     sights.push(Sight { low: low - swing, high: high + swing, margin: label.margin(actor) })
   }
 
   if outcome.search is some(search) {
     var corners = List<Vector>()
     for trial in search.trials {
-      boat = search.boat.anchored_at(outcome.logbook.night, trial.anchor)
-      swing = xy(1.0, 1.0) * (boat.chain_m + boat.length_m)
+      swing = widest_swing(search.boat.anchored_at(outcome.logbook.night, trial.anchor))
       spot = trial.anchor.point()
       corners.extend([(spot - swing).max(Vector.zero()), (spot + swing).min(seabed.extent())])
     }
@@ -42,6 +42,9 @@ pub fn Camera.new(outcome: Outcome, actors: [Actor], size: Vector) -> Camera {
 
   framing(sights, size)
 }
+
+// The farthest that any part of an anchored boat can get from her anchor, east or north.
+fn widest_swing(boat: Boat) -> Vector { xy(1.0, 1.0) * (boat.chain_m + boat.length_m) }
 
 // The closest view that has all of the sights. Any two of them may be the ones at opposite edges.
 fn framing(sights: [Sight], size: Vector) -> Camera {

@@ -2,7 +2,7 @@
 import markup
 import ./outcome { Outcome }
 import ./position { Vector }
-import ./reel
+import ./reel { Reel }
 import ./spells { Spell }
 import ./track { Track }
 import ./troubles { Trouble, close_spells }
@@ -50,6 +50,27 @@ pub data Actor {
   close: List<Spell> = [],
   aground: List<Spell> = [],
   dragging: List<Spell> = [],
+}
+
+// The troubles that are spelled out beside her, both from above and from the side.
+pub table Warning | words: Str | color: Str {
+  dragging        | "DRAGGING" | dragging_color
+  aground         | "AGROUND"  | aground_color
+}
+
+// The warning's words, which show only while she has that trouble.
+pub fn Actor.warning(self, warning: Warning, reel: Reel, y: F64, x: F64? = none) -> Html {
+  spells = match warning {
+    :dragging => @dragging[..]
+    :aground => @aground[..]
+  }
+
+  text: Html = match x {
+    some(left) => "<text x='{left}' y='{y}' fill='{warning.color}'>{warning.words}</text>"
+    none => "<text y='{y}' fill='{warning.color}'>{warning.words}</text>"
+  }
+
+  reel.shown_in(text, spells)
 }
 
 // The fleet in its order, and then the newcomer at her suggested spot.

@@ -1,7 +1,7 @@
 // A boat's name and warnings in the view from above, and the room that they need.
 import markup
 import unicode
-import ./drawing { Actor, aground_color, dragging_color, paper, xy }
+import ./drawing { Actor, Warning, paper, xy }
 import ./position { Vector }
 import ./reel { Reel }
 
@@ -10,25 +10,31 @@ const longest_name = 30
 // No Latin letter is wider than this, in any common font.
 const letter_pixels = 14.0
 
-// The origin is at her middle, and her hull stays within `offset` pixels of that.
+// A line's letters and their outline reach no farther than this above its baseline.
+const line_pixels = 14.0
+
+// The name's baseline is this far above her hull, which leaves room for the tails of its letters.
+const tail_pixels = 4.0
+
+// The origin is at her middle, and her hull stays within `offset` pixels of that. Her name is above
+// her, with one warning over it and the other below her.
 pub fn draw(actor: Actor, reel: Reel, offset: F64) -> Html {
-  name = shortened(actor.track.boat.name)
-  aground =
-    reel.shown_in("<text y='{offset + 14.0}' fill='{aground_color}'>AGROUND</text>", actor.aground)
-  dragging = reel.shown_in(
-    "<text y='{-offset - 18.0}' fill='{dragging_color}'>DRAGGING</text>",
-    actor.dragging,
-  )
+  baseline = -offset - tail_pixels
+  name = fitted(shortened(actor.track.boat.name), baseline, actor.color)
+  aground = actor.warning(:aground, reel, y: offset + line_pixels)
+  dragging = actor.warning(:dragging, reel, y: baseline - line_pixels)
   """
     <g text-anchor='middle' font-weight='bold' stroke='{paper}' stroke-width='3' paint-order='stroke'>
-    {fitted(name, -offset - 4.0, actor.color)}{aground}{dragging}</g>
+    {name}{aground}{dragging}</g>
     """
 }
 
 // The most pixels that the words reach to each side of her middle, and above or below the offset.
+// The two lines above her reach farther than the one below.
 pub fn margin(actor: Actor) -> Vector {
-  letters = max(unicode.grapheme_count(shortened(actor.track.boat.name)), "DRAGGING".size)
-  xy(F64(letters) * letter_pixels / 2.0 + 2.0, 32.0)
+  var letters = unicode.grapheme_count(shortened(actor.track.boat.name))
+  for warning in Warning.all { letters = max(letters, warning.words.size) }
+  xy(F64(letters) * letter_pixels / 2.0 + 2.0, tail_pixels + 2.0 * line_pixels)
 }
 
 fn shortened(name: Str) -> Text {

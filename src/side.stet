@@ -3,7 +3,7 @@
 import markup
 import ./boat { Boat, kilograms }
 import ./drape
-import ./drawing { Actor, Area, aground_color, dragging_color, faint, ink, paper, placed, xy }
+import ./drawing { Actor, Area, faint, ink, paper, placed, xy }
 import ./night { Night }
 import ./position { Vector, mix }
 import ./reel { Reel, points }
@@ -164,10 +164,8 @@ fn View.captions(self) -> Html {
     xy(10.0, 33.0),
     xy(10.0 + 80.0 * @actor.track.poses[frame].pull / boat.hold(), 33.0),
   ])
-  dragging =
-    @reel.shown_in("<text x='10' y='56' fill='{dragging_color}'>DRAGGING</text>", @actor.dragging)
-  aground =
-    @reel.shown_in("<text x='10' y='71' fill='{aground_color}'>AGROUND</text>", @actor.aground)
+  dragging = @actor.warning(:dragging, @reel, y: 56.0, x: 10.0)
+  aground = @actor.warning(:aground, @reel, y: 71.0, x: 10.0)
   """
     <text x='10' y='20' font-size='14' font-weight='bold' fill='{@actor.color}'>{boat.name}</text>
     <text x='{right}' y='20' text-anchor='end' fill='{faint}'>{boat.chain_m} m of chain</text>
