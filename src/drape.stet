@@ -1,19 +1,61 @@
-// Fits the chain that's drawn from the side to an uneven bottom. Each line runs from the anchor,
-// where x is 0, to the bow or the bottom under it, and y is up.
+// The chain as it's drawn from the side, over a bottom that may be uneven. Each line runs from the
+// anchor, where x is 0, to the bow or the bottom under it, and y is up.
+import ./boat { Boat }
+import ./chain { Chain }
 import ./drawing { xy }
+import ./night { Night }
 import ./position { Vector, mix }
+import ./profile { anchor_at, bow_at, floor_at, floor_between, floor_steps }
+import ./track { Pose }
+
+// An animated line needs the same number of points in every frame, however the chain hangs. One
+// that's hung afresh takes two steps for each of the floor's, and a few more to bend up to the bow.
+const chain_steps = 2 * floor_steps + 4
 
 // This allows for places and depths that are kept to a millimeter, even with a meter of chain.
 const most_stretch = 1.005
 
-// Returns `laid` if it clears the floor and she has the chain for it. Otherwise it's hung afresh,
-// through as many points. The floor's points are evenly spaced, and `laid` has over twice as many.
-pub fn fit(take laid: List<Vector>, floor: [Vector], let_out: F64) -> List<Vector> {
-  bow = laid[laid.size - 1]
-  longest = most_stretch * let_out
-  if bow.x == 0.0 or (length(laid) <= longest and clears(laid, floor)) { return laid }
+// She moves by a sag that's solved for a level bottom, so that's the one to draw where it fits.
+// Where it would cut the real bottom, or take more chain than she has, the chain is hung afresh.
+pub fn chain_at(night: Night, boat: Boat, pose: Pose, frame: Int) -> List<Vector> {
+  bow = bow_at(night, boat, pose, frame)
+  chain = boat.chain(night.depth_over(pose.anchor, frame))
+    else return List.filled(chain_steps, anchor_at(night, boat, pose, frame)) + [bow]
 
-  slack = along_floor(floor, bow, laid.size)
+  laid = lay(night, chain, pose, bow)
+  floor = floor_between(night, pose, 0.0, bow.x)
+  if bow.x == 0.0 or (length(laid) <= most_stretch * boat.chain_m and clears(laid, floor)) {
+    return laid
+  }
+
+  hang_afresh(floor, bow, boat.chain_m, wanted: length(laid))
+}
+
+// The part that rests follows the bottom, and the rest has the level bottom's sag, stretched to
+// reach the bow.
+fn lay(night: Night, chain: Chain, pose: Pose, bow: Vector) -> List<Vector> {
+  resting = min(chain.length - chain.lifted(pose.pull), bow.x)
+  var links = floor_between(night, pose, 0.0, resting)
+  touchdown = links[floor_steps]
+  sag_steps = chain_steps - floor_steps
+  for i in 1..sag_steps {
+    along = mix(resting, bow.x, F64(i) / F64(sag_steps))
+    rise = if chain.depth > 0.0 {
+      chain.height_at(pose.pull, min(along, chain.span(pose.pull))) / chain.depth
+    } else {
+      0.0
+    }
+
+    links.push(xy(along, max(mix(touchdown.y, bow.y, rise), floor_at(night, pose, along).y)))
+  }
+
+  links + [bow]
+}
+
+// A chain that goes over the floor if it can, and is as near to the `wanted` length as she has.
+fn hang_afresh(floor: [Vector], bow: Vector, let_out: F64, wanted: F64) -> List<Vector> {
+  longest = most_stretch * let_out
+  slack = along_floor(floor, bow)
   taut = hung(slack, 0.0)
   if length(taut) > longest {
     // It's too short to go over, so it cuts through the humps by as little as it can.
@@ -23,10 +65,7 @@ pub fn fit(take laid: List<Vector>, floor: [Vector], let_out: F64) -> List<Vecto
   }
 
   // The sag runs from nothing to far more than any chain could have.
-  fullest(
-    min(length(laid), longest),
-    share => hung(slack, let_out * (share / (1.0 - share)).powi(2)),
-  )
+  fullest(min(wanted, longest), share => hung(slack, let_out * (share / (1.0 - share)).powi(2)))
 }
 
 fn length(line: [Vector]) -> F64 {
@@ -52,13 +91,13 @@ fn clears(chain: [Vector], floor: [Vector]) -> Bool {
 
 // A chain that lies on the floor, and then goes up to the bow. It has a link at each of the floor's
 // points and one between, and the rest are ever nearer to the bow, where a slack chain bends most.
-fn along_floor(floor: [Vector], bow: Vector, count: Int) -> List<Vector> {
+fn along_floor(floor: [Vector], bow: Vector) -> List<Vector> {
   var links = List<Vector>()
   for i in 1..floor.size {
     links.extend([floor[i - 1], floor[i - 1].mix(floor[i], 0.5)])
   }
 
-  while links.size < count - 1 {
+  while links.size < chain_steps {
     links.push(links[links.size - 1].mix(floor[floor.size - 1], 0.5))
   }
 

@@ -1,89 +1,14 @@
 // One boat from the side, to the same scale across and down. The view is unfolded at her bow: it
 // follows the chain from the anchor, and then her hull, whichever way that points.
 import markup
-import ./boat { Boat, kilograms }
-import ./drape
+import ./drape { chain_at }
 import ./drawing { Actor, Area, faint, ink, paper, placed, xy }
 import ./night { Night }
-import ./position { Vector, mix }
-import ./reel { Reel, points }
-import ./track { Pose, clearance, shoal_under }
+import ./position { Vector }
+import ./profile { anchor_at, bow_at, floor_line, lowest_in_sight }
+import ./reel { Reel }
 
-const floor_steps = 8
-const sag_steps = 12
 const caption_pixels = 46.0
-
-// In this module a point is meters along from the anchor, and meters above chart datum.
-fn floor_at(night: Night, pose: Pose, along: F64) -> Vector {
-  span = pose.span()
-  point = if along < span {
-    pose.anchor.point().mix(pose.bow.point(), along / span)
-  } else {
-    pose.aft(along - span)
-  }
-
-  xy(along, -night.seabed.depth(point))
-}
-
-fn floor_between(night: Night, pose: Pose, from: F64, to: F64) -> List<Vector> {
-  List.filled_by(
-    floor_steps + 1,
-    i => floor_at(night, pose, mix(from, to, F64(i) / F64(floor_steps))),
-  )
-}
-
-// The bottom from the anchor to `edge`. It also passes through her shoal, so that no rock she's on
-// is missed, and under her stern, so that no bank astern is drawn rising through her keel.
-fn floor_line(night: Night, boat: Boat, pose: Pose, edge: F64) -> List<Vector> {
-  bow = pose.span()
-  shoal = shoal_under(night, boat, pose)
-  var floor = floor_between(night, pose, 0.0, bow) + floor_between(night, pose, bow, edge)
-  floor.push(xy(bow + shoal.along, -shoal.depth))
-  floor.push(floor_at(night, pose, bow + boat.length_m))
-  floor.sort_by(point => point.x)
-  floor
-}
-
-fn anchor_at(night: Night, boat: Boat, pose: Pose, frame: Int) -> Vector {
-  xy(0.0, max(-night.seabed.depth(pose.anchor.point()), night.frames[frame].tide - boat.chain_m))
-}
-
-// Her bow at the waterline. She's left standing on her keel as the tide falls away.
-fn bow_at(night: Night, boat: Boat, pose: Pose, frame: Int) -> Vector {
-  xy(pose.span(), night.frames[frame].tide - min(clearance(night, boat, pose, frame), 0.0))
-}
-
-// The chain from the anchor to the bow. Its sag is solved for a level bottom, and then laid over
-// the real one, as far as its length allows.
-fn chain_at(night: Night, boat: Boat, pose: Pose, frame: Int) -> List<Vector> {
-  bow = bow_at(night, boat, pose, frame)
-  chain = boat.chain(night.depth_over(pose.anchor, frame))
-    else return List.filled(floor_steps + sag_steps, anchor_at(night, boat, pose, frame)) + [bow]
-
-  resting = min(chain.length - chain.lifted(pose.pull), bow.x)
-  var links = floor_between(night, pose, 0.0, resting)
-  touchdown = links[floor_steps]
-  for i in 1..sag_steps {
-    along = mix(resting, bow.x, F64(i) / F64(sag_steps))
-    rise = if chain.depth > 0.0 {
-      chain.height_at(pose.pull, min(along, chain.span(pose.pull))) / chain.depth
-    } else {
-      0.0
-    }
-
-    links.push(xy(along, max(mix(touchdown.y, bow.y, rise), floor_at(night, pose, along).y)))
-  }
-
-  drape.fit(links + [bow], floor_between(night, pose, 0.0, bow.x), boat.chain_m)
-}
-
-// The view takes in her anchor, her keel, and the bottom under her as far down as her chain
-// reaches.
-fn lowest_in_sight(night: Night, boat: Boat, pose: Pose, frame: Int) -> F64 {
-  tide = night.frames[frame].tide
-  under_her = max(-shoal_under(night, boat, pose).depth, tide - max(boat.chain_m, boat.draft_m))
-  min(anchor_at(night, boat, pose, frame).y, under_her)
-}
 
 // `origin` is the pixel of chart datum above the anchor, and `scale` is in pixels per meter.
 type View { night: read Night, actor: Actor, reel: Reel, area: Area, origin: Vector, scale: F64 }
