@@ -2,7 +2,7 @@
 // follows the chain from the anchor, and then her hull, whichever way that points.
 import markup
 import ./drape { chain_at }
-import ./drawing { Actor, Area, faint, ink, paper, placed, xy }
+import ./drawing { Actor, Area, faint, xy }
 import ./night { Night }
 import ./position { Vector }
 import ./profile { anchor_at, bow_at, floor_line, lowest_in_sight }

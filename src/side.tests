@@ -1,4 +1,5 @@
 import ./boat { Boat }
+import ./drawing { ink }
 import ./model_picture { side_hull }
 import ./motion
 import ./position { Position, mix, toward }
