@@ -5,7 +5,7 @@ import ./position { Vector }
 import ./reel { Reel }
 import ./spells { Spell }
 import ./track { Track }
-import ./troubles { Trouble, close_spells }
+import ./troubles { aground_spells, close_spells, dragging_spells }
 
 pub const paper = "#0b1220"
 pub const panel = "#131e33"
@@ -82,8 +82,8 @@ pub fn cast(outcome: Outcome) -> List<Actor> {
       track,
       color: boat_colors[i % boat_colors.size],
       close: close_spells(logbook, i),
-      aground: Trouble.aground.spells(logbook, i),
-      dragging: Trouble.drags.spells(logbook, i),
+      aground: aground_spells(logbook, i),
+      dragging: dragging_spells(logbook, i),
     })
   }
 

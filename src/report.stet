@@ -9,7 +9,7 @@ import ./position { Position, meters }
 import ./search { Search, Trial, ranked }
 import ./spells { Spell }
 import ./track { Track }
-import ./troubles { Trouble, possible_troubles }
+import ./troubles { Trouble, aground_spells, dragging_spells, off_chart_spells, possible_troubles }
 
 // Of a grid's spots, only the roomiest few are printed.
 const roomiest_listed = 5
@@ -113,7 +113,7 @@ fn trouble_lines(logbook: Logbook, boat: Int) -> List<(Text, Spell)> {
   var found = List<(Text, Spell)>()
 
   // An anchor often slips and catches many times over, which makes one line and not hundreds.
-  if overall(Trouble.drags.spells(logbook, boat)) is some(spell) {
+  if overall(dragging_spells(logbook, boat)) is some(spell) {
     var moved = 0.0
     for frame in 1..poses.size {
       moved += (poses[frame].anchor.point() - poses[frame - 1].anchor.point()).length()
@@ -126,11 +126,11 @@ fn trouble_lines(logbook: Logbook, boat: Int) -> List<(Text, Spell)> {
     found.push(("anchor off the bottom", spell))
   }
 
-  if overall(Trouble.off_chart.spells(logbook, boat)) is some(spell) {
+  if overall(off_chart_spells(logbook, boat)) is some(spell) {
     found.push(("off the chart", spell))
   }
 
-  for spell in Trouble.aground.spells(logbook, boat) { found.push(("aground", spell)) }
+  for spell in aground_spells(logbook, boat) { found.push(("aground", spell)) }
 
   found.sort_by(((_, spell)) => spell.first)
   found

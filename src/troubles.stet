@@ -8,27 +8,30 @@ import ./track { Track }
 
 pub type Trouble = aground | close_to(neighbor: Int) | drags | off_chart
 
-// The runs of frames in which one of the fleet has this trouble. A close approach is listed under
-// the earlier of its two boats.
-pub fn Trouble.spells(self, logbook: Logbook, boat: Int) -> List<Spell> {
-  (night, track) = (logbook.night, logbook.fleet[boat])
-  match self {
-    :aground => track.groundings(night)
-    :close_to(neighbor) => logbook.approaches
-      .filter(entry => entry.one == boat and entry.other == neighbor)
-      .map(entry => entry.frames)
-    :drags => night.when(frame => track.is_dragging(frame))
-    :off_chart => night.when(frame => track.is_off_chart(night, frame))
-  }
+// Each of the next four gives the runs of frames in which one of the fleet has that trouble.
+
+pub fn aground_spells(logbook: Logbook, boat: Int) -> List<Spell> {
+  logbook.fleet[boat].groundings(logbook.night)
 }
 
-// The runs of frames in which she's close to any neighbor at all.
+pub fn dragging_spells(logbook: Logbook, boat: Int) -> List<Spell> {
+  track = logbook.fleet[boat]
+  logbook.night.when(frame => track.is_dragging(frame))
+}
+
+pub fn off_chart_spells(logbook: Logbook, boat: Int) -> List<Spell> {
+  track = logbook.fleet[boat]
+  logbook.night.when(frame => track.is_off_chart(logbook.night, frame))
+}
+
+// Approaches that overlap, to different neighbors, make one run.
 pub fn close_spells(logbook: Logbook, boat: Int) -> List<Spell> {
   logged = logbook.approaches_of(boat)
   logbook.night.when(frame => logged.any(entry => entry.frames.has(frame)))
 }
 
-// The troubles that this boat could have, in the report's order.
+// The troubles that this boat could have, in the report's order. A close approach is listed under
+// the earlier of its two boats.
 pub fn possible_troubles(boat: Int, fleet_size: Int) -> List<Trouble> {
   var troubles = List<Trouble>()
   for neighbor in boat + 1..fleet_size { troubles.push(:close_to(neighbor)) }
@@ -39,7 +42,13 @@ pub fn possible_troubles(boat: Int, fleet_size: Int) -> List<Trouble> {
 pub fn fleet_troubles(logbook: Logbook) -> List<List<Trouble>> {
   size = logbook.fleet.size
   parallel.filled_by(size, boat => {
-    possible_troubles(boat, size).filter(trouble => not trouble.spells(logbook, boat).is_empty())
+    logged = logbook.approaches_of(boat)
+    possible_troubles(boat, size).filter(trouble => match trouble {
+      :close_to(neighbor) => logged.any(entry => entry.other == neighbor)
+      :drags => not dragging_spells(logbook, boat).is_empty()
+      :aground => not aground_spells(logbook, boat).is_empty()
+      :off_chart => not off_chart_spells(logbook, boat).is_empty()
+    })
   })
 }
 
