@@ -30,7 +30,8 @@ These are the ones that SPEC.md and README.md don't give.
   unknown fields.
 - Two boats can't share a name, and nor can two nights, even in another case. A what-if may have a
   boat's name.
-- Anchors and spots have to be on the chart. Beyond it, the depth is that of the nearest edge.
+- The depth at a place is the weighted mean of the four soundings around it. Anchors and spots have to
+  be on the chart. Beyond it, the depth is that of the nearest edge.
 - Places and depths are kept to a millimeter. Gaps, the water under a keel, the chart's edges and a
   scope times a depth are taken to a nanometer, so that numbers which tie on paper tie here too. With
   exactly her draft she floats, a gap of exactly `close_m` isn't close, and the edge is on the chart.
@@ -81,7 +82,8 @@ These are the ones that SPEC.md and README.md don't give.
   per boat, from the first such frame to the last.
 - In "Trouble in any night", a boat's rows are "close to" each later boat, then "drags", "aground" and
   "off the chart".
-- Every listed spot gets a line. Of a grid's, only the five roomiest do.
+- Every listed spot gets a line. Of a grid's, only the five roomiest do. A refusal names the first frame
+  in which she has any trouble, and a trouble that she has then.
 - The title has a night's name only for a what-if, spelled as in the scenario. `--night` ignores case,
   and `--night forecast` is allowed with or without what-ifs.
 
